@@ -1,0 +1,66 @@
+// The two snowmen. The neighbor's follows from yours, so only yours is kept.
+import ./pace { Turns }
+
+pub const levels = 5
+pub const fewest_turns = 5
+pub const gutter_height = 275
+
+pub type Level = Int where 0 <= it < levels
+pub type Side = you | neighbor
+
+// Each ball leaves less snow for the next, so a snowman that's rolled without a fault tapers.
+pub fn turns_of_snow(level: Level) -> Turns { pace.most_turns - 4 * level }
+
+// How many turns this side's ball gets, when yours gets `yours`.
+pub fn Side.turns(self, yours: Turns) -> Int {
+  if self == :you { yours } else { yours + 1 }
+}
+
+pub fn Side.diameter(self, yours: Turns) -> Int { 42 + 3 * @turns(yours) }
+
+// The neighbor's ball is always the larger, but never by as much as a tenth.
+pub proof fn neighbor_is_slightly_better(yours: Turns) {
+  claim Side.neighbor.turns(yours) == Side.you.turns(yours) + 1
+  claim Side.neighbor.diameter(yours) > Side.you.diameter(yours)
+  claim Side.neighbor.diameter(yours) * 10 < Side.you.diameter(yours) * 11
+}
+
+// One of your balls, together with the neighbor's answer to it.
+pub data Pair { level: Level, turns: Turns, is_past_gutters: Bool }
+
+// The turns that each of your finished balls made, from the ground up.
+pub type Tower { pub readonly balls: List<Turns> }
+  claim @balls.size <= levels
+  claim every turns in @balls { turns >= fewest_turns }
+
+pub fn Tower.new() -> Tower { Tower { balls: [] } }
+
+pub fn Tower.is_finished(self) -> Bool { @balls.size == levels }
+
+pub fn Tower.topped_with(self, turns: Turns) -> Tower {
+  require not @is_finished() and turns >= fewest_turns
+  claim result.balls == @balls + [turns]
+
+  Tower { balls: @balls + [turns] }
+}
+
+// The height of one side's lowest `count` balls.
+pub fn Tower.height(self, side: Side, count: Size) -> Int {
+  require count <= @balls.size
+
+  @balls[..count].sum(turns => side.diameter(turns))
+}
+
+pub fn Tower.pair(self, level: Level) -> Pair {
+  require level < @balls.size
+
+  Pair { level, turns: @balls[level], is_past_gutters: @height(:you, level + 1) > gutter_height }
+}
+
+pub fn Tower.pairs(self) -> List<Pair> { List.filled_by(@balls.size, level => @pair(level)) }
+
+// However badly the game goes, both snowmen end up taller than the gutters.
+pub proof fn finishes_past_gutters(tower: Tower, side: Side) {
+  require tower.is_finished()
+  claim tower.height(side, levels) > gutter_height
+}
