@@ -59,16 +59,23 @@ fn Form.note(edit self, verdict: Verdict) {
 
 pub data Ruling { crunch_at: Int, verdict: Verdict }
 
-// `crunches` are those that still await a verdict, oldest first.
+// `crunches` are those that still await a verdict, oldest first. `stray_press` is the latest press
+// that belonged to none of them.
 pub type Judge {
   crunches: List<Int> = [],
+  stray_press: Int? = none,
   pub readonly form: Form = Form {},
   pub readonly latest: Ruling? = none,
 }
 
 pub fn Judge.new() -> Judge { Judge {} }
 
-pub fn Judge.listen_for(edit self, crunch_at: Int) { @crunches.push(crunch_at) }
+pub fn Judge.listen_for(edit self, crunch_at: Int) {
+  @crunches.push(crunch_at)
+
+  // A very early press may come before its crunch has been planned.
+  if @stray_press.take() is some(at) { _ = @press(at) }
+}
 
 // Drops the crunches that are still open, which the player had no fair chance at.
 pub fn Judge.forgive(edit self) {
@@ -93,9 +100,13 @@ pub fn Judge.pass_time(edit self, now: Int) {
 // Only the first press near a crunch counts, so drumming on the key gets nowhere.
 pub fn Judge.press(edit self, at: Int) -> Ruling? {
   @pass_time(at)
-  crunch_at = try @crunches.first()
-  @rule(try verdict_on(at - crunch_at))
-  @latest
+  if @crunches.first() is some(crunch_at) and verdict_on(at - crunch_at) is some(verdict) {
+    @rule(verdict)
+    return @latest
+  }
+
+  @stray_press = at
+  none
 }
 
 fn Judge.rule(edit self, verdict: Verdict) {

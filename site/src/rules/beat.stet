@@ -1,0 +1,118 @@
+// The game is one chain of beats. Each holds all that's needed to sound it and to draw it, so the
+// ear, the eye and the judge work from the same facts.
+import ./judge
+import ./pace { Length, Turns }
+import ./tower { Tower }
+
+pub const tune_beats = 32
+
+// A beat's place in the tune.
+pub type Place = Int where 0 <= it < tune_beats
+pub type Step = Int where 1 <= it <= 4
+
+// The count borrows four beats that lead back to the top of the tune, and the lift holds the last
+// of them. The new balls show off to the tune's closing cadence.
+const count_place = 4
+const lift_place = 7
+const show_place = 28
+
+// You wait, pat the snow four times, roll, and lift the ball. Then your ball hums for two steps and
+// the neighbor's answers for two. Once the heads are on, there's only the lullaby.
+pub type Act = wait | count(Step) | roll | lift | show(Step) | lullaby
+
+// What the next beat has been asked to do.
+pub type Prompt = carry_on | start | count_again
+
+// While a ball rolls, each beat begins with the crunch that ends turn number `turns`.
+pub type Beat {
+  pub readonly at: Int,
+  pub readonly length: Length,
+  pub readonly act: Act,
+  pub readonly place: Place,
+  pub readonly turns: Turns,
+  pub readonly tower: Tower,
+  pub readonly is_tapped: Bool,
+}
+  claim match @act {
+    :wait => not @tower.is_finished() and @turns == 0
+    :count(_) => not @tower.is_finished() and @turns < tower.turns_of_snow(@tower.balls.size)
+    :roll => not @tower.is_finished() and @turns <= tower.turns_of_snow(@tower.balls.size)
+    :lift => not @tower.is_finished() and @turns >= tower.fewest_turns
+    :show(_) => @tower.balls.size > 0 and @turns == 0
+    :lullaby => @tower.is_finished()
+  }
+  // A beat that the player has to follow takes its length from the ball's size and nothing else.
+  claim if @act.is_followed() { @length == pace.turn_length(@turns) }
+
+pub fn Act.is_followed(self) -> Bool { self is :count(_) | :roll }
+
+// The empty yards, before the game begins.
+pub fn Beat.new() -> Beat {
+  Beat { at: -2000, length: 1000, act: :wait, place: 0, turns: 0, tower: Tower(), is_tapped: false }
+}
+
+pub fn Beat.ends_at(self) -> Int { @at + @length }
+
+pub fn Beat.put_off_until(edit self, at: Int) { @at = max(@at, at) }
+
+pub fn Beat.next(self, prompt: Prompt, form: judge.Form) -> Beat {
+  claim result.at == @at + @length
+
+  // Each turn is a little longer than the last, whatever the player presses.
+  claim if result.act == :roll {
+    result.turns == @turns + 1 and @length < result.length and result.length * 50 <= @length * 51
+  }
+
+  claim result.is_tapped == (form.needs_help and result.act.is_followed())
+
+  // A ball stops when the beat is lost or the snow runs out, and at no other time.
+  spec is_lost = form.has_lost_the_beat() and @turns >= tower.fewest_turns
+  claim (result.act == :lift)
+    == (@act == :roll and (is_lost or @turns == 32 - 4 * @tower.balls.size))
+
+  // Every ball goes onto the snowman at the size that it reached, and stays there.
+  claim result.tower.balls == if @act == :lift { @tower.balls + [@turns] } else { @tower.balls }
+
+  act = @next_act(prompt, form)
+  turns: Turns = match act {
+    :roll => @turns + 1
+    :show(_) => 0
+    else => @turns
+  }
+
+  Beat {
+    at: @ends_at(),
+    length: if act.is_followed() { pace.turn_length(turns) } else { pace.eased(@length) },
+    act,
+    place: @next_place(act),
+    turns,
+    tower: if @act == :lift { @tower.topped_with(@turns) } else { @tower },
+    is_tapped: form.needs_help and act.is_followed(),
+  }
+}
+
+fn Beat.next_act(self, prompt: Prompt, form: judge.Form) -> Act {
+  match @act {
+    :wait => if prompt == :start { :count(1) } else { :wait }
+    :roll if @is_out_of_snow() => :lift
+    :roll if form.has_lost_the_beat() and @turns >= tower.fewest_turns => :lift
+    :count(_) | :roll if prompt == :count_again => :count(1)
+    :count(step) if step < 4 => :count(step + 1)
+    :count(_) | :roll => :roll
+    :lift => :show(1)
+    :show(step) if step < 4 => :show(step + 1)
+    :show(_) | :lullaby => if @tower.is_finished() { :lullaby } else { :wait }
+  }
+}
+
+fn Beat.is_out_of_snow(self) -> Bool { @turns == tower.turns_of_snow(@tower.balls.size) }
+
+fn Beat.next_place(self, act: Act) -> Place {
+  match act {
+    :count(step) => count_place + step - 1
+    :roll => @turns
+    :lift => lift_place
+    :show(step) => show_place + step - 1
+    :wait | :lullaby => (@place + 1) % tune_beats
+  }
+}
