@@ -1,9 +1,4 @@
-pub fn tower_of(balls: [Turns]) -> Tower {
-  var built = Tower()
-  for turns in balls { built = built.topped_with(turns) }
-
-  built
-}
+import ./samples { tower_of }
 
 test "the snow runs out sooner for each ball" {
   expect List.filled_by(5, level => turns_of_snow(level)) == [32, 28, 24, 20, 16]
