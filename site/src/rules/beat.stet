@@ -2,7 +2,7 @@
 // ear, the eye and the judge work from the same facts.
 import ./judge
 import ./pace { Length, Turns }
-import ./tower { Tower }
+import ./tower { Side, Tower }
 
 pub const tune_beats = 32
 
@@ -52,6 +52,11 @@ pub fn Beat.new() -> Beat {
 }
 
 pub fn Beat.ends_at(self) -> Int { @at + @length }
+
+// How many balls are on one side's snowman. The neighbor's newest lands two steps after yours.
+pub fn Beat.balls_on(self, side: Side) -> Size {
+  if side == :neighbor and @act is :show(1 | 2) { @tower.balls.size - 1 } else { @tower.balls.size }
+}
 
 pub fn Beat.put_off_until(edit self, at: Int) { @at = max(@at, at) }
 

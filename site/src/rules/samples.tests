@@ -1,4 +1,6 @@
-// Snowmen for the other tests to use.
+// Snowmen and games for the other tests to use.
+import ./beat { Beat }
+import ./judge { Judge }
 import ./pace { Turns }
 import ./tower { Tower }
 
@@ -15,4 +17,21 @@ pub data Knack { losses: [Loss; 5] }
 
 pub fn Knack.built(self) -> Tower {
   tower_of(List.filled_by(5, level => Turns(min(@losses[level], tower.turns_of_snow(level)))))
+}
+
+// The beats of a game whose balls stop at these turns, up to the first beat of the lullaby.
+pub fn beats_of(balls: [Int]) -> List<Beat> {
+  steady = Judge()
+  var lost = Judge()
+  for _ in 0..5 { lost.listen_for(0) }
+
+  lost.pass_time(1000)
+  var beats = List<Beat>(), current = Beat()
+  while current.act != :lullaby {
+    is_over = current.act == :roll and current.turns == balls[current.tower.balls.size]
+    current = current.next(:start, if is_over { lost.form } else { steady.form })
+    beats.push(current)
+  }
+
+  beats
 }

@@ -1,0 +1,104 @@
+// Turns a beat into the sounds that go with it, and says how loud each is and where it comes from.
+import ../rules/beat { Beat }
+import ../rules/phrase { Note, ticks_per_beat }
+import ../rules/tower { Pair, Side }
+import ../rules/tune
+import ./synth { Sound }
+
+// The neighbor huffs on the last tick of a beat, which leads the ear into the next crunch.
+pub const huff_tick = 2
+
+// A chime that's later than this would be heard as a beat of its own.
+const chime_leeway = 140
+
+// `pan` runs from -1, in your yard on the left, to 1 in the neighbor's.
+pub data Cue { at: Int, sound: Sound, gain: F64, pan: F64 }
+
+pub fn cues(current: Beat) -> List<Cue> { yard_work(current) + choir(current) }
+
+fn tick_time(current: Beat, tick: Int) -> Int {
+  current.at + current.length * tick / ticks_per_beat
+}
+
+fn yours(at: Int, sound: Sound, gain: F64) -> Cue { Cue { at, sound, gain, pan: -0.25 } }
+
+fn neighbors(at: Int, sound: Sound, gain: F64) -> Cue { Cue { at, sound, gain, pan: 0.65 } }
+
+fn yard_work(current: Beat) -> List<Cue> {
+  at = current.at
+  swish = yours(at, :swish(current.length), 0.07)
+  var work: List<Cue> = match current.act {
+    :count(4) => [yours(at, :pat, 0.3), swish]
+    :count(_) => [yours(at, :pat, 0.3)]
+    :roll => [yours(at, :crunch(current.turns), 0.42), swish, huff(current)]
+    :lift => [huff(current)]
+    :show(1) => [yours(at, :thud, 0.28)]
+    :show(3) => [neighbors(at, :thud, 0.3)]
+    :show(_) | :wait | :lullaby => []
+  }
+
+  if current.is_tapped { work.push(Cue { at, sound: :knock, gain: 0.36, pan: 0.15 }) }
+  work
+}
+
+// The huffs have the neighbor's half of the tune in them, long before anyone knows it.
+fn huff(current: Beat) -> Cue {
+  pitches = tune.at(current.place).pitches
+  neighbors(tick_time(current, huff_tick), :huff(pitches[pitches.size - 1] - 12), 0.13)
+}
+
+fn choir(current: Beat) -> List<Cue> {
+  var voices = List<Cue>()
+  for pair in current.tower.pairs() {
+    for note in phrase.notes(pair, current.place) {
+      if pair.level < current.balls_on(note.side) { voices.extend(sing(current, pair, note)) }
+    }
+  }
+
+  voices
+}
+
+fn sing(current: Beat, pair: Pair, note: Note) -> List<Cue> {
+  at = tick_time(current, note.tick)
+  length = tick_time(current, note.tick + note.ticks) - at
+  pan = if note.side == :you { -distance(current) } else { distance(current) }
+  hum = Cue {
+    at,
+    sound: :hum(note.side, note.pitch, length),
+    gain: loudness(current, pair, note),
+    pan,
+  }
+
+  // The heads take over the music box that your presses have been playing.
+  if pair.level < tower.levels - 1 { return [hum] }
+  [hum, Cue { at, sound: :chime(note.pitch), gain: 0.1, pan }]
+}
+
+// The two voices start far apart, and draw together as the snowmen climb.
+fn distance(current: Beat) -> F64 {
+  climbed = F64(current.tower.height(:you, current.tower.balls.size)) / F64(tower.gutter_height)
+  if climbed > 1.0 { 0.2 } else { 0.85 - 0.4 * climbed }
+}
+
+// The newest pair sings out, and the others make room for it. High notes are held back, since the
+// ear is keener there.
+fn loudness(current: Beat, pair: Pair, note: Note) -> F64 {
+  is_newest = pair.level == current.tower.balls.size - 1
+  part = if is_newest { 0.17 } else if pair.level == 0 { 0.115 } else { 0.065 }
+  under_crunches = if current.act.is_followed() { 0.6 } else { 1.0 }
+  part * under_crunches * (F64(-note.pitch) / 30.0).exp2()
+}
+
+// A press on the beat plays your half of the tune. If the speaker can't sound it before `soonest`,
+// and that's well after the crunch, it waits for a tick so as to stay in rhythm.
+pub fn reward(current: Beat, soonest: Int) -> Cue? {
+  at = if soonest <= current.at + chime_leeway {
+    max(soonest, current.at)
+  } else {
+    try [tick_time(current, 1), tick_time(current, 2)].first_where(time => time >= soonest)
+  }
+
+  yours(at, :chime(tune.at(current.place).pitches[0] + 12), 0.13)
+}
+
+pub fn fumble(at: Int) -> Cue { yours(at, :scuff, 0.14) }
