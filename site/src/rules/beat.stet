@@ -110,7 +110,7 @@ fn Beat.next_act(self, prompt: Prompt, form: judge.Form) -> Act {
   }
 }
 
-fn Beat.is_out_of_snow(self) -> Bool { @turns == tower.turns_of_snow(@tower.balls.size) }
+pub fn Beat.is_out_of_snow(self) -> Bool { @turns == tower.turns_of_snow(@tower.balls.size) }
 
 fn Beat.next_place(self, act: Act) -> Place {
   match act {

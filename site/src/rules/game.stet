@@ -9,7 +9,7 @@ const lookahead = 200
 // After an interruption, the first beat is given this long to be synthesized.
 const head_start = 120
 
-pub type Game { beats: List<Beat>, pub readonly judge: Judge, pub readonly prompt: Prompt }
+pub type Game { beats: List<Beat>, pub readonly judge: Judge, prompt: Prompt }
   claim @beats.size > 0
 
 pub fn Game.new() -> Game { Game { beats: [Beat()], judge: Judge(), prompt: :start } }
@@ -20,6 +20,9 @@ pub fn Game.beat_at(self, heard: Int) -> Beat {
 }
 
 pub fn Game.last_planned(self) -> read Beat { @beats[@beats.size - 1] }
+
+// Whether a ball has been asked for, even if its count can't be heard yet.
+pub fn Game.is_starting(self) -> Bool { @prompt == :start or @last_planned().act is :count(_) }
 
 // Moves the game on, and returns the next beat if it's time to send it. The ear has reached
 // `heard`, and it's too late to send a sound for any time before `made`.

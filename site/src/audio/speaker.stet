@@ -1,0 +1,86 @@
+// Plays cues through Web Audio. It's a port, so that a test can listen in and keep its own time.
+import browser
+import ../rules/ear { Reading }
+import ./score { Cue }
+import ./synth
+import ./wave
+
+pub port Speaker {
+  // A browser only allows sound once there's been a press, so each press calls this.
+  wake()
+  read_clock() -> Reading
+  play(cues: List<Cue>)
+  set_volume(volume: F64)
+}
+
+data Output { context: AudioContext, volume: GainNode }
+
+var output: Output? = none
+
+pub data WebAudio {}
+
+pub WebAudio is Speaker {
+  fn wake(self) {
+    if speaker.output is none and window.supports("AudioContext") { speaker.output = open() }
+    if speaker.output is some(output) and output.context.state != :running { resume(output.context) }
+  }
+
+  fn read_clock(self) -> Reading {
+    page_time = window.performance.now().to_int_clamped()
+
+    // With no Web Audio, the game can still be played by eye.
+    context = speaker.output?.context else return Reading { page_time, made: page_time, delay: 0 }
+    device = if context.supports("outputLatency") { context.output_latency } else { 0.0 }
+    Reading { page_time, made: ms(context.current_time), delay: ms(context.base_latency + device) }
+  }
+
+  fn play(self, cues: List<Cue>) {
+    if speaker.output is some(output) {
+      for cue in cues { schedule(output, cue) }
+    }
+  }
+
+  fn set_volume(self, volume: F64) {
+    if speaker.output is some(output) {
+      output.volume.gain.set_target_at_time(volume, output.context.current_time, 0.03)
+    }
+  }
+}
+
+fn ms(seconds: F64) -> Int { (seconds * 1000.0).to_int_clamped() }
+
+// If the browser refuses, the next press asks again.
+action resume(context: AudioContext) {
+  overlap if running
+
+  await context.resume() catch _ {}
+}
+
+fn open() -> Output {
+  context = AudioContext(latency_hint: :interactive)
+  volume = GainNode(context)
+  volume.connect(context.destination)
+  volume.connect(echo(context)).connect(GainNode(context, gain: 0.25)).connect(context.destination)
+  Output { context, volume }
+}
+
+// A convolver insists on its context's sample rate. That only makes the echo a little shorter.
+fn echo(context: AudioContext) -> ConvolverNode {
+  ears = [synth.echo(0), synth.echo(1)]
+  response = context.create_buffer(2, ears[0].size, context.sample_rate)
+  for channel, samples in ears { response.copy_to_channel(samples, channel) }
+
+  ConvolverNode(context, buffer: response)
+}
+
+fn schedule(target: Output, cue: Cue) {
+  context = target.context
+  samples = synth.render(cue.sound)
+  buffer = context.create_buffer(1, samples.size, wave.sample_rate)
+  buffer.copy_to_channel(samples, 0)
+  source = AudioBufferSourceNode(context, buffer: buffer)
+  source.connect(GainNode(context, gain: cue.gain))
+    .connect(StereoPannerNode(context, pan: cue.pan))
+    .connect(target.volume)
+  source.start(F64(cue.at) / 1000.0)
+}

@@ -1,0 +1,79 @@
+// A speaker for the page tests, and a player with its eyes shut, who knows only what that plays.
+import test_tabs { BrowserTab, open_tab, role, wait }
+import ./audio/score { Cue }
+import ./audio/speaker { Speaker }
+import ./rules/ear { Reading }
+
+// The speaker's clock is this far ahead of the page's, so that mixing them up fails a test.
+const clock_gap = 5000
+
+pub data FakeSpeaker { delay: Int = 30, opened: Moment }
+
+pub fn FakeSpeaker.new(delay: Int = 30) -> FakeSpeaker { FakeSpeaker { delay, opened: Clock.now() } }
+
+pub FakeSpeaker is Speaker {
+  fn wake(self) {}
+
+  fn read_clock(self) -> Reading {
+    page_time = (Clock.now() - @opened).ms()
+    Reading { page_time, made: page_time + clock_gap, delay: @delay }
+  }
+
+  fn play(self, _cues: List<Cue>) {}
+
+  fn set_volume(self, _volume: F64) {}
+}
+
+pub fn played() -> List<Cue> { Speaker.play.calls.flat_map(call => call.args.cues) }
+
+// `delay` is how long a sound takes to reach this player.
+pub data Player { tab: BrowserTab, opened: Moment, delay: Int }
+
+pub fn Player.new(delay: Int = 30) -> Player {
+  opened = Clock.now()
+  tab = open_tab("/")
+  tab.set_frame_rate(5)
+  Player { tab, opened, delay }
+}
+
+pub fn Player.caption(self) -> Text { @tab.texts(role(:status)).join("") }
+
+fn Player.heard(self) -> Int { (Clock.now() - @opened).ms() + clock_gap - @delay }
+
+// Waits until `offset` after the next crunch is heard.
+pub fn Player.await_crunch(self, offset: Int = 0) {
+  since = @heard() + 250
+  for _ in 0..200 {
+    if played().last_where(cue => cue.sound is :crunch(_)) is some(cue) and cue.at > since {
+      return wait(Duration.from_ms(cue.at + offset - @heard()))
+    }
+
+    wait(40ms)
+  }
+
+  panic("no crunch came")
+}
+
+pub fn Player.keep_beat(self, turns: Int, offset: Int = 0) {
+  for _ in 0..turns {
+    @await_crunch(offset)
+    @tab.press("space")
+  }
+}
+
+pub fn Player.await_caption(self, start: Str) {
+  for _ in 0..150 {
+    if @caption().starts_with(start) { break }
+    wait(200ms)
+  }
+
+  expect @caption().starts_with(start)
+}
+
+// Starts a ball, keeps its beat for so many turns, and waits until the neighbor has answered.
+pub fn Player.roll(self, hits: Int) {
+  @tab.press("space")
+  @keep_beat(hits)
+  @await_caption("His made")
+  wait(2400ms)
+}

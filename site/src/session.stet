@@ -1,0 +1,79 @@
+// The page's state. It keeps the game in step with the speaker, and passes presses on to it.
+import tab
+import ./audio/score
+import ./audio/speaker { Speaker }
+import ./rules/ear { Ear }
+import ./rules/game { Game }
+
+pub type Mode = title | playing | paused
+
+pub var mode = Mode.title
+var progress = Game()
+var listener = Ear()
+
+// The time that was reaching the ear at the latest frame.
+pub var now = -1000
+
+pub live beat = @progress.beat_at(@now)
+pub live latest_ruling = @progress.judge.latest
+pub live is_starting = @progress.is_starting()
+
+pub fn start_over() {
+  @progress = Game()
+  resume()
+}
+
+pub fn resume() {
+  Speaker.wake()
+  Speaker.set_volume(1.0)
+  @mode = :playing
+}
+
+pub fn pause() {
+  if @mode != :playing { return }
+  Speaker.set_volume(0.0)
+  @progress.interrupt()
+  @mode = :paused
+}
+
+// A press is timed by its event's stamp, since a busy page may handle it much later.
+pub fn press(time_stamp: F64) {
+  if @mode == :title { return resume() }
+  if @mode != :playing { return }
+  Speaker.wake()
+  heard = @listener.heard_at(time_stamp.to_int_clamped())
+  soonest = Speaker.read_clock().made
+  if @progress.press(heard) is some(ruling) and ruling.verdict == :hit {
+    if score.reward(@progress.beat_at(ruling.crunch_at), soonest) is some(cue) { Speaker.play([cue]) }
+  } else if @progress.beat_at(heard).act == :roll {
+    Speaker.play([score.fumble(soonest)])
+  }
+}
+
+// This goes by a timer and not by frames, so that slow drawing can't upset the beat.
+task conduct {
+  run while @mode == :playing
+
+  loop {
+    reading = Speaker.read_clock()
+    @listener.follow(reading)
+    heard = @listener.heard_at(reading.page_time)
+    if @progress.advance(heard, reading.made) is some(planned) { Speaker.play(score.cues(planned)) }
+    await sleep(40ms)
+  }
+}
+
+task animate {
+  run while @mode == :playing
+
+  loop {
+    frame_time = await Window.next_frame()
+    @now = @listener.heard_at(frame_time.to_int_clamped())
+  }
+}
+
+task pause_when_hidden {
+  run while not tab.visible
+
+  pause()
+}

@@ -1,0 +1,23 @@
+// What the page says at each point of the game.
+import ./rules/beat { Beat }
+import ./rules/tower
+
+pub fn caption(current: Beat, is_starting: Bool) -> Text {
+  match current.act {
+    :wait if is_starting => "Scooping up some snow…"
+    :wait if current.tower.balls.size == tower.levels - 1 => "Press when you’re ready to roll the head."
+    :wait => "Press when you’re ready for the next ball."
+    :count(_) => "Four pats, and then press on every crunch."
+    :roll if current.is_tapped => "He’s tapping your beat on the fence. Press with the knocks."
+    :roll => "Press on every crunch, and slow down with it."
+    :lift if current.is_out_of_snow() => "That’s all the snow there was. Up it goes."
+    :lift => "The beat got away, but it’s a good ball. Up it goes."
+    :show(1 | 2) => "Yours made {newest_turns(current, :you)} turns, and it hums."
+    :show(_) => "His made {newest_turns(current, :neighbor)}. Of course it did."
+    :lullaby => "It was a duet all along."
+  }
+}
+
+fn newest_turns(current: Beat, side: tower.Side) -> Int {
+  side.turns(current.tower.balls[current.tower.balls.size - 1])
+}
