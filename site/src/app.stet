@@ -1,13 +1,21 @@
 // A rhythm game in which two rival snowmen turn out to be halves of one lullaby.
 import ./audio/speaker { Speaker, WebAudio }
+import ./picture/stage { Stage }
 import ./session
 import ./words
 
 with Speaker = WebAudio {}
 
 view Page() {
-  <main on.keydown={hear_key(event)}>
-    <p role="status">{words.caption(session.beat, session.is_starting)}</p>
+  // The afternoon wears on with each ball.
+  live hour = session.beat.tower.balls.size
+
+  <main class="light hour-{@hour}" tabindex="-1" on.keydown={hear_key(event)}>
+    <div class="playfield" on.pointerdown={hear_pointer(event)}>
+      <Stage/>
+      <footer><Caption/></footer>
+    </div>
+    if session.mode == :title { <Title/> }
   </main>
 }
 
@@ -15,4 +23,30 @@ fn hear_key(event: KeyEvent) {
   if event.key != " " { return }
   event.prevent_default()
   if not event.repeat { session.press(event.time_stamp) }
+}
+
+// A finger can't start the game until it's lifted, since a browser allows no sound before then.
+fn hear_pointer(event: PointerEvent) {
+  if event.button == 0 and session.mode == :playing { session.press(event.time_stamp) }
+}
+
+view Title() {
+  <section class="title">
+    <h1>"Snow Over the Fence"</h1>
+    <p>
+      "Press " <kbd>"Space"</kbd> " or tap each time your snowball comes round with a crunch. "
+      "It slows as it grows, so slow down with it."
+    </p>
+    <button class="primary" on.click={session.resume()}>"Start rolling"</button>
+  </section>
+}
+
+view Caption() {
+  <p class="caption" role="status">
+    if session.mode == :title {
+      "Turn your sound on. You can play this with your eyes shut."
+    } else {
+      {words.caption(session.beat, session.is_starting)}
+    }
+  </p>
 }

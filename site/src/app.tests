@@ -1,4 +1,4 @@
-import test_tabs { wait }
+import test_tabs { css, wait }
 import ./audio/speaker { Speaker }
 import ./player { FakeSpeaker, Player, played }
 
@@ -60,4 +60,16 @@ test "a held key presses only once" with Speaker = FakeSpeaker() {
 
   you.await_caption("The beat got away")
   you.await_caption("Yours made 5 turns")
+}
+
+test "the game can be started and played with the pointer alone" with Speaker = FakeSpeaker() {
+  you = Player()
+  you.tab.click("Start rolling")
+  expect not you.tab.is_visible("Start rolling")
+  for _ in 0..3 {
+    you.await_crunch()
+    you.tab.click(css(".playfield"))
+  }
+
+  expect played().count(cue => cue.sound is :chime(_)) == 3
 }

@@ -9,7 +9,9 @@ const clock_gap = 5000
 
 pub data FakeSpeaker { delay: Int = 30, opened: Moment }
 
-pub fn FakeSpeaker.new(delay: Int = 30) -> FakeSpeaker { FakeSpeaker { delay, opened: Clock.now() } }
+pub fn FakeSpeaker.new(delay: Int = 30) -> FakeSpeaker {
+  FakeSpeaker { delay, opened: Clock.now() }
+}
 
 pub FakeSpeaker is Speaker {
   fn wake(self) {}

@@ -44,7 +44,9 @@ pub fn press(time_stamp: F64) {
   heard = @listener.heard_at(time_stamp.to_int_clamped())
   soonest = Speaker.read_clock().made
   if @progress.press(heard) is some(ruling) and ruling.verdict == :hit {
-    if score.reward(@progress.beat_at(ruling.crunch_at), soonest) is some(cue) { Speaker.play([cue]) }
+    if score.reward(@progress.beat_at(ruling.crunch_at), soonest) is some(cue) {
+      Speaker.play([cue])
+    }
   } else if @progress.beat_at(heard).act == :roll {
     Speaker.play([score.fumble(soonest)])
   }

@@ -5,7 +5,8 @@ import ./rules/tower
 pub fn caption(current: Beat, is_starting: Bool) -> Text {
   match current.act {
     :wait if is_starting => "Scooping up some snow…"
-    :wait if current.tower.balls.size == tower.levels - 1 => "Press when you’re ready to roll the head."
+    :wait if current.tower.balls.size == tower.levels - 1 =>
+      "Press when you’re ready to roll the head."
     :wait => "Press when you’re ready for the next ball."
     :count(_) => "Four pats, and then press on every crunch."
     :roll if current.is_tapped => "He’s tapping your beat on the fence. Press with the knocks."

@@ -22,7 +22,9 @@ pub data WebAudio {}
 pub WebAudio is Speaker {
   fn wake(self) {
     if speaker.output is none and window.supports("AudioContext") { speaker.output = open() }
-    if speaker.output is some(output) and output.context.state != :running { resume(output.context) }
+    if speaker.output is some(output) and output.context.state != :running {
+      resume(output.context)
+    }
   }
 
   fn read_clock(self) -> Reading {
@@ -79,7 +81,8 @@ fn schedule(target: Output, cue: Cue) {
   buffer = context.create_buffer(1, samples.size, wave.sample_rate)
   buffer.copy_to_channel(samples, 0)
   source = AudioBufferSourceNode(context, buffer: buffer)
-  source.connect(GainNode(context, gain: cue.gain))
+  source
+    .connect(GainNode(context, gain: cue.gain))
     .connect(StereoPannerNode(context, pan: cue.pan))
     .connect(target.volume)
   source.start(F64(cue.at) / 1000.0)

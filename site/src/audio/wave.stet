@@ -46,13 +46,17 @@ pub fn Tone.new(strength: fn(F64) -> F64) -> Tone {
   for harmonic in 1..=harmonics {
     size = strength(F64(harmonic))
     if size < 0.002 { continue }
-    for i in 0..=cycle_size { cycle[i] += size * (tau * F64(harmonic * i) / F64(cycle_size)).sin() }
+    for i in 0..=cycle_size {
+      cycle[i] += size * (tau * F64(harmonic * i) / F64(cycle_size)).sin()
+    }
   }
 
   Tone { cycle }
 }
 
-pub fn Tone.sine() -> Tone { Tone(harmonic => if harmonic == 1.0 { 1.0 } else { 0.0 }) }
+pub fn Tone.sine() -> Tone {
+  Tone(harmonic => if harmonic == 1.0 { 1.0 } else { 0.0 })
+}
 
 pub fn Tone.next(edit self, hertz: F64) -> F64 {
   position = @phase * F64(cycle_size)

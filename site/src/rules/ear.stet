@@ -18,6 +18,7 @@ pub fn Ear.heard_at(self, page_time: Int) -> Int { page_time + @lead }
 pub fn Ear.follow(edit self, reading: Reading) {
   spec coming_out = reading.made - reading.delay
   spec old_error = (old @heard_at(reading.page_time) - coming_out).abs()
+
   // The estimate is never more than 40 ms from a reading, and each reading draws it closer.
   claim (@heard_at(reading.page_time) - coming_out).abs() <= min(40, max(old_error - 1, 0))
 

@@ -1,0 +1,22 @@
+// The whole picture, in layers, so that the browser repaints only the one that moves.
+import ./layout
+import ./scenery { Scenery, Snowfall }
+
+var window_size = Window.size()
+live yard = layout.yard_width(@window_size.0, @window_size.1)
+
+task follow_window {
+  loop {
+    await Window.wait_for(["resize"])
+    @window_size = Window.size()
+  }
+}
+
+pub view Stage() {
+  live frame = "{-@yard} {layout.top} {2.0 * @yard} {layout.bottom - layout.top}"
+
+  <div class="stage">
+    <svg viewBox={@frame} preserveAspectRatio="xMidYMax meet" aria-hidden="true"><Scenery/></svg>
+    <Snowfall/>
+  </div>
+}
