@@ -1,5 +1,6 @@
 @import "stet/look";
 @import "./styles/scenery.css";
+@import "./styles/figures.css";
 
 @palette { color: #c4453c; gray: warm }
 

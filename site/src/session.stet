@@ -15,6 +15,7 @@ var listener = Ear()
 pub var now = -1000
 
 pub live beat = @progress.beat_at(@now)
+pub live choir = @progress.recent_beats().flat_map(recent => score.choir(recent))
 pub live latest_ruling = @progress.judge.latest
 pub live is_starting = @progress.is_starting()
 

@@ -1,6 +1,6 @@
 // What the page says at each point of the game.
 import ./rules/beat { Beat }
-import ./rules/tower
+import ./rules/tower { Side }
 
 pub fn caption(current: Beat, is_starting: Bool) -> Text {
   match current.act {
@@ -13,12 +13,19 @@ pub fn caption(current: Beat, is_starting: Bool) -> Text {
     :roll => "Press on every crunch, and slow down with it."
     :lift if current.is_out_of_snow() => "That’s all the snow there was. Up it goes."
     :lift => "The beat got away, but it’s a good ball. Up it goes."
-    :show(1 | 2) => "Yours made {newest_turns(current, :you)} turns, and it hums."
-    :show(_) => "His made {newest_turns(current, :neighbor)}. Of course it did."
+    :show(1 | 2) => "Yours made {current.tower.newest()} turns, and it hums."
+    :show(_) => "His made {Side.neighbor.turns(current.tower.newest())}. Of course it did."
     :lullaby => "It was a duet all along."
   }
 }
 
-fn newest_turns(current: Beat, side: tower.Side) -> Int {
-  side.turns(current.tower.balls[current.tower.balls.size - 1])
+// What a screen reader says of a snowman.
+pub fn snowman(current: Beat, side: Side) -> Text {
+  whose = if side == :you { "Your" } else { "The neighbor’s" }
+  turns = current.tower.balls[..current.balls_on(side)].map(yours => "{side.turns(yours)}")
+  if turns.is_empty() {
+    "{whose} yard, with no snowman yet"
+  } else {
+    "{whose} snowman, of {turns.join(", ")} turns"
+  }
 }

@@ -14,7 +14,9 @@ const chime_leeway = 140
 // `pan` runs from -1, in your yard on the left, to 1 in the neighbor's.
 pub data Cue { at: Int, sound: Sound, gain: F64, pan: F64 }
 
-pub fn cues(current: Beat) -> List<Cue> { yard_work(current) + choir(current) }
+pub fn cues(current: Beat) -> List<Cue> {
+  yard_work(current) + choir(current).flat_map(sung => voice(current, sung))
+}
 
 fn tick_time(current: Beat, tick: Int) -> Int {
   current.at + current.length * tick / ticks_per_beat
@@ -47,31 +49,30 @@ fn huff(current: Beat) -> Cue {
   neighbors(tick_time(current, huff_tick), :huff(pitches[pitches.size - 1] - 12), 0.13)
 }
 
-fn choir(current: Beat) -> List<Cue> {
-  var voices = List<Cue>()
+// A note, with the pair of balls that it comes from and its time. The picture shows these too.
+pub data Sung { pair: Pair, note: Note, at: Int, length: Int }
+
+pub fn choir(current: Beat) -> List<Sung> {
+  var all = List<Sung>()
   for pair in current.tower.pairs() {
     for note in phrase.notes(pair, current.place) {
-      if pair.level < current.balls_on(note.side) { voices.extend(sing(current, pair, note)) }
+      if pair.level >= current.balls_on(note.side) { continue }
+      at = tick_time(current, note.tick)
+      all.push(Sung { pair, note, at, length: tick_time(current, note.tick + note.ticks) - at })
     }
   }
 
-  voices
+  all
 }
 
-fn sing(current: Beat, pair: Pair, note: Note) -> List<Cue> {
-  at = tick_time(current, note.tick)
-  length = tick_time(current, note.tick + note.ticks) - at
+fn voice(current: Beat, sung: Sung) -> List<Cue> {
+  Sung { pair, note, at, length } = sung
   pan = if note.side == :you { -distance(current) } else { distance(current) }
-  hum = Cue {
-    at,
-    sound: :hum(note.side, note.pitch, length),
-    gain: loudness(current, pair, note),
-    pan,
-  }
+  gain = loudness(current, pair, note)
+  hum = Cue { at, sound: :hum(note.side, note.pitch, length), gain, pan }
 
   // The heads take over the music box that your presses have been playing.
-  if pair.level < tower.levels - 1 { return [hum] }
-  [hum, Cue { at, sound: :chime(note.pitch), gain: 0.1, pan }]
+  if pair.is_heads() { [hum, Cue { at, sound: :chime(note.pitch), gain: 0.1, pan }] } else { [hum] }
 }
 
 // The two voices start far apart, and draw together as the snowmen climb.

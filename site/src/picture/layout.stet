@@ -1,8 +1,13 @@
 // Where things are in the picture.
-import ../rules/tower { Side }
+import ../rules/pace { Turns }
+import ../rules/tower { Level, Side, Tower }
 
 pub const top = -630.0
 pub const bottom = 135.0
+
+// The balls are rolled along this line, in front of the snowmen.
+pub const lane_y = 88.0
+pub const snowman_x = 122.0
 
 // Each ball sinks a little into the one below.
 const settling = 0.9
@@ -20,3 +25,19 @@ pub fn outward(side: Side) -> F64 {
 pub fn yard_width(window_width: Int, window_height: Int) -> F64 {
   (420.0 * F64(window_width) / F64(max(window_height, 1))).clamp(330.0, 700.0)
 }
+
+// `spin` counts turns, and is a whole number as the ball comes round.
+pub data Ball { x: F64, y: F64, radius: F64, spin: F64 = 0.0 }
+
+pub fn radius_of(side: Side, turns: Turns) -> F64 { F64(side.diameter(turns)) / 2.0 }
+
+// A ball in its place on a snowman.
+pub fn seat(built: Tower, side: Side, level: Level) -> Ball {
+  radius = radius_of(side, built.balls[level])
+  Ball { x: outward(side) * snowman_x, y: y_of(built.height(side, level + 1)) + radius, radius }
+}
+
+pub fn between(from: F64, to: F64, share: F64) -> F64 { from + (to - from) * share }
+
+// Starts and ends gently, as `share` goes from 0 to 1.
+pub fn ease(share: F64) -> F64 { share * share * (3.0 - 2.0 * share) }

@@ -1,6 +1,12 @@
 // The whole picture, in layers, so that the browser repaints only the one that moves.
+import ../rules/tower { Side }
+import ../session
 import ./layout
+import ./motion { Instant }
+import ./notes { DriftingNotes }
 import ./scenery { Scenery, Snowfall }
+import ./snowball { Lane }
+import ./snowman { Snowman }
 
 var window_size = Window.size()
 live yard = layout.yard_width(@window_size.0, @window_size.1)
@@ -17,6 +23,15 @@ pub view Stage() {
 
   <div class="stage">
     <svg viewBox={@frame} preserveAspectRatio="xMidYMax meet" aria-hidden="true"><Scenery/></svg>
+    <svg viewBox={@frame} preserveAspectRatio="xMidYMax meet"><Action/></svg>
     <Snowfall/>
   </div>
+}
+
+view Action() {
+  live instant = Instant(session.beat, session.now, @yard)
+
+  for side in Side.all { <Snowman side={side}/> }
+  <DriftingNotes/>
+  for side in Side.all { <Lane side={side} instant={@instant}/> }
 }

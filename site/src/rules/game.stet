@@ -9,6 +9,9 @@ const lookahead = 200
 // After an interruption, the first beat is given this long to be synthesized.
 const head_start = 120
 
+// A beat is kept this long after it ends, while its notes drift away in the picture.
+const memory = 2000
+
 pub type Game { beats: List<Beat>, pub readonly judge: Judge, prompt: Prompt }
   claim @beats.size > 0
 
@@ -18,6 +21,8 @@ pub fn Game.new() -> Game { Game { beats: [Beat()], judge: Judge(), prompt: :sta
 pub fn Game.beat_at(self, heard: Int) -> Beat {
   @beats.last_where(planned => planned.at <= heard) else @beats[0]
 }
+
+pub fn Game.recent_beats(self) -> [Beat] { @beats }
 
 pub fn Game.last_planned(self) -> read Beat { @beats[@beats.size - 1] }
 
@@ -33,7 +38,7 @@ pub fn Game.advance(edit self, heard: Int, made: Int) -> Beat? {
   has_stalled = @last_planned().ends_at() < made
   if has_stalled { @interrupt() }
   @judge.pass_time(heard)
-  if @beats.size > 1 and @beats[1].at <= heard { @beats.remove(0) }
+  if @beats.size > 1 and @beats[1].at <= heard - memory { @beats.remove(0) }
   if @last_planned().ends_at() > made + lookahead { return none }
 
   var next = @last_planned().next(@prompt, @judge.form)

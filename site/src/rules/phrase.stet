@@ -35,7 +35,7 @@ table figure(level: Level, step: Int) -> Rungs {
 
 // The heads have the tune. The balls under them join in, in harmony, if they're past the gutters.
 fn follows_tune(pair: Pair) -> Bool {
-  pair.level == 4 or (pair.level == 3 and pair.is_past_gutters)
+  pair.is_heads() or (pair.level == 3 and pair.is_past_gutters)
 }
 
 fn note_count(pair: Pair, place: Place) -> Size {
@@ -46,7 +46,7 @@ fn note_count(pair: Pair, place: Place) -> Size {
 fn tune_pitch(pair: Pair, place: Place, index: Size) -> Int {
   strain = tune.at(place)
   melody = strain.pitches[index]
-  sung = if pair.level == 4 { melody } else { strain.chord.note_under(melody) }
+  sung = if pair.is_heads() { melody } else { strain.chord.note_under(melody) }
   if pair.turns >= turns_for_low_tune { sung } else { sung + octave }
 }
 

@@ -28,6 +28,8 @@ pub proof fn neighbor_is_slightly_better(yours: Turns) {
 // One of your balls, together with the neighbor's answer to it.
 pub data Pair { level: Level, turns: Turns, is_past_gutters: Bool }
 
+pub fn Pair.is_heads(self) -> Bool { @level == levels - 1 }
+
 // The turns that each of your finished balls made, from the ground up.
 pub type Tower { pub readonly balls: List<Turns> }
   claim @balls.size <= levels
@@ -36,6 +38,8 @@ pub type Tower { pub readonly balls: List<Turns> }
 pub fn Tower.new() -> Tower { Tower { balls: [] } }
 
 pub fn Tower.is_finished(self) -> Bool { @balls.size == levels }
+
+pub fn Tower.newest(self) -> Turns { @balls[@balls.size - 1] }
 
 pub fn Tower.topped_with(self, turns: Turns) -> Tower {
   require not @is_finished() and turns >= fewest_turns

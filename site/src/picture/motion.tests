@@ -1,0 +1,34 @@
+import ../rules/samples { beats_of }
+
+const balls = [32, 7, 24, 5, 11]
+
+// The latest ball, whether it's loose or has just landed.
+fn ball_at(current: Beat, now: Int, side: Side) -> Ball? {
+  if Instant(current, now, 600.0).loose_ball(side) is some(ball) { return ball }
+  if current.act is not :show(_) { return none }
+  layout.seat(current.tower, side, current.balls_on(side) - 1)
+}
+
+test "your ball comes round at each crunch, and the neighbor's at each huff" {
+  for current in beats_of(balls) {
+    for cue in score.cues(current) {
+      instant = Instant(current, cue.at, 600.0)
+      if cue.sound is :crunch(turns) { expect instant.spin(:you) == F64(turns) }
+      if cue.sound is :huff(_) {
+        expect instant.spin(:neighbor).is_near(instant.spin(:neighbor).round(), 0.01)
+      }
+    }
+  }
+}
+
+test "a ball never jumps, from its first turn to its place on the snowman" {
+  side = each(Side.you, Side.neighbor)
+  beats = beats_of(balls)
+  for i, current in beats {
+    if current.act is not :roll | :lift | :show(_) { continue }
+    before = ball_at(beats[i - 1], current.at, side) else panic("the ball came from nowhere")
+    after = ball_at(current, current.at, side) else panic("the ball has vanished")
+    expect (after.x - before.x).hypot(after.y - before.y) < 2.0
+    expect (after.radius - before.radius).abs() < 1.0
+  }
+}

@@ -1,0 +1,66 @@
+// A ball of snow, and the lane that it's rolled along.
+import ../rules/judge { Ruling }
+import ../rules/tower { Side }
+import ../session
+import ./layout { Ball, lane_y, outward }
+import ./motion { Instant }
+import ./paper { Cut }
+
+// A ball and all that's on it are drawn at this radius, and then scaled.
+pub const drawn_radius = 50.0
+
+const verdict_lasts = 650.0
+
+pub view Snow(seed: Int) {
+  <Cut color="snow-edge" outline={paper.disc(drawn_radius, seed)}/>
+  <path class="white" d={paper.disc(45.0, seed + 9)} transform="translate(-2 -3)"/>
+}
+
+pub view Lane(side: Side, instant: Instant) {
+  ball = instant.loose_ball(side) else return
+
+  <g class="lane {side.name}">
+    if instant.beat.act == :roll or (side == :neighbor and instant.beat.act is :lift | :show(1)) {
+      <path
+        class="track"
+        d="M{outward(side) * motion.lane_start(instant.yard)} {lane_y}L{ball.x} {lane_y - 7.0}q{-outward(side) * 40.0} 8 0 16Z"
+      />
+      <text class="turns" x={ball.x} y={lane_y + 35.0}>{instant.spin(side).to_int_clamped()}</text>
+    }
+    <g transform="translate({ball.x} {ball.y}) scale({ball.radius / drawn_radius})">
+      <Snow seed={1}/>
+      <g transform="rotate({-360.0 * outward(side) * ball.spin})"><Pickings/></g>
+    </g>
+    if side == :you and instant.beat.act == :roll and session.latest_ruling is some(ruling) {
+      <Verdict ruling={ruling} ball={ball}/>
+    }
+  </g>
+}
+
+// What the ball has picked up. The leaf meets the ground at each crunch.
+view Pickings() {
+  <path class="swirl" d="M2 -2c8 -6 14 6 5 12-14 8-28 -6-20 -20 10 -16 38 -12 42 8"/>
+  <path class="wool" d="M0 53Q-19 36 0 17 19 36 0 53Z"/>
+  <path class="vein" d="M0 46V22"/>
+}
+
+view Verdict(ruling: Ruling, ball: Ball) {
+  live age = max(0.0, F64(session.now - ruling.crunch_at) / verdict_lasts)
+
+  if @age >= 1.0 { return }
+  if ruling.verdict == :hit {
+    <g class="sparkle" opacity={1.0 - @age * @age} transform="translate({ball.x} {ball.y})">
+      for i in -2..=2 {
+        <path
+          class="gold"
+          d={paper.star(8.0)}
+          transform="rotate({i * 32 + 30}) translate(0 {-ball.radius - 8.0 - 30.0 * @age.sqrt()})"
+        />
+      }
+    </g>
+  } else {
+    <text class="verdict" x={ball.x + 22.0} y={ball.y - ball.radius - 14.0 - 12.0 * @age}>
+      {ruling.verdict.name}
+    </text>
+  }
+}

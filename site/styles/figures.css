@@ -1,0 +1,24 @@
+.you { --wool: var(--yours); --stripe: #fff1d6 }
+.neighbor { --wool: var(--his); --stripe: var(--gold) }
+
+.wool { fill: var(--wool) }
+.snow-edge { fill: #e3eaf7; stroke: #23204a22; stroke-width: 1 }
+.coal { fill: #2a2740 }
+.tier path.coal { stroke: #8f9fd0; stroke-width: 1.5 }
+.carrot { fill: #ee8434 }
+.cheek { fill: #ee7f7a; opacity: 0.45 }
+.track { fill: #23204a; opacity: 0.12 }
+.quaver { stroke: #fffdf8; stroke-width: 3; stroke-linejoin: round; paint-order: stroke }
+
+.pen, .twig, .swirl, .vein { fill: none; stroke-linecap: round; stroke-linejoin: round }
+.pen { stroke: #2a2740; stroke-width: 3 }
+.twig { stroke: #8a5f45; stroke-width: 5 }
+.swirl { stroke: #d3def0; stroke-width: 4 }
+.vein { stroke: var(--stripe); stroke-width: 2 }
+
+.scarf { fill: none; stroke: var(--wool); stroke-width: 17 }
+.scarf.stripes { stroke: var(--stripe); stroke-dasharray: 6 14; stroke-dashoffset: -8 }
+
+.lane text { fill: var(--ink); font-size: 24px; text-anchor: middle }
+.lane .turns { font-weight: bold; font-variant-numeric: lining-nums }
+.lane .verdict { font-style: italic; stroke: var(--card-paper); stroke-width: 5; stroke-linejoin: round; paint-order: stroke }
