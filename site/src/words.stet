@@ -29,3 +29,30 @@ pub fn snowman(current: Beat, side: Side) -> Text {
     "{whose} snowman, of {turns.join(", ")} turns"
   }
 }
+
+// What the neighbor is saying, if anything.
+pub fn remark(current: Beat) -> Str? {
+  built = current.tower.balls.size
+  match current.act {
+    _ if current.is_tapped => grumbles[built]
+    :show(3 | 4) => boasts[built - 1]
+    :wait => if built == 0 { "Hush. The baby won’t sleep." } else { boasts[built - 1] }
+    else => none
+  }
+}
+
+const grumbles: [Str; 5] = [
+  "No, no. Like this.",
+  "Slower. Listen.",
+  "Oh, for pity’s sake.",
+  "With me. Come on.",
+  "Steady. You’ll get it.",
+]
+
+const boasts: [Str; 5] = [
+  "Hmph. Mine’s bigger.",
+  "Three buttons, you’ll notice.",
+  "Not bad. For your side.",
+  "Is yours copying mine?",
+  "Hang on. Listen.",
+]

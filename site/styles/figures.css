@@ -22,3 +22,23 @@
 .lane text { fill: var(--ink); font-size: 24px; text-anchor: middle }
 .lane .turns { font-weight: bold; font-variant-numeric: lining-nums }
 .lane .verdict { font-style: italic; stroke: var(--card-paper); stroke-width: 5; stroke-linejoin: round; paint-order: stroke }
+
+.you .coat { fill: #eaa83c }
+.you .sleeve { fill: #f5bd55 }
+.you .skin { fill: #c98d66 }
+.neighbor .coat { fill: #584a66 }
+.neighbor .sleeve { fill: #6d5d7c }
+.neighbor .skin { fill: #f1c3a4 }
+.hair { fill: #43302e }
+.whiskers { fill: #eceaea }
+.nose { fill: #e48a7c }
+.tweed { fill: #6b4f3a }
+.trousers { fill: #3f4a75 }
+.stripe { fill: var(--stripe) }
+.pen.fine { stroke-width: 2.2 }
+.steam { fill: none; stroke: #fffdf8; stroke-width: 2.5; stroke-linecap: round }
+.puppet .scarf { stroke-width: 10 }
+.puppet .stripes { stroke-dasharray: 4 8 }
+
+.note-paper { fill: var(--card-paper) }
+.bubble text { fill: var(--ink); font-size: 22px; font-style: italic; text-anchor: middle }

@@ -81,3 +81,6 @@ fn Instant.tossed(self, from: Ball, side: Side, onto: Tower) -> Ball {
     spin: from.spin + share,
   }
 }
+
+// Rocks from -1 to 1 and back, once in each bar.
+pub fn Instant.sway(self) -> F64 { (pi * (F64(@beat.place) + @phase)).sin() }

@@ -21,10 +21,7 @@ pub view Lane(side: Side, instant: Instant) {
 
   <g class="lane {side.name}">
     if instant.beat.act == :roll or (side == :neighbor and instant.beat.act is :lift | :show(1)) {
-      <path
-        class="track"
-        d="M{outward(side) * motion.lane_start(instant.yard)} {lane_y}L{ball.x} {lane_y - 7.0}q{-outward(side) * 40.0} 8 0 16Z"
-      />
+      <Track side={side} ball={ball} start={outward(side) * motion.lane_start(instant.yard)}/>
       <text class="turns" x={ball.x} y={lane_y + 35.0}>{instant.spin(side).to_int_clamped()}</text>
     }
     <g transform="translate({ball.x} {ball.y}) scale({ball.radius / drawn_radius})">
@@ -35,6 +32,14 @@ pub view Lane(side: Side, instant: Instant) {
       <Verdict ruling={ruling} ball={ball}/>
     }
   </g>
+}
+
+// The furrow widens as the ball does.
+view Track(side: Side, ball: Ball, start: F64) {
+  front = "q{-outward(side) * ball.radius * 1.5} 8 0 16"
+  back = "q{outward(side) * 24.0} -3 0 -6"
+
+  <path class="track" d="M{ball.x} {lane_y - 8.0}{front}L{start} {lane_y + 3.0}{back}Z"/>
 }
 
 // What the ball has picked up. The leaf meets the ground at each crunch.

@@ -4,6 +4,7 @@ import ../session
 import ./layout
 import ./motion { Instant }
 import ./notes { DriftingNotes }
+import ./people { Neighbor, You }
 import ./scenery { Scenery, Snowfall }
 import ./snowball { Lane }
 import ./snowman { Snowman }
@@ -34,4 +35,6 @@ view Action() {
   for side in Side.all { <Snowman side={side}/> }
   <DriftingNotes/>
   for side in Side.all { <Lane side={side} instant={@instant}/> }
+  <You instant={@instant}/>
+  <Neighbor instant={@instant}/>
 }

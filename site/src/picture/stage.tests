@@ -44,3 +44,17 @@ test "each ball is stacked at its size, and the neighbor's stands taller"
   expect heights(you, "you") == ["28.8", "87.6"]
   expect heights(you, "neighbor") == ["30.0", "91.5"]
 }
+
+fn is_at_the_fence(you: Player) -> Bool {
+  you.tab.attribute(css(".puppet.neighbor"), "transform")?.starts_with("translate(64 ") == true
+}
+
+test "the neighbor comes to the fence to help, and then goes back" with Speaker = FakeSpeaker() {
+  you = Player()
+  you.tab.press("space")
+  you.keep_beat(2, offset: 200)
+  you.keep_beat(3)
+  expect is_at_the_fence(you) and you.tab.texts(css(".bubble")) == ["No, no. Like this."]
+  you.keep_beat(3)
+  expect not is_at_the_fence(you) and you.tab.count(css(".bubble")) == 0
+}
