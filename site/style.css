@@ -1,6 +1,7 @@
 @import "stet/look";
 @import "./styles/scenery.css";
 @import "./styles/figures.css";
+@import "./styles/duet.css";
 
 @palette { color: #c4453c; gray: warm }
 

@@ -1,5 +1,6 @@
 // A rhythm game in which two rival snowmen turn out to be halves of one lullaby.
 import ./audio/speaker { Speaker, WebAudio }
+import ./duet { Duet }
 import ./picture/stage { Stage }
 import ./session
 import ./words
@@ -13,14 +14,18 @@ view Page() {
   <main class="light hour-{@hour}" tabindex="-1" on.keydown={hear_key(event)}>
     <div class="playfield" on.pointerdown={hear_pointer(event)}>
       <Stage/>
-      <footer><Caption/></footer>
+      <footer>
+        <Caption/>
+        if session.is_lullaby { <Duet/> }
+      </footer>
     </div>
     if session.mode == :title { <Title/> }
   </main>
 }
 
 fn hear_key(event: KeyEvent) {
-  if event.key != " " { return }
+  // Once there's nothing left to roll, Space goes back to pressing buttons.
+  if event.key != " " or session.is_lullaby { return }
   event.prevent_default()
   if not event.repeat { session.press(event.time_stamp) }
 }

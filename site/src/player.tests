@@ -23,7 +23,7 @@ pub FakeSpeaker is Speaker {
 
   fn play(self, _cues: List<Cue>) {}
 
-  fn set_volume(self, _volume: F64) {}
+  fn hush(self) {}
 }
 
 pub fn played() -> List<Cue> { Speaker.play.calls.flat_map(call => call.args.cues) }

@@ -4,6 +4,7 @@ import ./audio/score
 import ./audio/speaker { Speaker }
 import ./rules/ear { Ear }
 import ./rules/game { Game }
+import ./rules/tower { Side }
 
 pub type Mode = title | playing | paused
 
@@ -14,25 +15,32 @@ var listener = Ear()
 // The time that was reaching the ear at the latest frame.
 pub var now = -1000
 
+// Once the snowmen are built, either can be heard alone.
+pub var soloist: Side? = none
+
 pub live beat = @progress.beat_at(@now)
-pub live choir = @progress.recent_beats().flat_map(recent => score.choir(recent))
+pub live choir = @progress.recent_beats().flat_map(recent => score.choir(recent, @soloist))
 pub live latest_ruling = @progress.judge.latest
+pub live is_lullaby = @mode != :title and @beat.act == :lullaby
 pub live is_starting = @progress.is_starting()
+
+pub fn listen_to(side: Side?) { @soloist = side }
 
 pub fn start_over() {
   @progress = Game()
+  @soloist = none
+  Speaker.hush()
   resume()
 }
 
 pub fn resume() {
   Speaker.wake()
-  Speaker.set_volume(1.0)
   @mode = :playing
 }
 
 pub fn pause() {
   if @mode != :playing { return }
-  Speaker.set_volume(0.0)
+  Speaker.hush()
   @progress.interrupt()
   @mode = :paused
 }
@@ -61,7 +69,10 @@ task conduct {
     reading = Speaker.read_clock()
     @listener.follow(reading)
     heard = @listener.heard_at(reading.page_time)
-    if @progress.advance(heard, reading.made) is some(planned) { Speaker.play(score.cues(planned)) }
+    if @progress.advance(heard, reading.made) is some(planned) {
+      Speaker.play(score.cues(planned, soloist: @soloist))
+    }
+
     await sleep(40ms)
   }
 }

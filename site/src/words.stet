@@ -37,6 +37,8 @@ pub fn remark(current: Beat) -> Str? {
     _ if current.is_tapped => grumbles[built]
     :show(3 | 4) => boasts[built - 1]
     :wait => if built == 0 { "Hush. The baby won’t sleep." } else { boasts[built - 1] }
+    :lullaby if 8 <= current.place < 14 => "Well, I never. She’s asleep."
+    :lullaby if 24 <= current.place < 30 => "Same time tomorrow?"
     else => none
   }
 }

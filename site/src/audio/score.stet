@@ -14,8 +14,9 @@ const chime_leeway = 140
 // `pan` runs from -1, in your yard on the left, to 1 in the neighbor's.
 pub data Cue { at: Int, sound: Sound, gain: F64, pan: F64 }
 
-pub fn cues(current: Beat) -> List<Cue> {
-  yard_work(current) + choir(current).flat_map(sung => voice(current, sung))
+// With a `soloist`, the other snowman keeps quiet.
+pub fn cues(current: Beat, soloist: Side? = none) -> List<Cue> {
+  yard_work(current) + choir(current, soloist).flat_map(sung => voice(current, sung))
 }
 
 fn tick_time(current: Beat, tick: Int) -> Int {
@@ -52,11 +53,12 @@ fn huff(current: Beat) -> Cue {
 // A note, with the pair of balls that it comes from and its time. The picture shows these too.
 pub data Sung { pair: Pair, note: Note, at: Int, length: Int }
 
-pub fn choir(current: Beat) -> List<Sung> {
+pub fn choir(current: Beat, soloist: Side?) -> List<Sung> {
   var all = List<Sung>()
   for pair in current.tower.pairs() {
     for note in phrase.notes(pair, current.place) {
       if pair.level >= current.balls_on(note.side) { continue }
+      if soloist is some(side) and side != note.side { continue }
       at = tick_time(current, note.tick)
       all.push(Sung { pair, note, at, length: tick_time(current, note.tick + note.ticks) - at })
     }

@@ -10,10 +10,13 @@ pub port Speaker {
   wake()
   read_clock() -> Reading
   play(cues: List<Cue>)
-  set_volume(volume: F64)
+
+  // Fades out all that has been sent so far, even if it hasn't begun.
+  hush()
 }
 
-data Output { context: AudioContext, volume: GainNode }
+// Sounds go through `bus` and then `volume`. A hush fades the bus out and starts another.
+data Output { context: AudioContext, bus: GainNode, volume: GainNode }
 
 var output: Output? = none
 
@@ -42,9 +45,10 @@ pub WebAudio is Speaker {
     }
   }
 
-  fn set_volume(self, volume: F64) {
+  fn hush(self) {
     if speaker.output is some(output) {
-      output.volume.gain.set_target_at_time(volume, output.context.current_time, 0.03)
+      output.bus.gain.set_target_at_time(0.0, output.context.current_time, 0.04)
+      speaker.output = Output { ..output, bus: new_bus(output.volume) }
     }
   }
 }
@@ -63,7 +67,13 @@ fn open() -> Output {
   volume = GainNode(context)
   volume.connect(context.destination)
   volume.connect(echo(context)).connect(GainNode(context, gain: 0.25)).connect(context.destination)
-  Output { context, volume }
+  Output { context, bus: new_bus(volume), volume }
+}
+
+fn new_bus(volume: GainNode) -> GainNode {
+  bus = GainNode(volume.context)
+  bus.connect(volume)
+  bus
 }
 
 // A convolver insists on its context's sample rate. That only makes the echo a little shorter.
@@ -84,6 +94,6 @@ fn schedule(target: Output, cue: Cue) {
   source
     .connect(GainNode(context, gain: cue.gain))
     .connect(StereoPannerNode(context, pan: cue.pan))
-    .connect(target.volume)
+    .connect(target.bus)
   source.start(F64(cue.at) / 1000.0)
 }

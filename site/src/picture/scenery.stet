@@ -89,7 +89,7 @@ view Casement() {
   <Cut color="trim" outline="M-6 -6 78 -7 79 82 -7 82Z"/>
   <path class="glass" d="M0 0H72V76H0Z"/>
   <path class="curtain" d="M0 0H26Q22 34 0 52ZM72 0H46Q50 34 72 52Z"/>
-  <path class="trim" d="M34 0h4V76h-4ZM0 34H72v4H0Z"/>
+  <path class="trim" d="M34 0h4V24h-4ZM0 22H72v4H0Z"/>
   <Cut color="roof-snow" outline="M-12 84q2 -11 22 -9t40 0 34 9Z"/>
 }
 

@@ -28,6 +28,28 @@ pub view Snowman(side: Side) {
   </g>
 }
 
+// In the lullaby each scarf reaches out over the fence, where the two are knotted together.
+pub view KnottedScarves(sway: F64) {
+  knot_y = neck(:you).y + 46.0 + 5.0 * sway
+
+  <g class="knotted" role="img" aria-label="The two scarves, knotted over the fence">
+    for side in Side.all {
+      (from, out) = (neck(side), outward(side))
+      course = "M{from.x} {from.y}Q{from.x / 2.0} {knot_y + 4.0} 0 {knot_y}q{-out * 14.0} 20 {6.0 * sway - out * 18.0} {46.0 + 5.0 * out}"
+      <g class={side.name}>
+        <path class="scarf" d={course}/>
+        <path class="scarf stripes" d={course}/>
+      </g>
+    }
+    <g transform="translate(0 {knot_y + 1.0})"><Cut color="gold" outline={paper.disc(12.0, 7)}/></g>
+  </g>
+}
+
+fn neck(side: Side) -> layout.Ball {
+  head = layout.seat(session.beat.tower, side, tower.levels - 1)
+  layout.Ball { ..head, y: head.y + 0.85 * head.radius }
+}
+
 // A tier is drawn facing right, and mirrored for the neighbor.
 view Tier(side: Side, level: Level) {
   live ball = layout.seat(session.beat.tower, side, level)

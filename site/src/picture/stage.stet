@@ -1,13 +1,14 @@
 // The whole picture, in layers, so that the browser repaints only the one that moves.
 import ../rules/tower { Side }
 import ../session
+import ./baby { Baby }
 import ./layout
 import ./motion { Instant }
 import ./notes { DriftingNotes }
 import ./people { Neighbor, You }
 import ./scenery { Scenery, Snowfall }
 import ./snowball { Lane }
-import ./snowman { Snowman }
+import ./snowman { KnottedScarves, Snowman }
 
 var window_size = Window.size()
 live yard = layout.yard_width(@window_size.0, @window_size.1)
@@ -32,6 +33,8 @@ pub view Stage() {
 view Action() {
   live instant = Instant(session.beat, session.now, @yard)
 
+  <Baby/>
+  if session.beat.act == :lullaby { <KnottedScarves sway={@instant.sway()}/> }
   for side in Side.all { <Snowman side={side}/> }
   <DriftingNotes/>
   for side in Side.all { <Lane side={side} instant={@instant}/> }

@@ -1,0 +1,50 @@
+// What's shown with the lullaby: its tune, stitched in two colors, and a way to hear each half.
+import ./rules/phrase { ticks_per_beat }
+import ./rules/beat { Place, tune_beats }
+import ./rules/tower { Pair, Side }
+import ./session
+
+// Every pair of heads sings the same tune, give or take an octave.
+const heads = Pair { level: tower.levels - 1, turns: 16, is_past_gutters: true }
+
+const tick_width = 10
+
+pub view Duet() {
+  <svg
+    class="sampler"
+    viewBox="0 0 {tune_beats * ticks_per_beat * tick_width} 62"
+    role="img"
+    aria-label="The tune, with your notes on the beats and the neighbor’s in the gaps"
+  >
+    for place in 0..tune_beats { <Stitches place={place}/> }
+  </svg>
+  <div class="row choices">
+    <div class="segmented" role="group" aria-label="Who sings">
+      <Singers label="Your half" soloist={some(Side.you)}/>
+      <Singers label="Together" soloist={none}/>
+      <Singers label="His half" soloist={some(Side.neighbor)}/>
+    </div>
+    <button class="primary" on.click={session.start_over()}>"Build another"</button>
+  </div>
+}
+
+view Stitches(place: Place) {
+  for note in phrase.notes(heads, place) key note.tick {
+    <rect
+      class="wool {note.side.name}"
+      class.sounding={session.beat.place == place}
+      class.resting={session.soloist is some(side) and side != note.side}
+      x={(place * ticks_per_beat + note.tick) * tick_width}
+      y={46 - 3 * note.pitch}
+      width={note.ticks * tick_width - 1}
+      height="9"
+      rx="4.5"
+    />
+  }
+}
+
+view Singers(label: Str, soloist: Side?) {
+  <button aria-pressed={session.soloist == soloist} on.click={session.listen_to(soloist)}>
+    {label}
+  </button>
+}

@@ -1,0 +1,42 @@
+import test_tabs { css, wait }
+import ./audio/speaker { Speaker }
+import ./player { FakeSpeaker, Player, played }
+
+with test_tabs
+
+// Whose hums are sent in the next five seconds.
+fn singers() -> List<Side> {
+  before = played().size
+  wait(5s)
+  sounds = played()[before..].map(cue => cue.sound)
+  Side.all.filter(side => sounds.any(sound => sound is :hum(singer, _, _) and singer == side))
+}
+
+test "five balls end in a duet, whose halves can be heard alone" with Speaker = FakeSpeaker() {
+  set_time_limit(120s)
+  you = Player()
+  for hits in [0, 3, 0, 0] { you.roll(hits) }
+
+  expect you.caption() == "Press when you’re ready to roll the head."
+  expect you.tab.name_of(css(".baby")) == "A baby, wide awake"
+  expect you.tab.count(css(".knotted")) == 0 and not you.tab.is_visible("Together")
+  you.roll(0)
+  expect you.caption() == "It was a duet all along."
+  expect you.tab.name_of(css(".snowman.you")) == "Your snowman, of 5, 8, 5, 5, 5 turns"
+  expect you.tab.name_of(css(".baby")) == "A baby, fast asleep"
+  expect you.tab.count(css(".knotted")) == 1
+  expect singers() == [:you, :neighbor]
+
+  you.tab.click("Your half")
+  expect singers() == [:you] and you.tab.count(css(".resting.neighbor")) == 33
+  you.tab.press_in("His half", "space")
+  expect singers() == [:neighbor] and you.tab.count(css(".resting.you")) == 32
+
+  // The next game starts afresh, with both voices, and Space is the beat's key again.
+  you.tab.click("Build another")
+  expect Speaker.hush.calls.size == 1
+  expect you.tab.name_of(css(".snowman.you")) == "Your yard, with no snowman yet"
+  you.roll(4)
+  expect you.tab.name_of(css(".snowman.you")) == "Your snowman, of 9 turns"
+  expect singers() == [:you, :neighbor]
+}

@@ -1,0 +1,16 @@
+.sampler { width: min(100%, 46rem); margin-block: 0.2rem 0.4rem; overflow: visible }
+.sampler rect { transform-box: fill-box; transform-origin: center; transition: scale 0.3s, opacity 0.3s }
+.sampler .sounding { scale: 1.15 1.8 }
+.sampler .resting { opacity: 0.14; scale: 1 }
+
+.choices { justify-content: center }
+.sampler, .choices, .knotted { animation: appear 1.5s }
+
+.knotted .scarf { stroke-width: 14; stroke-linejoin: round }
+.nodding { transition: rotate 4s, translate 4s }
+.asleep .nodding { rotate: 26deg; translate: -4px 5px }
+.snore { fill: none; stroke: #fffdf8; stroke-width: 3; stroke-linejoin: round; animation: appear 5s }
+
+@keyframes appear {
+  from { opacity: 0 }
+}
