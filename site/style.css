@@ -77,6 +77,13 @@ main::after {
   text-align: center;
 }
 
+/* With snowmen already standing, the card keeps clear of their faces. */
+.title.encore { top: auto; bottom: 0.8rem; padding-block: 1rem }
+.title.encore h1 { font-size: 1.9rem }
+.title.encore p { margin-block: 0.3rem 0.7rem }
+
+.title kbd { color: inherit; font: inherit }
+
 .title h1 {
   margin: 0;
   font-size: clamp(1.9rem, 7vw, 3rem);
@@ -95,6 +102,8 @@ main::after {
   padding-inline: 1.6rem;
   font-size: 1.2rem;
 }
+
+.toasts { --toasts-inset: 4rem 1rem auto auto }
 
 @media (max-height: 480px) {
   .playfield > footer { min-height: 2.8rem; padding-block: 0.3rem }

@@ -1,9 +1,13 @@
 // A rhythm game in which two rival snowmen turn out to be halves of one lullaby.
+import site
+import widgets/toasts
 import ./audio/speaker { Speaker, WebAudio }
 import ./duet { Duet }
 import ./picture/stage { Stage }
 import ./session
 import ./words
+
+const config = site.Config { base: "./" }
 
 with Speaker = WebAudio {}
 
@@ -20,6 +24,7 @@ view Page() {
       </footer>
     </div>
     if session.mode == :title { <Title/> }
+    <toasts.ToastList/>
   </main>
 }
 
@@ -36,13 +41,21 @@ fn hear_pointer(event: PointerEvent) {
 }
 
 view Title() {
-  <section class="title">
+  live is_encore = session.beat.tower.is_finished()
+
+  <section class="title" class.encore={@is_encore}>
     <h1>"Snow Over the Fence"</h1>
-    <p>
-      "Press " <kbd>"Space"</kbd> " or tap each time your snowball comes round with a crunch. "
-      "It slows as it grows, so slow down with it."
-    </p>
-    <button class="primary" on.click={session.resume()}>"Start rolling"</button>
+    if @is_encore {
+      <p>"These two were built to outdo each other."</p>
+    } else {
+      <p>
+        "Press " <kbd>"Space"</kbd> " or tap each time your snowball comes round with a crunch. "
+        "It slows as it grows, so slow down with it."
+      </p>
+    }
+    <button class="primary" on.click={session.resume()}>
+      if @is_encore { "Hear them sing" } else { "Start rolling" }
+    </button>
   </section>
 }
 

@@ -1,6 +1,8 @@
 // What's shown with the lullaby: its tune, stitched in two colors, and a way to hear each half.
-import ./rules/phrase { ticks_per_beat }
+import browser
+import widgets/toasts
 import ./rules/beat { Place, tune_beats }
+import ./rules/phrase { ticks_per_beat }
 import ./rules/tower { Pair, Side }
 import ./session
 
@@ -24,8 +26,17 @@ pub view Duet() {
       <Singers label="Together" soloist={none}/>
       <Singers label="His half" soloist={some(Side.neighbor)}/>
     </div>
+    <button on.click={await copy_link()}>"Copy link"</button>
     <button class="primary" on.click={session.start_over()}>"Build another"</button>
   </div>
+}
+
+fn copy_link() {
+  if await Clipboard.write(window.location.href) {
+    toasts.show("Copied. These two will sing for anyone who opens it.")
+  } else {
+    toasts.show("That didn’t copy, but the link is in the address bar.")
+  }
 }
 
 view Stitches(place: Place) {

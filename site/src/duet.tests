@@ -26,6 +26,7 @@ test "five balls end in a duet, whose halves can be heard alone" with Speaker = 
   expect you.tab.name_of(css(".baby")) == "A baby, fast asleep"
   expect you.tab.count(css(".knotted")) == 1
   expect singers() == [:you, :neighbor]
+  expect you.tab.address() == "/?snowman=5-8-5-5-5"
 
   you.tab.click("Your half")
   expect singers() == [:you] and you.tab.count(css(".resting.neighbor")) == 33
@@ -34,9 +35,30 @@ test "five balls end in a duet, whose halves can be heard alone" with Speaker = 
 
   // The next game starts afresh, with both voices, and Space is the beat's key again.
   you.tab.click("Build another")
-  expect Speaker.hush.calls.size == 1
+  expect Speaker.hush.calls.size == 1 and you.tab.address() == "/"
   expect you.tab.name_of(css(".snowman.you")) == "Your yard, with no snowman yet"
   you.roll(4)
   expect you.tab.name_of(css(".snowman.you")) == "Your snowman, of 9 turns"
   expect singers() == [:you, :neighbor]
+}
+
+test "a link brings its snowmen, which sing the tune that's stitched" with Speaker = FakeSpeaker() {
+  you = Player(address: "/?snowman=32-28-9-20-16")
+  expect you.tab.name_of(css(".snowman.you")) == "Your snowman, of 32, 28, 9, 20, 16 turns"
+  you.tab.click("Hear them sing")
+  wait(2500ms)
+  chimes = played().filter_map(cue => if cue.sound is :chime(pitch) { some(pitch) } else { none })
+  expect chimes == [4, 7, 9, 5, 7, 4, 0]
+
+  // The third beat is sounding, and your note in it is a fifth above the keynote.
+  expect you.tab.attribute(css(".sounding.you"), "x") == "60"
+  expect you.tab.attribute(css(".sounding.you"), "y") == "25"
+  expect you.tab.count(css(".sounding.neighbor")) == 2
+  you.tab.click("Copy link")
+  expect you.tab.copied()?.ends_with("/?snowman=32-28-9-20-16") == true
+}
+
+test "a broken link just starts a new game" with Speaker = FakeSpeaker() {
+  you = Player(address: "/?snowman=32-28-9")
+  expect you.tab.is_visible("Start rolling") and you.tab.count(css(".tier")) == 0
 }

@@ -31,9 +31,9 @@ pub fn played() -> List<Cue> { Speaker.play.calls.flat_map(call => call.args.cue
 // `delay` is how long a sound takes to reach this player.
 pub data Player { tab: BrowserTab, opened: Moment, delay: Int }
 
-pub fn Player.new(delay: Int = 30) -> Player {
+pub fn Player.new(delay: Int = 30, address: Str = "/") -> Player {
   opened = Clock.now()
-  tab = open_tab("/")
+  tab = open_tab(address)
   tab.set_frame_rate(5)
   Player { tab, opened, delay }
 }

@@ -1,15 +1,18 @@
 // The page's state. It keeps the game in step with the speaker, and passes presses on to it.
+import router
 import tab
 import ./audio/score
 import ./audio/speaker { Speaker }
+import ./rules/beat { Beat }
 import ./rules/ear { Ear }
 import ./rules/game { Game }
+import ./rules/keepsake
 import ./rules/tower { Side }
 
 pub type Mode = title | playing | paused
 
 pub var mode = Mode.title
-var progress = Game()
+var progress = Game(opening_beat())
 var listener = Ear()
 
 // The time that was reaching the ear at the latest frame.
@@ -24,10 +27,23 @@ pub live latest_ruling = @progress.judge.latest
 pub live is_lullaby = @mode != :title and @beat.act == :lullaby
 pub live is_starting = @progress.is_starting()
 
+fn opening_beat() -> Beat {
+  written = router.query("snowman") else return Beat()
+  if keepsake.parse(written) is some(built) { Beat.encore(built) } else { Beat() }
+}
+
+// Finished snowmen go in the address, where they outlast a reload and can be sent to a friend.
+task keep_snowmen {
+  run while @is_lullaby
+
+  router.replace("?snowman={keepsake.write(@beat.tower)}")
+}
+
 pub fn listen_to(side: Side?) { @soloist = side }
 
 pub fn start_over() {
-  @progress = Game()
+  @progress = Game(Beat())
+  router.replace("?")
   @soloist = none
   Speaker.hush()
   resume()

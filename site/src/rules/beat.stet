@@ -51,6 +51,13 @@ pub fn Beat.new() -> Beat {
   Beat { at: -2000, length: 1000, act: :wait, place: 0, turns: 0, tower: Tower(), is_tapped: false }
 }
 
+// Two finished snowmen, about to sing the lullaby from the top.
+pub fn Beat.encore(take built: Tower) -> Beat {
+  require built.is_finished()
+
+  Beat { ..Beat(), act: :lullaby, place: tune_beats - 1, tower: built }
+}
+
 pub fn Beat.ends_at(self) -> Int { @at + @length }
 
 // How many balls are on one side's snowman. The neighbor's newest lands two steps after yours.

@@ -15,7 +15,9 @@ const memory = 2000
 pub type Game { beats: List<Beat>, pub readonly judge: Judge, prompt: Prompt }
   claim @beats.size > 0
 
-pub fn Game.new() -> Game { Game { beats: [Beat()], judge: Judge(), prompt: :start } }
+pub fn Game.new(take first: Beat) -> Game {
+  Game { beats: [first], judge: Judge(), prompt: :start }
+}
 
 // The beat that's sounding at this time.
 pub fn Game.beat_at(self, heard: Int) -> Beat {

@@ -1,7 +1,7 @@
 import ./beat { Act }
 
 // Plays a game in steps of 10 ms, with a speaker that's heard `delay` late.
-pub data Trial { game: Game = Game(), now: Int = 0, delay: Int = 40, sent: List<Beat> = [] }
+pub data Trial { game: Game = Game(Beat()), now: Int = 0, delay: Int = 40, sent: List<Beat> = [] }
 
 pub fn Trial.run_until(edit self, time: Int) {
   while @now < time {
