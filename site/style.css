@@ -103,6 +103,21 @@ main::after {
   font-size: 1.2rem;
 }
 
+.pause {
+  position: absolute;
+  top: 0.8rem;
+  right: 0.8rem;
+  width: 2.6rem;
+  height: 2.6rem;
+  border: 0;
+  background: var(--card-paper);
+  box-shadow: 0 3px 0 #2c2a4833;
+}
+
+.settings { max-width: min(24rem, 100% - 2rem); background: var(--card-paper); color: var(--ink) }
+.settings h2 { font-size: 1.6rem }
+.settings label { font-size: 1.05rem }
+
 .toasts { --toasts-inset: 4rem 1rem auto auto }
 
 @media (max-height: 480px) {

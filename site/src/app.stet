@@ -3,6 +3,7 @@ import site
 import widgets/toasts
 import ./audio/speaker { Speaker, WebAudio }
 import ./duet { Duet }
+import ./pause { Pause }
 import ./picture/stage { Stage }
 import ./session
 import ./words
@@ -23,12 +24,18 @@ view Page() {
         if session.is_lullaby { <Duet/> }
       </footer>
     </div>
-    if session.mode == :title { <Title/> }
+    if session.mode == :title { <Title/> } else { <Pause/> }
     <toasts.ToastList/>
   </main>
 }
 
 fn hear_key(event: KeyEvent) {
+  if event.key == "Escape" and not event.repeat {
+    // Otherwise the same key would close the dialog that it opens.
+    event.prevent_default()
+    session.pause()
+  }
+
   // Once there's nothing left to roll, Space goes back to pressing buttons.
   if event.key != " " or session.is_lullaby { return }
   event.prevent_default()

@@ -23,6 +23,8 @@ pub FakeSpeaker is Speaker {
 
   fn play(self, _cues: List<Cue>) {}
 
+  fn set_gain(self, _gain: F64) {}
+
   fn hush(self) {}
 }
 

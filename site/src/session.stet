@@ -3,6 +3,7 @@ import router
 import tab
 import ./audio/score
 import ./audio/speaker { Speaker }
+import ./preferences
 import ./rules/beat { Beat }
 import ./rules/ear { Ear }
 import ./rules/game { Game }
@@ -51,6 +52,7 @@ pub fn start_over() {
 
 pub fn resume() {
   Speaker.wake()
+  Speaker.set_gain(preferences.gain)
   @mode = :playing
 }
 
@@ -82,7 +84,8 @@ task conduct {
   run while @mode == :playing
 
   loop {
-    reading = Speaker.read_clock()
+    var reading = Speaker.read_clock()
+    reading.delay += preferences.lag
     @listener.follow(reading)
     heard = @listener.heard_at(reading.page_time)
     if @progress.advance(heard, reading.made) is some(planned) {
@@ -99,6 +102,14 @@ task animate {
   loop {
     frame_time = await Window.next_frame()
     @now = @listener.heard_at(frame_time.to_int_clamped())
+  }
+}
+
+// Presses would go to the other window, and the ball would be lost.
+task pause_when_left {
+  loop {
+    await Window.wait_for(["blur"])
+    if @beat.act.is_followed() { pause() }
   }
 }
 

@@ -10,6 +10,7 @@ pub port Speaker {
   wake()
   read_clock() -> Reading
   play(cues: List<Cue>)
+  set_gain(gain: F64)
 
   // Fades out all that has been sent so far, even if it hasn't begun.
   hush()
@@ -43,6 +44,10 @@ pub WebAudio is Speaker {
     if speaker.output is some(output) {
       for cue in cues { schedule(output, cue) }
     }
+  }
+
+  fn set_gain(self, gain: F64) {
+    if speaker.output is some(output) { output.volume.gain.value = gain }
   }
 
   fn hush(self) {

@@ -1,0 +1,50 @@
+// The pause button, and the settings behind it.
+import icons { Icon }
+import widgets/dialog
+import ./preferences
+import ./session
+
+pub view Pause() {
+  <button class="pause icon" aria-label="Pause and settings" on.click={session.pause()}>
+    <Icon name={icons.pause}/>
+  </button>
+  if session.mode == :paused { <Settings/> }
+}
+
+view Settings() {
+  <dialog.Dialog class="settings" aria-label="Paused" on.close={session.resume()}>
+    <div class="stack">
+      <h2>"The snow will keep"</h2>
+      <label>
+        "Volume"
+        <input
+          type="range"
+          min="0"
+          max="100"
+          value={preferences.volume}
+          on.input={preferences.set_volume(value)}
+        />
+      </label>
+      <label>
+        "Headphone delay: {preferences.lag} ms"
+        <input
+          type="range"
+          aria-label="Headphone delay"
+          min="0"
+          max="400"
+          step="10"
+          value={preferences.lag}
+          on.input={preferences.set_lag(value)}
+        />
+        <small>
+          "Raise this if you’re told you’re late when you’re right on the crunch. "
+          "Some wireless headphones need about 200."
+        </small>
+      </label>
+      <div class="row">
+        <button class="primary" autofocus on.click={session.resume()}>"Carry on"</button>
+        <button on.click={session.start_over()}>"Start over"</button>
+      </div>
+    </div>
+  </dialog.Dialog>
+}

@@ -1,0 +1,22 @@
+// The player's settings, which are kept in the browser.
+import json { Json }
+import storage
+
+pub type Percent = Int where 0 <= it <= 100
+
+// How many milliseconds later sound reaches the ear than the browser reports.
+pub type Lag = Int where 0 <= it <= 400
+
+data Saved { volume: Percent = 90, lag: Lag = 0 }
+Saved is Json
+
+live saved = storage.slot("snow-over-the-fence", Saved {})
+
+pub live volume = @saved.value.volume
+pub live lag = @saved.value.lag
+
+// Squaring makes the slider's steps sound about even.
+pub live gain = (F64(@volume) / 100.0).powi(2)
+
+pub fn set_volume(chosen: Percent) { @saved.change(it => it.volume = chosen) }
+pub fn set_lag(chosen: Lag) { @saved.change(it => it.lag = chosen) }
