@@ -15,11 +15,11 @@ pub const neighbor_lag = F64(score.huff_tick) / F64(phrase.ticks_per_beat)
 pub data Instant { beat: Beat, phase: F64, yard: F64 }
 
 pub fn Instant.new(current: Beat, now: Int, yard: F64) -> Instant {
-  Instant {
-    beat: current,
-    phase: (F64(now - current.at) / F64(current.length)).clamp(0.0, 1.0),
-    yard,
-  }
+  Instant { beat: current, phase: phase_of(current, now), yard }
+}
+
+pub fn phase_of(current: Beat, now: Int) -> F64 {
+  (F64(now - current.at) / F64(current.length)).clamp(0.0, 1.0)
 }
 
 // How many turns this side's latest ball has made, with the part of one that it's in.
@@ -41,8 +41,8 @@ fn resting_spin(side: Side, turns: Turns) -> F64 {
 }
 
 // A lane's ends, measured from the fence. In a narrow yard it runs on in front of the snowman.
-pub fn lane_start(yard: F64) -> F64 { 0.7 * yard }
-fn lane_end(yard: F64) -> F64 { max(yard - 410.0, 105.0) }
+pub fn lane_start(yard: F64) -> F64 { 0.8 * yard - 38.0 }
+fn lane_end(yard: F64) -> F64 { 0.6 * yard - 100.0 }
 
 // Where this side's latest ball is on the ground, or was when it left it.
 pub fn Instant.grounded(self, side: Side) -> Ball {

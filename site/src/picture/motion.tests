@@ -1,4 +1,6 @@
 import ../rules/samples { beats_of }
+import ./camera
+import ./pose
 
 const balls = [32, 7, 24, 5, 11]
 
@@ -30,5 +32,18 @@ test "a ball never jumps, from its first turn to its place on the snowman" {
     after = ball_at(current, current.at, side) else panic("the ball has vanished")
     expect (after.x - before.x).hypot(after.y - before.y) < 2.0
     expect (after.radius - before.radius).abs() < 1.0
+  }
+}
+
+test "the largest balls and their builders stay in the picture, on a phone or a desk" {
+  (width, height) = each((390, 800), (1280, 800), (2560, 900))
+  side = each(Side.you, Side.neighbor)
+  for current in beats_of([32, 28, 24, 20, 16]) {
+    for now in current.at..current.ends_at() by 100 {
+      sky = camera.sky(current, now)
+      instant = Instant(current, now, camera.yard(sky, width, height))
+      expect pose.of(side, instant).from_fence < instant.yard - 15.0
+      if instant.loose_ball(side) is some(ball) { expect ball.y - ball.radius > -sky }
+    }
   }
 }

@@ -2,7 +2,7 @@
 import ../rules/tower { Side }
 import ../session
 import ./baby { Baby }
-import ./layout
+import ./camera
 import ./motion { Instant }
 import ./notes { DriftingNotes }
 import ./people { Neighbor, You }
@@ -11,7 +11,8 @@ import ./snowball { Lane }
 import ./snowman { KnottedScarves, Snowman }
 
 var window_size = Window.size()
-live yard = layout.yard_width(@window_size.0, @window_size.1)
+live sky = camera.sky(session.beat, session.now)
+live yard = camera.yard(@sky, @window_size.0, @window_size.1)
 
 task follow_window {
   loop {
@@ -21,7 +22,7 @@ task follow_window {
 }
 
 pub view Stage() {
-  live frame = "{-@yard} {layout.top} {2.0 * @yard} {layout.bottom - layout.top}"
+  live frame = "{-@yard} {-@sky} {2.0 * @yard} {@sky + camera.foreground}"
 
   <div class="stage">
     <svg viewBox={@frame} preserveAspectRatio="xMidYMax meet" aria-hidden="true"><Scenery/></svg>
