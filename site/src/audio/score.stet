@@ -40,14 +40,14 @@ fn yard_work(current: Beat) -> List<Cue> {
     :show(_) | :wait | :lullaby => []
   }
 
-  if current.is_tapped { work.push(Cue { at, sound: :knock, gain: 0.36, pan: 0.15 }) }
+  if current.is_tapped { work.push(Cue { at, sound: :knock, gain: 0.45, pan: 0.15 }) }
   work
 }
 
 // The huffs have the neighbor's half of the tune in them, long before anyone knows it.
 fn huff(current: Beat) -> Cue {
   pitches = tune.at(current.place).pitches
-  neighbors(tick_time(current, huff_tick), :huff(pitches[pitches.size - 1] - 12), 0.13)
+  neighbors(tick_time(current, huff_tick), :huff(pitches[pitches.size - 1] - 12), 0.2)
 }
 
 // A note, with the pair of balls that it comes from and its time. The picture shows these too.
@@ -101,7 +101,7 @@ pub fn reward(current: Beat, soonest: Int) -> Cue? {
     try [tick_time(current, 1), tick_time(current, 2)].first_where(time => time >= soonest)
   }
 
-  yours(at, :chime(tune.at(current.place).pitches[0] + 12), 0.13)
+  yours(at, :chime(tune.at(current.place).pitches[0] + 12), 0.16)
 }
 
 pub fn fumble(at: Int) -> Cue { yours(at, :scuff, 0.14) }

@@ -1,3 +1,4 @@
+import math
 import ../rules/samples { beats_of }
 import ./wave
 
@@ -40,26 +41,50 @@ test "a hit chimes with its crunch, or else on a later tick" {
   expect reward(turn, turn.at)?.sound == :chime(16)
 }
 
-// The largest sample when these are all played through one channel.
-fn peak_of(all: [Cue]) -> F64 {
-  start = all.map(cue => cue.at).min() else panic("there are no cues")
+// What comes out of the left speaker, which is the busier, from `start` on.
+fn left_channel(all: [Cue], start: Int) -> List<F64> {
   var mix = List.filled(4 * wave.sample_rate, 0.0)
   for cue in all {
     offset = (cue.at - start) * wave.sample_rate / 1000
-    for i, sample in synth.render(cue.sound) { mix[offset + i] += cue.gain * F64(sample) }
+    gain = cue.gain * ((cue.pan + 1.0) * math.pi / 4.0).cos()
+    for i, sample in synth.render(cue.sound) { mix[offset + i] += gain * F64(sample) }
   }
 
-  var peak = 0.0
-  for sample in mix { peak = max(peak, sample.abs()) }
-
-  peak
+  mix
 }
 
-test "the fullest moments don't clip" {
+fn is_loud_but_unclipped(mix: [F64]) -> Bool {
+  mix.any(x => x > 0.1) and mix.all(x => x.abs() < 1.0)
+}
+
+test "the full choir doesn't clip" {
   beats = beats_of(each(best, [5, 5, 5, 5, 5]))
   for i, one in beats {
     if one.tower.is_finished() and one.act is :show(_) {
-      expect 0.15 < peak_of(cues(one) + cues(beats[i + 1])) < 1.0
+      expect is_loud_but_unclipped(left_channel(cues(one) + cues(beats[i + 1]), one.at))
+    }
+  }
+}
+
+test "a crunch, a knock, a chime and eight balls don't clip together" {
+  for one in beats_of(best).filter(it => it.act == :roll and it.tower.balls.size == 4) {
+    turn = one.next(:carry_on, samples.form_after_misses(2))
+    chime = reward(turn, turn.at) else panic("a hit on time always chimes")
+    expect is_loud_but_unclipped(left_channel(cues(turn) + [chime], turn.at))
+  }
+}
+
+// The differences between samples hold a sound's treble.
+fn treble(mix: [F64]) -> F64 {
+  math.sum_of_pairs(mix[1..], mix[..mix.size - 1], (a, b) => (a - b) * (a - b))
+}
+
+test "the crunch stands out from all else in its beat, even under eight balls" {
+  beats = beats_of(each(best, [5, 5, 5, 5, 16]))
+  for turn in beats.filter(it => it.act == :roll and it.tower.balls.size == 4) {
+    mix = left_channel(cues(turn), turn.at)
+    for later in 2..14 {
+      expect treble(mix[..1600]) > 8.0 * treble(mix[later * 1600..(later + 1) * 1600])
     }
   }
 }

@@ -67,9 +67,9 @@ fn huff(pitch: Int) -> List<F32> {
   hertz = hertz_of(pitch)
   var breath = Noise(750.0, seed: pitch), voice = throat(:neighbor, hertz)
   record(0.19, time => {
-    air = breath.next() * ramp(time / 0.02) * decay(time, 0.06)
+    air = breath.next_muffled() * ramp(time / 0.02) * decay(time, 0.06)
     grunt = voice.next(hertz) * ramp((time - 0.01) / 0.04) * decay(time, 0.07)
-    (air + 0.05 * grunt) * ramp((0.19 - time) / 0.07)
+    (air + 0.08 * grunt) * ramp((0.19 - time) / 0.07)
   })
 }
 
@@ -79,9 +79,11 @@ fn crunch(turns: Turns) -> List<F32> {
   var crust = Noise(2300.0 - 32.0 * size, seed: turns)
   var packing = Noise(800.0 - 10.0 * size, seed: -turns)
   record(0.24, time => {
-    grains =
-      crust.next(density: 0.02 + 0.3 * decay(time, 0.012)) + 1.3 * packing.next(density: 0.08)
-    grains * decay(time, 0.04 + 0.0008 * size) + 0.3 * ring(time, 160.0 - 2.4 * size, 0.03)
+    grains = crust.next(density: 0.03 + 0.6 * decay(time, 0.015)) + 1.6 * packing.next(density: 0.1)
+
+    // Squashing the loudest grains gives the crunch some body, where it would otherwise click.
+    (4.0 * grains).tanh() * decay(time, 0.05 + 0.0008 * size)
+      + 0.5 * ring(time, 160.0 - 2.4 * size, 0.03)
   })
 }
 
@@ -109,8 +111,8 @@ fn knock() -> List<F32> {
 
 // A mitten that slips. It has no sharp edge, so it can't be taken for the beat.
 fn scuff() -> List<F32> {
-  var wool = Noise(330.0)
-  record(0.14, time => wool.next() * ramp(time / 0.04) * ramp((0.14 - time) / 0.1))
+  var wool = Noise(420.0)
+  record(0.14, time => wool.next_muffled() * ramp(time / 0.04) * ramp((0.14 - time) / 0.1))
 }
 
 // What one ear hears of a clap between the houses.

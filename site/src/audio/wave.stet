@@ -81,3 +81,9 @@ pub fn Noise.next(edit self, density: F64 = 1.0) -> F64 {
   @band += @tuning * (grain - @low - 0.7 * @band)
   @band
 }
+
+// The same hiss, with its treble taken off.
+pub fn Noise.next_muffled(edit self) -> F64 {
+  _ = @next()
+  @low
+}

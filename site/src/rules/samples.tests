@@ -19,17 +19,20 @@ pub fn Knack.built(self) -> Tower {
   tower_of(List.filled_by(5, level => Turns(min(@losses[level], tower.turns_of_snow(level)))))
 }
 
+pub fn form_after_misses(count: Int) -> judge.Form {
+  var listener = Judge()
+  for _ in 0..count { listener.listen_for(0) }
+
+  listener.pass_time(1000)
+  listener.form
+}
+
 // The beats of a game whose balls stop at these turns, up to the first beat of the lullaby.
 pub fn beats_of(balls: [Int]) -> List<Beat> {
-  steady = Judge()
-  var lost = Judge()
-  for _ in 0..5 { lost.listen_for(0) }
-
-  lost.pass_time(1000)
   var beats = List<Beat>(), current = Beat()
   while current.act != :lullaby {
     is_over = current.act == :roll and current.turns == balls[current.tower.balls.size]
-    current = current.next(:start, if is_over { lost.form } else { steady.form })
+    current = current.next(:start, form_after_misses(if is_over { 5 } else { 0 }))
     beats.push(current)
   }
 
