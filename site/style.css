@@ -77,11 +77,6 @@ main::after {
   text-align: center;
 }
 
-/* With snowmen already standing, the card keeps clear of their faces. */
-.title.encore { top: auto; bottom: 0.8rem; padding-block: 1rem }
-.title.encore h1 { font-size: 1.9rem }
-.title.encore p { margin-block: 0.3rem 0.7rem }
-
 .title kbd { color: inherit; font: inherit }
 
 .title h1 {
@@ -97,7 +92,10 @@ main::after {
   text-wrap: balance;
 }
 
-.title button {
+.invitation { --gap: 0.6rem 1.6rem; justify-content: center }
+.invitation h1 { font-size: 1.8rem }
+
+:is(.title, .invitation) button {
   min-height: 2.8rem;
   padding-inline: 1.6rem;
   font-size: 1.2rem;
@@ -122,4 +120,7 @@ main::after {
 
 @media (max-height: 480px) {
   .playfield > footer { min-height: 2.8rem; padding-block: 0.3rem }
+  .title { width: min(24rem, 100% - 2rem); padding: 0.8rem 1rem 1rem }
+  .title h1 { font-size: 1.8rem }
+  .title p { margin-block: 0.4rem 0.7rem; font-size: 1rem }
 }

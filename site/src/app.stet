@@ -12,6 +12,8 @@ const config = site.Config { base: "./" }
 
 with Speaker = WebAudio {}
 
+live has_snowmen = session.beat.tower.is_finished()
+
 view Page() {
   // The afternoon wears on with each ball.
   live hour = session.beat.tower.balls.size
@@ -19,12 +21,9 @@ view Page() {
   <main class="light hour-{@hour}" tabindex="-1" on.keydown={hear_key(event)}>
     <div class="playfield" on.pointerdown={hear_pointer(event)}>
       <Stage/>
-      <footer>
-        <Caption/>
-        if session.is_lullaby { <Duet/> }
-      </footer>
+      <Footer/>
     </div>
-    if session.mode == :title { <Title/> } else { <Pause/> }
+    if session.mode != :title { <Pause/> } else if not @has_snowmen { <Title/> }
     <toasts.ToastList/>
   </main>
 }
@@ -48,30 +47,31 @@ fn hear_pointer(event: PointerEvent) {
 }
 
 view Title() {
-  live is_encore = session.beat.tower.is_finished()
-
-  <section class="title" class.encore={@is_encore}>
+  <section class="title">
     <h1>"Snow Over the Fence"</h1>
-    if @is_encore {
-      <p>"These two were built to outdo each other."</p>
-    } else {
-      <p>
-        "Press " <kbd>"Space"</kbd> " or tap each time your snowball comes round with a crunch. "
-        "It slows as it grows, so slow down with it."
-      </p>
-    }
-    <button class="primary" on.click={session.resume()}>
-      if @is_encore { "Hear them sing" } else { "Start rolling" }
-    </button>
+    <p>
+      "Press " <kbd>"Space"</kbd> " or tap each time your snowball comes round with a crunch. "
+      "It slows as it grows, so slow down with it."
+    </p>
+    <button class="primary" on.click={session.resume()}>"Start rolling"</button>
   </section>
 }
 
-view Caption() {
-  <p class="caption" role="status">
-    if session.mode == :title {
-      "Turn your sound on. You can play this with your eyes shut."
+view Footer() {
+  <footer>
+    if session.mode != :title {
+      <p class="caption" role="status">{words.caption(session.beat, session.is_starting)}</p>
+    } else if @has_snowmen {
+      // They came from a link, and the title card would hide their faces.
+      <div class="row invitation">
+        <h1>"Snow Over the Fence"</h1>
+        <button class="primary" on.click={session.resume()}>"Hear them sing"</button>
+      </div>
     } else {
-      {words.caption(session.beat, session.is_starting)}
+      <p class="caption">"Turn your sound on. You can play this with your eyes shut."</p>
     }
-  </p>
+    if session.is_lullaby {
+      <div class="duet"><Duet/></div>
+    }
+  </footer>
 }

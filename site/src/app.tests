@@ -73,3 +73,22 @@ test "the game can be started and played with the pointer alone" with Speaker = 
 
   expect played().count(cue => cue.sound is :chime(_)) == 3
 }
+
+test "the real speaker plays the whole choir, and can be hushed" {
+  you = Player(address: "/?snowman=32-28-24-20-16")
+  you.tab.click("Hear them sing")
+  wait(400ms)
+  you.tab.press("escape")
+  you.tab.click("Start over")
+  wait(400ms)
+  expect you.tab.count(css(".tier")) == 0
+}
+
+test "the duet's buttons fit a phone" with Speaker = FakeSpeaker() {
+  you = Player(address: "/?snowman=5-5-5-5-5")
+  you.tab.resize(360, 700)
+  you.tab.click("Hear them sing")
+  for box in you.tab.bounding_boxes(css("button")) {
+    expect box.x >= 0.0 and box.x + box.width <= 360.0
+  }
+}

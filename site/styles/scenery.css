@@ -2,9 +2,9 @@
 @property --zenith { syntax: "<color>"; inherits: true; initial-value: #8fc1d8 }
 @property --horizon { syntax: "<color>"; inherits: true; initial-value: #fbebcb }
 
-.hour-0 { --dusk: 0%; --zenith: #8fc1d8; --horizon: #fbebcb; --sun: -235px }
-.hour-1 { --dusk: 12%; --zenith: #8bb0d6; --horizon: #fddcb0; --sun: -205px }
-.hour-2 { --dusk: 32%; --zenith: #8490c6; --horizon: #fbbf9c; --sun: -170px }
+.hour-0 { --dusk: 0%; --zenith: #8fc1d8; --horizon: #fbebcb; --sun: -290px }
+.hour-1 { --dusk: 12%; --zenith: #8bb0d6; --horizon: #fddcb0; --sun: -255px }
+.hour-2 { --dusk: 32%; --zenith: #8490c6; --horizon: #fbbf9c; --sun: -210px }
 .hour-3 { --dusk: 58%; --zenith: #565c9e; --horizon: #eb9e9c; --night: 0.3 }
 .hour-4 { --dusk: 82%; --zenith: #303a78; --horizon: #a479a6; --night: 0.7 }
 .hour-5 { --dusk: 100%; --zenith: #171f4d; --horizon: #4a5298; --night: 1 }
@@ -61,7 +61,7 @@
 .smoke { fill: none; stroke: #fffdf8; stroke-width: 7; stroke-linecap: round; opacity: 0.5 }
 
 .sun, .moon, .stars, .clouds { transition: translate 4s, opacity 4s }
-.sun { translate: 70px var(--sun, -80px) }
+.sun { translate: 10px var(--sun, -80px) }
 .sunlight { fill: #ffd27d }
 .moon { translate: -265px calc(-440px - 90px * var(--night, 0)); opacity: var(--night, 0) }
 .moonlight { fill: #fff0bf }

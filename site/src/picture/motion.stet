@@ -41,7 +41,7 @@ fn resting_spin(side: Side, turns: Turns) -> F64 {
 }
 
 // A lane's ends, measured from the fence. In a narrow yard it runs on in front of the snowman.
-pub fn lane_start(yard: F64) -> F64 { 0.8 * yard - 38.0 }
+pub fn lane_start(yard: F64) -> F64 { 0.85 * yard - 80.0 }
 fn lane_end(yard: F64) -> F64 { 0.6 * yard - 100.0 }
 
 // Where this side's latest ball is on the ground, or was when it left it.

@@ -30,7 +30,7 @@ pub view Snowman(side: Side) {
 
 // In the lullaby each scarf reaches out over the fence, where the two are knotted together.
 pub view KnottedScarves(sway: F64) {
-  knot_y = neck(:you).y + 46.0 + 5.0 * sway
+  knot_y = neck(:you).y + 24.0 + 4.0 * sway
 
   <g class="knotted" role="img" aria-label="The two scarves, knotted over the fence">
     for side in Side.all {
@@ -61,10 +61,7 @@ view Tier(side: Side, level: Level) {
     transform="translate({@ball.x} {@ball.y}) scale({-outward(side) * @size} {@size})"
   >
     if level == arms_level {
-      <path
-        class="twig"
-        d="M-42 -8 -84 -26 -98 -48M-84 -26 -106 -24M42 -4 76 -10 92 -26M76 -10 96 -4"
-      />
+      <path class="twig" d="M-42 -8 -84 -26 -98 -48M-84 -26 -106 -24M42 8 70 28 90 26M70 28 78 46"/>
     }
     <Snow seed={2 * level + Int(side)}/>
     if level == tower.levels - 1 {

@@ -26,8 +26,8 @@ pub view Stage() {
 
   <div class="stage">
     <svg viewBox={@frame} preserveAspectRatio="xMidYMax meet" aria-hidden="true"><Scenery/></svg>
-    <svg viewBox={@frame} preserveAspectRatio="xMidYMax meet"><Action/></svg>
     <Snowfall/>
+    <svg viewBox={@frame} preserveAspectRatio="xMidYMax meet"><Action/></svg>
   </div>
 }
 
