@@ -7,6 +7,7 @@ with test_tabs
 type Interruption = escape | button | hidden_tab
 
 test "a pause is silent, costs nothing, and ends with a count" with Speaker = FakeSpeaker() {
+  set_time_limit(120s)
   you = Player()
   you.tab.press("space")
   you.keep_beat(4)

@@ -37,6 +37,10 @@ pub fn Game.advance(edit self, heard: Int, made: Int) -> Beat? {
   // Even if the page has stalled, no beat is planned for a time at which it couldn't be heard.
   claim if result is some(planned) { planned.at >= made }
 
+  // If it hasn't stalled, each beat begins exactly as the one before it ends.
+  spec due = old @last_planned().ends_at()
+  claim if result is some(planned) and due >= made { planned.at == due }
+
   has_stalled = @last_planned().ends_at() < made
   if has_stalled { @interrupt() }
   @judge.pass_time(heard)

@@ -117,3 +117,23 @@ test "after a stall the ball is counted in again at its own pace, with nothing l
   expect again.map(sent => Int(sent.length)) == [840, 840, 840, 840, 854]
   expect trial.game.judge.form.fumbles == 0
 }
+
+type Mishap = press | interruption | stall(u16) | silence(u16)
+type Mishaps = List<Mishap> where it.size <= 30
+
+test "whatever goes wrong, beats never overlap and the game can be finished" (mishaps: Mishaps) {
+  var trial = Trial {}
+  for mishap in mishaps {
+    match mishap {
+      :press => trial.press_at(trial.now + 300)
+      :interruption => trial.game.interrupt()
+      :stall(time) => trial.now += time
+      :silence(time) => trial.run_until(trial.now + time)
+    }
+  }
+
+  for _ in 0..20 { trial.press_at(trial.now + 15_000) }
+
+  expect trial.game.last_planned().act == :lullaby
+  for i in 1..trial.sent.size { expect trial.sent[i].at >= trial.sent[i - 1].ends_at() }
+}

@@ -36,6 +36,7 @@ pub type Form {
   claim if @streak >= 3 { not @needs_help and @fumbles == 0 }
 
 pub fn Form.has_lost_the_beat(self) -> Bool {
+  claim result == (@fumbles >= 5)
   claim if result { @needs_help }
 
   @fumbles == fumbles_to_lose

@@ -45,7 +45,7 @@ pub fn Tower.topped_with(self, turns: Turns) -> Tower {
   require not @is_finished() and turns >= fewest_turns
   claim result.balls == @balls + [turns]
 
-  Tower { balls: @balls + [turns] }
+  Tower { balls: copy @balls + [turns] }
 }
 
 // The height of one side's lowest `count` balls.
@@ -57,6 +57,7 @@ pub fn Tower.height(self, side: Side, count: Size) -> Int {
 
 pub fn Tower.pair(self, level: Level) -> Pair {
   require level < @balls.size
+  claim if result.is_heads() { result.is_past_gutters }
 
   Pair { level, turns: @balls[level], is_past_gutters: @height(:you, level + 1) > gutter_height }
 }
