@@ -22,10 +22,13 @@ view Quaver(sung: Sung, share: F64) {
     layout.snowman_x + ball.radius + 60.0 * share.sqrt()
   }
 
+  (x, y) = (outward(side) * from_fence, ball.y - 105.0 * share)
+  size = if sung.pair.is_heads() { 1.25 } else { 0.8 }
+
   <g
     class="quaver {side.name}"
     opacity={min(share * 12.0, 1.0 - share.powi(3))}
-    transform="translate({outward(side) * from_fence} {ball.y - 105.0 * share}) rotate({14.0 * (7.0 * share).sin()}) scale({if sung.pair.is_heads() { 1.25 } else { 0.8 }})"
+    transform="translate({x} {y}) rotate({14.0 * (7.0 * share).sin()}) scale({size})"
   >
     <path class="wool" d="M0 -18Q14 -12 12 0 9 -8 3 -8V8C3 17 -12 18 -12 10 -12 4 -4 2 0 4Z"/>
   </g>

@@ -59,10 +59,11 @@ pub view Neighbor(instant: Instant) {
 // Its children are its head.
 view Puppet(side: Side, stance: Pose, has_cocoa: Bool, children: view()) {
   size = pose.stature(side)
+  x = outward(side) * stance.from_fence
 
   <g
     class="puppet {side.name}"
-    transform="translate({outward(side) * stance.from_fence} {lane_y}) scale({-outward(side) * size} {size})"
+    transform="translate({x} {lane_y}) scale({-outward(side) * size} {size})"
   >
     <ellipse class="track" cy="1" rx="28" ry="5"/>
     <g transform="translate(0 {-leg_length})">

@@ -98,7 +98,8 @@ view Fence() {
   <Cut color="rail" outline="M50 -74 -56 38v13L50 -67ZM50 -44 -56 98v13L50 -37Z"/>
   for i in 0..8 {
     near = (F64(i) / 7.0).pow(1.25)
-    <g transform="translate({46.0 - 96.0 * near} {-24.0 + 154.0 * near}) scale({0.58 + 0.52 * near}) rotate({2.0 * wobble(i + 2)})">
+    (x, y) = (46.0 - 96.0 * near, -24.0 + 154.0 * near)
+    <g transform="translate({x} {y}) scale({0.58 + 0.52 * near}) rotate({2.0 * wobble(i + 2)})">
       <Cut
         color={if i % 2 == 0 { "picket" } else { "pale-picket" }}
         outline="M-8 0V-104L0 -117 8 -104V0Z"

@@ -35,7 +35,8 @@ pub view KnottedScarves(sway: F64) {
   <g class="knotted" role="img" aria-label="The two scarves, knotted over the fence">
     for side in Side.all {
       (from, out) = (neck(side), outward(side))
-      course = "M{from.x} {from.y}Q{from.x / 2.0} {knot_y + 4.0} 0 {knot_y}q{-out * 14.0} 20 {6.0 * sway - out * 18.0} {46.0 + 5.0 * out}"
+      loose_end = "q{-out * 14.0} 20 {6.0 * sway - out * 18.0} {46.0 + 5.0 * out}"
+      course = "M{from.x} {from.y}Q{from.x / 2.0} {knot_y + 4.0} 0 {knot_y}{loose_end}"
       <g class={side.name}>
         <path class="scarf" d={course}/>
         <path class="scarf stripes" d={course}/>
