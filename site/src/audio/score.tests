@@ -1,5 +1,5 @@
 import math
-import ../rules/samples { beats_of }
+import ../rules/samples { Knack, beats_of }
 import ./wave
 
 const best = [32, 28, 24, 20, 16]
@@ -86,5 +86,21 @@ test "the crunch stands out from all else in its beat, even under eight balls" {
     for later in 2..14 {
       expect treble(mix[..1600]) > 8.0 * treble(mix[later * 1600..(later + 1) * 1600])
     }
+  }
+}
+
+fn pitch_of(cue: Cue) -> Int? {
+  match cue.sound {
+    :hum(_, pitch, _) | :chime(pitch) | :huff(pitch) => pitch
+    else => none
+  }
+}
+
+test "no beat sends the speaker a second, a seventh or a tritone" (knack: Knack) {
+  for one in beats_of(knack.built().balls.map(turns => Int(turns))) {
+    var sent = cues(one)
+    if reward(one, one.at) is some(chime) { sent.push(chime) }
+    pitches = sent.filter_map(cue => pitch_of(cue))
+    expect pitches.all(a => pitches.all(b => (a - b).abs() % 12 is not 1 | 2 | 6 | 10 | 11))
   }
 }

@@ -26,7 +26,7 @@ pub view Lane(side: Side, instant: Instant) {
     }
     <g transform="translate({ball.x} {ball.y}) scale({ball.radius / drawn_radius})">
       <Snow seed={1}/>
-      <g transform="rotate({-360.0 * outward(side) * ball.spin})"><Pickings/></g>
+      <g class="spinning" transform="rotate({-360.0 * outward(side) * ball.spin})"><Pickings/></g>
     </g>
     if side == :you and instant.beat.act == :roll and session.latest_ruling is some(ruling) {
       <Verdict ruling={ruling} ball={ball}/>

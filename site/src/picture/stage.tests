@@ -22,11 +22,17 @@ test "the lanes count the turns, and a fumble says which kind it was" with Speak
   expect you.tab.texts(css(".verdict")) == ["missed"]
 }
 
+// The numbers in one step of an element's transform, such as its "translate".
+fn transform(you: Player, selector: Str, step: Str) -> List<F64> {
+  whole = you.tab.attribute(css(selector), "transform") else panic("it has no transform")
+  rest = whole.cut_text("{step}(").1 else panic("its transform has no such step")
+  rest.cut(')').0.split(' ').list().filter_map(number => number.to_float())
+}
+
 // The height of the middle of each of a snowman's balls.
 fn heights(you: Player, side: Str) -> List<Text> {
   List.filled_by(you.tab.count(css(".{side} > .tier")), i => {
-    placing = you.tab.attribute(css(".{side} > .tier:nth-child({i + 1})"), "transform") else ""
-    y = placing.cut(')').0.cut(' ').1?.to_float() else panic("the ball has no place")
+    y = transform(you, ".{side} > .tier:nth-child({i + 1})", "translate")[1]
     (-y).to_fixed(1)
   })
 }
@@ -57,4 +63,31 @@ test "the neighbor comes to the fence to help, and then goes back" with Speaker 
   expect is_at_the_fence(you) and you.tab.texts(css(".bubble")) == ["No, no. Like this."]
   you.keep_beat(3)
   expect not is_at_the_fence(you) and you.tab.count(css(".bubble")) == 0
+}
+
+test "the leaf is at the bottom of the ball as each crunch is heard"
+    with Speaker = FakeSpeaker(delay: 200) {
+  you = Player(delay: 200)
+  you.tab.set_frame_rate(50)
+  you.tab.press("space")
+  for turn in 1..=3 {
+    you.keep_beat(1)
+    expect transform(you, ".lane.you .spinning", "rotate")[0].is_near(360.0 * F64(turn), 12.0)
+  }
+}
+
+test "your ball lands and hums first, and then the neighbor's" with Speaker = FakeSpeaker() {
+  you = Player()
+  you.tab.press("space")
+  you.await_caption("Yours made 5")
+  wait(200ms)
+  expect you.tab.count(css(".neighbor > .tier")) == 0
+  expect transform(you, ".quaver.you", "translate")[0] < -150.0
+
+  // At rest these balls are drawn at 0.57 and 0.6, and each swells while it hums.
+  expect transform(you, ".you > .tier", "scale")[1] > 0.58
+  you.await_caption("His made 6")
+  wait(200ms)
+  expect transform(you, ".you > .tier", "scale")[1] == 0.57
+  expect transform(you, ".neighbor > .tier", "scale")[1] > 0.61
 }
