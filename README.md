@@ -13,7 +13,7 @@ It's written in Stet, whose pages are experimental. It has only been tried in Ch
 
 ## Its rules
 
-The proofs cover the code in site/src/rules. Turning its answers into sound and pictures is only tested.
+The proofs cover the code in site/src/rules. Carrying each verdict through to the beat that is planned next is only tested, and so is turning beats into sound and pictures.
 
 | Rule | Proved | Only tested |
 |-|-|-|
