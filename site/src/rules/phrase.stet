@@ -3,13 +3,17 @@
 import ./beat { Place }
 import ./chord { octave }
 import ./pace { Turns }
-import ./tower { Level, Pair, Side }
+import ./tower { Level, Pair, Side, Tower }
 import ./tune
 
 pub const ticks_per_beat = 3
 
-// A ball that carries the tune sings it an octave up unless it has made this many turns.
+// A head sings the tune an octave up unless it has made this many turns.
 const turns_for_low_tune = 11
+
+// The harmony drops sooner, or a fourth ball that passed the gutters on its tenth turn would sing
+// higher than if it had stopped at nine.
+const turns_for_low_harmony = 10
 
 pub data Note { side: Side, pitch: Int, tick: Int, ticks: Int }
 
@@ -47,7 +51,8 @@ fn tune_pitch(pair: Pair, place: Place, index: Size) -> Int {
   strain = tune.at(place)
   melody = strain.pitches[index]
   sung = if pair.is_heads() { melody } else { strain.chord.note_under(melody) }
-  if pair.turns >= turns_for_low_tune { sung } else { sung + octave }
+  turns_for_low = if pair.is_heads() { turns_for_low_tune } else { turns_for_low_harmony }
+  if pair.turns >= turns_for_low { sung } else { sung + octave }
 }
 
 // Each turn lowers the foot of the ladder by a semitone. The bottom ball's stands on the root.
@@ -114,13 +119,26 @@ pub proof fn any_balls_harmonize(one: Pair, other: Pair, place: Place) {
   }
 }
 
-// Rolling longer never raises a note of a ball's part.
+// Rolling longer never raises a note of a ball's part, on either side of the gutters.
 pub proof fn longer_is_deeper(pair: Pair, more: Turns, place: Place, index: Size) {
   require more >= pair.turns and index < note_count(pair, place)
 
   spec drop =
     note(pair, place, index).pitch - note(Pair { ..pair, turns: more }, place, index).pitch
   claim drop >= 0
+}
+
+// That holds on any two snowmen, except where just one has its fourth ball past the gutters, since
+// those two balls sing different parts. The tests compare them as whole phrases.
+pub proof fn longer_is_deeper_on_any_snowman(one: Tower, other: Tower, level: Level, place: Place) {
+  require level < one.balls.size and level < other.balls.size
+  require one.balls[level] <= other.balls[level]
+  require level != 3 or one.pair(level).is_past_gutters == other.pair(level).is_past_gutters
+
+  spec shorter = notes(one.pair(level), place)
+  spec longer = notes(other.pair(level), place)
+  claim longer.size == shorter.size
+  claim every i, sung in longer { sung.pitch <= shorter[i].pitch }
 }
 
 // Between them, any two heads hum the whole tune, note for note.
