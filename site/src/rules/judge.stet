@@ -42,19 +42,57 @@ pub fn Form.has_lost_the_beat(self) -> Bool {
   @fumbles == fumbles_to_lose
 }
 
-fn Form.note(edit self, verdict: Verdict) {
-  claim @streak == if verdict == :hit { min(old @streak + 1, 3) } else { 0 }
-  claim if old @needs_help { @needs_help == (@streak < 3) } else { @needs_help == (@fumbles >= 2) }
-  claim if verdict != :hit { @fumbles == min(old @fumbles + 1, 5) }
-  claim if verdict == :hit { @fumbles <= old @fumbles }
+pub fn Form.after(self, verdict: Verdict) -> Form {
+  claim result.streak == if verdict == :hit { min(@streak + 1, 3) } else { 0 }
+  claim result.needs_help == if @needs_help { result.streak < 3 } else { result.fumbles >= 2 }
+  claim if verdict != :hit { result.fumbles == min(@fumbles + 1, 5) }
+
+  // Only the third hit in a row wipes out the fumbles.
+  claim if verdict == :hit {
+    result.fumbles == if @streak >= 2 { 0 } else { @fumbles }
+  }
 
   if verdict == :hit {
-    @streak = min(@streak + 1, hits_to_recover)
-    if @streak == hits_to_recover { self = Form { streak: hits_to_recover } }
+    streak = min(@streak + 1, hits_to_recover)
+    if streak == hits_to_recover { Form { streak } } else { Form { ..self, streak } }
   } else {
-    @streak = 0
-    @fumbles = min(@fumbles + 1, fumbles_to_lose)
-    if @fumbles >= fumbles_for_help { @needs_help = true }
+    fumbles = min(@fumbles + 1, fumbles_to_lose)
+    Form { fumbles, needs_help: @needs_help or fumbles >= fumbles_for_help }
+  }
+}
+
+// The rule about losing a ball, told from its verdicts alone.
+spec fn ends_in_hits(verdicts: [Verdict], count: Int) -> Bool {
+  verdicts.size >= count and every i in verdicts.size - count..verdicts.size { verdicts[i] == :hit }
+}
+
+spec fn fumbles_since_recovery(verdicts: [Verdict]) -> Int {
+  if verdicts.is_empty() or ends_in_hits(verdicts, 3) { return 0 }
+  earlier = fumbles_since_recovery(verdicts[..verdicts.size - 1])
+  if ends_in_hits(verdicts, 1) { earlier } else { earlier + 1 }
+}
+
+spec fn Form.after_all(self, verdicts: [Verdict]) -> Form {
+  latest = verdicts.last() else return self
+  @after_all(verdicts[..verdicts.size - 1]).after(latest)
+}
+
+// However a ball goes, its beat is lost exactly when there have been five fumbles since the last
+// three hits in a row.
+pub proof fn is_lost_at_five_fumbles(start: Form, verdicts: [Verdict]) {
+  require start.fumbles == 0
+
+  spec form = start.after_all(verdicts)
+  claim form.has_lost_the_beat() == (fumbles_since_recovery(verdicts) >= 5)
+  claim form.fumbles == min(fumbles_since_recovery(verdicts), 5)
+  claim every count in 1..=3 {
+    if ends_in_hits(verdicts, count) { form.streak >= count }
+  }
+
+  claim if form.fumbles > 0 { ends_in_hits(verdicts, form.streak) }
+
+  if verdicts.size > 0 {
+    is_lost_at_five_fumbles(start, verdicts[..verdicts.size - 1])
   }
 }
 
@@ -87,7 +125,8 @@ pub fn Judge.forgive(edit self) {
 
 // A new ball starts with no fumbles, but the neighbor goes on helping until the player recovers.
 pub fn Judge.start_ball(edit self) {
-  claim @form.needs_help == old @form.needs_help
+  claim @form.fumbles == 0
+  claim @form.needs_help == old @form.needs_help and @form.streak == old @form.streak
 
   @form = Form { ..@form, fumbles: 0 }
   @latest = none
@@ -112,5 +151,5 @@ pub fn Judge.press(edit self, at: Int) -> Ruling? {
 
 fn Judge.rule(edit self, verdict: Verdict) {
   @latest = Ruling { crunch_at: @crunches.remove(0), verdict }
-  @form.note(verdict)
+  @form = @form.after(verdict)
 }

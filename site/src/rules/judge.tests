@@ -11,7 +11,7 @@ test verdict_on {
 
 fn form_after(verdicts: [Verdict]) -> Form {
   var form = Form {}
-  for verdict in verdicts { form.note(verdict) }
+  for verdict in verdicts { form = form.after(verdict) }
 
   form
 }
