@@ -14,6 +14,7 @@ const memory = 2000
 
 pub type Game { beats: List<Beat>, pub readonly judge: Judge, prompt: Prompt }
   claim @beats.size > 0
+  claim every crunch in @judge.crunches { crunch <= @beats[@beats.size - 1].at }
 
 pub fn Game.new(take first: Beat) -> Game {
   Game { beats: [first], judge: Judge(), prompt: :start }
@@ -58,6 +59,16 @@ pub fn Game.advance(edit self, heard: Int, made: Int) -> Beat? {
 
 // A press starts the next ball if the game is waiting for that, and otherwise it's judged.
 pub fn Game.press(edit self, heard: Int) -> Ruling? {
+  claim (old @judge).is_fair(heard, result)
+  claim @judge.form == (old @judge).form_after_press(heard, result)
+
+  // A press on the beat is never refused, and no crunch is judged twice or closed before its time.
+  claim every crunch in old @judge.crunches {
+    if -130 <= heard - crunch <= 130 { result == Ruling { crunch_at: crunch, verdict: :hit } }
+  }
+
+  claim @judge.keeps_crunches_from(old @judge, heard + 351)
+
   if @beat_at(heard).act == :wait and @last_planned().act == :wait { @prompt = :start }
   @judge.press(heard)
 }

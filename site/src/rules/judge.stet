@@ -16,6 +16,7 @@ pub type Verdict = hit | early | late | missed
 // `offset` is how long after the crunch the press came. It's none if they're too far apart.
 pub fn verdict_on(offset: Int) -> Verdict? {
   claim (result == some(Verdict.hit)) == (-130 <= offset <= 130)
+  claim (result is none) == (offset < -350 or offset > 260)
   claim if result == some(Verdict.early) { offset < 0 }
   claim if result == some(Verdict.late) { offset > 0 }
 
@@ -101,15 +102,71 @@ pub data Ruling { crunch_at: Int, verdict: Verdict }
 // `crunches` are those that still await a verdict, oldest first. `stray_press` is the latest press
 // that belonged to none of them.
 pub type Judge {
-  crunches: List<Int> = [],
-  stray_press: Int? = none,
+  pub readonly crunches: List<Int> = [],
+  pub readonly stray_press: Int? = none,
   pub readonly form: Form = Form {},
   pub readonly latest: Ruling? = none,
+}
+  // Crunches are so far apart that no press is in reach of two.
+  claim every later in 0..@crunches.size {
+    every earlier in 0..later { @crunches[later] - @crunches[earlier] >= 700 }
+  }
+  // No press is passed over by a crunch that it's in reach of.
+  claim if @stray_press is some(at) {
+    every crunch in @crunches { at - crunch < -350 }
+  }
+
+// The form once each crunch that's out of reach by `now` has been counted as missed.
+pub spec fn Judge.form_by(self, now: Int) -> Form {
+  @form.after_misses(@crunches.count(crunch => now - crunch > 260))
+}
+
+spec fn Form.after_misses(self, count: Int) -> Form {
+  if count <= 0 { self } else { @after_misses(count - 1).after(:missed) }
+}
+
+// The crunch that's in reach of a press gets the verdict on it, and no other crunch does.
+pub spec fn Judge.is_fair(self, at: Int, outcome: Ruling?) -> Bool {
+  ruling = outcome else return every crunch in @crunches { not -350 <= at - crunch <= 260 }
+  offset = at - ruling.crunch_at
+  @crunches.has(ruling.crunch_at) and match ruling.verdict {
+    :early => -350 <= offset < -130
+    :hit => -130 <= offset <= 130
+    :late => 130 < offset <= 260
+    :missed => false
+  }
+}
+
+// A press adds its own verdict to the form, once, after any crunches that had gone by.
+pub spec fn Judge.form_after_press(self, at: Int, outcome: Ruling?) -> Form {
+  if outcome is some(ruling) { @form_by(at).after(ruling.verdict) } else { @form_by(at) }
+}
+
+// Of the crunches that `earlier` had open, just those at `time` or later are open still.
+pub spec fn Judge.keeps_crunches_from(self, earlier: Judge, time: Int) -> Bool {
+  gone = earlier.crunches.size - @crunches.size
+  gone >= 0
+    and @crunches == earlier.crunches[gone..]
+    and every i, crunch in earlier.crunches { (i < gone) == (crunch < time) }
 }
 
 pub fn Judge.new() -> Judge { Judge {} }
 
 pub fn Judge.listen_for(edit self, crunch_at: Int) {
+  proved require every crunch in @crunches { crunch_at - crunch >= 700 }
+
+  // The crunch awaits its verdict, unless a press has already come within its reach.
+  claim if old @stray_press is some(at) and at - crunch_at >= -350 {
+    @crunches.is_empty()
+      and @latest is some(ruling)
+      and ruling.crunch_at == crunch_at
+      and (ruling.verdict == :hit) == (-130 <= at - crunch_at <= 130)
+      and @form == (old @form).after(ruling.verdict)
+  } else {
+    @crunches == old @crunches + [crunch_at] and @form == old @form
+  }
+
+  prove if @stray_press is some(at) and @crunches.size > 0 { at < @crunches[0] < crunch_at - 350 }
   @crunches.push(crunch_at)
 
   // A very early press may come before its crunch has been planned.
@@ -119,6 +176,7 @@ pub fn Judge.listen_for(edit self, crunch_at: Int) {
 // Drops the crunches that are still open, which the player had no fair chance at.
 pub fn Judge.forgive(edit self) {
   claim identical(@form, old @form)
+  claim @crunches.is_empty()
 
   @crunches.clear()
 }
@@ -134,11 +192,20 @@ pub fn Judge.start_ball(edit self) {
 
 // Counts each crunch that has gone by without a press.
 pub fn Judge.pass_time(edit self, now: Int) {
+  claim @keeps_crunches_from(old self, now - 260)
+  claim @form == old @form_by(now)
+  claim @stray_press == old @stray_press
+
   while @crunches.first() is some(crunch_at) and now - crunch_at > late_reach { @rule(:missed) }
 }
 
 // Only the first press near a crunch counts, so drumming on the key gets nowhere.
 pub fn Judge.press(edit self, at: Int) -> Ruling? {
+  claim (old self).is_fair(at, result)
+  claim @form == (old self).form_after_press(at, result)
+  claim @keeps_crunches_from(old self, at + 351)
+  claim if result is none { @stray_press == at } else { @latest == result }
+
   @pass_time(at)
   if @crunches.first() is some(crunch_at) and verdict_on(at - crunch_at) is some(verdict) {
     @rule(verdict)

@@ -21,9 +21,9 @@ pub fn Knack.built(self) -> Tower {
 
 pub fn form_after_misses(count: Int) -> judge.Form {
   var listener = Judge()
-  for _ in 0..count { listener.listen_for(0) }
+  for turn in 0..count { listener.listen_for(1000 * turn) }
 
-  listener.pass_time(1000)
+  listener.pass_time(1000 * count)
   listener.form
 }
 
