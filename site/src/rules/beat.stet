@@ -75,7 +75,24 @@ pub fn Beat.next(self, prompt: Prompt, form: judge.Form) -> Beat {
     result.turns == @turns + 1 and @length < result.length and result.length * 50 <= @length * 51
   }
 
-  claim result.is_tapped == (form.needs_help and result.act.is_followed())
+  // A ball grows only by rolling, and keeps its size until it's on the snowman.
+  claim if result.act is :count(_) | :lift { result.turns == @turns }
+
+  claim result.is_tapped == (form.needs_help and result.act is :count(_) | :roll)
+
+  // A count starts just when it's asked for, and its four pats lead into the roll.
+  spec is_asked = if @act == :wait {
+    prompt == :start
+  } else {
+    @act.is_followed() and prompt == :count_again
+  }
+
+  claim (result.act == :count(1)) == (is_asked and result.act != :lift)
+  claim if @act is :count(step) and not is_asked {
+    if step == 4 { result.act == :roll } else { result.act == :count(step + 1) }
+  }
+
+  claim if @act == :roll and not is_asked { result.act is :roll | :lift }
 
   // A ball stops when the beat is lost or the snow runs out, and at no other time.
   spec is_lost = form.has_lost_the_beat() and @turns >= tower.fewest_turns

@@ -15,13 +15,26 @@ const memory = 2000
 pub type Game { beats: List<Beat>, pub readonly judge: Judge, prompt: Prompt }
   claim @beats.size > 0
   claim every crunch in @judge.crunches { crunch <= @beats[@beats.size - 1].at }
+  // No two beats overlap, whatever stalls and pauses there have been.
+  claim every later in 0..@beats.size {
+    every earlier in 0..later {
+      @beats[earlier].at + @beats[earlier].length <= @beats[later].at
+    }
+  }
+  claim if @prompt == :start { not @beats[@beats.size - 1].act.is_followed() }
 
 pub fn Game.new(take first: Beat) -> Game {
+  require not first.act.is_followed()
+
   Game { beats: [first], judge: Judge(), prompt: :start }
 }
 
 // The beat that's sounding at this time.
 pub fn Game.beat_at(self, heard: Int) -> Beat {
+  claim every planned in @beats {
+    if planned.at <= heard < planned.at + planned.length { result == planned }
+  }
+
   @beats.last_where(planned => planned.at <= heard) else @beats[0]
 }
 
@@ -32,6 +45,23 @@ pub fn Game.last_planned(self) -> read Beat { @beats[@beats.size - 1] }
 // Whether a ball has been asked for, even if its count can't be heard yet.
 pub fn Game.is_starting(self) -> Bool { @prompt == :start or @last_planned().act is :count(_) }
 
+// The brief's rules for the beat that comes after `last`, for a player in this form.
+spec fn follows(planned: Beat, last: Beat, form: judge.Form) -> Bool {
+  is_lost = form.fumbles >= 5 and last.turns >= 5
+  stops = last.act == :roll and (is_lost or last.turns == 32 - 4 * last.tower.balls.size)
+  balls = if last.act == :lift { last.tower.balls + [last.turns] } else { last.tower.balls }
+  grows_smoothly = match planned.act {
+    :roll => planned.turns == last.turns + 1 and planned.length == last.length + 14
+    :count(_) | :lift => planned.turns == last.turns
+    else => true
+  }
+
+  planned.is_tapped == (form.needs_help and planned.act is :count(_) | :roll)
+    and (planned.act == :lift) == stops
+    and planned.tower.balls == balls
+    and grows_smoothly
+}
+
 // Moves the game on, and returns the next beat if it's time to send it. The ear has reached
 // `heard`, and it's too late to send a sound for any time before `made`.
 pub fn Game.advance(edit self, heard: Int, made: Int) -> Beat? {
@@ -41,6 +71,54 @@ pub fn Game.advance(edit self, heard: Int, made: Int) -> Beat? {
   // If it hasn't stalled, each beat begins exactly as the one before it ends.
   spec due = old @last_planned().ends_at()
   claim if result is some(planned) and due >= made { planned.at == due }
+
+  // A beat is planned as soon as the speaker will need it within 200 ms, and is then kept.
+  spec last = old @last_planned()
+  claim (result is none) == (due > made + 200)
+  claim @last_planned() == (result else last)
+
+  // It follows from every verdict so far, and from each crunch that has gone by unanswered. After a
+  // stall those aren't held against the player.
+  spec form = if due < made { old @judge.form } else { (old @judge).form_by(heard) }
+  claim if result is some(planned) { follows(planned, last, form) }
+
+  // An interrupted ball is counted in again before its next turn, and no other ball is.
+  spec is_interrupted = due < made or old @prompt == :count_again
+  claim if result is some(planned) and last.act.is_followed() and planned.act != :lift {
+    (planned.act == :count(1)) == is_interrupted
+  }
+
+  claim if result is none and last.act.is_followed() { (@prompt == :count_again) == is_interrupted }
+  claim if result is not none { @prompt == :carry_on }
+
+  // The judge listens for each turn's crunch at the time that's sent to the speaker.
+  claim if result is some(planned) and planned.act == :roll {
+    @judge.has_taken_on(planned.at, old @judge.stray_press, form)
+  }
+
+  // It listens for nothing else, and drops no crunch that can still be pressed.
+  claim every crunch in @judge.crunches {
+    (due >= made and (old @judge.crunches).has(crunch) and heard - crunch <= 260)
+      or (result is some(planned) and planned.act == :roll and crunch == planned.at)
+  }
+
+  claim every crunch in old @judge.crunches {
+    if due >= made and heard - crunch <= 260 { @judge.crunches.has(crunch) }
+  }
+
+  // Apart from verdicts, only the start of a ball changes the form, by clearing its fumbles.
+  claim match result {
+    some(planned) if planned.act == :roll => true
+    some(planned) if planned.act == :count(1) and planned.turns == 0 => @judge.form.fumbles == 0
+      and @judge.form.streak == form.streak
+      and @judge.form.needs_help == form.needs_help
+    else => @judge.form == form
+  }
+
+  // With up to 200 ms of delay, every earlier crunch has its verdict before a beat is planned.
+  claim if result is some(planned) and made - heard <= 200 {
+    every crunch in @judge.crunches { crunch == planned.at }
+  }
 
   has_stalled = @last_planned().ends_at() < made
   if has_stalled { @interrupt() }
@@ -69,6 +147,10 @@ pub fn Game.press(edit self, heard: Int) -> Ruling? {
 
   claim @judge.keeps_crunches_from(old @judge, heard + 351)
 
+  // No press moves a beat, or calls off a count.
+  claim @beats == old @beats
+  claim if @last_planned().act != :wait { @prompt == old @prompt }
+
   if @beat_at(heard).act == :wait and @last_planned().act == :wait { @prompt = :start }
   @judge.press(heard)
 }
@@ -76,6 +158,8 @@ pub fn Game.press(edit self, heard: Int) -> Ruling? {
 // An interruption costs the player nothing, and a rolling ball is counted in again after it.
 pub fn Game.interrupt(edit self) {
   claim identical(@judge.form, old @judge.form)
+  claim @judge.crunches.is_empty() and @beats == old @beats
+  claim if @last_planned().act.is_followed() { @prompt == :count_again }
 
   @judge.forgive()
   if @prompt != :start { @prompt = :count_again }

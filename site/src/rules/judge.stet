@@ -150,21 +150,25 @@ pub spec fn Judge.keeps_crunches_from(self, earlier: Judge, time: Int) -> Bool {
     and every i, crunch in earlier.crunches { (i < gone) == (crunch < time) }
 }
 
+// A new crunch awaits its verdict, unless the latest stray press was already within its reach.
+pub spec fn Judge.has_taken_on(self, crunch_at: Int, stray_press: Int?, earlier: Form) -> Bool {
+  if stray_press is some(at) and at - crunch_at >= -350 {
+    ruling = @latest else return false
+    @crunches.is_empty()
+      and ruling.crunch_at == crunch_at
+      and (ruling.verdict == :hit) == (-130 <= at - crunch_at <= 130)
+      and @form == earlier.after(ruling.verdict)
+  } else {
+    @crunches.has(crunch_at) and @form == earlier
+  }
+}
+
 pub fn Judge.new() -> Judge { Judge {} }
 
 pub fn Judge.listen_for(edit self, crunch_at: Int) {
   proved require every crunch in @crunches { crunch_at - crunch >= 700 }
-
-  // The crunch awaits its verdict, unless a press has already come within its reach.
-  claim if old @stray_press is some(at) and at - crunch_at >= -350 {
-    @crunches.is_empty()
-      and @latest is some(ruling)
-      and ruling.crunch_at == crunch_at
-      and (ruling.verdict == :hit) == (-130 <= at - crunch_at <= 130)
-      and @form == (old @form).after(ruling.verdict)
-  } else {
-    @crunches == old @crunches + [crunch_at] and @form == old @form
-  }
+  claim @has_taken_on(crunch_at, old @stray_press, old @form)
+  claim @crunches == old @crunches + [crunch_at] or @crunches == old @crunches
 
   prove if @stray_press is some(at) and @crunches.size > 0 { at < @crunches[0] < crunch_at - 350 }
   @crunches.push(crunch_at)
