@@ -14,8 +14,37 @@ const chime_leeway = 140
 // `pan` runs from -1, in your yard on the left, to 1 in the neighbor's.
 pub data Cue { at: Int, sound: Sound, gain: F64, pan: F64 }
 
+spec fn written_pitch(sound: Sound) -> Int? {
+  match sound {
+    :hum(_, pitch, _) | :chime(pitch) | :huff(pitch) => pitch
+    :crunch(_) | :swish(_) | :pat | :knock | :scuff | :thud => none
+  }
+}
+
+spec fn fits_chord(current: Beat, cue: Cue) -> Bool {
+  pitch = written_pitch(cue.sound) else return true
+  tune.at(current.place).chord.has(pitch)
+}
+
 // With a `soloist`, the other snowman keeps quiet.
 pub fn cues(current: Beat, soloist: Side? = none) -> List<Cue> {
+  // Just the turns crunch, and just the tapped beats knock, at the time that presses are judged by.
+  claim (any cue in result { cue.sound is :crunch(_) }) == (current.act == :roll)
+  claim (any cue in result { cue.sound is :knock }) == current.is_tapped
+  claim (any cue in result { cue.sound is :pat }) == (current.act is :count(_))
+  claim every cue in result {
+    if cue.sound is :crunch(_) | :knock | :pat { cue.at == current.at }
+  }
+
+  // A huff is never so near a crunch that a press on it would be a hit.
+  claim every cue in result {
+    if cue.sound is :huff(_) {
+      current.at + 130 < cue.at < current.at + current.length - 130
+    }
+  }
+
+  claim every cue in result { fits_chord(current, cue) }
+
   yard_work(current) + choir(current, soloist).flat_map(sung => voice(current, sung))
 }
 
@@ -54,6 +83,8 @@ fn huff(current: Beat) -> Cue {
 pub data Sung { pair: Pair, note: Note, at: Int, length: Int }
 
 pub fn choir(current: Beat, soloist: Side?) -> List<Sung> {
+  claim every sung in result { tune.at(current.place).chord.has(sung.note.pitch) }
+
   var all = List<Sung>()
   for pair in current.tower.pairs() {
     for note in phrase.notes(pair, current.place) {
@@ -95,6 +126,8 @@ fn loudness(current: Beat, pair: Pair, note: Note) -> F64 {
 // A press on the beat plays your half of the tune. If the speaker can't sound it before `soonest`,
 // and that's well after the crunch, it waits for a tick so as to stay in rhythm.
 pub fn reward(current: Beat, soonest: Int) -> Cue? {
+  claim if result is some(cue) { fits_chord(current, cue) and cue.at >= soonest }
+
   at = if soonest <= current.at + chime_leeway {
     max(soonest, current.at)
   } else {

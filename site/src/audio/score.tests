@@ -104,3 +104,21 @@ test "no beat sends the speaker a second, a seventh or a tritone" (knack: Knack)
     expect pitches.all(a => pitches.all(b => (a - b).abs() % 12 is not 1 | 2 | 6 | 10 | 11))
   }
 }
+
+test "the lullaby sends each note of each ball once, in its own voice and on its tick" (
+  knack: Knack,
+) {
+  built = knack.built()
+  var current = Beat.encore(built)
+  for place in 0..32 {
+    current = current.next(:carry_on, samples.form_after_misses(0))
+    times = List.filled_by(4, tick => current.at + tick * current.length / 3)
+    written = built.pairs().flat_map(pair => phrase.notes(pair, place)).map(note => {
+      (start, end) = (times[note.tick], times[note.tick + note.ticks])
+      (start, Sound.hum(note.side, note.pitch, end - start), note.side == :you)
+    })
+
+    hums = cues(current).filter(cue => cue.sound is :hum(_, _, _) and cue.gain > 0.02)
+    expect hums.map(cue => (cue.at, cue.sound, cue.pan < 0.0)) == written
+  }
+}

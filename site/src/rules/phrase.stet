@@ -105,6 +105,10 @@ pub fn notes(pair: Pair, place: Place) -> List<Note> {
 
   // No note is held over into the next chord.
   claim every sung in result { 0 <= sung.tick < sung.tick + sung.ticks <= ticks_per_beat }
+
+  // The first note is on the beat, and each of the others starts as the one before it ends.
+  claim result[0].tick == 0
+  claim every i in 1..result.size { result[i].tick == result[i - 1].tick + result[i - 1].ticks }
   claim if pair.is_past_gutters {
     every sung in result { (sung.side == :you) == (sung.tick == 0) }
   }

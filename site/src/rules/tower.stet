@@ -57,12 +57,18 @@ pub fn Tower.height(self, side: Side, count: Size) -> Int {
 
 pub fn Tower.pair(self, level: Level) -> Pair {
   require level < @balls.size
+  claim result.level == level and result.turns == @balls[level]
+  claim result.is_past_gutters == (@height(:you, level + 1) > gutter_height)
   claim if result.is_heads() { result.is_past_gutters }
 
   Pair { level, turns: @balls[level], is_past_gutters: @height(:you, level + 1) > gutter_height }
 }
 
-pub fn Tower.pairs(self) -> List<Pair> { List.filled_by(@balls.size, level => @pair(level)) }
+pub fn Tower.pairs(self) -> List<Pair> {
+  claim result.size == @balls.size and every level, pair in result { pair == @pair(level) }
+
+  List.filled_by(@balls.size, level => @pair(level))
+}
 
 // However badly the game goes, both snowmen end up taller than the gutters.
 pub proof fn finishes_past_gutters(tower: Tower, side: Side) {
