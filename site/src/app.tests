@@ -38,6 +38,18 @@ test "presses are judged by when a crunch is heard" with Speaker = FakeSpeaker(d
   expect played().count(cue => cue.sound == :scuff) == 2
 }
 
+test "a press is timed by its stamp, however late it's handled"
+    with Speaker = FakeSpeaker(busy: 100) {
+  you = Player()
+  is_by_key = each(true, false)
+  you.tab.press("space")
+  for (offset, is_hit) in [(125, true), (-135, false), (-125, true), (135, false)] {
+    you.await_crunch(offset)
+    if is_by_key { you.tab.press("space") } else { you.tab.click(css(".playfield")) }
+    expect (played().last()?.sound is some(:chime(_))) == is_hit
+  }
+}
+
 test "the neighbor knocks with the crunches until you recover" with Speaker = FakeSpeaker() {
   you = Player()
   you.tab.press("space")

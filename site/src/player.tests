@@ -7,17 +7,18 @@ import ./rules/ear { Reading }
 // The speaker's clock is this far ahead of the page's, so that mixing them up fails a test.
 const clock_gap = 5000
 
-pub data FakeSpeaker { delay: Int = 30, opened: Moment }
+// Both clocks have moved on by `busy` when they're read, as if each event were handled that late.
+pub data FakeSpeaker { delay: Int = 30, busy: Int = 0, opened: Moment }
 
-pub fn FakeSpeaker.new(delay: Int = 30) -> FakeSpeaker {
-  FakeSpeaker { delay, opened: Clock.now() }
+pub fn FakeSpeaker.new(delay: Int = 30, busy: Int = 0) -> FakeSpeaker {
+  FakeSpeaker { delay, busy, opened: Clock.now() }
 }
 
 pub FakeSpeaker is Speaker {
   fn wake(self) {}
 
   fn read_clock(self) -> Reading {
-    page_time = (Clock.now() - @opened).ms()
+    page_time = (Clock.now() - @opened).ms() + @busy
     Reading { page_time, made: page_time + clock_gap, delay: @delay }
   }
 
