@@ -1,0 +1,128 @@
+// What built_page.py checks. The player here knows only the samples that the speaker has made.
+
+const snowmen = "?snowman=32-28-24-20-16"
+
+// How long after the first pat the other pats and the crunches come.
+const pats = [700, 1400, 2100]
+const crunches = [2800, 3514, 4242, 4984]
+
+const pressSpace = stamp => pressKey(" ", stamp)
+const pressPointer = stamp =>
+  send(find(".playfield"), new PointerEvent("pointerdown", { bubbles: true }), stamp)
+
+// Starts the page, and returns the time at which its first sound was made.
+async function start() {
+  pressSpace()
+  await wait(400)
+  const first = speaker.tape[0].findIndex(x => Math.abs(x) > 0.001)
+  expect(first >= 0, "nothing sounded")
+  return speaker.began + first / samplesPerMs
+}
+
+// A press is stamped `offset` after each crunch is heard, and handled `lateness` after that.
+async function expectVerdicts({ delay, press = pressSpace, lateness = 0 }) {
+  const heard = (await start()) + delay
+  const cases = [[125, "hit"], [-135, "early"], [-125, "hit"], [135, "late"]]
+  for (const [turn, [offset, expected]] of cases.entries()) {
+    const stamp = heard + crunches[turn] + offset
+    await waitUntil(stamp + lateness)
+    press(stamp)
+    await waitUntil(heard + crunches[turn] + 330)
+    const verdict = find(".sparkle") ? "hit" : find(".verdict")?.textContent
+    expect(verdict === expected, `a press at ${offset} ms was ${verdict}`)
+  }
+}
+
+// The differences between samples hold a sound's treble.
+function treble(from, to) {
+  return samples(from, to).reduce((sum, x, i, all) => sum + (x - (all[i - 1] ?? x)) ** 2, 0)
+}
+
+function strengthAt(hertz, part) {
+  const angle = (2 * Math.PI * hertz) / (1000 * samplesPerMs)
+  const along = wave => part.reduce((sum, x, i) => sum + x * wave(angle * i), 0)
+  return Math.hypot(along(Math.cos), along(Math.sin))
+}
+
+async function setVolume(percent) {
+  pressKey("Escape")
+  await wait(200)
+  find("input").value = percent
+  send(find("input"), new Event("input", { bubbles: true }))
+  await wait(2000)
+}
+
+check("each pat and crunch comes out within 5 ms of its time", async () => {
+  const first = await start()
+  await waitUntil(first + 5100)
+  for (const due of [...pats, ...crunches]) {
+    const at = first + due
+    const rise = treble(at, at + 5) / treble(at - 7, at - 2)
+    expect(rise > 10, `the treble rose ${rise} times at ${due} ms`)
+  }
+})
+
+check("presses are judged after both of the delays that the browser reports", () => {
+  Object.assign(device, { baseLatency: 0.04, outputLatency: 0.18 })
+  return expectVerdicts({ delay: 220 })
+})
+
+check("a browser that reports no output latency is judged by its base latency", () => {
+  delete device.outputLatency
+  return expectVerdicts({ delay: 10 })
+})
+
+check("a key that's handled late is judged by its stamp", () =>
+  expectVerdicts({ delay: 30, lateness: 100 }))
+
+check("a tap that's handled late is judged by its stamp", () =>
+  expectVerdicts({ delay: 30, lateness: 100, press: pressPointer }))
+
+check("a pause fades out what has been sent, and the sound comes back after it", async () => {
+  const first = await start()
+  const singing = loudness(first, now)
+  pressKey("Escape")
+  await wait(800)
+  const share = loudness(now - 200, now) / singing
+  expect(share < 0.02, `${share} of the sound was left`)
+  click("Carry on")
+  await wait(1000)
+  expect(loudness(now - 500, now) > singing / 2, "the sound didn't come back")
+}, snowmen)
+
+check("the volume scales all that comes out, and 0 is silent", async () => {
+  const first = await start()
+  const usual = loudness(first - 100, first + 200)
+  for (const [percent, expected] of [[45, 0.25], [0, 0]]) {
+    await setVolume(percent)
+    click("Start over")
+    await wait(300)
+    const share = loudness(now - 300, now) / usual
+    expect(Math.abs(share - expected) < 0.001, `${percent}% gave ${share} of the usual sound`)
+  }
+})
+
+check("each sound has its own level, so the swish stays under the crunch", async () => {
+  const crunch = (await start()) + crunches[0]
+  await waitUntil(crunch + 100)
+  const rise = loudness(crunch, crunch + 50) / loudness(crunch - 70, crunch - 20)
+  expect(rise > 5, `the crunch was ${rise} times as loud`)
+})
+
+check("your half comes from the left, and his from the right", async () => {
+  await start()
+  for (const [label, near, far] of [["Your half", 0, 1], ["His half", 1, 0]]) {
+    click(label)
+    await wait(4000)
+    const balance = loudness(now - 2000, now, near) / loudness(now - 2000, now, far)
+    expect(balance > 1.15, `${label} was ${balance} times as loud on its own side`)
+  }
+}, snowmen)
+
+check("the tune opens on F sharp, though the device has its own sample rate", async () => {
+  const first = await start()
+  const opening = samples(first, first + 250)
+  for (const astray of [349.23, 392]) {
+    expect(strengthAt(369.99, opening) > 5 * strengthAt(astray, opening), `${astray} Hz is strong`)
+  }
+}, snowmen)
