@@ -126,3 +126,35 @@ check("the tune opens on F sharp, though the device has its own sample rate", as
     expect(strengthAt(369.99, opening) > 5 * strengthAt(astray, opening), `${astray} Hz is strong`)
   }
 }, snowmen)
+
+async function leaveWindow() {
+  send(window, new Event("blur"))
+  await wait(200)
+}
+
+function isPaused() { return find("dialog[open]") !== null }
+
+check("leaving the window in mid-roll pauses the game, and coming to it doesn't", async () => {
+  await waitUntil((await start()) + crunches[0] + 200)
+  for (let times = 0; times < 2; times++) {
+    send(window, new Event("focus"))
+    await wait(200)
+    expect(!isPaused(), "it paused on getting the focus")
+    await leaveWindow()
+    expect(isPaused(), "it rolled on")
+    click("Carry on")
+  }
+})
+
+check("leaving the window just after asking for a ball pauses the game", async () => {
+  pressSpace()
+  await wait(50)
+  await leaveWindow()
+  expect(isPaused(), "the ball was left to roll by itself")
+})
+
+check("the lullaby goes on when you leave the window", async () => {
+  await start()
+  await leaveWindow()
+  expect(!isPaused(), "it paused")
+}, snowmen)

@@ -109,7 +109,7 @@ task animate {
 task pause_when_left {
   loop {
     await Window.wait_for(["blur"])
-    if @beat.act.is_followed() { pause() }
+    if @beat.act.is_followed() or @is_starting { pause() }
   }
 }
 
