@@ -72,7 +72,7 @@ class Chromium:
         )
         self.call("Target.closeTarget", targetId=target)
         if "exceptionDetails" in reply:
-            raise AssertionError(reply["result"].get("description"))
+            raise AssertionError(reply["exceptionDetails"]["exception"]["description"])
         return reply["result"].get("value")
 
     def close(self):
@@ -82,7 +82,7 @@ class Chromium:
 
 def count_failures(browser, site):
     prelude = "".join(Path(__file__).with_name(name).read_text() for name in ["rig.js", "checks.js"])
-    checks = browser.evaluate(site, prelude, "checks")
+    checks = browser.evaluate(site, prelude, "awaitPage().then(() => checks)")
     assert checks, "there are no checks"
     failures = 0
     for number, check in enumerate(checks):

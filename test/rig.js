@@ -111,11 +111,14 @@ function check(title, run, query = "") { checks.push({ title, run, query }) }
 
 function expect(isTrue, otherwise) { if (!isTrue) throw new Error(otherwise) }
 
-async function runCheck(number) {
+async function awaitPage() {
   while (!find("main")) {
     expect(new Date() - opened < 20_000, "the page didn't appear")
     await settle()
   }
+}
 
+async function runCheck(number) {
+  await awaitPage()
   await checks[number].run()
 }
