@@ -106,13 +106,17 @@ pub fn Game.advance(edit self, heard: Int, made: Int) -> Beat? {
     if due >= made and heard - crunch <= 260 { @judge.crunches.has(crunch) }
   }
 
+  // No press is made up, and one that's waiting for a turn is kept until that's planned.
+  claim @judge.stray_press == old @judge.stray_press
+    or (@judge.stray_press is none and result is some(planned) and planned.act == :roll)
+
   // Apart from verdicts, only the start of a ball changes the form, by clearing its fumbles.
-  claim match result {
-    some(planned) if planned.act == :roll => true
-    some(planned) if planned.act == :count(1) and planned.turns == 0 => @judge.form.fumbles == 0
+  claim if result is some(planned) and planned.act == :count(1) and planned.turns == 0 {
+    @judge.form.fumbles == 0
       and @judge.form.streak == form.streak
       and @judge.form.needs_help == form.needs_help
-    else => @judge.form == form
+  } else if result?.act != :roll {
+    @judge.form == form
   }
 
   // With up to 200 ms of delay, every earlier crunch has its verdict before a beat is planned.
@@ -147,12 +151,23 @@ pub fn Game.press(edit self, heard: Int) -> Ruling? {
 
   claim @judge.keeps_crunches_from(old @judge, heard + 351)
 
+  // The first press in reach of a beat that isn't planned yet is kept for it.
+  spec kept = old @judge.stray_press
+  spec has_one = kept is some(at) and -350 <= at - old @last_planned().ends_at() <= 260
+  claim @judge.stray_press == if result is none and not has_one { some(heard) } else { kept }
+
   // No press moves a beat, or calls off a count.
   claim @beats == old @beats
   claim if @last_planned().act != :wait { @prompt == old @prompt }
 
   if @beat_at(heard).act == :wait and @last_planned().act == :wait { @prompt = :start }
-  @judge.press(heard)
+  if @has_early_press() { none } else { @judge.press(heard) }
+}
+
+// Whether a press is already waiting for the beat that will be planned next.
+fn Game.has_early_press(self) -> Bool {
+  at = @judge.stray_press else return false
+  judge.verdict_on(at - @last_planned().ends_at()) is not none
 }
 
 // An interruption costs the player nothing, and a rolling ball is counted in again after it.

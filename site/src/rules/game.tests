@@ -80,6 +80,16 @@ test "drumming on the key loses the ball at once" {
   expect trial.balls() == [5]
 }
 
+test "only the first press counts, even if a busy page plans its crunch late" {
+  var trial = Trial {}
+  crunch_at = trial.await_beat().at + 2800
+  trial.press_at(crunch_at - 300)
+  _ = trial.game.press(crunch_at - 100)
+  trial.now = crunch_at - 100
+  trial.run_until(crunch_at)
+  expect trial.game.judge.latest == Ruling { crunch_at, verdict: :early }
+}
+
 test "the neighbor taps from the second fumble until the third hit in a row" {
   var trial = Trial {}
   trial.roll(turn => turn != 6 and turn != 7)

@@ -150,7 +150,7 @@ pub spec fn Judge.keeps_crunches_from(self, earlier: Judge, time: Int) -> Bool {
     and every i, crunch in earlier.crunches { (i < gone) == (crunch < time) }
 }
 
-// A new crunch awaits its verdict, unless the latest stray press was already within its reach.
+// A new crunch awaits its verdict, unless the stray press was already within its reach.
 pub spec fn Judge.has_taken_on(self, crunch_at: Int, stray_press: Int?, earlier: Form) -> Bool {
   if stray_press is some(at) and at - crunch_at >= -350 {
     ruling = @latest else return false
