@@ -19,6 +19,8 @@ async function start() {
   return speaker.began + first / samplesPerMs
 }
 
+function verdict() { return find(".sparkle") ? "hit" : find(".verdict")?.textContent }
+
 // A press is stamped `offset` after each crunch is heard, and handled `lateness` after that.
 async function expectVerdicts({ delay, press = pressSpace, lateness = 0 }) {
   const heard = (await start()) + delay
@@ -28,8 +30,7 @@ async function expectVerdicts({ delay, press = pressSpace, lateness = 0 }) {
     await waitUntil(stamp + lateness)
     press(stamp)
     await waitUntil(heard + crunches[turn] + 330)
-    const verdict = find(".sparkle") ? "hit" : find(".verdict")?.textContent
-    expect(verdict === expected, `a press at ${offset} ms was ${verdict}`)
+    expect(verdict() === expected, `a press at ${offset} ms was ${verdict()}`)
   }
 }
 
@@ -77,6 +78,17 @@ check("a key that's handled late is judged by its stamp", () =>
 
 check("a tap that's handled late is judged by its stamp", () =>
   expectVerdicts({ delay: 30, lateness: 100, press: pressPointer }))
+
+// Chromium runs a busy page's overdue timers first, and hands over its taps a frame or two later.
+check("a tap on the beat is a hit, though the page was held up from before it", async () => {
+  const crunch = (await start()) + 30 + crunches[0]
+  await waitUntil(crunch - 50)
+  await holdUpUntil(crunch + 370)
+  await wait(32)
+  pressPointer(crunch)
+  await wait(100)
+  expect(verdict() === "hit", `it was ${verdict()}`)
+})
 
 check("a pause fades out what has been sent, and the sound comes back after it", async () => {
   const first = await start()

@@ -64,11 +64,20 @@ window.AudioContext = class extends OfflineAudioContext {
 
 function settle() { return scheduler.postTask(() => {}, { priority: "background" }) }
 
+async function step() {
+  await settle()
+  if (speaker?.state === "running") await speaker.renderStep()
+  now += stepMs
+}
+
+// The sound goes on, but the page is too busy to run its timers.
+async function holdUpUntil(time) {
+  while (now < time) await step()
+}
+
 async function waitUntil(time) {
   while (now < time) {
-    await settle()
-    if (speaker?.state === "running") await speaker.renderStep()
-    now += stepMs
+    await step()
     for (const [id, timer] of [...timers]) {
       if (timer.at <= now && timers.delete(id)) timer.run()
     }
