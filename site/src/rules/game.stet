@@ -179,3 +179,25 @@ pub fn Game.interrupt(edit self) {
   @judge.forgive()
   if @prompt != :start { @prompt = :count_again }
 }
+
+spec fn Game.after_tick(self, heard: Int, made: Int) -> Game {
+  var later = self
+  _ = later.advance(heard, made)
+  later
+}
+
+// However long the page is held up after a press on the beat, its crunch is still open three ticks
+// later, so the press is a hit. If the sound runs dry meanwhile, the crunch is forgiven instead.
+pub proof fn waits_for_a_held_up_hit(game: Game, pressed: Int, heard: [Int; 4], made: [Int; 4]) {
+  require heard[0] <= pressed
+  require every time in made { time <= game.last_planned().ends_at() }
+
+  spec held_up = game.after_tick(heard[0], made[0])
+  spec later = held_up
+    .after_tick(heard[1], made[1])
+    .after_tick(heard[2], made[2])
+    .after_tick(heard[3], made[3])
+  claim every crunch in game.judge.crunches {
+    if -130 <= pressed - crunch <= 130 { later.judge.crunches.has(crunch) }
+  }
+}
