@@ -12,7 +12,8 @@ const head_start = 120
 // A beat is kept this long after it ends, while its notes drift away in the picture.
 const memory = 2000
 
-pub type Game { beats: List<Beat>, pub readonly judge: Judge, prompt: Prompt }
+// A tick is a call of `advance`. `ticks` has what was being heard at the last three, oldest first.
+pub type Game { beats: List<Beat>, pub readonly judge: Judge, prompt: Prompt, ticks: [Int; 3] }
   claim @beats.size > 0
   claim every crunch in @judge.crunches { crunch <= @beats[@beats.size - 1].at }
   // No two beats overlap, whatever stalls and pauses there have been.
@@ -26,7 +27,7 @@ pub type Game { beats: List<Beat>, pub readonly judge: Judge, prompt: Prompt }
 pub fn Game.new(take first: Beat) -> Game {
   require not first.act.is_followed()
 
-  Game { beats: [first], judge: Judge(), prompt: :start }
+  Game { ticks: [first.at; 3], beats: [first], judge: Judge(), prompt: :start }
 }
 
 // The beat that's sounding at this time.
@@ -77,9 +78,13 @@ pub fn Game.advance(edit self, heard: Int, made: Int) -> Beat? {
   claim (result is none) == (due > made + 200)
   claim @last_planned() == (result else last)
 
-  // It follows from every verdict so far, and from each crunch that has gone by unanswered. After a
-  // stall those aren't held against the player.
-  spec form = if due < made { old @judge.form } else { (old @judge).form_by(heard) }
+  // A crunch has gone by if it's out of reach now, and was too old for a hit three ticks ago.
+  spec judged = min(heard, old @ticks[0] + 130)
+  claim @ticks[2] == heard and every i in 0..2 { @ticks[i] == min((old @ticks)[i + 1], heard) }
+
+  // The beat follows from every verdict so far, and from each crunch that has gone by unanswered.
+  // After a stall those aren't held against the player.
+  spec form = if due < made { old @judge.form } else { (old @judge).form_by(judged) }
   claim if result is some(planned) { follows(planned, last, form) }
 
   // An interrupted ball is counted in again before its next turn, and no other ball is.
@@ -98,12 +103,12 @@ pub fn Game.advance(edit self, heard: Int, made: Int) -> Beat? {
 
   // It listens for nothing else, and drops no crunch that can still be pressed.
   claim every crunch in @judge.crunches {
-    (due >= made and (old @judge.crunches).has(crunch) and heard - crunch <= 260)
+    (due >= made and (old @judge.crunches).has(crunch) and judged - crunch <= 260)
       or (result is some(planned) and planned.act == :roll and crunch == planned.at)
   }
 
   claim every crunch in old @judge.crunches {
-    if due >= made and heard - crunch <= 260 { @judge.crunches.has(crunch) }
+    if due >= made and judged - crunch <= 260 { @judge.crunches.has(crunch) }
   }
 
   // No press is made up, and one that's waiting for a turn is kept until that's planned.
@@ -119,14 +124,15 @@ pub fn Game.advance(edit self, heard: Int, made: Int) -> Beat? {
     @judge.form == form
   }
 
-  // With up to 200 ms of delay, every earlier crunch has its verdict before a beat is planned.
-  claim if result is some(planned) and made - heard <= 200 {
+  // With up to 200 ms of delay, and ticks that average up to 55 ms apart, every earlier crunch has
+  // its verdict before a beat is planned.
+  claim if result is some(planned) and made - heard <= 200 and heard - old @ticks[0] <= 165 {
     every crunch in @judge.crunches { crunch == planned.at }
   }
 
   has_stalled = @last_planned().ends_at() < made
   if has_stalled { @interrupt() }
-  @judge.pass_time(heard)
+  @call_misses(heard)
   if @beats.size > 1 and @beats[1].at <= heard - memory { @beats.remove(0) }
   if @last_planned().ends_at() > made + lookahead { return none }
 
@@ -137,6 +143,15 @@ pub fn Game.advance(edit self, heard: Int, made: Int) -> Beat? {
   @prompt = :carry_on
   @beats.push(next)
   next
+}
+
+// A busy page runs its timers before it hands over the presses that were made meanwhile. So a
+// crunch stays open for three ticks after the last moment at which it could be hit.
+fn Game.call_misses(edit self, heard: Int) {
+  @judge.pass_time(min(heard, @ticks[0] + judge.late_reach - judge.leeway))
+
+  // What's heard steps back if the speaker's delay grows.
+  @ticks = [min(@ticks[1], heard), min(@ticks[2], heard), heard]
 }
 
 // A press starts the next ball if the game is waiting for that, and otherwise it's judged.
@@ -157,7 +172,7 @@ pub fn Game.press(edit self, heard: Int) -> Ruling? {
   claim @judge.stray_press == if result is none and not has_one { some(heard) } else { kept }
 
   // No press moves a beat, or calls off a count.
-  claim @beats == old @beats
+  claim @beats == old @beats and @ticks == old @ticks
   claim if @last_planned().act != :wait { @prompt == old @prompt }
 
   if @beat_at(heard).act == :wait and @last_planned().act == :wait { @prompt = :start }
@@ -180,7 +195,8 @@ pub fn Game.interrupt(edit self) {
   if @prompt != :start { @prompt = :count_again }
 }
 
-spec fn Game.after_tick(self, heard: Int, made: Int) -> Game {
+// For the claim below, which can only speak of a call that may overflow by way of an optional.
+fn Game.after_tick(self, heard: Int, made: Int) -> Game? {
   var later = self
   _ = later.advance(heard, made)
   later
@@ -188,16 +204,11 @@ spec fn Game.after_tick(self, heard: Int, made: Int) -> Game {
 
 // However long the page is held up after a press on the beat, its crunch is still open three ticks
 // later, so the press is a hit. If the sound runs dry meanwhile, the crunch is forgiven instead.
-pub proof fn waits_for_a_held_up_hit(game: Game, pressed: Int, heard: [Int; 4], made: [Int; 4]) {
+pub proof fn waits_for_a_hit(pressed: Int, games: [Game; 5], heard: [Int; 4], made: [Int; 4]) {
   require heard[0] <= pressed
-  require every time in made { time <= game.last_planned().ends_at() }
-
-  spec held_up = game.after_tick(heard[0], made[0])
-  spec later = held_up
-    .after_tick(heard[1], made[1])
-    .after_tick(heard[2], made[2])
-    .after_tick(heard[3], made[3])
-  claim every crunch in game.judge.crunches {
-    if -130 <= pressed - crunch <= 130 { later.judge.crunches.has(crunch) }
+  require every i in 0..4 { games[i].after_tick(heard[i], made[i]) == some(games[i + 1]) }
+  require every time in made { time <= games[0].last_planned().ends_at() }
+  claim every crunch in games[0].judge.crunches {
+    if -130 <= pressed - crunch <= 130 { games[4].judge.crunches.has(crunch) }
   }
 }

@@ -90,6 +90,14 @@ test "only the first press counts, even if a busy page plans its crunch late" {
   expect trial.game.judge.latest == Ruling { crunch_at, verdict: :early }
 }
 
+test "a page that's always slow still calls the misses" {
+  var game = Game(Beat())
+  for now in 0..10_000 by 190 { _ = game.advance(now, now + 40) }
+
+  // The fifth miss is called once the sixth turn has been planned.
+  expect game.last_planned().tower.balls == [6]
+}
+
 test "the neighbor taps from the second fumble until the third hit in a row" {
   var trial = Trial {}
   trial.roll(turn => turn != 6 and turn != 7)

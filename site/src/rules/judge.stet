@@ -5,7 +5,7 @@ pub const leeway = 130
 
 // A press that's further off, but within these, still belongs to that crunch and fumbles it.
 const early_reach = 350
-const late_reach = 260
+pub const late_reach = 260
 
 const fumbles_for_help = 2
 const fumbles_to_lose = 5
