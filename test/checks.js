@@ -76,6 +76,12 @@ check("a browser that reports no output latency is judged by its base latency", 
 check("a key that's handled late is judged by its stamp", () =>
   expectVerdicts({ delay: 30, lateness: 100 }))
 
+check("a key that's handled late is judged by its stamp, in a game that Space started", () => {
+  const space = () => new KeyboardEvent("keydown", { key: " ", bubbles: true, cancelable: true })
+  const press = stamp => send(document.activeElement, space(), stamp)
+  return expectVerdicts({ delay: 30, lateness: 100, press })
+})
+
 check("a tap that's handled late is judged by its stamp", () =>
   expectVerdicts({ delay: 30, lateness: 100, press: pressPointer }))
 

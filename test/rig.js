@@ -23,6 +23,7 @@ window.setTimeout = (run, delay = 0, ...values) => {
 }
 window.requestAnimationFrame = draw => setTimeout(() => draw(now), frameMs)
 window.clearTimeout = window.cancelAnimationFrame = id => timers.delete(id)
+Object.defineProperty(Event.prototype, "timeStamp", { get: () => now })
 localStorage.clear()
 
 window.AudioContext = class extends OfflineAudioContext {
