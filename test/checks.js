@@ -10,20 +10,21 @@ const pressSpace = stamp => pressKey(" ", stamp)
 const pressPointer = stamp =>
   send(find(".playfield"), new PointerEvent("pointerdown", { bubbles: true }), stamp)
 
-// Starts the page, and returns the time at which its first sound was made.
-async function start() {
-  pressSpace()
+// Starts a silent page, and returns the time at which its first sound was made.
+async function start(press = pressSpace) {
+  const pressed = now
+  press()
   await wait(400)
-  const first = speaker.tape[0].findIndex(x => Math.abs(x) > 0.001)
+  const first = samples(pressed, now).findIndex(x => Math.abs(x) > 0.001)
   expect(first >= 0, "nothing sounded")
-  return speaker.began + first / samplesPerMs
+  return pressed + first / samplesPerMs
 }
 
 function verdict() { return find(".sparkle") ? "hit" : find(".verdict")?.textContent }
 
 // A press is stamped `offset` after each crunch is heard, and handled `lateness` after that.
-async function expectVerdicts({ delay, press = pressSpace, lateness = 0 }) {
-  const heard = (await start()) + delay
+async function expectVerdicts({ delay, begin = start, press = pressSpace, lateness = 0 }) {
+  const heard = (await begin()) + delay
   const cases = [[125, "hit"], [-135, "early"], [-125, "hit"], [135, "late"]]
   for (const [turn, [offset, expected]] of cases.entries()) {
     const stamp = heard + crunches[turn] + offset
@@ -73,17 +74,32 @@ check("a browser that reports no output latency is judged by its base latency", 
   return expectVerdicts({ delay: 10 })
 })
 
-check("a key that's handled late is judged by its stamp", () =>
-  expectVerdicts({ delay: 30, lateness: 100 }))
+async function startFromPause(label) {
+  pressSpace()
+  await wait(100)
+  pressKey("Escape")
+  await wait(3000)
+  return start(() => click(label))
+}
 
-check("a key that's handled late is judged by its stamp, in a game that Space started", () => {
-  const space = () => new KeyboardEvent("keydown", { key: " ", bubbles: true, cancelable: true })
-  const press = stamp => send(document.activeElement, space(), stamp)
-  return expectVerdicts({ delay: 30, lateness: 100, press })
-})
+// Each of these leaves the focus in its own way.
+const waysToStart = {
+  "Space": () => start(),
+  "Start rolling": () => start(() => click("Start rolling")),
+  "Carry on": () => startFromPause("Carry on"),
+  "Start over": () => startFromPause("Start over"),
+  "Space, once the focus has been dropped": () => {
+    document.activeElement.blur()
+    return start()
+  },
+}
 
-check("a tap that's handled late is judged by its stamp", () =>
-  expectVerdicts({ delay: 30, lateness: 100, press: pressPointer }))
+for (const [way, begin] of Object.entries(waysToStart)) {
+  for (const [kind, press] of [["key", pressSpace], ["tap", pressPointer]]) {
+    check(`a ${kind} that's handled late is judged by its stamp, after ${way}`, () =>
+      expectVerdicts({ delay: 30, lateness: 100, begin, press }))
+  }
+}
 
 // Chromium runs a busy page's overdue timers first, and hands over its taps a frame or two later.
 check("a tap on the beat is a hit, though the page was held up from before it", async () => {

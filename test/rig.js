@@ -108,11 +108,14 @@ function send(target, event, stamp = now) {
 function find(selector) { return document.querySelector(selector) }
 
 function pressKey(key, stamp) {
-  send(find("main"), new KeyboardEvent("keydown", { key, bubbles: true, cancelable: true }), stamp)
+  const event = new KeyboardEvent("keydown", { key, bubbles: true, cancelable: true })
+  send(document.activeElement, event, stamp)
 }
 
 function click(label) {
-  [...document.querySelectorAll("button")].find(button => button.textContent === label).click()
+  const button = [...document.querySelectorAll("button")].find(it => it.textContent === label)
+  button.focus()
+  button.click()
 }
 
 const checks = []
