@@ -18,7 +18,7 @@ view Page() {
   // The afternoon wears on with each ball.
   live hour = session.beat.tower.balls.size
 
-  <main class="light hour-{@hour}" tabindex="-1" on.keydown={hear_key(event)}>
+  <main id="game" class="light hour-{@hour}" tabindex="-1" on.keydown={hear_key(event)}>
     <div class="playfield" on.pointerdown={hear_pointer(event)}>
       <Stage/>
       <Footer/>
@@ -39,6 +39,9 @@ fn hear_key(event: KeyEvent) {
   if event.key != " " or session.is_lullaby { return }
   event.prevent_default()
   if not event.repeat { session.press(event.time_stamp) }
+
+  // While nothing has the focus, a key comes here as a copy that has lost its stamp.
+  if event.target_is_self { Window.focus("game") }
 }
 
 // A finger can't start the game until it's lifted, since a browser allows no sound before then.
