@@ -50,6 +50,31 @@ test "a press is timed by its stamp, however late it's handled"
   }
 }
 
+// What the player has heard in answer to the presses.
+fn answers() -> List<Text> {
+  played().filter_map(cue => match cue.sound {
+    :chime(_) => some("chime")
+    :scuff => some("scuff")
+    else => none
+  })
+}
+
+test "a hit chimes, though a slow page hadn't yet planned its crunch"
+    with Speaker = FakeSpeaker(tick: 200) {
+  you = Player()
+  you.wait_to_hear(you.count_in()[1] - 110)
+  you.tab.press("space")
+  wait(300ms)
+  expect answers() == ["chime"]
+}
+
+test "an early press scuffs at the first crunch too" with Speaker = FakeSpeaker() {
+  you = Player()
+  you.wait_to_hear(you.count_in()[0] - 200)
+  you.tab.press("space")
+  expect answers() == ["scuff"]
+}
+
 test "the neighbor knocks with the crunches until you recover" with Speaker = FakeSpeaker() {
   you = Player()
   you.tab.press("space")

@@ -8,17 +8,18 @@ import ./rules/ear { Reading }
 const clock_gap = 5000
 
 // Both clocks have moved on by `busy` when they're read, as if each event were handled that late.
-pub data FakeSpeaker { delay: Int = 30, busy: Int = 0, opened: Moment }
+// They move only every `tick`, as if the page could run its timers no more often.
+pub data FakeSpeaker { delay: Int, busy: Int, tick: Int, opened: Moment }
 
-pub fn FakeSpeaker.new(delay: Int = 30, busy: Int = 0) -> FakeSpeaker {
-  FakeSpeaker { delay, busy, opened: Clock.now() }
+pub fn FakeSpeaker.new(delay: Int = 30, busy: Int = 0, tick: Int = 1) -> FakeSpeaker {
+  FakeSpeaker { delay, busy, tick, opened: Clock.now() }
 }
 
 pub FakeSpeaker is Speaker {
   fn wake(self) {}
 
   fn read_clock(self) -> Reading {
-    page_time = (Clock.now() - @opened).ms() + @busy
+    page_time = (Clock.now() - @opened).ms() / @tick * @tick + @busy
     Reading { page_time, made: page_time + clock_gap, delay: @delay }
   }
 
@@ -45,12 +46,24 @@ pub fn Player.caption(self) -> Text { @tab.texts(role(:status)).join("") }
 
 fn Player.heard(self) -> Int { (Clock.now() - @opened).ms() + clock_gap - @delay }
 
+// It goes in short steps, since a fake's clock can stand still during one long wait.
+pub fn Player.wait_to_hear(self, time: Int) {
+  while @heard() < time { wait(Duration.from_ms(min(time - @heard(), 400))) }
+}
+
+// Starts the game, and works out from its first pat when the first four crunches will come.
+pub fn Player.count_in(self) -> List<Int> {
+  @tab.press("space")
+  wait(400ms)
+  [2800, 3514, 4242, 4984].map(later => played()[0].at + later)
+}
+
 // Waits until `offset` after the next crunch is heard.
 pub fn Player.await_crunch(self, offset: Int = 0) {
   since = @heard() + 250
   for _ in 0..200 {
     if played().last_where(cue => cue.sound is :crunch(_)) is some(cue) and cue.at > since {
-      return wait(Duration.from_ms(cue.at + offset - @heard()))
+      return @wait_to_hear(cue.at + offset)
     }
 
     wait(40ms)
