@@ -50,11 +50,13 @@ test "a press is timed by its stamp, however late it's handled"
   }
 }
 
+type Answer = chime | scuff
+
 // What the player has heard in answer to the presses.
-fn answers() -> List<Text> {
+fn answers() -> List<Answer> {
   played().filter_map(cue => match cue.sound {
-    :chime(_) => some("chime")
-    :scuff => some("scuff")
+    :chime(_) => some(Answer.chime)
+    :scuff => some(Answer.scuff)
     else => none
   })
 }
@@ -65,14 +67,39 @@ test "a hit chimes, though a slow page hadn't yet planned its crunch"
   you.wait_to_hear(you.count_in()[1] - 110)
   you.tab.press("space")
   wait(300ms)
-  expect answers() == ["chime"]
+  expect answers() == [:chime]
 }
 
 test "an early press scuffs at the first crunch too" with Speaker = FakeSpeaker() {
   you = Player()
   you.wait_to_hear(you.count_in()[0] - 200)
   you.tab.press("space")
-  expect answers() == ["scuff"]
+  expect answers() == [:scuff]
+}
+
+test "each hit chimes once and each fumble scuffs once, on a quick page or a slow one"
+    with Speaker = FakeSpeaker(tick: each(1, 170, 200)) {
+  set_time_limit(120s)
+  offset = each(-350, -131, -130, 0, 130, 131, 260, 300)
+  you = Player()
+  for crunch in you.count_in() {
+    you.wait_to_hear(crunch + offset)
+    you.tab.press("space")
+  }
+
+  wait(400ms)
+  expect answers() == List.filled(4, if offset.abs() <= 130 { Answer.chime } else { Answer.scuff })
+}
+
+test "pressing along with the pats is no fumble" with Speaker = FakeSpeaker() {
+  you = Player()
+  first_crunch = you.count_in()[0]
+  for before in [2100, 1400, 700, 351] {
+    you.wait_to_hear(first_crunch - before)
+    you.tab.press("space")
+  }
+
+  expect answers() == []
 }
 
 test "the neighbor knocks with the crunches until you recover" with Speaker = FakeSpeaker() {

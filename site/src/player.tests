@@ -46,9 +46,9 @@ pub fn Player.caption(self) -> Text { @tab.texts(role(:status)).join("") }
 
 fn Player.heard(self) -> Int { (Clock.now() - @opened).ms() + clock_gap - @delay }
 
-// It goes in short steps, since a fake's clock can stand still during one long wait.
+// It goes in short steps, since a fake's clock can stand still until a wait ends.
 pub fn Player.wait_to_hear(self, time: Int) {
-  while @heard() < time { wait(Duration.from_ms(min(time - @heard(), 400))) }
+  while @heard() < time { wait(Duration.from_ms(min(time - @heard(), 20))) }
 }
 
 // Starts the game, and works out from its first pat when the first four crunches will come.
