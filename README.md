@@ -21,7 +21,7 @@ They stop there. The page's own wiring in session.stet and app.stet, which feeds
 | Rule | Proved | Only tested |
 |-|-|-|
 | The slowing is smooth | Each turn is 14 ms longer than the last, which is at most 2%, whatever you press. Unless the page has stalled or been paused, each beat starts exactly as the last one ends. Every turn starts with a crunch, and no other beat has one. | Pats and crunches come out of Web Audio within 5 ms of their times. A crunch has a sharp start, and stands out from the humming. A player who goes by sound alone can roll a whole ball, and one who won't slow down loses it. |
-| Presses are judged against what you hear | A crunch is judged once, by the first press from 350 ms before it to 260 ms after, and is missed if there's none. That press is a hit exactly when it's within 130 ms. However long the page is held up after a press on the beat, its crunch stays open for three more ticks of the game's timer, unless a stall forgives it. The estimate of what you're hearing is within 40 ms of the speaker's latest reading, less its delay. | That reading has both of the delays that the browser reports, and your headphone setting. A key or a tap is timed by its event's stamp and that estimate. Holding the key or drumming on it gets nowhere. |
+| Presses are judged against what you hear | A crunch is judged once, by the first press from 350 ms before it to 260 ms after, and is missed if there's none. That press is a hit exactly when it's within 130 ms. However long the page is held up after a press on the beat, its crunch stays open for three more ticks of the game's timer, unless a stall forgives it. The estimate of what you're hearing is within 40 ms of the speaker's latest reading, less its delay. | That reading has both of the delays that the browser reports, and your headphone setting. A key or a tap is timed by its event's stamp and that estimate. A hit chimes and a fumbled press scuffs, even on a slow page. Holding the key or drumming on it gets nowhere. |
 | The neighbor taps until you recover | Help starts at your second fumble, and stops at your third hit in a row. Every pat and turn that's planned in between has a knock at its start, and no other beat has one. With up to 200 ms of delay, and a timer that ticks at least every 55 ms, each beat is planned from the verdicts on all the crunches before it. | The page plays those knocks, and he walks to the fence. |
 | A long roll hums deep | A ball stops exactly when its snow runs out, or when it has made five turns and has five fumbles since the last three hits in a row. It goes onto the snowman at that size. More turns never raise a note of the line that it shares with the neighbor's ball, unless they take the fourth ball past the gutters. | Whatever it stands on, one more turn never raises your ball's average pitch, even there. If it used all its snow, it averages at least an octave below one that was lost at once. Both are tried for every size, on every height of snowman. |
 | The neighbor's is slightly better | His ball has one more turn, and is larger by under a tenth. | His phrase has one more note. |
@@ -37,7 +37,7 @@ No check can say that the music is lovely. Its author could measure the sound, b
 
 - There's snow for 32 turns of the first ball, and four fewer for each after it. No ball makes fewer than five, so every game ends in the lullaby. Each new ball waits for a press.
 - The whole page has one pulse, so the finished balls slow down along with the one that you're rolling.
-- Your hits chime your half of the tune, and the neighbor's huffs have his half in them, from the first ball on.
+- Your hits chime your half of the tune, and the neighbor's huffs have his half in them, from the first ball on. A chime that would be heard more than two thirds of a turn after its crunch is left out, which takes about 350 ms of delay or more.
 - The heads only have two registers, an octave apart, so that the tune stays the same tune. So does the fourth ball if it's past the gutters, where it sings harmony. A head drops at 11 turns, and that ball at 10.
 - The turn that takes the fourth ball past the gutters changes its part, so single notes may rise while its phrase as a whole falls. The turn that takes the third past them shares the same line out afresh, and leaves the neighbor more of its upper notes.
 - Hiding the tab pauses the game, and so does leaving the window once you've asked for a ball, until it stops rolling. After a pause or a stall, the ball is counted in again at its own pace, and no fumble is charged.

@@ -7,6 +7,7 @@ import ./preferences
 import ./rules/beat { Beat }
 import ./rules/ear { Ear }
 import ./rules/game { Game }
+import ./rules/judge { Ruling }
 import ./rules/keepsake
 import ./rules/tower { Side }
 
@@ -69,14 +70,15 @@ pub fn press(time_stamp: F64) {
   if @mode != :playing { return }
   Speaker.wake()
   heard = @listener.heard_at(time_stamp.to_int_clamped())
-  soonest = Speaker.read_clock().made
   if @progress.press(heard) is some(ruling) and ruling.verdict == :hit {
-    if score.reward(@progress.beat_at(ruling.crunch_at), soonest) is some(cue) {
-      Speaker.play([cue])
-    }
-  } else if @progress.beat_at(heard).act == :roll {
-    Speaker.play([score.fumble(soonest)])
+    chime(@progress.beat_at(ruling.crunch_at))
+  } else if @progress.beat_at(heard).is_fumbled_at(heard) {
+    Speaker.play([score.fumble(Speaker.read_clock().made)])
   }
+}
+
+fn chime(turn: Beat) {
+  if score.reward(turn, Speaker.read_clock().made) is some(cue) { Speaker.play([cue]) }
 }
 
 // This goes by a timer and not by frames, so that slow drawing can't upset the beat.
@@ -90,6 +92,9 @@ task conduct {
     heard = @listener.heard_at(reading.page_time)
     if @progress.advance(heard, reading.made) is some(planned) {
       Speaker.play(score.cues(planned, soloist: @soloist))
+
+      // On a busy page, a hit can come before its crunch has been planned.
+      if @latest_ruling == Ruling { crunch_at: planned.at, verdict: :hit } { chime(planned) }
     }
 
     await sleep(40ms)

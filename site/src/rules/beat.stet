@@ -60,6 +60,15 @@ pub fn Beat.encore(take built: Tower) -> Beat {
 
 pub fn Beat.ends_at(self) -> Int { @at + @length }
 
+// Whether a press during this beat is off the crunches. Pressing along with the pats is no fumble.
+pub fn Beat.is_fumbled_at(self, heard: Int) -> Bool {
+  match @act {
+    :roll => @at + judge.leeway < heard < @ends_at() - judge.leeway
+    :count(4) => judge.verdict_on(heard - @ends_at()) == :early
+    else => false
+  }
+}
+
 // How many balls are on one side's snowman. The neighbor's newest lands two steps after yours.
 pub fn Beat.balls_on(self, side: Side) -> Size {
   if side == :neighbor and @act is :show(1 | 2) { @tower.balls.size - 1 } else { @tower.balls.size }
