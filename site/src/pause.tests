@@ -29,6 +29,15 @@ test "a pause is silent, costs nothing, and ends with a count" with Speaker = Fa
   you.await_caption("Yours made 12 turns")
 }
 
+test "holding Escape leaves the game paused" with Speaker = FakeSpeaker() {
+  you = Player()
+  you.tab.press("space")
+  you.tab.key_down("escape")
+  you.tab.key_repeat("escape")
+  you.tab.key_up("escape")
+  expect you.tab.is_visible(role(:dialog))
+}
+
 test "the settings outlast a reload, and move the judging" with Speaker = FakeSpeaker() {
   you = Player(delay: 230)
   you.tab.press("space")
