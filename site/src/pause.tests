@@ -38,6 +38,36 @@ test "holding Escape leaves the game paused" with Speaker = FakeSpeaker() {
   expect you.tab.is_visible(role(:dialog))
 }
 
+// How many times the game has been paused or set going.
+fn switches() -> Int { Speaker.hush.calls.size + Speaker.set_gain.calls.size }
+
+test "whichever key pauses or carries on, it does so once however long it's held"
+    with Speaker = FakeSpeaker() {
+  // In the lullaby, Space works the pause button too.
+  you = Player(address: "/?snowman=5-5-5-5-5")
+  you.tab.click("Hear them sing")
+  you.tab.focus("Pause and settings")
+  key = each("enter", "escape", "space")
+  for is_paused in [true, false, true] {
+    before = switches()
+    you.tab.key_down(key)
+    for _ in 0..3 { you.tab.key_repeat(key) }
+
+    you.tab.key_up(key)
+    expect switches() == before + 1 and you.tab.is_visible(role(:dialog)) == is_paused
+  }
+}
+
+test "a held arrow goes on moving a slider" with Speaker = FakeSpeaker() {
+  you = Player()
+  you.tab.press("space")
+  you.tab.press("escape")
+  you.tab.focus("Headphone delay")
+  you.tab.key_down("right")
+  you.tab.key_repeat("right")
+  expect you.tab.value("Headphone delay") == "20"
+}
+
 test "the settings outlast a reload, and move the judging" with Speaker = FakeSpeaker() {
   you = Player(delay: 230)
   you.tab.press("space")
