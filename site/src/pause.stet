@@ -11,8 +11,18 @@ pub view Pause() {
   if session.mode == :paused { <Settings/> }
 }
 
+// Its repeats would close the dialog that it has just opened.
+fn ignore_held_escape(event: KeyEvent) {
+  if event.key == "Escape" and event.repeat { event.prevent_default() }
+}
+
 view Settings() {
-  <dialog.Dialog class="settings" aria-label="Paused" on.close={session.resume()}>
+  <dialog.Dialog
+    class="settings"
+    aria-label="Paused"
+    on.close={session.resume()}
+    on.keydown={ignore_held_escape(event)}
+  >
     <div class="stack">
       <h2>"The snow will keep"</h2>
       <label>
