@@ -62,3 +62,22 @@ test "a broken link just starts a new game" with Speaker = FakeSpeaker() {
   you = Player(address: "/?snowman=32-28-9")
   expect you.tab.is_visible("Start rolling") and you.tab.count(css(".tier")) == 0
 }
+
+test "a reload keeps a half-built snowman" with Speaker = FakeSpeaker() {
+  you = Player()
+  you.roll(3)
+  you.tab.press("escape")
+  you.tab.reload()
+  expect you.tab.name_of(css(".snowman.you")) == "Your snowman, of 8 turns"
+}
+
+test "Back undoes Build another" with Speaker = FakeSpeaker() {
+  you = Player(address: "/?snowman=32-28-9-20-16")
+  you.tab.click("Hear them sing")
+  you.tab.click("Build another")
+  you.tab.back()
+  expect you.tab.name_of(css(".snowman.you")) == "Your snowman, of 32, 28, 9, 20, 16 turns"
+  expect singers() == [] and Speaker.hush.calls.size == 2
+  you.tab.click("Hear them sing")
+  expect singers() == [:you, :neighbor]
+}
