@@ -1,4 +1,4 @@
-import test_tabs { css, wait }
+import test_tabs { BrowserTab, css, open_tab, wait }
 import ./audio/speaker { Speaker }
 import ./player { FakeSpeaker, Player, played }
 
@@ -80,4 +80,39 @@ test "Back undoes Build another" with Speaker = FakeSpeaker() {
   expect singers() == [] and Speaker.hush.calls.size == 2
   you.tab.click("Hear them sing")
   expect singers() == [:you, :neighbor]
+}
+
+fn snowman_in(tab: BrowserTab) -> Text { tab.name_of(css(".snowman.you")) }
+
+test "no ball that has landed is lost by leaving or starting over, at any height"
+    with Speaker = FakeSpeaker() {
+  set_time_limit(120s)
+  you = Player()
+  var balls = List<Text>()
+  for hits in [3, 0, 4, 0, 0] {
+    you.tab.press("space")
+    you.keep_beat(hits)
+    you.await_caption("Yours made")
+    balls.push("{hits + 5}")
+    built = "Your snowman, of {balls.join(", ")} turns"
+    you.tab.press("escape")
+    reopened = open_tab(you.tab.address())
+    expect snowman_in(reopened) == built
+    reopened.close()
+
+    // The next game is left in mid-roll, and has its own place in the history.
+    you.tab.click("Start over")
+    you.roll(0)
+    you.tab.press("space")
+    you.keep_beat(1)
+    you.tab.back()
+    expect snowman_in(you.tab) == built
+    you.tab.forward()
+    expect snowman_in(you.tab) == "Your snowman, of 5 turns"
+    you.tab.back()
+  }
+
+  you.tab.click("Hear them sing")
+  you.await_caption("It was a duet all along.")
+  expect you.tab.address() == "/?snowman=8-5-9-5-5"
 }
