@@ -28,6 +28,7 @@ They stop there. The page's own wiring in session.stet and app.stet, which feeds
 | Any two snowmen sound lovely | Any two hums, huffs or chimes that are written for one beat are a unison, third, fourth, fifth or sixth apart, give or take octaves. No note of a phrase is written past the end of its beat, though its sound rings on a little. | The lullaby sends every note of every ball, on its tick. The voices are in tune, and the fullest moments don't clip before the echo is added. |
 | The phrases mesh past the gutters | Every finished snowman is taller than the gutters. A pair of balls up there interlocks, yours on the beats and his in the gaps. Any two heads hum the whole tune between them. | The voices draw together as they climb. Each half can be heard alone, and comes from its own side. |
 | A pause or a stall costs nothing | The crunches that were still open aren't held against you, and a ball that has turns to come is counted in again at its own pace. | What pauses the game, and that the sound then fades out and comes back. |
+| No snowman is lost | | At every height, the address brings back each ball that has landed, and so do Back and Forward. |
 
 In test/, a script runs the built page in Chromium and measures the samples that Web Audio renders. It steps the clock itself and makes up the events and the device's delays, so it can't tell whether a real device reports its delay truly.
 
@@ -40,6 +41,7 @@ No check can say that the music is lovely. Its author could measure the sound, b
 - Your hits chime your half of the tune, and the neighbor's huffs have his half in them, from the first ball on. A chime that would be heard more than two thirds of a turn after its crunch is left out, which takes about 350 ms of delay or more.
 - The heads only have two registers, an octave apart, so that the tune stays the same tune. So does the fourth ball if it's past the gutters, where it sings harmony. A head drops at 11 turns, and that ball at 10.
 - The turn that takes the fourth ball past the gutters changes its part, so single notes may rise while its phrase as a whole falls. The turn that takes the third past them shares the same line out afresh, and leaves the neighbor more of its upper notes.
+- Each ball goes in the page's address as it lands, so a reload goes on from there, and Back undoes **Start over** or **Build another**. A ball that hadn't landed is rolled afresh.
 - Hiding the tab pauses the game, and so does leaving the window once you've asked for a ball, until it stops rolling. After a pause or a stall, the ball is counted in again at its own pace, and no fumble is charged.
 - Sound is sent before it's heard. On a busy page, or with more than about 200 ms of delay in the speaker, the knocks may start or end, and a lost ball may stop, one turn later.
 - A crunch is called missed 260 ms after it's heard. A page that was held up first waits three ticks of 40 ms for the presses that were made meanwhile. One that the browser hands over later still can't undo a miss.

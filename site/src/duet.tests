@@ -59,7 +59,7 @@ test "a link brings its snowmen, which sing the tune that's stitched" with Speak
 }
 
 test "a broken link just starts a new game" with Speaker = FakeSpeaker() {
-  you = Player(address: "/?snowman=32-28-9")
+  you = Player(address: each("/?snowman=32-28-9", "/?unfinished=32-29", "/?unfinished="))
   expect you.tab.is_visible("Start rolling") and you.tab.count(css(".tier")) == 0
 }
 

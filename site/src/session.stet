@@ -9,7 +9,7 @@ import ./rules/ear { Ear }
 import ./rules/game { Game }
 import ./rules/judge { Ruling }
 import ./rules/keepsake
-import ./rules/tower { Side }
+import ./rules/tower { Side, Tower }
 
 pub type Mode = title | playing | paused
 
@@ -30,25 +30,49 @@ pub live is_lullaby = @mode != :title and @beat.act == :lullaby
 pub live is_starting = @progress.is_starting()
 
 fn opening_beat() -> Beat {
-  written = router.query("snowman") else return Beat()
-  if keepsake.parse(written) is some(built) { Beat.encore(built) } else { Beat() }
+  built = kept_snowman() else Tower()
+  if built.is_finished() { Beat.encore(built) } else { Beat.partway(built) }
 }
 
-// Finished snowmen go in the address, where they outlast a reload and can be sent to a friend.
-task keep_snowmen {
-  run while @is_lullaby
+fn kept_snowman() -> Tower? {
+  if router.query("snowman") is some(written) { return keepsake.parse(written) }
+  keepsake.parse_any_height(try router.query("unfinished"))
+}
 
-  router.replace("?snowman={keepsake.write(@beat.tower)}")
+// Each ball goes in the address as it lands, where it outlasts a reload and can be shared.
+task keep_snowmen {
+  run while @mode != :title and not @beat.tower.balls.is_empty()
+  restart on @beat.tower
+
+  written = keepsake.write(@beat.tower)
+  if @beat.tower.is_finished() {
+    router.replace("?snowman={written}")
+  } else {
+    router.replace("?unfinished={written}")
+  }
+}
+
+task follow_history {
+  run while router.arrival == :back_forward
+  restart on router.url
+
+  replace_game(opening_beat())
+  @mode = :title
 }
 
 pub fn listen_to(side: Side?) { @soloist = side }
 
+// The old snowmen stay in the history, so that Back brings them back.
 pub fn start_over() {
-  @progress = Game(Beat())
-  router.replace("?")
+  if not @beat.tower.balls.is_empty() { router.step("?") }
+  replace_game(Beat())
+  resume()
+}
+
+fn replace_game(first: Beat) {
+  @progress = Game(first)
   @soloist = none
   Speaker.hush()
-  resume()
 }
 
 pub fn resume() {

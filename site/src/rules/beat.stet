@@ -51,6 +51,13 @@ pub fn Beat.new() -> Beat {
   Beat { at: -2000, length: 1000, act: :wait, place: 0, turns: 0, tower: Tower(), is_tapped: false }
 }
 
+// Two unfinished snowmen, waiting for their next balls.
+pub fn Beat.partway(take built: Tower) -> Beat {
+  require not built.is_finished()
+
+  Beat { ..Beat(), tower: built }
+}
+
 // Two finished snowmen, about to sing the lullaby from the top.
 pub fn Beat.encore(take built: Tower) -> Beat {
   require built.is_finished()
