@@ -26,6 +26,10 @@ spec fn fits_chord(current: Beat, cue: Cue) -> Bool {
   tune.at(current.place).chord.has(pitch)
 }
 
+spec fn is_hum_of(cue: Cue, sung: Sung) -> Bool {
+  cue.at == sung.at and cue.sound == :hum(sung.note.side, sung.note.pitch, sung.length)
+}
+
 // With a `soloist`, the other snowman keeps quiet.
 pub fn cues(current: Beat, soloist: Side? = none) -> List<Cue> {
   // Just the turns crunch, and just the tapped beats knock, at the time that presses are judged by.
@@ -36,7 +40,8 @@ pub fn cues(current: Beat, soloist: Side? = none) -> List<Cue> {
     if cue.sound is :crunch(_) | :knock | :pat { cue.at == current.at }
   }
 
-  // A huff is never so near a crunch that a press on it would be a hit.
+  // He huffs in each of your turns and in one more, but never so near a crunch that it's a hit.
+  claim (any cue in result { cue.sound is :huff(_) }) == (current.act is :roll | :lift)
   claim every cue in result {
     if cue.sound is :huff(_) {
       current.at + 130 < cue.at < current.at + current.length - 130
@@ -44,6 +49,9 @@ pub fn cues(current: Beat, soloist: Side? = none) -> List<Cue> {
   }
 
   claim every cue in result { fits_chord(current, cue) }
+  claim every sung in choir(current, soloist) {
+    any cue in result { is_hum_of(cue, sung) }
+  }
 
   yard_work(current) + choir(current, soloist).flat_map(sung => voice(current, sung))
 }
@@ -84,6 +92,15 @@ pub data Sung { pair: Pair, note: Note, at: Int, length: Int }
 
 pub fn choir(current: Beat, soloist: Side?) -> List<Sung> {
   claim every sung in result { tune.at(current.place).chord.has(sung.note.pitch) }
+
+  // Whatever else is going on, each ball that has landed sings every note of its part.
+  claim every pair in current.tower.pairs() {
+    every note in phrase.notes(pair, current.place) {
+      if pair.level < current.balls_on(note.side) and (soloist else note.side) == note.side {
+        any sung in result { sung.pair == pair and sung.note == note }
+      }
+    }
+  }
 
   var all = List<Sung>()
   for pair in current.tower.pairs() {
