@@ -96,6 +96,13 @@ pub fn Beat.next(self, prompt: Prompt, form: judge.Form) -> Beat {
 
   claim result.is_tapped == (form.needs_help and result.act is :count(_) | :roll)
 
+  // Each ball takes the tune from the top, and both a roll and the lullaby go through it in order.
+  claim if result.act == :roll { result.place == result.turns - 1 }
+  claim if result.act == :lullaby { result.place == (@place + 1) % 32 }
+
+  // The lullaby comes once the heads have shown off, and then goes on.
+  claim (result.act == :lullaby) == (@tower.balls.size == 5 and @act is :show(4) | :lullaby)
+
   // A count starts just when it's asked for, and its four pats lead into the roll.
   spec is_asked = if @act == :wait {
     prompt == :start

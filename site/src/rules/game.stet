@@ -96,6 +96,11 @@ pub fn Game.advance(edit self, heard: Int, made: Int) -> Beat? {
   claim if result is none and last.act.is_followed() { (@prompt == :count_again) == is_interrupted }
   claim if result is not none { @prompt == :carry_on }
 
+  // A ball that has been asked for starts with the next beat, and no other ball does.
+  claim if last.act == :wait {
+    (@prompt == :start or result?.act == :count(1)) == (old @prompt == :start)
+  }
+
   // The judge listens for each turn's crunch at the time that's sent to the speaker.
   claim if result is some(planned) and planned.act == :roll {
     @judge.has_taken_on(planned.at, old @judge.stray_press, form)
@@ -171,6 +176,9 @@ pub fn Game.press(edit self, heard: Int) -> Ruling? {
   spec has_one = kept is some(at) and -350 <= at - old @last_planned().ends_at() <= 260
   claim @judge.stray_press == if result is none and not has_one { some(heard) } else { kept }
 
+  // A press asks for the next ball whenever the game can be heard to be waiting for one.
+  claim if @beat_at(heard).act == :wait and @last_planned().act == :wait { @prompt == :start }
+
   // No press moves a beat, or calls off a count.
   claim @beats == old @beats and @ticks == old @ticks
   claim if @last_planned().act != :wait { @prompt == old @prompt }
@@ -190,6 +198,7 @@ pub fn Game.interrupt(edit self) {
   claim identical(@judge.form, old @judge.form)
   claim @judge.crunches.is_empty() and @beats == old @beats
   claim if @last_planned().act.is_followed() { @prompt == :count_again }
+  claim (@prompt == :start) == (old @prompt == :start)
 
   @judge.forgive()
   if @prompt != :start { @prompt = :count_again }
