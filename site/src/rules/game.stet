@@ -214,10 +214,11 @@ fn Game.after_tick(self, heard: Int, made: Int) -> Game? {
 // However long the page is held up after a press on the beat, its crunch is still open three ticks
 // later, so the press is a hit. If the sound runs dry meanwhile, the crunch is forgiven instead.
 pub proof fn waits_for_a_hit(pressed: Int, games: [Game; 5], heard: [Int; 4], made: [Int; 4]) {
+  // The first tick is the last one before the press.
   require heard[0] <= pressed
   require every i in 0..4 { games[i].after_tick(heard[i], made[i]) == some(games[i + 1]) }
-  require every time in made { time <= games[0].last_planned().ends_at() }
-  claim every crunch in games[0].judge.crunches {
+  require every i in 1..4 { made[i] <= games[i].last_planned().ends_at() }
+  claim every crunch in games[1].judge.crunches {
     if -130 <= pressed - crunch <= 130 { games[4].judge.crunches.has(crunch) }
   }
 }
