@@ -10,16 +10,7 @@ Turn your sound on. After four pats, press **Space**, click or tap each time you
     stet test --scripts   # also listens to the built page, and needs Python 3.10 or later
     stet release          # writes the site to site/dist
 
-It's written in Stet, whose pages are experimental. It has only been tried in Chromium.
-
-## Questions for the owner
-
-1. **Does it sound lovely, and feel right on wireless headphones?** Its sound has been measured, but nobody has listened to it.
-2. **Does "deep if you kept it rolling long" bind the neighbor too?** It's read as being about your ball. The turn that takes the third pair past the gutters can raise his average by up to two semitones. Avoiding that means rewriting that pair's line, which would change what old links sing.
-3. **Are two registers enough for the top balls?** A head that loses the beat after six hits is as deep as a perfect one, and so is a fourth ball past the gutters after five. A third register would tell them apart, but would put the tune down among the bass.
-4. **Should a pause give a turn away?** A crunch that's forgiven still counts as a turn, so pausing at each one rolls a full ball with no presses. The turn could be rolled again instead.
-5. **Should the game pause if the device stops its sound but leaves the page in front?** For now it freezes, and the next press sets it going with no count, which can cost a fumble.
-6. **Should the browser remember your snowmen?** They're kept only in the address and the history, so the plain address always starts afresh.
+It's written in Stet, whose pages are experimental. It has only been tried in Chromium. Its sound has been measured, but nobody has listened to it, or tried it on real headphones.
 
 ## Its rules
 
@@ -46,10 +37,10 @@ In test/, a script runs the built page in Chromium and measures the samples that
 - There's snow for 32 turns of the first ball, and four fewer for each after it. No ball makes fewer than five, so every game ends in the lullaby. Each new ball waits for a press.
 - The whole page has one pulse, so the finished balls slow down along with the one that you're rolling.
 - Your hits chime your half of the tune, and the neighbor's huffs have his half in them, from the first ball on. A chime that would be heard more than two thirds of a turn after its crunch is left out, which takes about 350 ms of delay or more.
-- The heads only have two registers, an octave apart, so that the tune stays the same tune. So does the fourth ball if it's past the gutters, where it sings harmony. A head drops at 11 turns, and that ball at 10.
-- The turn that takes the fourth ball past the gutters changes its part, so single notes may rise while its phrase as a whole falls. The turn that takes the third past them shares the same line out afresh, and leaves the neighbor more of its upper notes.
-- Each ball goes in the page's address as it lands, so a reload goes on from there, and Back undoes **Start over** or **Build another**. A ball that hadn't landed is rolled afresh.
-- Hiding the tab pauses the game, and so does leaving the window once you've asked for a ball, until it stops rolling. After a pause or a stall, the ball is counted in again at its own pace, and no fumble is charged.
+- The heads only have two registers, an octave apart, so that the tune stays the same tune. So does the fourth ball if it's past the gutters, where it sings harmony. A head drops at 11 turns, and that ball at 10. Two registers are enough, though a head that's lost after six hits is as deep as a perfect one.
+- "Deep if you kept it rolling long" is about your ball alone. The turn that takes the fourth ball past the gutters changes its part, so single notes may rise while its phrase as a whole falls. The turn that takes the third past them shares the same line out afresh, and leaves the neighbor more of its upper notes, which can raise his average by up to two semitones.
+- Each ball goes in the page's address as it lands, so a reload goes on from there, and Back undoes **Start over** or **Build another**. A ball that hadn't landed is rolled afresh. The address and the history are all that keep a snowman, so the plain address always starts a new one.
+- Hiding the tab pauses the game, and so does leaving the window once you've asked for a ball, until it stops rolling. After a pause or a stall, the ball is counted in again at its own pace, and no fumble is charged. A crunch that's forgiven still counts as a turn, so you can pause your way through a whole ball.
 - Sound is sent before it's heard. On a busy page, or with more than about 200 ms of delay in the speaker, the knocks may start or end, and a lost ball may stop, a turn or so later.
 - A crunch is called missed 260 ms after it's heard. A page that was held up first waits three ticks of 40 ms for the presses that were made meanwhile. One that the browser hands over later still can't undo a miss.
 
