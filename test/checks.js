@@ -192,3 +192,35 @@ check("the lullaby goes on when you leave the window", async () => {
   await leaveWindow()
   expect(!isPaused(), "it paused")
 }, snowmen)
+
+function caption() { return find(".caption").textContent }
+
+// Expects four pats, this far apart, to be the next sounds after `from`, and then a crunch.
+async function expectCount(from, gap) {
+  await waitUntil(from + 1500)
+  const first = from + samples(from, now).findIndex(x => Math.abs(x) > 0.001) / samplesPerMs
+  await waitUntil(first + 4 * gap - 150)
+  expect(caption().startsWith("Four pats"), `the count ended early, at "${caption()}"`)
+  await wait(400)
+  for (const at of [1, 2, 3, 4].map(count => first + count * gap)) {
+    expect(treble(at, at + 5) > 10 * treble(at - 7, at - 2), `nothing began ${at - first} ms in`)
+  }
+}
+
+check("the game pauses if the device suspends its sound in mid-roll", async () => {
+  const heard = (await start()) + 30
+  for (const crunch of crunches) {
+    await waitUntil(heard + crunch)
+    pressSpace()
+  }
+
+  await wait(180)
+  speaker.become("suspended")
+  await wait(1000)
+  expect(isPaused(), `it went on saying "${caption()}"`)
+  speaker.become("running")
+  await wait(4000)
+  expect(isPaused() && loudness(now - 1000, now) < 0.0001, "it carried on by itself")
+  click("Carry on")
+  await expectCount(now, 756)
+})

@@ -27,9 +27,11 @@ Object.defineProperty(Event.prototype, "timeStamp", { get: () => now })
 localStorage.clear()
 
 window.AudioContext = class extends OfflineAudioContext {
-  // All that has been made for the left and the right, and the page's time at its first sample.
+  // All that has come out on the left and the right, and the page's time at its first sample.
   tape = [[], []]
   began = null
+  #state = "suspended"
+  #made = 0
   #outlet = new GainNode(this, { channelCountMode: "explicit" })
   #taps = this.tape.map(() => new AnalyserNode(this, { fftSize: 512 }))
 
@@ -43,12 +45,23 @@ window.AudioContext = class extends OfflineAudioContext {
   get destination() { return this.#outlet }
 
   // Like a strict browser's, it makes no sound until it's resumed.
-  get state() { return this.began === null ? "suspended" : "running" }
-  async resume() { this.began ??= now }
+  get state() { return this.#state }
+  async resume() { this.become("running") }
+
+  become(state) {
+    this.#state = state
+    this.dispatchEvent(new Event("statechange"))
+  }
 
   async renderStep() {
-    const made = this.tape[0].length
     const size = stepMs * samplesPerMs
+    this.began ??= now
+    if (this.state !== "running") {
+      return this.tape.forEach(channel => channel.push(...Array(size).fill(0)))
+    }
+
+    const made = this.#made
+    this.#made += size
 
     // A suspension is rounded up to the end of its block.
     const suspended = super.suspend((made + size - 1) / this.sampleRate)
@@ -67,7 +80,7 @@ function settle() { return scheduler.postTask(() => {}, { priority: "background"
 
 async function step() {
   await settle()
-  if (speaker?.state === "running") await speaker.renderStep()
+  await speaker?.renderStep()
   now += stepMs
 }
 
