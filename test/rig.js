@@ -12,6 +12,9 @@ let now = 5000
 let speaker = null
 const device = { baseLatency: 0.01, outputLatency: 0.02 }
 
+// How the device answers when it's asked for sound.
+let answer = async () => speaker.become("running")
+
 const timers = new Map()
 let lastTimer = 0
 const opened = Date.now()
@@ -46,7 +49,7 @@ window.AudioContext = class extends OfflineAudioContext {
 
   // Like a strict browser's, it makes no sound until it's resumed.
   get state() { return this.#state }
-  async resume() { this.become("running") }
+  resume() { return answer() }
 
   become(state) {
     this.#state = state

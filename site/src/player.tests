@@ -5,7 +5,7 @@ import ./audio/speaker { Speaker }
 import ./rules/ear { Reading }
 
 // The speaker's clock is this far ahead of the page's, so that mixing them up fails a test.
-const clock_gap = 5000
+pub const clock_gap = 5000
 
 // Both clocks have moved on by `busy` when they're read, as if each event were handled that late.
 // They move only every `tick`, as if the page could run its timers no more often.
@@ -44,7 +44,9 @@ pub fn Player.new(delay: Int = 30, address: Str = "/") -> Player {
 
 pub fn Player.caption(self) -> Text { @tab.texts(role(:status)).join("") }
 
-fn Player.heard(self) -> Int { (Clock.now() - @opened).ms() + clock_gap - @delay }
+pub fn Player.is_paused(self) -> Bool { @tab.is_visible(role(:dialog)) }
+
+pub fn Player.heard(self) -> Int { (Clock.now() - @opened).ms() + clock_gap - @delay }
 
 // It goes in short steps, since a fake's clock can stand still until a wait ends.
 pub fn Player.wait_to_hear(self, time: Int) {

@@ -1,0 +1,173 @@
+// What happens when the device takes the sound away.
+import test_tabs { css, wait }
+import ./audio/score { Cue }
+import ./audio/speaker { Speaker }
+import ./player { Player, clock_gap, played }
+import ./rules/ear { Reading }
+
+// A test's way to stop the speaker's clock. `lost` is how long that has stood still in all.
+port Device {
+  stop()
+  start()
+  lost() -> Int
+}
+
+type FakeDevice { stopped: Moment? = none, earlier: Int = 0 }
+
+FakeDevice is Device {
+  fn stop(edit self) { @stopped = Clock.now() }
+
+  fn start(edit self) {
+    @earlier = @lost()
+    @stopped = none
+  }
+
+  fn lost(self) -> Int { @earlier + (Clock.now() - (@stopped else Clock.now())).ms() }
+}
+
+// It gives no sign of stopping, apart from its clock.
+data FitfulSpeaker { opened: Moment }
+
+FitfulSpeaker is Speaker {
+  fn wake(self) {}
+
+  fn read_clock(self) -> Reading {
+    page_time = (Clock.now() - @opened).ms()
+    Reading { page_time, made: page_time + clock_gap - Device.lost(), delay: 30 }
+  }
+
+  fn play(self, _cues: List<Cue>) {}
+
+  fn set_gain(self, _gain: F64) {}
+
+  fn hush(self) {}
+}
+
+with test_tabs
+with Device = FakeDevice {}
+with Speaker = FitfulSpeaker { opened: Clock.now() }
+
+// The turns that these sounds crunch for, and a 0 for each pat.
+fn turns_in(cues: [Cue]) -> List<Int> {
+  cues.filter_map(cue => match cue.sound {
+    :pat => some(0)
+    :crunch(turns) => some(Int(turns))
+    else => none
+  })
+}
+
+fn knocked_turns() -> List<Int> {
+  knocks = played().filter(cue => cue.sound == :knock).map(cue => cue.at)
+  turns_in(played().filter(cue => knocks.has(cue.at)))
+}
+
+test "wherever in a ball the sound stops, it costs no fumble and the ball is counted in again" {
+  set_time_limit(120s)
+  you = Player()
+  crunches = you.count_in()
+
+  // In the count, at its very end, and on each side of the second crunch.
+  stop = crunches[1] + each(-2600, -860, -330, -140, -40, 40)
+  start = stop + each(300, 1500)
+
+  // This player goes on keeping the beat from memory, for as long as the game does.
+  for time in (crunches + [stop, start, stop + 1000]).sorted() {
+    you.wait_to_hear(time)
+    if time == stop { Device.stop() }
+    if time == start { Device.start() }
+    if time == stop + 1000 { expect you.is_paused() }
+    if crunches.has(time) and not you.is_paused() { you.tab.press("space") }
+  }
+
+  before = played().size
+  wait(500ms)
+  expect you.is_paused() and played().size == before
+  you.tab.click("Carry on")
+  you.await_caption("He’s tapping")
+
+  // It takes two fresh fumbles to bring him over.
+  last = turns_in(played()[..before]).max() else panic("nothing had been played")
+  expect turns_in(played()[before..]) == [0, 0, 0, 0, last + 1, last + 2, last + 3]
+  expect knocked_turns() == [last + 3] and not played().any(cue => cue.sound == :scuff)
+}
+
+// Returns how many sounds had been sent.
+fn lose_the_sound(you: Player) -> Size {
+  expect not you.is_paused()
+  Device.stop()
+  you.wait_to_hear(you.heard() + 1000)
+  expect you.is_paused()
+  played().size
+}
+
+test "losing the sound pauses the game between balls, and in the lullaby" {
+  (address, caption) = each(("/", "Press when"), ("/?snowman=5-5-5-5-5", "It was a duet"))
+  you = Player(address: address)
+  you.tab.press("space")
+  you.await_caption(caption)
+  wait(500ms)
+  before = lose_the_sound(you)
+  Device.start()
+  wait(2s)
+  expect you.is_paused() and played().size == before
+  you.tab.click("Carry on")
+  wait(1500ms)
+  expect you.caption().starts_with(caption) and played().size > before
+}
+
+fn lose_the_sound_after_eight_hits(you: Player) -> Size {
+  you.tab.press("space")
+  you.keep_beat(8)
+  you.wait_to_hear(you.heard() + 180)
+  lose_the_sound(you)
+}
+
+test "after the sound is lost, four pats at the ball's own pace lead into its next turn" {
+  set_time_limit(120s)
+  you = Player()
+  before = lose_the_sound_after_eight_hits(you)
+  you.tab.click("Carry on")
+  Device.start()
+  you.await_caption("Yours made 13 turns")
+  beats = played()[before..].filter(cue => cue.sound is :pat | :crunch(_))
+  expect turns_in(beats) == [0, 0, 0, 0, 9, 10, 11, 12, 13] and knocked_turns() == [11, 12, 13]
+  expect beats[..5].map(cue => cue.at - beats[0].at) == [0, 812, 1624, 2436, 3248]
+}
+
+test "the game stays paused when the sound comes back, and the whole ball can still be rolled" {
+  set_time_limit(120s)
+  var you = Player()
+  before = lose_the_sound_after_eight_hits(you)
+  wait(2s)
+  Device.start()
+  wait(10s)
+  expect you.is_paused() and played().size == before
+  you.delay += Device.lost()
+  you.tab.click("Carry on")
+  you.keep_beat(24)
+  you.await_caption("Yours made 32 turns")
+  expect knocked_turns() == []
+}
+
+test "if you carry on with no sound, nothing rolls and no press is judged" {
+  set_time_limit(120s)
+  you = Player()
+  before = lose_the_sound_after_eight_hits(you)
+  you.tab.click("Carry on")
+  ball = you.tab.attribute(css(".lane.you .spinning"), "transform")
+  for _ in 0..6 {
+    wait(800ms)
+    you.tab.press("space")
+    expect you.tab.attribute(css(".lane.you .spinning"), "transform") == ball
+  }
+
+  expect played().size == before and not you.is_paused()
+
+  // What's left of the turn was hushed, so a press there is no fumble either.
+  Device.start()
+  you.wait_to_hear(you.heard() + 150)
+  you.tab.press("space")
+  you.await_caption("He’s tapping")
+  expect turns_in(played()[before..]) == [0, 0, 0, 0, 9, 10, 11] and knocked_turns() == [11]
+  expect not played().any(cue => cue.sound == :scuff)
+}
