@@ -267,6 +267,18 @@ check("while the device refuses sound the game waits, and each press asks again"
   await expectCount(now, 714)
 })
 
+check("Space asks for the sound again in the lullaby too", async () => {
+  await start()
+  const allow = answer
+  answer = async () => {}
+  speaker.become("interrupted")
+  await wait(1000)
+  click("Carry on")
+  await wait(1000)
+  answer = allow
+  await start()
+}, snowmen)
+
 check("sound that takes two seconds to start is waited for, and no pat is lost", async () => {
   answer = async () => setTimeout(() => speaker.become("running"), 2000)
   pressSpace()

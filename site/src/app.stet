@@ -35,9 +35,10 @@ fn hear_key(event: KeyEvent) {
     session.pause()
   }
 
+  if event.key != " " { return }
+
   // Once there's nothing left to roll, Space goes back to pressing buttons.
-  if event.key != " " or session.is_lullaby { return }
-  event.prevent_default()
+  if not session.is_lullaby { event.prevent_default() }
   if not event.repeat { session.press(event.time_stamp) }
 
   // While nothing has the focus, a key comes here as a copy that has lost its stamp.
@@ -63,7 +64,9 @@ view Title() {
 view Footer() {
   <footer>
     if session.mode != :title {
-      <p class="caption" role="status">{words.caption(session.beat, session.is_starting)}</p>
+      <p class="caption" role="status">
+        {words.caption(session.beat, session.is_starting, session.is_awaiting_sound)}
+      </p>
     } else if @has_snowmen {
       // They came from a link, and the title card would hide their faces.
       <div class="row invitation">

@@ -5,7 +5,7 @@ import ./audio/score
 import ./audio/speaker { Speaker }
 import ./preferences
 import ./rules/beat { Beat }
-import ./rules/ear { Ear }
+import ./rules/ear { Ear, Reading }
 import ./rules/game { Game }
 import ./rules/judge { Ruling }
 import ./rules/keepsake
@@ -28,6 +28,7 @@ pub live choir = @progress.recent_beats().flat_map(recent => score.choir(recent,
 pub live latest_ruling = @progress.judge.latest
 pub live is_lullaby = @mode != :title and @beat.act == :lullaby
 pub live is_starting = @progress.is_starting()
+pub live is_awaiting_sound = @mode == :playing and not @listener.has_sound()
 
 fn opening_beat() -> Beat {
   built = kept_snowman() else Tower()
@@ -92,11 +93,15 @@ pub fn pause() {
 pub fn press(time_stamp: F64) {
   if @mode == :title { return resume() }
   if @mode != :playing { return }
-  Speaker.wake()
+
+  // This comes before waking the speaker, which would hide a stop.
+  _ = listen()
+  if @listener.flow != :lost { Speaker.wake() }
+  if not @listener.has_sound() { return }
   heard = @listener.heard_at(time_stamp.to_int_clamped())
   if @progress.press(heard) is some(ruling) and ruling.verdict == :hit {
     chime(@progress.beat_at(ruling.crunch_at))
-  } else if @progress.beat_at(heard).is_fumbled_at(heard) {
+  } else if @progress.is_fumbled_at(heard) {
     Speaker.play([score.fumble(Speaker.read_clock().made)])
   }
 }
@@ -109,24 +114,31 @@ fn chime(turn: Beat) {
 task conduct {
   run while @mode == :playing
 
+  @listener.await_sound()
   loop {
-    var reading = Speaker.read_clock()
-    reading.delay += preferences.lag
-    @listener.follow(reading)
-    heard = @listener.heard_at(reading.page_time)
-    if @progress.advance(heard, reading.made) is some(planned) {
-      Speaker.play(score.cues(planned, soloist: @soloist))
-
-      // On a busy page, a hit can come before its crunch has been planned.
-      if @latest_ruling == Ruling { crunch_at: planned.at, verdict: :hit } { chime(planned) }
-    }
-
+    reading = listen()
+    if @listener.has_sound() { tick(reading) }
     await sleep(40ms)
   }
 }
 
+fn listen() -> Reading {
+  var reading = Speaker.read_clock()
+  reading.delay += preferences.lag
+  @listener.follow(reading)
+  reading
+}
+
+fn tick(reading: Reading) {
+  planned = @progress.advance(@listener.heard_at(reading.page_time), reading.made) else return
+  Speaker.play(score.cues(planned, soloist: @soloist))
+
+  // On a busy page, a hit can come before its crunch has been planned.
+  if @latest_ruling == Ruling { crunch_at: planned.at, verdict: :hit } { chime(planned) }
+}
+
 task animate {
-  run while @mode == :playing
+  run while @mode == :playing and @listener.has_sound()
 
   loop {
     frame_time = await Window.next_frame()
@@ -140,6 +152,12 @@ task pause_when_left {
     await Window.wait_for(["blur"])
     if @beat.act.is_followed() or @is_starting { pause() }
   }
+}
+
+task pause_when_silenced {
+  run while @listener.flow == :lost
+
+  pause()
 }
 
 task pause_when_hidden {

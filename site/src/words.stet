@@ -2,8 +2,9 @@
 import ./rules/beat { Beat }
 import ./rules/tower { Side }
 
-pub fn caption(current: Beat, is_starting: Bool) -> Text {
+pub fn caption(current: Beat, is_starting: Bool, is_awaiting_sound: Bool) -> Text {
   match current.act {
+    _ if is_awaiting_sound => "Waiting for the sound. Press to ask for it again."
     :wait if is_starting => "Scooping up some snow…"
     :wait if current.tower.balls.size == tower.levels - 1 =>
       "Press when you’re ready to roll the head."

@@ -21,11 +21,15 @@ data Output { context: AudioContext, bus: GainNode, volume: GainNode }
 
 var output: Output? = none
 
+// Whether the sound has stopped since it was last woken, if only between two readings.
+var has_stopped = false
+
 pub data WebAudio {}
 
 pub WebAudio is Speaker {
   fn wake(self) {
     if speaker.output is none and window.supports("AudioContext") { speaker.output = open() }
+    speaker.has_stopped = false
     if speaker.output is some(output) and output.context.state != :running {
       resume(output.context)
     }
@@ -37,7 +41,12 @@ pub WebAudio is Speaker {
     // With no Web Audio, the game can still be played by eye.
     context = speaker.output?.context else return Reading { page_time, made: page_time, delay: 0 }
     device = if context.supports("outputLatency") { context.output_latency } else { 0.0 }
-    Reading { page_time, made: ms(context.current_time), delay: ms(context.base_latency + device) }
+    Reading {
+      page_time,
+      made: ms(context.current_time),
+      delay: ms(context.base_latency + device),
+      is_stopped: speaker.has_stopped or context.state != :running,
+    }
   }
 
   fn play(self, cues: List<Cue>) {
@@ -67,8 +76,19 @@ action resume(context: AudioContext) {
   await context.resume() catch _ {}
 }
 
+action note_stops(context: AudioContext) {
+  skip if running
+
+  loop {
+    was_running = context.state == :running
+    _ = await context.next_statechange()
+    if was_running and context.state != :running { @has_stopped = true }
+  }
+}
+
 fn open() -> Output {
   context = AudioContext(latency_hint: :interactive)
+  note_stops(context)
   volume = GainNode(context)
   volume.connect(context.destination)
   volume.connect(echo(context)).connect(GainNode(context, gain: 0.25)).connect(context.destination)

@@ -46,6 +46,12 @@ pub fn Game.last_planned(self) -> read Beat { @beats[@beats.size - 1] }
 // Whether a ball has been asked for, even if its count can't be heard yet.
 pub fn Game.is_starting(self) -> Bool { @prompt == :start or @last_planned().act is :count(_) }
 
+// Whether a press is off the beat. What's left of an interrupted beat has none to be off.
+pub fn Game.is_fumbled_at(self, heard: Int) -> Bool {
+  is_counting_again = @prompt == :count_again or @last_planned().act == :count(1)
+  not is_counting_again and @beat_at(heard).is_fumbled_at(heard)
+}
+
 // The brief's rules for the beat that comes after `last`, for a player in this form.
 spec fn follows(planned: Beat, last: Beat, form: judge.Form) -> Bool {
   is_lost = form.fumbles >= 5 and last.turns >= 5
