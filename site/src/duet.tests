@@ -116,3 +116,13 @@ test "no ball that has landed is lost by leaving or starting over, at any height
   you.await_caption("It was a duet all along.")
   expect you.tab.address() == "/?snowman=8-5-9-5-5"
 }
+
+test "a half-built snowman can be carried on to the end" with Speaker = FakeSpeaker() {
+  set_time_limit(120s)
+  you = Player(address: "/?unfinished=32-28-24-20")
+  expect you.tab.is_visible("One ball left to roll.") and not you.tab.is_visible("Start rolling")
+  you.tab.click("Carry on")
+  you.keep_beat(16)
+  you.await_caption("Yours made 16 turns")
+  expect you.tab.address() == "/?snowman=32-28-24-20-16"
+}
