@@ -126,3 +126,45 @@ test "a half-built snowman can be carried on to the end" with Speaker = FakeSpea
   you.await_caption("Yours made 16 turns")
   expect you.tab.address() == "/?snowman=32-28-24-20-16"
 }
+
+test "nothing covers the snowmen that an address brings, at any height, on a desk or a phone"
+    with Speaker = FakeSpeaker() {
+  set_time_limit(120s)
+  balls = ["32", "28", "24", "20", "16"][..each(1..=5)]
+  you = Player(address: "/?unfinished={balls.join("-")}")
+  for (width, height) in [(1280, 720), (390, 800), (800, 390)] {
+    you.tab.resize(width, height)
+    wait(200ms)
+    tiers = you.tab.bounding_boxes(css(".tier"))
+    expect tiers.size == 2 * balls.size and tiers.all(tier => tier.y >= 0.0)
+    for card in you.tab.bounding_boxes(css(".title, .bubble, footer, button")) {
+      expect card.x >= 0.0 and card.x + card.width <= F64(width)
+      for tier in tiers {
+        is_beside = tier.x >= card.x + card.width or card.x >= tier.x + tier.width
+        expect is_beside or tier.y >= card.y + card.height or card.y >= tier.y + tier.height
+      }
+    }
+  }
+}
+
+test "at any height, Space carries on unless it's on Start over, which Back undoes"
+    with Speaker = FakeSpeaker() {
+  (balls, left) = each(
+    ("9", "Four balls"),
+    ("9-8", "Three balls"),
+    ("9-8-7", "Two balls"),
+    ("9-8-7-6", "One ball"),
+  )
+  you = Player(address: "/?unfinished={balls}")
+  built = snowman_in(you.tab)
+  expect you.tab.texts(css("button")) == ["Carry on", "Start over"]
+  you.tab.press_in("Start over", "space")
+  you.await_caption("Four pats")
+  expect you.tab.count(css(".tier")) == 0 and you.tab.address() == "/"
+  you.tab.back()
+  expect snowman_in(you.tab) == built and you.tab.is_visible("{left} left to roll.")
+  if each(true, false) { you.tab.focus("Carry on") }
+  you.tab.press("space")
+  you.await_caption("Four pats")
+  expect snowman_in(you.tab) == built
+}
