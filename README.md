@@ -29,7 +29,7 @@ They stop there. The page's own wiring in session.stet and app.stet, which feeds
 | The phrases mesh past the gutters | Every finished snowman is taller than the gutters. A pair of balls up there interlocks, yours on the beats and his in the gaps. Any two heads hum the whole tune between them. Each roll goes through the tune in order, and so does the lullaby. | The voices draw together as they climb. Each half can be heard alone, and comes from its own side. |
 | A pause or a stall costs nothing | The crunches that were still open aren't held against you, and a ball that has turns to come is counted in again at its own pace. A ball that you've asked for still starts. | What pauses the game, that a held key does so once, and that the sound then fades out and comes back. |
 | Losing the sound pauses the game | Running sound is lost when the device says that it has stopped, or when what you should be hearing is over 130 ms past all that it has made, and stays lost though it comes back. Sound that's yet to start is never lost. While there's sound, it's never too late to hit a crunch that's yet to be made. | That a stop pauses the game within a second, in a count, in a roll, between balls or in the lullaby, and costs no fumble. It stays paused until you carry on, and with no sound nothing rolls and no press is judged. A browser with no Web Audio can be played by eye. |
-| No snowman is lost | | At every height, the address brings back each ball that has landed, and so do Back and Forward. |
+| No snowman is lost | | At every height, the address brings back each ball that has landed, and so do Back and Forward. No card or speech covers them then, on a desk or a phone. |
 
 In test/, a script runs the built page in Chromium and measures the samples that Web Audio renders. It steps the clock itself and makes up the events and the device's delays, so it can't tell whether a real device reports its delay truly.
 
@@ -40,7 +40,7 @@ In test/, a script runs the built page in Chromium and measures the samples that
 - Your hits chime your half of the tune, and the neighbor's huffs have his half in them, from the first ball on. A chime that would be heard more than two thirds of a turn after its crunch is left out, which takes about 350 ms of delay or more.
 - The heads only have two registers, an octave apart, so that the tune stays the same tune. So does the fourth ball if it's past the gutters, where it sings harmony. A head drops at 11 turns, and that ball at 10. Two registers are enough, though a head that's lost after six hits is as deep as a perfect one.
 - "Deep if you kept it rolling long" is about your ball alone. The turn that takes the fourth ball past the gutters changes its part, so single notes may rise while its phrase as a whole falls. The turn that takes the third past them shares the same line out afresh, and leaves the neighbor more of its upper notes, which can raise his average by up to two semitones.
-- Each ball goes in the page's address as it lands, so a reload goes on from there, and Back undoes **Start over** or **Build another**. A ball that hadn't landed is rolled afresh. The address and the history are all that keep a snowman, so the plain address always starts a new one.
+- Each ball goes in the page's address as it lands, so a reload goes on from there, and Back undoes **Start over** or **Build another**. A half-built snowman comes back with the number of balls that are left, and offers **Carry on** and **Start over**. Space carries on, unless the focus is on Start over. A ball that hadn't landed is rolled afresh. The address and the history are all that keep a snowman, so the plain address always starts a new one.
 - Hiding the tab pauses the game, and so does leaving the window once you've asked for a ball, until it stops rolling. After a pause or a stall, the ball is counted in again at its own pace, and no fumble is charged. A crunch that's forgiven still counts as a turn, so you can pause your way through a whole ball.
 - If you carry on before the sound is back, the game waits, and each press asks the device again. Space carries on from any pause, even one that you didn't ask for. The rest of the interrupted turn is silent, and a press in it doesn't scuff.
 - A device may stop its clock without saying so. In its first 120 ms of sound, that's taken for a slow start. Later, a gap that's shorter than 130 ms plus its delay goes unnoticed, and puts the beat back by that much.

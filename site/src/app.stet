@@ -12,8 +12,6 @@ const config = site.Config { base: "./" }
 
 with Speaker = WebAudio {}
 
-live has_snowmen = session.beat.tower.is_finished()
-
 view Page() {
   // The afternoon wears on with each ball.
   live hour = session.beat.tower.balls.size
@@ -23,7 +21,7 @@ view Page() {
       <Stage/>
       <Footer/>
     </div>
-    if session.mode != :title { <Pause/> } else if not @has_snowmen { <Title/> }
+    if session.mode != :title { <Pause/> } else if not session.is_showing_snowmen { <Title/> }
     <toasts.ToastList/>
   </main>
 }
@@ -61,18 +59,35 @@ view Title() {
   </section>
 }
 
+// This stands in for the title card, which would hide the snowmen.
+view Invitation() {
+  <div class="row invitation">
+    <h1>"Snow Over the Fence"</h1>
+    if session.beat.tower.is_finished() {
+      <button class="primary" on.click={session.resume()}>"Hear them sing"</button>
+    } else {
+      <p class="caption">{words.balls_left(session.beat.tower)}</p>
+      <div class="row">
+        <button class="primary" on.click={session.resume()}>"Carry on"</button>
+        <button on.click={session.start_over()} on.keydown={keep_space(event)}>"Start over"</button>
+      </div>
+    }
+  </div>
+}
+
+// Anywhere else, Space carries on.
+fn keep_space(event: KeyEvent) {
+  if event.key == " " { event.stop_propagation() }
+}
+
 view Footer() {
   <footer>
     if session.mode != :title {
       <p class="caption" role="status">
         {words.caption(session.beat, session.is_starting, session.is_awaiting_sound)}
       </p>
-    } else if @has_snowmen {
-      // They came from a link, and the title card would hide their faces.
-      <div class="row invitation">
-        <h1>"Snow Over the Fence"</h1>
-        <button class="primary" on.click={session.resume()}>"Hear them sing"</button>
-      </div>
+    } else if session.is_showing_snowmen {
+      <Invitation/>
     } else {
       <p class="caption">"Turn your sound on. You can play this with your eyes shut."</p>
     }

@@ -30,6 +30,9 @@ pub live is_lullaby = @mode != :title and @beat.act == :lullaby
 pub live is_starting = @progress.is_starting()
 pub live is_awaiting_sound = @mode == :playing and not @listener.has_sound()
 
+// The address has brought some balls, and the game has yet to be started.
+pub live is_showing_snowmen = @mode == :title and not @beat.tower.balls.is_empty()
+
 fn opening_beat() -> Beat {
   built = kept_snowman() else Tower()
   if built.is_finished() { Beat.encore(built) } else { Beat.partway(built) }

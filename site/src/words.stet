@@ -1,6 +1,6 @@
 // What the page says at each point of the game.
 import ./rules/beat { Beat }
-import ./rules/tower { Side }
+import ./rules/tower { Side, Tower }
 
 pub fn caption(current: Beat, is_starting: Bool, is_awaiting_sound: Bool) -> Text {
   match current.act {
@@ -18,6 +18,11 @@ pub fn caption(current: Beat, is_starting: Bool, is_awaiting_sound: Bool) -> Tex
     :show(_) => "His made {Side.neighbor.turns(current.tower.newest())}. Of course it did."
     :lullaby => "It was a duet all along."
   }
+}
+
+pub fn balls_left(built: Tower) -> Text {
+  left = ["Five balls", "Four balls", "Three balls", "Two balls", "One ball"][built.balls.size]
+  "{left} left to roll."
 }
 
 // What a screen reader says of a snowman.
