@@ -1,17 +1,71 @@
-import test_tabs { css }
+import test_tabs { css, wait }
 import ./audio/speaker { Speaker }
 import ./player { FakeSpeaker, Player }
+import ./rules/judge { Verdict }
 
 with test_tabs
 
 fn remark_to(you: Player) -> Text { you.tab.texts(css(".bubble")).join("") }
 
-test "on the second ball, he tells a player who's late to keep up" with Speaker = FakeSpeaker() {
+// Plays the next turn so as to get this verdict, and stops once that has been given.
+fn earn(you: Player, verdict: Verdict) {
+  match verdict {
+    :hit => you.keep_beat(1)
+    :early => you.keep_beat(1, offset: -200)
+    :late => you.keep_beat(1, offset: 200)
+    :missed => you.await_crunch(offset: 320)
+  }
+
+  wait(60ms)
+}
+
+fn expect_advice(you: Player, fumble: Verdict) {
+  for (verdict, advice) in [(Verdict.early, "Slow"), (:late, "Keep up"), (:missed, "Join in")] {
+    expect remark_to(you).contains(advice) == (verdict == fumble)
+  }
+}
+
+test "on the second ball, his advice fits the later of the two fumbles that bring him"
+    with Speaker = FakeSpeaker() {
+  set_time_limit(120s)
+  (first, second) = each((Verdict.late, Verdict.late), (:early, :early), (:early, :missed))
   you = Player(address: "/?unfinished=9")
   you.tab.set_frame_rate(20)
   you.tab.press("space")
   you.keep_beat(4)
-  you.keep_beat(2, offset: 200)
+  for verdict in [first, second] { earn(you, verdict) }
+
   you.await_crunch(offset: 100)
-  expect remark_to(you).ends_with("Keep up.")
+  expect_advice(you, second)
+}
+
+test "on every ball, his advice changes with each fumble, and no hit changes it"
+    with Speaker = FakeSpeaker() {
+  set_time_limit(120s)
+  you = Player(address: "/?unfinished={["5", "5", "5", "5"][..each(0..5)].join("-")}")
+  you.tab.press("space")
+  for verdict in [Verdict.missed, :missed, :hit] { earn(you, verdict) }
+
+  for fumble in [Verdict.late, :early] {
+    for verdict in [fumble, :hit, :hit] {
+      earn(you, verdict)
+      expect_advice(you, fumble)
+    }
+  }
+}
+
+test "help that carries over to the next ball comes with the same advice"
+    with Speaker = FakeSpeaker() {
+  set_time_limit(120s)
+  fumble = each(Verdict.early, Verdict.late, Verdict.missed)
+  you = Player()
+  you.tab.press("space")
+  for verdict in [Verdict.late, :early, :missed, :late, fumble] { earn(you, verdict) }
+
+  you.await_caption("Press when")
+  you.tab.press("space")
+  you.await_caption("Four pats")
+  expect_advice(you, fumble)
+  earn(you, :hit)
+  expect_advice(you, fumble)
 }
