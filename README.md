@@ -24,6 +24,7 @@ They stop there. The page's own wiring in session.stet and app.stet, which feeds
 | Presses are judged against what you hear | A crunch is judged once, by the first press from 350 ms before it to 260 ms after, and is missed if there's none. That press is a hit exactly when it's within 130 ms. However long the page is held up after a press on the beat, its crunch stays open for three more ticks of the game's timer, unless a stall forgives it. Whenever the speaker's clock is seen to have moved, the estimate of what you're hearing is within 40 ms of it, less its delay. | That reading has both of the delays that the browser reports, and your headphone setting. A key or a tap is timed by its event's stamp and that estimate, whether Space or a button started the game. A hit chimes and a fumbled press scuffs, even on a slow page. Holding the key or drumming on it gets nowhere. |
 | The neighbor taps until you recover | Help starts at your second fumble, and stops at your third hit in a row. Every pat and turn that's planned in between has a knock at its start, and no other beat has one. With up to 200 ms of delay, and a timer that ticks at least every 55 ms, each beat is planned from the verdicts on all the crunches before it. | The page plays those knocks, and he walks to the fence. |
 | A long roll hums deep | A ball stops exactly when its snow runs out, or when it has made five turns and has five fumbles since the last three hits in a row. It goes onto the snowman at that size, and from then on every beat has a hum for each note of its part, unless you ask for the other half alone. More turns never raise a note of the line that it shares with the neighbor's ball, unless they take the fourth ball past the gutters. | Whatever it stands on, one more turn never raises your ball's average pitch, even there. If it used all its snow, it averages at least an octave below one that was lost at once. Both are tried for every size, on every height of snowman. |
+| His advice fits your latest fumble | Each fumble becomes the latest, and stays so through hits, pauses and the start of the next ball. He never helps before there has been one. | While he taps, on any ball, he says to slow down if it was early, to keep up if it was late, and to join in if it was missed. |
 | The neighbor's is slightly better | His ball has one more turn, and is larger by under a tenth. He huffs in each of your turns and in one more, over 130 ms from any crunch. | His phrase has one more note. |
 | Any two snowmen sound lovely | Any two hums, huffs or chimes that are written for one beat are a unison, third, fourth, fifth or sixth apart, give or take octaves. No note of a phrase is written past the end of its beat, though its sound rings on a little. | The lullaby sends every note of every ball, on its tick. The voices are in tune, and the fullest moments don't clip before the echo is added. |
 | The phrases mesh past the gutters | Every finished snowman is taller than the gutters. A pair of balls up there interlocks, yours on the beats and his in the gaps. Any two heads hum the whole tune between them. Each roll goes through the tune in order, and so does the lullaby. | The voices draw together as they climb. Each half can be heard alone, and comes from its own side. |
@@ -37,6 +38,7 @@ In test/, a script runs the built page in Chromium and measures the samples that
 
 - There's snow for 32 turns of the first ball, and four fewer for each after it. No ball makes fewer than five, so every game ends in the lullaby. Each new ball waits for a press.
 - The whole page has one pulse, so the finished balls slow down along with the one that you're rolling.
+- The neighbor's advice goes by the verdict, and changes as soon as there's a new fumble. A press that's out of reach of any crunch has no verdict, so he takes it for no press.
 - Your hits chime your half of the tune, and the neighbor's huffs have his half in them, from the first ball on. A chime that would be heard more than two thirds of a turn after its crunch is left out, which takes about 350 ms of delay or more.
 - The heads only have two registers, an octave apart, so that the tune stays the same tune. So does the fourth ball if it's past the gutters, where it sings harmony. A head drops at 11 turns, and that ball at 10. Two registers are enough, though a head that's lost after six hits is as deep as a perfect one.
 - "Deep if you kept it rolling long" is about your ball alone. The turn that takes the fourth ball past the gutters changes its part, so single notes may rise while its phrase as a whole falls. The turn that takes the third past them shares the same line out afresh, and leaves the neighbor more of its upper notes, which can raise his average by up to two semitones.

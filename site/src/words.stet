@@ -1,5 +1,6 @@
 // What the page says at each point of the game.
 import ./rules/beat { Beat }
+import ./rules/judge { Fumble }
 import ./rules/tower { Side, Tower }
 
 pub fn caption(current: Beat, is_starting: Bool, is_awaiting_sound: Bool) -> Text {
@@ -36,11 +37,12 @@ pub fn snowman(current: Beat, side: Side) -> Text {
   }
 }
 
-// What the neighbor is saying, if anything.
-pub fn remark(current: Beat) -> Str? {
+// What the neighbor is saying, if anything. A beat is planned before the fumbles in it are made, so
+// the latest one is passed apart.
+pub fn remark(current: Beat, latest_fumble: Fumble?) -> Text? {
   built = current.tower.balls.size
   match current.act {
-    _ if current.is_tapped => grumbles[built]
+    _ if current.is_tapped => "{grumbles[built]} {advice(try latest_fumble)}"
     :show(3 | 4) => boasts[built - 1]
     :wait => if built == 0 { "Hush. The baby won’t sleep." } else { boasts[built - 1] }
     :lullaby if 8 <= current.place < 14 => "Well, I never. She’s asleep."
@@ -49,12 +51,15 @@ pub fn remark(current: Beat) -> Str? {
   }
 }
 
+table advice(fumble: Fumble) -> Str {
+  :early => "Slow down."
+  :late  => "Keep up."
+  else   => "Join in."
+}
+
+// These go with any advice, so none of them may give its own.
 const grumbles: [Str; 5] = [
-  "No, no. Like this.",
-  "Slower. Listen.",
-  "Oh, for pity’s sake.",
-  "With me. Come on.",
-  "Steady. You’ll get it.",
+  "No, no.", "Listen.", "For pity’s sake.", "Good grief.", "You’ll get it.",
 ]
 
 const boasts: [Str; 5] = [

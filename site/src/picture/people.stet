@@ -51,7 +51,8 @@ pub view Neighbor(instant: Instant) {
       <Breath share={(instant.phase - neighbor_lag) / (1.0 - neighbor_lag)}/>
     }
   </Puppet>
-  if not session.is_showing_snowmen and words.remark(instant.beat) is some(remark) {
+  if session.is_showing_snowmen { return }
+  if words.remark(instant.beat, session.latest_fumble) is some(remark) {
     <Bubble remark={remark} speaker_x={@stance.from_fence} yard={instant.yard}/>
   }
 }

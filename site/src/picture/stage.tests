@@ -60,7 +60,7 @@ test "the neighbor comes to the fence to help, and then goes back" with Speaker 
   you.tab.press("space")
   you.keep_beat(2, offset: 200)
   you.keep_beat(3)
-  expect is_at_the_fence(you) and you.tab.texts(css(".bubble")) == ["No, no. Like this."]
+  expect is_at_the_fence(you) and you.tab.texts(css(".bubble")) == ["No, no. Keep up."]
   you.keep_beat(3)
   expect not is_at_the_fence(you) and you.tab.count(css(".bubble")) == 0
 }

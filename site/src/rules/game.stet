@@ -131,6 +131,7 @@ pub fn Game.advance(edit self, heard: Int, made: Int) -> Beat? {
     @judge.form.fumbles == 0
       and @judge.form.streak == form.streak
       and @judge.form.needs_help == form.needs_help
+      and @judge.form.latest_fumble == form.latest_fumble
   } else if result?.act != :roll {
     @judge.form == form
   }

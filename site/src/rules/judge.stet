@@ -12,6 +12,7 @@ const fumbles_to_lose = 5
 const hits_to_recover = 3
 
 pub type Verdict = hit | early | late | missed
+pub type Fumble = Verdict where it != :hit
 
 // `offset` is how long after the crunch the press came. It's none if they're too far apart.
 pub fn verdict_on(offset: Int) -> Verdict? {
@@ -30,11 +31,13 @@ pub type Form {
   pub readonly fumbles: Int = 0,
   pub readonly streak: Int = 0,
   pub readonly needs_help: Bool = false,
+  pub readonly latest_fumble: Fumble? = none,
 }
   claim 0 <= @fumbles <= fumbles_to_lose and 0 <= @streak <= hits_to_recover
   // Nobody who keeps fumbling is left alone, and nobody who has recovered is nagged.
   claim if @fumbles >= 2 { @needs_help }
   claim if @streak >= 3 { not @needs_help and @fumbles == 0 }
+  claim if @needs_help { @latest_fumble is not none }
 
 pub fn Form.has_lost_the_beat(self) -> Bool {
   claim result == (@fumbles >= 5)
@@ -47,6 +50,7 @@ pub fn Form.after(self, verdict: Verdict) -> Form {
   claim result.streak == if verdict == :hit { min(@streak + 1, 3) } else { 0 }
   claim result.needs_help == if @needs_help { result.streak < 3 } else { result.fumbles >= 2 }
   claim if verdict != :hit { result.fumbles == min(@fumbles + 1, 5) }
+  claim result.latest_fumble == if verdict == :hit { @latest_fumble } else { some(verdict) }
 
   // Only the third hit in a row wipes out the fumbles.
   claim if verdict == :hit {
@@ -55,10 +59,10 @@ pub fn Form.after(self, verdict: Verdict) -> Form {
 
   if verdict == :hit {
     streak = min(@streak + 1, hits_to_recover)
-    if streak == hits_to_recover { Form { streak } } else { Form { ..self, streak } }
+    if streak == hits_to_recover { Form { streak, latest_fumble: @latest_fumble } } else { Form { ..self, streak } }
   } else {
     fumbles = min(@fumbles + 1, fumbles_to_lose)
-    Form { fumbles, needs_help: @needs_help or fumbles >= fumbles_for_help }
+    Form { fumbles, needs_help: @needs_help or fumbles >= fumbles_for_help, latest_fumble: verdict }
   }
 }
 
@@ -189,6 +193,7 @@ pub fn Judge.forgive(edit self) {
 pub fn Judge.start_ball(edit self) {
   claim @form.fumbles == 0
   claim @form.needs_help == old @form.needs_help and @form.streak == old @form.streak
+  claim @form.latest_fumble == old @form.latest_fumble
 
   @form = Form { ..@form, fumbles: 0 }
   @latest = none
