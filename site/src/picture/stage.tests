@@ -1,6 +1,6 @@
 import test_tabs { css, wait }
 import ../audio/speaker { Speaker }
-import ../player { FakeSpeaker, Player }
+import ../player { FakeSpeaker, Player, played }
 
 with test_tabs
 
@@ -63,6 +63,35 @@ test "the neighbor comes to the fence to help, and then goes back" with Speaker 
   expect is_at_the_fence(you) and you.tab.texts(css(".bubble")) == ["No, no. Keep up."]
   you.keep_beat(3)
   expect not is_at_the_fence(you) and you.tab.count(css(".bubble")) == 0
+}
+
+// Waits until the next knock is heard, and expects his mitten to be on the fence.
+fn see_knock(you: Player) {
+  since = you.heard()
+  for _ in 0..200 {
+    if played().first_where(cue => cue.sound == :knock and cue.at > since) is some(knock) {
+      you.wait_to_hear(knock.at)
+      arm = transform(you, ".puppet.neighbor > g > g > g:last-child", "rotate")[0]
+      expect is_at_the_fence(you) and arm.is_near(8.0, 12.0)
+      return
+    }
+
+    wait(40ms)
+  }
+
+  panic("no knock came")
+}
+
+test "he's seen to make every knock, from the first" with Speaker = FakeSpeaker() {
+  you = Player()
+  crunches = you.count_in()
+  you.wait_to_hear(crunches[1])
+  you.tab.set_frame_rate(50)
+  for turn in ["3", "4", "5"] {
+    see_knock(you)
+    wait(40ms)
+    expect you.tab.texts(css(".you .turns")) == [turn]
+  }
 }
 
 test "the leaf is at the bottom of the ball as each crunch is heard"
