@@ -94,6 +94,47 @@ test "he's seen to make every knock, from the first" with Speaker = FakeSpeaker(
   }
 }
 
+test "he walks over in time for the first knock, whatever brought him and however slow the sound"
+    with Speaker = FakeSpeaker(delay: 200, tick: each(1, 200)) {
+  set_time_limit(120s)
+  you = Player(delay: 200)
+  crunches = you.count_in()
+  you.wait_to_hear(crunches[1] + each(-200, 250))
+  you.tab.press("space")
+  you.tab.set_frame_rate(50)
+  wait(40ms)
+  expect not is_at_the_fence(you)
+  see_knock(you)
+}
+
+test "he's there for the first pat of the next ball, however suddenly it's asked for"
+    with Speaker = FakeSpeaker() {
+  set_time_limit(120s)
+  you = Player()
+  you.tab.press("space")
+  you.await_caption("Press when")
+
+  // These presses are spread over a beat, so one comes just before the next is planned.
+  landing = played().last_where(cue => cue.sound == :thud)?.at else panic("no ball landed")
+  you.wait_to_hear(landing + each(2300, 2500, 2700, 2900))
+  you.tab.set_frame_rate(50)
+  expect not is_at_the_fence(you)
+  you.tab.press("space")
+  see_knock(you)
+}
+
+test "he's there for a knock that comes straight after a pause" with Speaker = FakeSpeaker() {
+  you = Player()
+  you.wait_to_hear(you.count_in()[1] + 200)
+  you.tab.press("space")
+  you.tab.press("escape")
+  wait(each(100ms, 3s))
+  you.tab.set_frame_rate(50)
+  you.tab.click("Carry on")
+  wait(20ms)
+  see_knock(you)
+}
+
 test "the leaf is at the bottom of the ball as each crunch is heard"
     with Speaker = FakeSpeaker(delay: 200) {
   you = Player(delay: 200)
