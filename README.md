@@ -22,7 +22,7 @@ They stop there. The page's own wiring in session.stet and app.stet, which feeds
 |-|-|-|
 | The slowing is smooth | Each turn is 14 ms longer than the last, which is at most 2%, whatever you press. Unless the page has stalled or been paused, each beat starts exactly as the last one ends. Every turn starts with a crunch, and no other beat has one. | Pats and crunches come out of Web Audio within 5 ms of their times. A crunch has a sharp start, and stands out from the humming. A player who goes by sound alone can roll a whole ball, and one who won't slow down loses it. |
 | Presses are judged against what you hear | A crunch is judged once, by the first press from 350 ms before it to 260 ms after, and is missed if there's none. That press is a hit exactly when it's within 130 ms. However long the page is held up after a press on the beat, its crunch stays open for three more ticks of the game's timer, unless a stall forgives it. Whenever the speaker's clock is seen to have moved, the estimate of what you're hearing is within 40 ms of it, less its delay. | That reading has both of the delays that the browser reports, and your headphone setting. A key or a tap is timed by its event's stamp and that estimate, whether Space or a button started the game. A hit chimes and a fumbled press scuffs, even on a slow page. Holding the key or drumming on it gets nowhere. |
-| The neighbor taps until you recover | Help starts at your second fumble, and stops at your third hit in a row. Every pat and turn that's planned in between has a knock at its start, and no other beat has one. With up to 200 ms of delay, and a timer that ticks at least every 55 ms, each beat is planned from the verdicts on all the crunches before it. | The page plays those knocks, and he walks to the fence. |
+| The neighbor taps until you recover | Help starts at your second fumble, and stops at your third hit in a row. Every pat and turn that's planned in between has a knock at its start, and no other beat has one. With up to 200 ms of delay, and a timer that ticks at least every 55 ms, each beat is planned from the verdicts on all the crunches before it. | The page plays those knocks. He sets off as soon as one is due, and is seen to make each, from the first. |
 | A long roll hums deep | A ball stops exactly when its snow runs out, or when it has made five turns and has five fumbles since the last three hits in a row. It goes onto the snowman at that size, and from then on every beat has a hum for each note of its part, unless you ask for the other half alone. More turns never raise a note of the line that it shares with the neighbor's ball, unless they take the fourth ball past the gutters. | Whatever it stands on, one more turn never raises your ball's average pitch, even there. If it used all its snow, it averages at least an octave below one that was lost at once. Both are tried for every size, on every height of snowman. |
 | His advice fits your latest fumble | Each fumble becomes the latest, and stays so through hits, pauses and the start of the next ball. He never helps before there has been one. | While he taps, on any ball, he says to slow down if it was early, to keep up if it was late, and to join in if it was missed. |
 | The neighbor's is slightly better | His ball has one more turn, and is larger by under a tenth. He huffs in each of your turns and in one more, over 130 ms from any crunch. | His phrase has one more note. |

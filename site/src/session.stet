@@ -27,6 +27,7 @@ pub live beat = @progress.beat_at(@now)
 pub live choir = @progress.recent_beats().flat_map(recent => score.choir(recent, @soloist))
 pub live latest_ruling = @progress.judge.latest
 pub live latest_fumble = @progress.judge.form.latest_fumble
+pub live knock_at = @progress.knock_at(@now)
 pub live is_lullaby = @mode != :title and @beat.act == :lullaby
 pub live is_starting = @progress.is_starting()
 pub live is_awaiting_sound = @mode == :playing and not @listener.has_sound()

@@ -9,9 +9,19 @@ import ./pose { Pose, arm_length, back_length, leg_length }
 
 const stomp_lasts = 450.0
 
+// If there's no time to stomp over, he dashes, and gets there this long before he knocks.
+const dash_lasts = 200.0
+const wind_up = 100
+
 // Where the neighbor is between his ball, at 0, and the fence, at 1.
 var errand = 0.0
-live is_helping = session.beat.is_tapped
+live is_helping = session.knock_at is not none
+
+// How far he has to have come by now.
+fn least_errand() -> F64 {
+  spare = (session.knock_at else return 0.0) - wind_up - session.now
+  (1.0 - F64(spare) / dash_lasts).clamp(0.0, 1.0)
+}
 
 task stomp_over {
   restart on @is_helping
@@ -37,7 +47,8 @@ pub view You(instant: Instant) {
 }
 
 pub view Neighbor(instant: Instant) {
-  live stance = pose.of(:neighbor, instant).walking_to(pose.knocking(instant.phase), @errand)
+  live walked = max(@errand, least_errand())
+  live stance = pose.of(:neighbor, instant).walking_to(pose.knocking(instant.phase), @walked)
   live has_thawed = instant.beat.act == :lullaby
 
   <Puppet side={:neighbor} stance={@stance} has_cocoa={@has_thawed}>

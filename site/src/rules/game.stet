@@ -52,6 +52,21 @@ pub fn Game.is_fumbled_at(self, heard: Int) -> Bool {
   not is_counting_again and @beat_at(heard).is_fumbled_at(heard)
 }
 
+// When the neighbor knocks, if that's on the beat that's sounding or, as things stand, on the next.
+pub fn Game.knock_at(self, heard: Int) -> Int? {
+  claim every planned in @beats {
+    if planned.is_tapped and planned.at <= heard < planned.at + planned.length {
+      result == some(planned.at)
+    }
+  }
+
+  current = @beat_at(heard)
+  if current.is_tapped { return current.at }
+  next = @beats.first_where(planned => planned.at > heard)
+    else @last_planned().next(@prompt, @judge.form)
+  if next.is_tapped { next.at } else { none }
+}
+
 // The brief's rules for the beat that comes after `last`, for a player in this form.
 spec fn follows(planned: Beat, last: Beat, form: judge.Form) -> Bool {
   is_lost = form.fumbles >= 5 and last.turns >= 5

@@ -59,7 +59,11 @@ pub fn Form.after(self, verdict: Verdict) -> Form {
 
   if verdict == :hit {
     streak = min(@streak + 1, hits_to_recover)
-    if streak == hits_to_recover { Form { streak, latest_fumble: @latest_fumble } } else { Form { ..self, streak } }
+    if streak == hits_to_recover {
+      Form { streak, latest_fumble: @latest_fumble }
+    } else {
+      Form { ..self, streak }
+    }
   } else {
     fumbles = min(@fumbles + 1, fumbles_to_lose)
     Form { fumbles, needs_help: @needs_help or fumbles >= fumbles_for_help, latest_fumble: verdict }
