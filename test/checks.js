@@ -195,6 +195,14 @@ check("the lullaby goes on when you leave the window", async () => {
 
 function caption() { return find(".caption").textContent }
 
+async function awaitCaption(opening) {
+  const deadline = now + 10_000
+  while (!caption().startsWith(opening)) {
+    expect(now < deadline, `it still said "${caption()}"`)
+    await wait(100)
+  }
+}
+
 // Expects four pats, this far apart, to be the next sounds after `from`, and then a crunch.
 async function expectCount(from, gap) {
   await waitUntil(from + 1500)
@@ -298,3 +306,17 @@ check("a browser with no Web Audio can be played by eye", async () => {
     expect(!isPaused() && verdict() === "hit", `a press was ${verdict()}`)
   }
 })
+
+for (const tick of [150, 200]) {
+  check(`with 200 ms of delay and ticks ${tick} ms apart, help is one turn late at most`, async () => {
+    device.outputLatency = 0.19
+    shortestTimerMs = tick
+    pressSpace()
+    await wait(100)
+    await awaitCaption("He’s tapping")
+    const turn = find(".you .turns").textContent
+    expect(["3", "4"].includes(turn), `the first knock was on turn ${turn}`)
+    await awaitCaption("Yours made")
+    expect(/^Yours made [56] turns/.test(caption()), caption())
+  })
+}

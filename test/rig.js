@@ -17,11 +17,12 @@ let answer = async () => speaker.become("running")
 
 const timers = new Map()
 let lastTimer = 0
+let shortestTimerMs = 0
 const opened = Date.now()
 performance.now = () => now
 Date.now = () => opened + now
 window.setTimeout = (run, delay = 0, ...values) => {
-  timers.set(++lastTimer, { at: now + delay, run: () => run(...values) })
+  timers.set(++lastTimer, { at: now + Math.max(delay, shortestTimerMs), run: () => run(...values) })
   return lastTimer
 }
 window.requestAnimationFrame = draw => setTimeout(() => draw(now), frameMs)

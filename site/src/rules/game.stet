@@ -15,7 +15,9 @@ const memory = 2000
 // A tick is a call of `advance`. `ticks` has what was being heard at the last three, oldest first.
 pub type Game { beats: List<Beat>, pub readonly judge: Judge, prompt: Prompt, ticks: [Int; 3] }
   claim @beats.size > 0
-  claim every crunch in @judge.crunches { crunch <= @beats[@beats.size - 1].at }
+  claim every crunch in @judge.crunches {
+    crunch == @beats[@beats.size - 1].at or crunch <= @beats[@beats.size - 1].at - 700
+  }
   // No two beats overlap, whatever stalls and pauses there have been.
   claim every later in 0..@beats.size {
     every earlier in 0..later {
@@ -156,6 +158,17 @@ pub fn Game.advance(edit self, heard: Int, made: Int) -> Beat? {
   claim if result is some(planned) and made - heard <= 200 and heard - old @ticks[0] <= 165 {
     every crunch in @judge.crunches { crunch == planned.at }
   }
+
+  // With ticks up to 200 ms apart, only the latest crunch can still lack its verdict, so the beat
+  // is one turn behind at most. This allows 40 ms of error in each estimate of what's heard.
+  claim if result is some(planned)
+      and made - heard <= 200 + 40
+      and heard - old @ticks[0] <= 600 + 80 {
+    every crunch in @judge.crunches { crunch == planned.at or crunch == last.at }
+  }
+
+  // Nor can such a page stall, which would forgive the fumbles that should bring help.
+  claim @last_planned().at + @last_planned().length > made + 200
 
   has_stalled = @last_planned().ends_at() < made
   if has_stalled { @interrupt() }

@@ -1,4 +1,5 @@
 import ./beat { Act }
+import ./judge { Verdict }
 
 // Plays a game in steps of 10 ms, with a speaker that's heard `delay` late.
 pub data Trial { game: Game = Game(Beat()), now: Int = 0, delay: Int = 40, sent: List<Beat> = [] }
@@ -96,6 +97,88 @@ test "a page that's always slow still calls the misses" {
 
   // The fifth miss is called once the sixth turn has been planned.
   expect game.last_planned().tower.balls == [6]
+}
+
+// Its ticks are `gaps` apart, over and over, and it hands each press over `backlog` ticks late.
+type Gap = Int where 1 <= it <= 200
+
+data SlowPage { gaps: [Gap; 5], delay: Int, backlog: Int }
+  where 0 <= delay <= 200 and 0 <= backlog <= 3
+
+// The turns of the first ball, for a player who earns these verdicts and then stops pressing.
+fn SlowPage.roll(self, verdicts: [Verdict]) -> List<Beat> {
+  var game = Game(Beat()), turns = List<Beat>(), ticks = [0, 0, 0, 0] + List<Int>()
+  first = game.advance(0, @delay) else panic("the count starts at once")
+  var presses = Deque<Int>(), crunch = first.at + 2800
+  for i, verdict in verdicts {
+    match verdict {
+      :hit => presses.push_back(crunch + 130)
+      :early => presses.push_back(crunch - 350)
+      :late => presses.push_back(crunch + 260)
+      :missed => {}
+    }
+
+    crunch += 714 + 14 * i
+  }
+
+  while game.last_planned().act != :lift {
+    now = ticks[ticks.size - 1] + @gaps[ticks.size % 5]
+    ticks.push(now)
+    while presses.first() is some(at) and at <= ticks[ticks.size - 1 - @backlog] {
+      _ = game.press(at)
+      _ = presses.pop_front()
+    }
+
+    if game.advance(now, now + @delay) is some(planned) and planned.act == :roll {
+      turns.push(planned)
+    }
+  }
+
+  turns
+}
+
+fn expect_one_turn_late_at_most(page: SlowPage, verdicts: [Verdict]) {
+  turns = page.roll(verdicts)
+
+  // By the brief's rules, is_helped[n] is whether he should knock on turn n.
+  var is_helped: List<Bool> = [false, false], fumbles = 0, streak = 0, last_turn = 0
+  while fumbles < 5 and last_turn < 32 {
+    is_hit = verdicts.get(last_turn) == some(Verdict.hit)
+    streak = if is_hit { streak + 1 } else { 0 }
+    fumbles = if streak >= 3 { 0 } else if is_hit { fumbles } else { fumbles + 1 }
+    is_helped.push(fumbles >= 2)
+    last_turn += 1
+  }
+
+  expect last_turn <= turns.size <= last_turn + 1
+  for turn in turns {
+    expect turn.is_tapped == is_helped[turn.turns] or turn.is_tapped == is_helped[turn.turns - 1]
+  }
+}
+
+test "on a slow page, the knocks start and end, and a lost ball stops, one turn late at most" (
+  page: SlowPage,
+  runs: [(Verdict, Bool); 6],
+) {
+  verdicts = runs.flat_map(
+    ((verdict, recovers)) => [verdict, verdict]
+      + List.filled(if recovers { 3 } else { 1 }, Verdict.hit)
+  )
+  expect_one_turn_late_at_most(page, verdicts)
+}
+
+test "so do they on the slowest page of all" {
+  gap: Gap = each(150, 199, 200)
+  page = SlowPage { gaps: [gap; 5], delay: 200, backlog: each(0..=3) }
+  fumble = each(Verdict.early, Verdict.late, Verdict.missed)
+  recovery = [fumble, fumble, :hit, :hit, :hit]
+  expect_one_turn_late_at_most(
+    page,
+    List.filled(each(0..4), Verdict.hit)
+      + recovery
+      + List.filled(5, fumble)
+      + List.filled(3, Verdict.hit),
+  )
 }
 
 test "the neighbor taps from the second fumble until the third hit in a row" {

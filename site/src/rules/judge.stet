@@ -70,6 +70,15 @@ pub fn Form.after(self, verdict: Verdict) -> Form {
   }
 }
 
+// A slow page may plan a beat only once the next verdict is in too. By then, help that has just
+// started or ended still has, and a beat that has just been lost still is.
+pub proof fn outlasts_the_next_verdict(before: Form, verdict: Verdict, next: Verdict) {
+  spec now = before.after(verdict)
+  spec later = now.after(next)
+  claim if now.needs_help != before.needs_help { later.needs_help == now.needs_help }
+  claim if now.has_lost_the_beat() and not before.has_lost_the_beat() { later.has_lost_the_beat() }
+}
+
 // The rule about losing a ball, told from its verdicts alone.
 spec fn ends_in_hits(verdicts: [Verdict], count: Int) -> Bool {
   verdicts.size >= count and every i in verdicts.size - count..verdicts.size { verdicts[i] == :hit }
