@@ -22,14 +22,14 @@ They stop there. The page's own wiring in session.stet and app.stet, which feeds
 |-|-|-|
 | The slowing is smooth | Each turn is 14 ms longer than the last, which is at most 2%, whatever you press. Unless the page has stalled or been paused, each beat starts exactly as the last one ends. Every turn starts with a crunch, and no other beat has one. | Pats and crunches come out of Web Audio within 5 ms of their times. A crunch has a sharp start, and stands out from the humming. A player who goes by sound alone can roll a whole ball, and one who won't slow down loses it. |
 | Presses are judged against what you hear | A crunch is judged once, by the first press from 350 ms before it to 260 ms after, and is missed if there's none. That press is a hit exactly when it's within 130 ms. However long the page is held up after a press on the beat, its crunch stays open for three more ticks of the game's timer, unless a stall forgives it. Whenever the speaker's clock is seen to have moved, the estimate of what you're hearing is within 40 ms of it, less its delay. | That reading has both of the delays that the browser reports, and your headphone setting. A key or a tap is timed by its event's stamp and that estimate, whether Space or a button started the game. A hit chimes and a fumbled press scuffs, even on a slow page. Holding the key or drumming on it gets nowhere. |
-| The neighbor taps until you recover | Help starts at your second fumble, and stops at your third hit in a row. Every pat and turn that's planned in between has a knock at its start, and no other beat has one. With up to 200 ms of delay, and a timer that ticks at least every 55 ms, each beat is planned from the verdicts on all the crunches before it. With ticks up to 200 ms apart, only the latest can be missing, and one more verdict can't undo a start or an end of help, or a loss. So the knocks start and end, and a lost ball stops, one turn late at most. | The page plays those knocks. He sets off as soon as one is due, and is seen to make each, from the first. Whole balls on slow pages keep to that one turn. |
+| The neighbor taps until you recover | Help starts at your second fumble, and stops at your third hit in a row. Every pat and turn that's planned in between has a knock at its start, and no other beat has one. With up to 200 ms of delay, and a timer that ticks at least every 55 ms, each beat is planned from the verdicts on all the crunches before it. With that delay and ticks up to 200 ms apart, only the latest can be missing, and one more verdict can't undo a start or an end of help, or a loss. So the knocks start and end, and a lost ball stops, one turn late at most. | The page plays those knocks. He sets off as soon as one is due, and is seen to make each, from the first. Whole balls on slow pages keep to that one turn. |
 | A long roll hums deep | A ball stops exactly when its snow runs out, or when it has made five turns and has five fumbles since the last three hits in a row. It goes onto the snowman at that size, and from then on every beat has a hum for each note of its part, unless you ask for the other half alone. More turns never raise a note of the line that it shares with the neighbor's ball, unless they take the fourth ball past the gutters. | Whatever it stands on, one more turn never raises your ball's average pitch, even there. If it used all its snow, it averages at least an octave below one that was lost at once. Both are tried for every size, on every height of snowman. |
 | His advice fits your latest fumble | Each fumble becomes the latest, and stays so through hits, pauses and the start of the next ball. He never helps before there has been one. | While he taps, on any ball, he says to slow down if it was early, to keep up if it was late, and to join in if it was missed. |
 | The neighbor's is slightly better | His ball has one more turn, and is larger by under a tenth. He huffs in each of your turns and in one more, over 130 ms from any crunch. | His phrase has one more note. |
 | Any two snowmen sound lovely | Any two hums, huffs or chimes that are written for one beat are a unison, third, fourth, fifth or sixth apart, give or take octaves. No note of a phrase is written past the end of its beat, though its sound rings on a little. | The lullaby sends every note of every ball, on its tick. The voices are in tune, and the fullest moments don't clip before the echo is added. |
 | The phrases mesh past the gutters | Every finished snowman is taller than the gutters. A pair of balls up there interlocks, yours on the beats and his in the gaps. Any two heads hum the whole tune between them. Each roll goes through the tune in order, and so does the lullaby. | The voices draw together as they climb. Each half can be heard alone, and comes from its own side. |
 | A pause or a stall costs nothing | The crunches that were still open aren't held against you, and a ball that has turns to come is counted in again at its own pace. A ball that you've asked for still starts. | What pauses the game, that a held key does so once, and that the sound then fades out and comes back. |
-| Losing the sound pauses the game | Running sound is lost when the device says that it has stopped, or when what you should be hearing is over 130 ms past all that it has made, once that's more than 120 ms of sound. It stays lost though it comes back. Sound that's yet to start is never lost. While there's sound, it's never too late to hit a crunch that's yet to be made. | That a stop pauses the game within a second, in a count, in a roll, between balls or in the lullaby, and costs no fumble. It stays paused until you carry on, and with no sound nothing rolls and no press is judged. A browser with no Web Audio can be played by eye. |
+| Losing the sound pauses the game | Running sound is lost as soon as the device says that it has stopped. After its first 120 ms, it's also lost if what you should be hearing is over 130 ms past all that has been made. It's lost in no other way, so never while it's yet to start, and it stays lost though it comes back. While there's sound, it's never too late to hit a crunch that's yet to be made. | That a stop pauses the game within a second, in a count, in a roll, between balls or in the lullaby, and costs no fumble. It stays paused until you carry on, and with no sound nothing rolls and no press is judged. A browser with no Web Audio can be played by eye. |
 | No snowman is lost | | At every height, the address brings back each ball that has landed, and so do Back and Forward. No card or speech covers them then, on a desk or a phone. |
 
 In test/, a script runs the built page in Chromium and measures the samples that Web Audio renders. It steps the clock itself and makes up the events and the device's delays and stops, so it can't tell whether a real device reports those truly.

@@ -308,7 +308,7 @@ check("a browser with no Web Audio can be played by eye", async () => {
 })
 
 for (const tick of [150, 200]) {
-  check(`with 200 ms of delay and ticks ${tick} ms apart, help is one turn late at most`, async () => {
+  check(`with 200 ms of delay and ${tick} ms ticks, help is one turn late at most`, async () => {
     device.outputLatency = 0.19
     shortestTimerMs = tick
     pressSpace()

@@ -57,6 +57,7 @@ pub fn Ear.follow(edit self, reading: Reading) {
   }
 
   claim if old @flow == :lost { @flow == :lost }
+  claim @made == reading.made
 
   has_moved = reading.made != @made
   has_run_dry = @heard_at(reading.page_time) > reading.made + judge.leeway

@@ -107,7 +107,7 @@ data SlowPage { gaps: [Gap; 5], delay: Int, backlog: Int }
 
 // The turns of the first ball, for a player who earns these verdicts and then stops pressing.
 fn SlowPage.roll(self, verdicts: [Verdict]) -> List<Beat> {
-  var game = Game(Beat()), turns = List<Beat>(), ticks = [0, 0, 0, 0] + List<Int>()
+  var game = Game(Beat()), turns = List<Beat>(), ticks: List<Int> = [0, 0, 0, 0]
   first = game.advance(0, @delay) else panic("the count starts at once")
   var presses = Deque<Int>(), crunch = first.at + 2800
   for i, verdict in verdicts {
@@ -156,29 +156,27 @@ fn expect_one_turn_late_at_most(page: SlowPage, verdicts: [Verdict]) {
   }
 }
 
+fn hits(count: Size) -> List<Verdict> { List.filled(count, Verdict.hit) }
+
 test "on a slow page, the knocks start and end, and a lost ball stops, one turn late at most" (
   page: SlowPage,
   runs: [(Verdict, Bool); 6],
 ) {
-  verdicts = runs.flat_map(
-    ((verdict, recovers)) => [verdict, verdict]
-      + List.filled(if recovers { 3 } else { 1 }, Verdict.hit)
-  )
+  var verdicts = List<Verdict>()
+  for (verdict, recovers) in runs {
+    verdicts += [verdict, verdict] + hits(if recovers { 3 } else { 1 })
+  }
+
   expect_one_turn_late_at_most(page, verdicts)
 }
 
-test "so do they on the slowest page of all" {
+test "help is one turn late at most on the slowest pages of all" {
   gap: Gap = each(150, 199, 200)
   page = SlowPage { gaps: [gap; 5], delay: 200, backlog: each(0..=3) }
   fumble = each(Verdict.early, Verdict.late, Verdict.missed)
   recovery = [fumble, fumble, :hit, :hit, :hit]
-  expect_one_turn_late_at_most(
-    page,
-    List.filled(each(0..4), Verdict.hit)
-      + recovery
-      + List.filled(5, fumble)
-      + List.filled(3, Verdict.hit),
-  )
+  loss = List.filled(5, fumble)
+  expect_one_turn_late_at_most(page, hits(each(0..4)) + recovery + loss + hits(3))
 }
 
 test "the neighbor taps from the second fumble until the third hit in a row" {
