@@ -12,6 +12,26 @@ Turn your sound on. After four pats, press **Space**, click or tap each time you
 
 It's written in Stet, whose pages are experimental. It has only been tried in Chromium. Its sound has been measured, but nobody has listened to it, or tried it on real headphones.
 
+## The snow
+
+| Snow | First turn | Each turn adds | Leeway for a hit |
+|-|-|-|-|
+| Powder, the gentlest | 760 ms | 6 ms | 180 ms |
+| Packed | 700 ms | 14 ms | 130 ms |
+| Wet | 800 ms | 16 ms | 90 ms |
+
+Pats go at the pace of the coming turn, and each snow has its own look and crunch. Every rule holds in every snow, with that snow's numbers.
+
+You can choose the snow wherever you can start a new snowman. The browser remembers your choice, which is Packed at first. A snowman is rolled in one snow from its first ball to its last, and the page names it. Its address ends in `&snow=powder` or `&snow=wet`, and without that it's Packed. An unknown snow makes it a bad link, and no link changes your choice.
+
+## The warm-up
+
+**Warm up** is on the title card and in the pause settings. The neighbor knocks sixteen times, 800 ms apart, and nothing else sounds. You listen to four, and press along with twelve. A press belongs to a knock from 250 ms before it to just under 550 ms after, and each of the twelve that has exactly one press gives a lateness. That allows for the delays that the browser reports, but not for your headphone setting.
+
+Two seconds after the last knock he offers a headphone delay. It's the middle lateness (the lower of two), rounded to the nearest 10 ms with halves going up, and kept within 0 to 400. He suggests Wet if nine latenesses are within 30 ms of it, or else Packed for 60 ms, or else Powder for 150 ms. Otherwise he couldn't tell, and offers neither.
+
+A warm-up never costs or earns a turn, a hit or a fumble, and only **Use these** changes a setting. Anything that would pause a roll calls it off. However you leave it, you're back at the title card or the pause that you came from.
+
 ## Its rules
 
 The proofs cover site/src/rules, and the list of sounds that audio/score.stet makes for each beat. They follow a press to its crunch's verdict, the verdicts to the beat that's planned next, and a beat to its sounds. They say nothing of a call that panics.
@@ -36,6 +56,7 @@ In test/, a script runs the built page in Chromium and measures the samples that
 
 ## Where the brief was silent
 
+- On a phone, the rolling gets most of the picture, and the baby and her z's stay in view.
 - There's snow for 32 turns of the first ball, and four fewer for each after it. No ball makes fewer than five, so every game ends in the lullaby. Each new ball waits for a press.
 - The whole page has one pulse, so the finished balls slow down along with the one that you're rolling.
 - The neighbor's advice goes by the verdict, and changes as soon as there's a new fumble. A press that's out of reach of any crunch has no verdict, so he takes it for no press.
