@@ -36,7 +36,7 @@ pub live is_awaiting_sound = @mode == :playing and not @listener.has_sound()
 pub live is_showing_snowmen = @mode == :title and not @beat.tower.balls.is_empty()
 
 fn opening_beat() -> Beat {
-  built = kept_snowman() else Tower()
+  built = kept_snowman() else Tower(:packed)
   if built.is_finished() { Beat.encore(built) } else { Beat.partway(built) }
 }
 
@@ -71,7 +71,7 @@ pub fn listen_to(side: Side?) { @soloist = side }
 // The old snowmen stay in the history, so that Back brings them back.
 pub fn start_over() {
   if not @beat.tower.balls.is_empty() { router.step("?") }
-  replace_game(Beat())
+  replace_game(Beat(:packed))
   resume()
 }
 
@@ -130,7 +130,7 @@ task conduct {
 fn listen() -> Reading {
   var reading = Speaker.read_clock()
   reading.delay += preferences.lag
-  @listener.follow(reading)
+  @listener.follow(reading, @progress.judge.snow)
   reading
 }
 

@@ -44,7 +44,8 @@ pub fn cues(current: Beat, soloist: Side? = none) -> List<Cue> {
   claim (any cue in result { cue.sound is :huff(_) }) == (current.act is :roll | :lift)
   claim every cue in result {
     if cue.sound is :huff(_) {
-      current.at + 130 < cue.at < current.at + current.length - 130
+      leeway = current.tower.snow.leeway
+      current.at + leeway < cue.at < current.at + current.length - leeway
     }
   }
 

@@ -1,43 +1,48 @@
 import math
 import ../rules/samples { Knack, beats_of }
+import ../rules/snow { Snow }
 import ./wave
 
 const best = [32, 28, 24, 20, 16]
 
-fn first_beat(balls: [Int], is_wanted: fn(Beat) -> Bool) -> Beat {
-  beats_of(balls).first_where(one => is_wanted(one)) else panic("the game has no such beat")
+fn first_beat(snow: Snow, is_wanted: fn(Beat) -> Bool) -> Beat {
+  beats_of(best, snow).first_where(one => is_wanted(one)) else panic("the game has no such beat")
 }
 
 test "each turn starts with one crunch, and the neighbor huffs out of reach of both ends" {
-  for turn in beats_of(best).filter(one => one.act == :roll) {
+  snow = each(Snow.all)
+  for turn in beats_of(best, snow).filter(one => one.act == :roll) {
     expect cues(turn).filter(cue => cue.sound is :crunch(_)).map(cue => cue.at) == [turn.at]
     huffs = cues(turn).filter(cue => cue.sound is :huff(_))
-    expect huffs.size == 1 and turn.at + 130 < huffs[0].at < turn.ends_at() - 130
+    expect huffs.size == 1 and turn.at + snow.leeway < huffs[0].at < turn.ends_at() - snow.leeway
   }
 }
 
 test "the neighbor huffs through one more turn than you on every ball" {
-  all = beats_of([9, 28, 5, 12, 16]).flat_map(one => cues(one))
+  all = beats_of([9, 28, 5, 12, 16], each(Snow.all)).flat_map(one => cues(one))
   expect all.count(cue => cue.sound is :crunch(_)) == 70
   expect all.count(cue => cue.sound is :huff(_)) == 75
 }
 
 test "the neighbor's head is silent until it has landed" {
-  heads = beats_of(best).filter(one => one.tower.is_finished() and one.act is :show(_))
+  heads =
+    beats_of(best, each(Snow.all)).filter(one => one.tower.is_finished() and one.act is :show(_))
   chimes = heads.map(one => cues(one).count(cue => cue.sound is :chime(_) and cue.pan > 0.0))
   expect chimes == [0, 0, 1, 0]
 }
 
 test "the voices draw together as the snowmen climb" {
-  shows = beats_of([10, 10, 10, 10, 10]).filter(one => one.act == :show(1))
+  shows = beats_of([10, 10, 10, 10, 10], each(Snow.all)).filter(one => one.act == :show(1))
   expect shows.map(one => distance(one).to_fixed(2)) == ["0.75", "0.64", "0.54", "0.20", "0.20"]
 }
 
 test "a hit chimes with its crunch, or else on a later tick" {
-  turn = first_beat(best, one => one.act == :roll)
-  delays =
-    [-90, 60, 150, 300, 500].map(late => reward(turn, turn.at + late).map(cue => cue.at - turn.at))
-  expect delays == [some(0), some(60), some(238), some(476), none]
+  (snow, tick, next) = each((Snow.powder, 255, 510), (:packed, 238, 476), (:wet, 272, 544))
+  turn = first_beat(snow, one => one.act == :roll)
+  delays = [-90, 60, 150, 300, next + 24].map(
+    late => reward(turn, turn.at + late).map(cue => cue.at - turn.at)
+  )
+  expect delays == [some(0), some(60), some(tick), some(next), none]
   expect reward(turn, turn.at)?.sound == :chime(16)
 }
 
@@ -58,7 +63,7 @@ fn is_loud_but_unclipped(mix: [F64]) -> Bool {
 }
 
 test "the full choir doesn't clip" {
-  beats = beats_of(each(best, [5, 5, 5, 5, 5]))
+  beats = beats_of(each(best, [5, 5, 5, 5, 5]), each(Snow.all))
   for i, one in beats {
     if one.tower.is_finished() and one.act is :show(_) {
       expect is_loud_but_unclipped(left_channel(cues(one) + cues(beats[i + 1]), one.at))
@@ -67,7 +72,8 @@ test "the full choir doesn't clip" {
 }
 
 test "a crunch, a knock, a chime and eight balls don't clip together" {
-  for one in beats_of(best).filter(it => it.act == :roll and it.tower.balls.size == 4) {
+  for one in beats_of(best, each(Snow.all))
+      .filter(it => it.act == :roll and it.tower.balls.size == 4) {
     turn = one.next(:carry_on, samples.form_after_misses(2))
     chime = reward(turn, turn.at) else panic("a hit on time always chimes")
     expect is_loud_but_unclipped(left_channel(cues(turn) + [chime], turn.at))
@@ -80,7 +86,7 @@ fn treble(mix: [F64]) -> F64 {
 }
 
 test "the crunch stands out from all else in its beat, even under eight balls" {
-  beats = beats_of(each(best, [5, 5, 5, 5, 16]))
+  beats = beats_of(each(best, [5, 5, 5, 5, 16]), each(Snow.all))
   for turn in beats.filter(it => it.act == :roll and it.tower.balls.size == 4) {
     mix = left_channel(cues(turn), turn.at)
     for later in 2..14 {
@@ -97,7 +103,7 @@ fn pitch_of(cue: Cue) -> Int? {
 }
 
 test "no beat sends the speaker a second, a seventh or a tritone" (knack: Knack) {
-  for one in beats_of(knack.built().balls.map(turns => Int(turns))) {
+  for one in beats_of(knack.built().balls.map(turns => Int(turns)), knack.snow) {
     var sent = cues(one)
     if reward(one, one.at) is some(chime) { sent.push(chime) }
     pitches = sent.filter_map(cue => pitch_of(cue))

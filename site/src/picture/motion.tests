@@ -1,4 +1,5 @@
 import ../rules/samples { beats_of }
+import ../rules/snow { Snow }
 import ./camera
 import ./pose
 
@@ -12,7 +13,7 @@ fn ball_at(current: Beat, now: Int, side: Side) -> Ball? {
 }
 
 test "your ball comes round at each crunch, and the neighbor's at each huff" {
-  for current in beats_of(balls) {
+  for current in beats_of(balls, each(Snow.all)) {
     for cue in score.cues(current) {
       instant = Instant(current, cue.at, 600.0)
       if cue.sound is :crunch(turns) { expect instant.spin(:you) == F64(turns) }
@@ -25,7 +26,7 @@ test "your ball comes round at each crunch, and the neighbor's at each huff" {
 
 test "a ball never jumps, from its first turn to its place on the snowman" {
   side = each(Side.you, Side.neighbor)
-  beats = beats_of(balls)
+  beats = beats_of(balls, each(Snow.all))
   for i, current in beats {
     if current.act is not :roll | :lift | :show(_) { continue }
     before = ball_at(beats[i - 1], current.at, side) else panic("the ball came from nowhere")
@@ -38,7 +39,7 @@ test "a ball never jumps, from its first turn to its place on the snowman" {
 test "the largest balls and their builders stay in the picture, on a phone or a desk" {
   (width, height) = each((390, 800), (1280, 800), (2560, 900))
   side = each(Side.you, Side.neighbor)
-  for current in beats_of([32, 28, 24, 20, 16]) {
+  for current in beats_of([32, 28, 24, 20, 16], each(Snow.all)) {
     for now in current.at..current.ends_at() by 100 {
       sky = camera.sky(current, now)
       instant = Instant(current, now, camera.yard(sky, width, height))

@@ -2,6 +2,7 @@
 // ear, the eye and the judge work from the same facts.
 import ./judge
 import ./pace { Length, Turns }
+import ./snow { Snow }
 import ./tower { Side, Tower }
 
 pub const tune_beats = 32
@@ -41,37 +42,46 @@ pub type Beat {
     :show(_) => @tower.balls.size > 0 and @turns == 0
     :lullaby => @tower.is_finished()
   }
-  // A beat that the player has to follow takes its length from the ball's size and nothing else.
-  claim if @act.is_followed() { @length == pace.turn_length(@turns) }
+  // A beat that the player has to follow takes its length from the snow and the ball's size alone.
+  claim if @act.is_followed() { @length == pace.turn_length(@tower.snow, @turns) }
 
 pub fn Act.is_followed(self) -> Bool { self is :count(_) | :roll }
 
 // The empty yards, before the game begins.
-pub fn Beat.new() -> Beat {
-  Beat { at: -2000, length: 1000, act: :wait, place: 0, turns: 0, tower: Tower(), is_tapped: false }
+pub fn Beat.new(snow: Snow) -> Beat {
+  Beat {
+    at: -2000,
+    length: 1000,
+    act: :wait,
+    place: 0,
+    turns: 0,
+    tower: Tower(snow),
+    is_tapped: false,
+  }
 }
 
 // Two unfinished snowmen, waiting for their next balls.
 pub fn Beat.partway(take built: Tower) -> Beat {
   require not built.is_finished()
 
-  Beat { ..Beat(), tower: built }
+  Beat { ..Beat(built.snow), tower: built }
 }
 
 // Two finished snowmen, about to sing the lullaby from the top.
 pub fn Beat.encore(take built: Tower) -> Beat {
   require built.is_finished()
 
-  Beat { ..Beat(), act: :lullaby, place: tune_beats - 1, tower: built }
+  Beat { ..Beat(built.snow), act: :lullaby, place: tune_beats - 1, tower: built }
 }
 
 pub fn Beat.ends_at(self) -> Int { @at + @length }
 
 // Whether a press during this beat is off the crunches. Pressing along with the pats is no fumble.
 pub fn Beat.is_fumbled_at(self, heard: Int) -> Bool {
+  snow = @tower.snow
   match @act {
-    :roll => @at + judge.leeway < heard < @ends_at() - judge.leeway
-    :count(4) => judge.verdict_on(heard - @ends_at()) == :early
+    :roll => @at + snow.leeway < heard < @ends_at() - snow.leeway
+    :count(4) => judge.verdict_on(snow, heard - @ends_at()) == :early
     else => false
   }
 }
@@ -85,6 +95,7 @@ pub fn Beat.put_off_until(edit self, at: Int) { @at = max(@at, at) }
 
 pub fn Beat.next(self, prompt: Prompt, form: judge.Form) -> Beat {
   claim result.at == @at + @length
+  claim result.tower.snow == @tower.snow
 
   // Each turn is a little longer than the last, whatever the player presses.
   claim if result.act == :roll {
@@ -134,7 +145,11 @@ pub fn Beat.next(self, prompt: Prompt, form: judge.Form) -> Beat {
 
   Beat {
     at: @ends_at(),
-    length: if act.is_followed() { pace.turn_length(turns) } else { pace.eased(@length) },
+    length: if act.is_followed() {
+      pace.turn_length(@tower.snow, turns)
+    } else {
+      pace.eased(@length)
+    },
     act,
     place: @next_place(act),
     turns,

@@ -1,6 +1,6 @@
 // What the player is hearing. Presses and frames are timed by the page's clock and sounds by the
 // speaker's, and a sound takes a while to come out, especially through wireless headphones.
-import ./judge
+import ./snow { Snow }
 
 // The speaker's clock moves in jerks. A jump of up to `jitter` is smoothed, a `nudge` at a time.
 const jitter = 40
@@ -29,7 +29,7 @@ pub fn Ear.has_sound(self) -> Bool { @flow is :running(_) }
 // Whatever became of the sound during a pause, it's waited for afresh.
 pub fn Ear.await_sound(edit self) { @flow = :awaited }
 
-pub fn Ear.follow(edit self, reading: Reading) {
+pub fn Ear.follow(edit self, reading: Reading, snow: Snow) {
   spec coming_out = reading.made - reading.delay
   spec expected = old @heard_at(reading.page_time)
   spec old_error = (expected - coming_out).abs()
@@ -41,7 +41,7 @@ pub fn Ear.follow(edit self, reading: Reading) {
 
   // While there's sound, it's never too late to hit a crunch that the speaker has yet to make.
   claim if @has_sound() and reading.delay >= 0 {
-    not reading.is_stopped and @heard_at(reading.page_time) <= reading.made + 130
+    not reading.is_stopped and @heard_at(reading.page_time) <= reading.made + snow.leeway
   }
 
   // Sound starts when its clock moves, and isn't lost however long that takes.
@@ -51,7 +51,7 @@ pub fn Ear.follow(edit self, reading: Reading) {
 
   // It's lost just when it stops, and stays lost even if it comes back.
   claim if old @flow is :running(since) {
-    has_stopped = reading.is_stopped or expected > reading.made + 130
+    has_stopped = reading.is_stopped or expected > reading.made + snow.leeway
     is_waking = not reading.is_stopped and reading.made - since <= 120
     (@flow == old @flow) == not has_stopped and (@flow == :lost) == (has_stopped and not is_waking)
   }
@@ -60,7 +60,7 @@ pub fn Ear.follow(edit self, reading: Reading) {
   claim @made == reading.made
 
   has_moved = reading.made != @made
-  has_run_dry = @heard_at(reading.page_time) > reading.made + judge.leeway
+  has_run_dry = @heard_at(reading.page_time) > reading.made + snow.leeway
   @flow = match @flow {
     :awaited if has_moved and not reading.is_stopped => :running(reading.made)
     :running(_) if reading.is_stopped => :lost
@@ -76,29 +76,33 @@ pub fn Ear.follow(edit self, reading: Reading) {
 
 test "a jerky clock is smoothed, but a change of headphones is followed at once" {
   var listener = Ear()
-  listener.follow(Reading { page_time: 9000, made: 1000, delay: 30 })
+  listener.follow(Reading { page_time: 9000, made: 1000, delay: 30 }, :packed)
   expect listener.heard_at(9100) == 1070
-  listener.follow(Reading { page_time: 9200, made: 1220, delay: 30 })
+  listener.follow(Reading { page_time: 9200, made: 1220, delay: 30 }, :packed)
   expect listener.heard_at(9200) == 1172
-  listener.follow(Reading { page_time: 9300, made: 1300, delay: 250 })
+  listener.follow(Reading { page_time: 9300, made: 1300, delay: 250 }, :packed)
   expect listener.heard_at(9300) == 1050
 }
 
 test "a device that fills its buffer and then takes a while to wake hasn't stopped" {
   var listener = Ear()
+  snow = each(Snow.all)
   for (page_time, made, has_sound) in [
-    (0, 0, false), (40, 20, true), (300, 60, false), (2000, 70, true),
+    (0, 0, false),
+    (40, 20, true),
+    (170 + snow.leeway, 60, false),
+    (2000, 70, true),
   ] {
-    listener.follow(Reading { page_time, made, delay: 40 })
+    listener.follow(Reading { page_time, made, delay: 40 }, snow)
     expect listener.has_sound() == has_sound and listener.flow != :lost
   }
 }
 
 test "a clock that moves in long jerks hasn't stopped" {
   var listener = Ear()
-  jerk = each(20, 100, 250)
+  (jerk, snow) = (each(20, 100, 250), each(Snow.all))
   for page_time in 1000..9000 by 40 {
-    listener.follow(Reading { page_time, made: page_time / jerk * jerk, delay: jerk })
+    listener.follow(Reading { page_time, made: page_time / jerk * jerk, delay: jerk }, snow)
     expect listener.has_sound()
   }
 }

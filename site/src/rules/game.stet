@@ -16,7 +16,8 @@ const memory = 2000
 pub type Game { beats: List<Beat>, pub readonly judge: Judge, prompt: Prompt, ticks: [Int; 3] }
   claim @beats.size > 0
   claim every crunch in @judge.crunches {
-    crunch == @beats[@beats.size - 1].at or crunch <= @beats[@beats.size - 1].at - 700
+    last = @beats[@beats.size - 1]
+    (crunch == last.at and last.act == :roll) or crunch <= last.at - 700
   }
   // No two beats overlap, whatever stalls and pauses there have been.
   claim every later in 0..@beats.size {
@@ -25,11 +26,14 @@ pub type Game { beats: List<Beat>, pub readonly judge: Judge, prompt: Prompt, ti
     }
   }
   claim if @prompt == :start { not @beats[@beats.size - 1].act.is_followed() }
+  // The whole game is rolled and judged in one snow.
+  claim every planned in @beats { planned.tower.snow == @judge.snow }
 
 pub fn Game.new(take first: Beat) -> Game {
   require not first.act.is_followed()
+  claim result.judge.snow == first.tower.snow
 
-  Game { ticks: [first.at; 3], beats: [first], judge: Judge(), prompt: :start }
+  Game { ticks: [first.at; 3], judge: Judge(first.tower.snow), beats: [first], prompt: :start }
 }
 
 // The beat that's sounding at this time.
@@ -75,7 +79,8 @@ spec fn follows(planned: Beat, last: Beat, form: judge.Form) -> Bool {
   stops = last.act == :roll and (is_lost or last.turns == 32 - 4 * last.tower.balls.size)
   balls = if last.act == :lift { last.tower.balls + [last.turns] } else { last.tower.balls }
   grows_smoothly = match planned.act {
-    :roll => planned.turns == last.turns + 1 and planned.length == last.length + 14
+    :roll =>
+      planned.turns == last.turns + 1 and planned.length == last.length + last.tower.snow.slowing
     :count(_) | :lift => planned.turns == last.turns
     else => true
   }
@@ -83,12 +88,15 @@ spec fn follows(planned: Beat, last: Beat, form: judge.Form) -> Bool {
   planned.is_tapped == (form.needs_help and planned.act is :count(_) | :roll)
     and (planned.act == :lift) == stops
     and planned.tower.balls == balls
+    and planned.tower.snow == last.tower.snow
     and grows_smoothly
 }
 
 // Moves the game on, and returns the next beat if it's time to send it. The ear has reached
 // `heard`, and it's too late to send a sound for any time before `made`.
 pub fn Game.advance(edit self, heard: Int, made: Int) -> Beat? {
+  claim @judge.snow == old @judge.snow
+
   // Even if the page has stalled, no beat is planned for a time at which it couldn't be heard.
   claim if result is some(planned) { planned.at >= made }
 
@@ -102,7 +110,7 @@ pub fn Game.advance(edit self, heard: Int, made: Int) -> Beat? {
   claim @last_planned() == (result else last)
 
   // A crunch has gone by if it's out of reach now, and was too old for a hit three ticks ago.
-  spec judged = min(heard, old @ticks[0] + 130)
+  spec judged = min(heard, old @ticks[0] + 260 - old @judge.snow.leeway)
   claim @ticks[2] == heard and every i in 0..2 { @ticks[i] == min((old @ticks)[i + 1], heard) }
 
   // The beat follows from every verdict so far, and from each crunch that has gone by unanswered.
@@ -188,7 +196,7 @@ pub fn Game.advance(edit self, heard: Int, made: Int) -> Beat? {
 // A busy page runs its timers before it hands over the presses that were made meanwhile. So a
 // crunch stays open for three ticks after the last moment at which it could be hit.
 fn Game.call_misses(edit self, heard: Int) {
-  @judge.pass_time(min(heard, @ticks[0] + judge.late_reach - judge.leeway))
+  @judge.pass_time(min(heard, @ticks[0] + judge.late_reach - @judge.snow.leeway))
 
   // What's heard steps back if the speaker's delay grows.
   @ticks = [min(@ticks[1], heard), min(@ticks[2], heard), heard]
@@ -201,7 +209,9 @@ pub fn Game.press(edit self, heard: Int) -> Ruling? {
 
   // A press on the beat is never refused, and no crunch is judged twice or closed before its time.
   claim every crunch in old @judge.crunches {
-    if -130 <= heard - crunch <= 130 { result == Ruling { crunch_at: crunch, verdict: :hit } }
+    if (heard - crunch).abs() <= @judge.snow.leeway {
+      result == Ruling { crunch_at: crunch, verdict: :hit }
+    }
   }
 
   claim @judge.keeps_crunches_from(old @judge, heard + 351)
@@ -225,7 +235,7 @@ pub fn Game.press(edit self, heard: Int) -> Ruling? {
 // Whether a press is already waiting for the beat that will be planned next.
 fn Game.has_early_press(self) -> Bool {
   at = @judge.stray_press else return false
-  judge.verdict_on(at - @last_planned().ends_at()) is not none
+  judge.verdict_on(@judge.snow, at - @last_planned().ends_at()) is not none
 }
 
 // An interruption costs the player nothing, and a rolling ball is counted in again after it.
@@ -254,6 +264,8 @@ pub proof fn waits_for_a_hit(pressed: Int, games: [Game; 5], heard: [Int; 4], ma
   require every i in 0..4 { games[i].after_tick(heard[i], made[i]) == some(games[i + 1]) }
   require every i in 1..4 { made[i] <= games[i].last_planned().ends_at() }
   claim every crunch in games[1].judge.crunches {
-    if -130 <= pressed - crunch <= 130 { games[4].judge.crunches.has(crunch) }
+    if (pressed - crunch).abs() <= games[0].judge.snow.leeway {
+      games[4].judge.crunches.has(crunch)
+    }
   }
 }

@@ -1,8 +1,11 @@
 import ./beat { Act }
 import ./judge { Verdict }
+import ./snow { Snow }
 
 // Plays a game in steps of 10 ms, with a speaker that's heard `delay` late.
-pub data Trial { game: Game = Game(Beat()), now: Int = 0, delay: Int = 40, sent: List<Beat> = [] }
+pub data Trial { game: Game, now: Int = 0, delay: Int, sent: List<Beat> = [] }
+
+pub fn Trial.new(snow: Snow, delay: Int = 40) -> Trial { Trial { game: Game(Beat(snow)), delay } }
 
 pub fn Trial.run_until(edit self, time: Int) {
   while @now < time {
@@ -40,15 +43,19 @@ fn Trial.tapped_turns(self) -> List<Int> {
   @sent.filter(sent => sent.is_tapped).map(sent => Int(sent.turns))
 }
 
-test "four even pats lead into turns that each take 14 ms longer" {
-  var trial = Trial {}
-  trial.run_until(5500)
-  expect trial.sent.map(sent => sent.at - trial.sent[0].at)
-    == [0, 700, 1400, 2100, 2800, 3514, 4242, 4984]
+test "four even pats lead into turns that each take the snow's own step longer" {
+  (snow, times) = each(
+    (Snow.powder, [0, 760, 1520, 2280, 3040, 3806, 4578, 5356]),
+    (:packed, [0, 700, 1400, 2100, 2800, 3514, 4242, 4984]),
+    (:wet, [0, 800, 1600, 2400, 3200, 4016, 4848, 5696]),
+  )
+  var trial = Trial(snow)
+  trial.run_until(times[7] + 500)
+  expect trial.sent.map(sent => sent.at - trial.sent[0].at) == times
 }
 
 test "a player who keeps the beat uses all the snow, and ends at the lullaby" {
-  var trial = Trial { delay: each(0, 40, 400) }
+  var trial = Trial(each(Snow.all), delay: each(0, 40, 400))
   for _ in 0..5 { trial.roll(_ => true) }
 
   expect trial.balls() == [32, 28, 24, 20, 16]
@@ -57,7 +64,7 @@ test "a player who keeps the beat uses all the snow, and ends at the lullaby" {
 }
 
 test "a player who never finds the beat still gets a whole snowman" {
-  var trial = Trial {}
+  var trial = Trial(each(Snow.all))
   for _ in 0..5 { trial.roll(_ => false) }
 
   expect trial.balls() == [5, 5, 5, 5, 5]
@@ -65,25 +72,39 @@ test "a player who never finds the beat still gets a whole snowman" {
 }
 
 test "a player who won't slow down loses the ball" {
-  var trial = Trial {}
-  first_crunch = trial.await_beat().at + 2800
-  for turn in 0..13 { trial.press_at(first_crunch + turn * 700) }
+  // In Packed the presses are 0, 14, 42 and 84 ms early, and from the fifth they're fumbles.
+  (snow, hits) = each((Snow.powder, 8), (:packed, 4), (:wet, 3))
+  var trial = Trial(snow)
+  first_pat = trial.await_beat().at
+  for turn in 0..hits + 9 { trial.press_at(first_pat + (4 + turn) * snow.first_length) }
 
-  // The presses are 0, 14, 42 and 84 ms early, and from the fifth they're fumbles.
-  expect trial.balls() == [9]
+  expect trial.balls() == [hits + 5]
 }
 
 test "drumming on the key loses the ball at once" {
-  var trial = Trial {}
-  gap = each(50, 120, 200)
+  snow = each(Snow.all)
+  var trial = Trial(snow)
+
+  // Up to this gap, the first press in reach of a crunch is always too early.
+  widest = 350 - snow.leeway
+  gap = each(50, 120, min(200, widest), widest)
   while trial.balls().is_empty() { trial.press_at(trial.now + gap) }
 
   expect trial.balls() == [5]
 }
 
+test "slower drumming can hit Powder by luck, but never rolls half of the ball" {
+  var trial = Trial(:powder)
+  trial.run_until(each(0..200))
+  while trial.balls().is_empty() { trial.press_at(trial.now + 200) }
+
+  expect trial.balls()[0] < 16
+}
+
 test "only the first press counts, even if a busy page plans its crunch late" {
-  var trial = Trial {}
-  crunch_at = trial.await_beat().at + 2800
+  snow = each(Snow.all)
+  var trial = Trial(snow)
+  crunch_at = trial.await_beat().at + 4 * snow.first_length
   trial.press_at(crunch_at - 300)
   _ = trial.game.press(crunch_at - 100)
   trial.now = crunch_at - 100
@@ -92,33 +113,34 @@ test "only the first press counts, even if a busy page plans its crunch late" {
 }
 
 test "a page that's always slow still calls the misses" {
-  var game = Game(Beat())
-  for now in 0..10_000 by 190 { _ = game.advance(now, now + 40) }
+  (snow, turns) = each((Snow.powder, 6), (:packed, 6), (:wet, 5))
+  var game = Game(Beat(snow))
+  for now in 0..12_000 by 190 { _ = game.advance(now, now + 40) }
 
-  // The fifth miss is called once the sixth turn has been planned.
-  expect game.last_planned().tower.balls == [6]
+  // The fifth miss is called once the sixth turn has been planned, unless the turns are long.
+  expect game.last_planned().tower.balls == [turns]
 }
 
 // Its ticks are `gaps` apart, over and over, and it hands each press over `backlog` ticks late.
 type Gap = Int where 1 <= it <= 200
 
-data SlowPage { gaps: [Gap; 5], delay: Int, backlog: Int }
+data SlowPage { snow: Snow, gaps: [Gap; 5], delay: Int, backlog: Int }
   where 0 <= delay <= 200 and 0 <= backlog <= 3
 
 // The turns of the first ball, for a player who earns these verdicts and then stops pressing.
 fn SlowPage.roll(self, verdicts: [Verdict]) -> List<Beat> {
-  var game = Game(Beat()), turns = List<Beat>(), ticks: List<Int> = [0, 0, 0, 0]
+  var game = Game(Beat(@snow)), turns = List<Beat>(), ticks: List<Int> = [0, 0, 0, 0]
   first = game.advance(0, @delay) else panic("the count starts at once")
-  var presses = Deque<Int>(), crunch = first.at + 2800
+  var presses = Deque<Int>(), crunch = first.at + 4 * @snow.first_length
   for i, verdict in verdicts {
     match verdict {
-      :hit => presses.push_back(crunch + 130)
+      :hit => presses.push_back(crunch + @snow.leeway)
       :early => presses.push_back(crunch - 350)
       :late => presses.push_back(crunch + 260)
       :missed => {}
     }
 
-    crunch += 714 + 14 * i
+    crunch += @snow.first_length + @snow.slowing * (i + 1)
   }
 
   while game.last_planned().act != :lift {
@@ -172,7 +194,7 @@ test "on a slow page, the knocks start and end, and a lost ball stops, one turn 
 
 test "help is one turn late at most on the slowest pages of all" {
   gap: Gap = each(150, 199, 200)
-  page = SlowPage { gaps: [gap; 5], delay: 200, backlog: each(0..=3) }
+  page = SlowPage { snow: each(Snow.all), gaps: [gap; 5], delay: 200, backlog: each(0..=3) }
   fumble = each(Verdict.early, Verdict.late, Verdict.missed)
   recovery = [fumble, fumble, :hit, :hit, :hit]
   loss = List.filled(5, fumble)
@@ -180,14 +202,14 @@ test "help is one turn late at most on the slowest pages of all" {
 }
 
 test "the neighbor taps from the second fumble until the third hit in a row" {
-  var trial = Trial {}
+  var trial = Trial(each(Snow.all))
   trial.roll(turn => turn != 6 and turn != 7)
   expect trial.tapped_turns() == [8, 9, 10]
   expect trial.balls() == [32]
 }
 
 test "the tapping carries over to the next ball until the player recovers" {
-  var trial = Trial {}
+  var trial = Trial(each(Snow.all))
   trial.roll(turn => turn <= 10)
   trial.roll(_ => true)
   expect trial.tapped_turns() == [13, 14, 15, 0, 0, 0, 0, 1, 2, 3]
@@ -195,7 +217,7 @@ test "the tapping carries over to the next ball until the player recovers" {
 }
 
 test "the next ball waits for a press, even through an interruption" {
-  var trial = Trial {}
+  var trial = Trial(each(Snow.all))
   trial.roll(_ => false)
   trial.game.interrupt()
   trial.run_until(60_000)
@@ -203,7 +225,8 @@ test "the next ball waits for a press, even through an interruption" {
 }
 
 test "after a stall the ball is counted in again at its own pace, with nothing lost" {
-  var trial = Trial {}
+  (snow, pat, turn) = each((Snow.powder, 820, 826), (:packed, 840, 854), (:wet, 960, 976))
+  var trial = Trial(snow)
   loop {
     planned = trial.await_beat()
     if planned.turns == 10 { break }
@@ -213,15 +236,18 @@ test "after a stall the ball is counted in again at its own pace, with nothing l
   trial.now += 5000
   again = List.filled_by(5, _ => trial.await_beat())
   expect again.map(sent => sent.act) == [Act.count(1), :count(2), :count(3), :count(4), :roll]
-  expect again.map(sent => Int(sent.length)) == [840, 840, 840, 840, 854]
+  expect again.map(sent => Int(sent.length)) == [pat, pat, pat, pat, turn]
   expect trial.game.judge.form.fumbles == 0
 }
 
 type Mishap = press | interruption | stall(u16) | silence(u16)
 type Mishaps = List<Mishap> where it.size <= 30
 
-test "whatever goes wrong, beats never overlap and the game can be finished" (mishaps: Mishaps) {
-  var trial = Trial {}
+test "whatever goes wrong, beats never overlap and the game can be finished" (
+  snow: Snow,
+  mishaps: Mishaps,
+) {
+  var trial = Trial(snow)
   for mishap in mishaps {
     match mishap {
       :press => trial.press_at(trial.now + 300)
@@ -234,5 +260,6 @@ test "whatever goes wrong, beats never overlap and the game can be finished" (mi
   for _ in 0..20 { trial.press_at(trial.now + 15_000) }
 
   expect trial.game.last_planned().act == :lullaby
+  expect trial.sent.all(sent => sent.tower.snow == snow)
   for i in 1..trial.sent.size { expect trial.sent[i].at >= trial.sent[i - 1].ends_at() }
 }

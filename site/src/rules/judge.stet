@@ -1,9 +1,7 @@
 // Judges presses against the crunches. Its times are those at which things reach the player's ear.
+import ./snow { Snow }
 
-// A press this close to a crunch is on the beat.
-pub const leeway = 130
-
-// A press that's further off, but within these, still belongs to that crunch and fumbles it.
+// A press that's beyond the snow's leeway, but within these, belongs to a crunch and fumbles it.
 const early_reach = 350
 pub const late_reach = 260
 
@@ -15,14 +13,14 @@ pub type Verdict = hit | early | late | missed
 pub type Fumble = Verdict where it != :hit
 
 // `offset` is how long after the crunch the press came. It's none if they're too far apart.
-pub fn verdict_on(offset: Int) -> Verdict? {
-  claim (result == some(Verdict.hit)) == (-130 <= offset <= 130)
+pub fn verdict_on(snow: Snow, offset: Int) -> Verdict? {
+  claim (result == some(Verdict.hit)) == (-snow.leeway <= offset <= snow.leeway)
   claim (result is none) == (offset < -350 or offset > 260)
   claim if result == some(Verdict.early) { offset < 0 }
   claim if result == some(Verdict.late) { offset > 0 }
 
   if offset < -early_reach or offset > late_reach { return none }
-  if offset < -leeway { :early } else if offset > leeway { :late } else { :hit }
+  if offset < -snow.leeway { :early } else if offset > snow.leeway { :late } else { :hit }
 }
 
 // How the player is doing. `fumbles` counts this ball's since the player last recovered, and
@@ -119,6 +117,7 @@ pub data Ruling { crunch_at: Int, verdict: Verdict }
 // `crunches` are those that still await a verdict, oldest first. `stray_press` is the latest press
 // that belonged to none of them.
 pub type Judge {
+  pub readonly snow: Snow,
   pub readonly crunches: List<Int> = [],
   pub readonly stray_press: Int? = none,
   pub readonly form: Form = Form {},
@@ -147,9 +146,9 @@ pub spec fn Judge.is_fair(self, at: Int, outcome: Ruling?) -> Bool {
   ruling = outcome else return every crunch in @crunches { not -350 <= at - crunch <= 260 }
   offset = at - ruling.crunch_at
   @crunches.has(ruling.crunch_at) and match ruling.verdict {
-    :early => -350 <= offset < -130
-    :hit => -130 <= offset <= 130
-    :late => 130 < offset <= 260
+    :early => -350 <= offset < -@snow.leeway
+    :hit => -@snow.leeway <= offset <= @snow.leeway
+    :late => @snow.leeway < offset <= 260
     :missed => false
   }
 }
@@ -173,14 +172,14 @@ pub spec fn Judge.has_taken_on(self, crunch_at: Int, stray_press: Int?, earlier:
     ruling = @latest else return false
     @crunches.is_empty()
       and ruling.crunch_at == crunch_at
-      and (ruling.verdict == :hit) == (-130 <= at - crunch_at <= 130)
+      and (ruling.verdict == :hit) == (-@snow.leeway <= at - crunch_at <= @snow.leeway)
       and @form == earlier.after(ruling.verdict)
   } else {
     @crunches.has(crunch_at) and @form == earlier
   }
 }
 
-pub fn Judge.new() -> Judge { Judge {} }
+pub fn Judge.new(snow: Snow) -> Judge { Judge { snow } }
 
 pub fn Judge.listen_for(edit self, crunch_at: Int) {
   proved require every crunch in @crunches { crunch_at - crunch >= 700 }
@@ -229,7 +228,7 @@ pub fn Judge.press(edit self, at: Int) -> Ruling? {
   claim if result is none { @stray_press == at } else { @latest == result }
 
   @pass_time(at)
-  if @crunches.first() is some(crunch_at) and verdict_on(at - crunch_at) is some(verdict) {
+  if @crunches.first() is some(crunch_at) and verdict_on(@snow, at - crunch_at) is some(verdict) {
     @rule(verdict)
     return @latest
   }

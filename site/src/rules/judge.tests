@@ -1,12 +1,8 @@
-test verdict_on {
-  -351 => none
-  -350 => :early
-  -131 => :early
-  -130 => :hit
-  130  => :hit
-  131  => :late
-  260  => :late
-  261  => none
+test "a press has the same reach in every snow, and is a hit within that snow's leeway" {
+  (snow, leeway) = each((Snow.powder, 180), (:packed, 130), (:wet, 90))
+  offsets = [-351, -350, -leeway - 1, -leeway, leeway, leeway + 1, 260, 261]
+  verdicts: List<Verdict?> = [none, :early, :early, :hit, :hit, :late, :late, none]
+  expect offsets.map(offset => verdict_on(snow, offset)) == verdicts
 }
 
 fn form_after(verdicts: [Verdict]) -> Form {
@@ -17,7 +13,7 @@ fn form_after(verdicts: [Verdict]) -> Form {
 }
 
 fn judge_of(crunches: [Int]) -> Judge {
-  var listener = Judge()
+  var listener = Judge(each(Snow.all))
   for at in crunches { listener.listen_for(at) }
 
   listener

@@ -13,7 +13,7 @@ pub fn parse(text: Str) -> Tower? {
 
 // Refuses any snowman that couldn't have been built by playing.
 pub fn parse_any_height(text: Str) -> Tower? {
-  var built = Tower()
+  var built = Tower(:packed)
   for part in text.split('-') {
     turns = try part.to_int()
     if built.is_finished() { return none }

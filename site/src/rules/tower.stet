@@ -1,5 +1,6 @@
 // The two snowmen. The neighbor's follows from yours, so only yours is kept.
 import ./pace { Turns }
+import ./snow { Snow }
 
 pub const levels = 5
 pub const fewest_turns = 5
@@ -30,12 +31,12 @@ pub data Pair { level: Level, turns: Turns, is_past_gutters: Bool }
 
 pub fn Pair.is_heads(self) -> Bool { @level == levels - 1 }
 
-// The turns that each of your finished balls made, from the ground up.
-pub type Tower { pub readonly balls: List<Turns> }
+// The snow that it's all rolled in, and the turns that each finished ball made, from the ground up.
+pub type Tower { pub readonly snow: Snow, pub readonly balls: List<Turns> }
   claim @balls.size <= levels
   claim every turns in @balls { turns >= fewest_turns }
 
-pub fn Tower.new() -> Tower { Tower { balls: [] } }
+pub fn Tower.new(snow: Snow) -> Tower { Tower { snow, balls: [] } }
 
 pub fn Tower.is_finished(self) -> Bool { @balls.size == levels }
 
@@ -43,9 +44,9 @@ pub fn Tower.newest(self) -> Turns { @balls[@balls.size - 1] }
 
 pub fn Tower.topped_with(self, turns: Turns) -> Tower {
   require not @is_finished() and turns >= fewest_turns
-  claim result.balls == @balls + [turns]
+  claim result.balls == @balls + [turns] and result.snow == @snow
 
-  Tower { balls: copy @balls + [turns] }
+  Tower { snow: @snow, balls: copy @balls + [turns] }
 }
 
 // The height of one side's lowest `count` balls.
