@@ -112,6 +112,18 @@ main::after {
   box-shadow: 0 3px 0 #2c2a4833;
 }
 
+.snow-name {
+  position: absolute;
+  top: 0.8rem;
+  left: 0.8rem;
+  margin: 0;
+  padding: 0.3rem 0.7rem;
+  rotate: -1.2deg;
+  background: var(--card-paper);
+  box-shadow: 0 3px 0 #2c2a4833;
+  font-style: italic;
+}
+
 .settings { max-width: min(24rem, 100% - 2rem); background: var(--card-paper); color: var(--ink) }
 .settings h2 { font-size: 1.6rem }
 .settings label { font-size: 1.05rem }

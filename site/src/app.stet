@@ -19,9 +19,12 @@ view Page() {
   <main id="game" class="light hour-{@hour}" tabindex="-1" on.keydown={hear_key(event)}>
     <div class="playfield" on.pointerdown={hear_pointer(event)}>
       <Stage/>
+      if not session.is_at_title_card {
+        <p class="snow-name">"{session.beat.tower.snow.title} snow"</p>
+      }
       <Footer/>
     </div>
-    if session.mode != :title { <Pause/> } else if not session.is_showing_snowmen { <Title/> }
+    if session.mode != :title { <Pause/> } else if session.is_at_title_card { <Title/> }
     <toasts.ToastList/>
   </main>
 }

@@ -1,6 +1,6 @@
 import test_tabs { BrowserTab, css, open_tab, wait }
 import ./audio/speaker { Speaker }
-import ./player { FakeSpeaker, Player, played }
+import ./player { FakeSpeaker, Player, gaps_in, played }
 
 with test_tabs
 
@@ -59,8 +59,53 @@ test "a link brings its snowmen, which sing the tune that's stitched" with Speak
 }
 
 test "a broken link just starts a new game" with Speaker = FakeSpeaker() {
-  you = Player(address: each("/?snowman=32-28-9", "/?unfinished=32-29", "/?unfinished="))
+  you = Player(
+    address: each(
+      "/?snowman=32-28-9",
+      "/?unfinished=32-29",
+      "/?unfinished=",
+      "/?snowman=32-28-9-20-16&snow=slush",
+      "/?unfinished=32&snow=",
+    )
+  )
   expect you.tab.is_visible("Start rolling") and you.tab.count(css(".tier")) == 0
+}
+
+test "a link's snow is named, sets the pace, and stays in the address"
+    with Speaker = FakeSpeaker() {
+  (ending, name, pat) = each(
+    ("&snow=powder", "Powder snow", 760),
+    ("", "Packed snow", 700),
+    ("&snow=wet", "Wet snow", 800),
+  )
+  you = Player(address: "/?unfinished=32-28-24-20{ending}")
+  expect you.snow_name() == name
+  you.tab.click("Carry on")
+  you.await_caption("Yours made")
+  expect gaps_in(played())[..4] == [pat, pat, pat, pat] and you.snow_name() == name
+  expect you.tab.address() == "/?snowman=32-28-24-20-5{ending}"
+}
+
+test "the lullaby has the same notes in every snow" with Speaker = FakeSpeaker() {
+  set_time_limit(120s)
+  var tunes = List<List<(Side, Int)>>()
+  for ending in ["", each("&snow=powder", "&snow=wet")] {
+    before = Speaker.play.calls.size
+    tab = open_tab("/?snowman=32-28-9-20-16{ending}")
+    tab.set_frame_rate(1)
+    tab.click("Hear them sing")
+    for _ in 0..180 { wait(200ms) }
+
+    tab.press("escape")
+    cues = Speaker.play.calls[before..before + 32].flat_map(call => call.args.cues)
+    tunes.push(cues.filter_map(cue => if cue.sound is :hum(side, pitch, _) {
+      some((side, pitch))
+    } else {
+      none
+    }))
+  }
+
+  expect tunes[0].size > 200 and tunes[0] == tunes[1]
 }
 
 test "a reload keeps a half-built snowman" with Speaker = FakeSpeaker() {
@@ -137,7 +182,7 @@ test "nothing covers the snowmen that an address brings, at any height, on a des
     wait(200ms)
     tiers = you.tab.bounding_boxes(css(".tier"))
     expect tiers.size == 2 * balls.size and tiers.all(tier => tier.y >= 0.0)
-    for card in you.tab.bounding_boxes(css(".title, .bubble, footer, button")) {
+    for card in you.tab.bounding_boxes(css(".title, .bubble, .snow-name, footer, button")) {
       expect card.x >= 0.0 and card.x + card.width <= F64(width)
       for tier in tiers {
         is_beside = tier.x >= card.x + card.width or card.x >= tier.x + tier.width

@@ -1,5 +1,5 @@
 // A speaker for the page tests, and a player with its eyes shut, who knows only what that plays.
-import test_tabs { BrowserTab, open_tab, role, wait }
+import test_tabs { BrowserTab, css, open_tab, role, wait }
 import ./audio/score { Cue }
 import ./audio/speaker { Speaker }
 import ./rules/ear { Reading }
@@ -32,6 +32,12 @@ pub FakeSpeaker is Speaker {
 
 pub fn played() -> List<Cue> { Speaker.play.calls.flat_map(call => call.args.cues) }
 
+// The time from each pat or crunch to the next.
+pub fn gaps_in(cues: [Cue]) -> List<Int> {
+  beats = cues.filter(cue => cue.sound is :pat | :crunch(_))
+  List.filled_by(beats.size - 1, i => beats[i + 1].at - beats[i].at)
+}
+
 // `delay` is how long a sound takes to reach this player.
 pub data Player { tab: BrowserTab, opened: Moment, delay: Int }
 
@@ -43,6 +49,8 @@ pub fn Player.new(delay: Int = 30, address: Str = "/") -> Player {
 }
 
 pub fn Player.caption(self) -> Text { @tab.texts(role(:status)).join("") }
+
+pub fn Player.snow_name(self) -> Text { @tab.texts(css(".snow-name")).join("") }
 
 pub fn Player.is_paused(self) -> Bool { @tab.is_visible(role(:dialog)) }
 

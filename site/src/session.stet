@@ -34,6 +34,7 @@ pub live is_awaiting_sound = @mode == :playing and not @listener.has_sound()
 
 // The address has brought some balls, and the game has yet to be started.
 pub live is_showing_snowmen = @mode == :title and not @beat.tower.balls.is_empty()
+pub live is_at_title_card = @mode == :title and not @is_showing_snowmen
 
 fn opening_beat() -> Beat {
   built = kept_snowman() else Tower(:packed)
@@ -41,8 +42,9 @@ fn opening_beat() -> Beat {
 }
 
 fn kept_snowman() -> Tower? {
-  if router.query("snowman") is some(written) { return keepsake.parse(written) }
-  keepsake.parse_any_height(try router.query("unfinished"))
+  snow = try keepsake.parse_snow(router.query("snow"))
+  if router.query("snowman") is some(written) { return keepsake.parse(written, snow) }
+  keepsake.parse_any_height(try router.query("unfinished"), snow)
 }
 
 // Each ball goes in the address as it lands, where it outlasts a reload and can be shared.
@@ -50,12 +52,7 @@ task keep_snowmen {
   run while @mode != :title and not @beat.tower.balls.is_empty()
   restart on @beat.tower
 
-  written = keepsake.write(@beat.tower)
-  if @beat.tower.is_finished() {
-    router.replace("?snowman={written}")
-  } else {
-    router.replace("?unfinished={written}")
-  }
+  router.replace(keepsake.address(@beat.tower))
 }
 
 task follow_history {
