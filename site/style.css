@@ -112,6 +112,13 @@ main::after {
   box-shadow: 0 3px 0 #2c2a4833;
 }
 
+.snow-choice { display: flex; flex-flow: row nowrap; justify-content: center; gap: 0.3rem; margin: 0; padding: 0; border: 0 }
+.snow-choice legend { width: 100%; margin: 0 0 0.15rem; padding: 0; font-size: 0.95rem; font-weight: normal; text-align: center }
+.snow-choice label { display: flex; align-items: center; gap: 0.35rem; margin: 0; padding: 0.25rem 0.45rem; border-radius: var(--radius); font-size: 1rem; line-height: 1.15; text-align: start }
+.snow-choice label:has(:checked) { background: #f2b84b40 }
+.snow-choice small { display: block; font-style: italic }
+.title .snow-choice { margin-bottom: 1rem }
+
 .snow-name {
   position: absolute;
   top: 0.8rem;
@@ -129,6 +136,12 @@ main::after {
 .settings label { font-size: 1.05rem }
 
 .toasts { --toasts-inset: 4rem 1rem auto auto }
+
+/* One line leaves more of the window to the snowmen. */
+@media (min-width: 640px) {
+  footer .snow-choice legend { float: left; align-self: center; width: auto; margin: 0 0.4rem 0 0 }
+  footer .snow-choice small { display: inline }
+}
 
 @media (max-height: 480px) {
   .playfield > footer { min-height: 2.8rem; padding-block: 0.3rem }

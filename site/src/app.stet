@@ -6,6 +6,7 @@ import ./duet { Duet }
 import ./pause { Pause }
 import ./picture/stage { Stage }
 import ./session
+import ./snow_choice { SnowChoice }
 import ./words
 
 const config = site.Config { base: "./" }
@@ -58,6 +59,7 @@ view Title() {
       "Press " <kbd>"Space"</kbd> " or tap each time your snowball comes round with a crunch. "
       "It slows as it grows, so slow down with it."
     </p>
+    <SnowChoice group="title"/>
     <button class="primary" on.click={session.resume()}>"Start rolling"</button>
   </section>
 }
@@ -74,6 +76,7 @@ view Invitation() {
         <button class="primary" on.click={session.resume()}>"Carry on"</button>
         <button on.click={session.start_over()} on.keydown={keep_space(event)}>"Start over"</button>
       </div>
+      <SnowChoice group="invitation"/>
     }
   </div>
 }

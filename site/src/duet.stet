@@ -5,6 +5,7 @@ import ./rules/beat { Place, tune_beats }
 import ./rules/phrase { ticks_per_beat }
 import ./rules/tower { Pair, Side }
 import ./session
+import ./snow_choice { SnowChoice }
 
 // Every pair of heads sings the same tune, give or take an octave.
 const heads = Pair { level: tower.levels - 1, turns: 16, is_past_gutters: true }
@@ -28,6 +29,7 @@ pub view Duet() {
     </div>
     <button on.click={await copy_link()}>"Copy link"</button>
     <button class="primary" on.click={session.start_over()}>"Build another"</button>
+    <SnowChoice group="duet"/>
   </div>
 }
 

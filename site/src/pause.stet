@@ -3,6 +3,7 @@ import icons { Icon }
 import widgets/dialog
 import ./preferences
 import ./session
+import ./snow_choice { SnowChoice }
 
 pub view Pause() {
   <button class="pause icon" aria-label="Pause and settings" on.click={session.pause()}>
@@ -51,6 +52,7 @@ view Settings() {
           "Some wireless headphones need about 200."
         </small>
       </label>
+      <SnowChoice group="pause"/>
       <div class="row">
         <button class="primary" autofocus on.click={session.resume()}>"Carry on"</button>
         <button on.click={session.start_over()}>"Start over"</button>

@@ -3,6 +3,7 @@ import test_tabs { BrowserTab, css, open_tab, role, wait }
 import ./audio/score { Cue }
 import ./audio/speaker { Speaker }
 import ./rules/ear { Reading }
+import ./rules/snow { Snow }
 
 // The speaker's clock is this far ahead of the page's, so that mixing them up fails a test.
 pub const clock_gap = 5000
@@ -38,14 +39,22 @@ pub fn gaps_in(cues: [Cue]) -> List<Int> {
   List.filled_by(beats.size - 1, i => beats[i + 1].at - beats[i].at)
 }
 
-// `delay` is how long a sound takes to reach this player.
-pub data Player { tab: BrowserTab, opened: Moment, delay: Int }
+// `delay` is how long a sound takes to reach this player, who chooses `snow` as the page opens.
+pub data Player { tab: BrowserTab, opened: Moment, delay: Int, snow: Snow }
 
-pub fn Player.new(delay: Int = 30, address: Str = "/") -> Player {
+pub fn Player.new(delay: Int = 30, address: Str = "/", snow: Snow = :packed) -> Player {
   opened = Clock.now()
   tab = open_tab(address)
   tab.set_frame_rate(5)
-  Player { tab, opened, delay }
+  you = Player { tab, opened, delay, snow }
+  if snow != :packed { you.choose(snow) }
+  you
+}
+
+pub fn Player.choose(self, snow: Snow) { @tab.click(css(".snow-choice [value={snow.name}]")) }
+
+pub fn Player.choice(self) -> Snow? {
+  Snow.from_name(try @tab.attribute(css(".snow-choice :checked"), "value"))
 }
 
 pub fn Player.caption(self) -> Text { @tab.texts(role(:status)).join("") }

@@ -1,13 +1,14 @@
 // The player's settings, which are kept in the browser.
 import json { Json }
 import storage
+import ./rules/snow { Snow }
 
 pub type Percent = Int where 0 <= it <= 100
 
 // How many milliseconds later sound reaches the ear than the browser reports.
 pub type Lag = Int where 0 <= it <= 400
 
-data Saved { volume: Percent = 90, lag: Lag = 0 }
+data Saved { volume: Percent = 90, lag: Lag = 0, snow: Snow = :packed }
 Saved is Json
 
 live saved = storage.slot("snow-over-the-fence", Saved {})
@@ -15,8 +16,12 @@ live saved = storage.slot("snow-over-the-fence", Saved {})
 pub live volume = @saved.value.volume
 pub live lag = @saved.value.lag
 
+// The snow for the next new snowman.
+pub live snow = @saved.value.snow
+
 // Squaring makes the slider's steps sound about even.
 pub live gain = (F64(@volume) / 100.0).powi(2)
 
 pub fn set_volume(chosen: Percent) { @saved.change(it => it.volume = chosen) }
 pub fn set_lag(chosen: Lag) { @saved.change(it => it.lag = chosen) }
+pub fn set_snow(chosen: Snow) { @saved.change(it => it.snow = chosen) }

@@ -37,7 +37,7 @@ pub live is_showing_snowmen = @mode == :title and not @beat.tower.balls.is_empty
 pub live is_at_title_card = @mode == :title and not @is_showing_snowmen
 
 fn opening_beat() -> Beat {
-  built = kept_snowman() else Tower(:packed)
+  built = kept_snowman() else Tower(preferences.snow)
   if built.is_finished() { Beat.encore(built) } else { Beat.partway(built) }
 }
 
@@ -68,7 +68,7 @@ pub fn listen_to(side: Side?) { @soloist = side }
 // The old snowmen stay in the history, so that Back brings them back.
 pub fn start_over() {
   if not @beat.tower.balls.is_empty() { router.step("?") }
-  replace_game(Beat(:packed))
+  replace_game(Beat(preferences.snow))
   resume()
 }
 
@@ -79,6 +79,7 @@ fn replace_game(first: Beat) {
 }
 
 pub fn resume() {
+  if @is_at_title_card { @progress = Game(Beat(preferences.snow)) }
   Speaker.wake()
   Speaker.set_gain(preferences.gain)
   @mode = :playing

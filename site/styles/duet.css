@@ -15,7 +15,7 @@
 
 @keyframes unfold {
   from { max-height: 0; opacity: 0 }
-  to { max-height: 9rem }
+  to { max-height: 14rem }
 }
 
 @media (max-height: 480px) {
