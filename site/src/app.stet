@@ -17,11 +17,16 @@ view Page() {
   // The afternoon wears on with each ball.
   live hour = session.beat.tower.balls.size
 
-  <main id="game" class="light hour-{@hour}" tabindex="-1" on.keydown={hear_key(event)}>
+  <main
+    id="game"
+    class="light hour-{@hour} snow-{session.snow.name}"
+    tabindex="-1"
+    on.keydown={hear_key(event)}
+  >
     <div class="playfield" on.pointerdown={hear_pointer(event)}>
       <Stage/>
       if not session.is_at_title_card {
-        <p class="snow-name">"{session.beat.tower.snow.title} snow"</p>
+        <p class="snow-name">"{session.snow.title} snow"</p>
       }
       <Footer/>
     </div>

@@ -109,7 +109,7 @@ test "the neighbor knocks with the crunches until you recover" with Speaker = Fa
   you.keep_beat(2)
   expect you.caption() == "He’s tapping your beat on the fence. Press with the knocks."
   you.keep_beat(3)
-  crunches = played().filter(cue => cue.sound is :crunch(_)).map(cue => cue.at)
+  crunches = played().filter(cue => cue.sound is :crunch(_, _)).map(cue => cue.at)
   expect played().filter(cue => cue.sound == :knock).map(cue => cue.at) == crunches[2..5]
   expect you.caption() == "Press on every crunch, and slow down with it."
 }

@@ -97,6 +97,7 @@ test "starting over forgets the ball and the fumbles" with Speaker = FakeSpeaker
   before = played().size
   you.keep_beat(2)
   expect you.tab.count(css(".tier")) == 0
-  expect played()[before..].first_where(cue => cue.sound is :crunch(_))?.sound == :crunch(1)
+  expect played()[before..].first_where(cue => cue.sound is :crunch(_, _))?.sound
+    == :crunch(1, :packed)
   expect not played()[before..].any(cue => cue.sound == :knock)
 }

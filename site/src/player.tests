@@ -35,7 +35,7 @@ pub fn played() -> List<Cue> { Speaker.play.calls.flat_map(call => call.args.cue
 
 // The time from each pat or crunch to the next.
 pub fn gaps_in(cues: [Cue]) -> List<Int> {
-  beats = cues.filter(cue => cue.sound is :pat | :crunch(_))
+  beats = cues.filter(cue => cue.sound is :pat | :crunch(_, _))
   List.filled_by(beats.size - 1, i => beats[i + 1].at - beats[i].at)
 }
 
@@ -81,7 +81,7 @@ pub fn Player.count_in(self) -> List<Int> {
 pub fn Player.await_crunch(self, offset: Int = 0) {
   since = @heard() + 250
   for _ in 0..200 {
-    if played().last_where(cue => cue.sound is :crunch(_)) is some(cue) and cue.at > since {
+    if played().last_where(cue => cue.sound is :crunch(_, _)) is some(cue) and cue.at > since {
       return @wait_to_hear(cue.at + offset)
     }
 

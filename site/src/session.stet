@@ -36,15 +36,18 @@ pub live is_awaiting_sound = @mode == :playing and not @listener.has_sound()
 pub live is_showing_snowmen = @mode == :title and not @beat.tower.balls.is_empty()
 pub live is_at_title_card = @mode == :title and not @is_showing_snowmen
 
+// Until a snowman is started, the yards follow the choice.
+pub live snow = if @is_at_title_card { preferences.snow } else { @beat.tower.snow }
+
 fn opening_beat() -> Beat {
   built = kept_snowman() else Tower(preferences.snow)
   if built.is_finished() { Beat.encore(built) } else { Beat.partway(built) }
 }
 
 fn kept_snowman() -> Tower? {
-  snow = try keepsake.parse_snow(router.query("snow"))
-  if router.query("snowman") is some(written) { return keepsake.parse(written, snow) }
-  keepsake.parse_any_height(try router.query("unfinished"), snow)
+  named = try keepsake.parse_snow(router.query("snow"))
+  if router.query("snowman") is some(written) { return keepsake.parse(written, named) }
+  keepsake.parse_any_height(try router.query("unfinished"), named)
 }
 
 // Each ball goes in the address as it lands, where it outlasts a reload and can be shared.
@@ -79,7 +82,7 @@ fn replace_game(first: Beat) {
 }
 
 pub fn resume() {
-  if @is_at_title_card { @progress = Game(Beat(preferences.snow)) }
+  if @is_at_title_card { @progress = Game(Beat(@snow)) }
   Speaker.wake()
   Speaker.set_gain(preferences.gain)
   @mode = :playing

@@ -51,7 +51,7 @@ with Speaker = FitfulSpeaker { opened: Clock.now() }
 fn turns_in(cues: [Cue]) -> List<Int> {
   cues.filter_map(cue => match cue.sound {
     :pat => some(0)
-    :crunch(turns) => some(Int(turns))
+    :crunch(turns, _) => some(Int(turns))
     else => none
   })
 }
@@ -129,7 +129,7 @@ test "after the sound is lost, four pats at the ball's own pace lead into its ne
   you.tab.click("Carry on")
   Device.start()
   you.await_caption("Yours made 13 turns")
-  beats = played()[before..].filter(cue => cue.sound is :pat | :crunch(_))
+  beats = played()[before..].filter(cue => cue.sound is :pat | :crunch(_, _))
   expect turns_in(beats) == [0, 0, 0, 0, 9, 10, 11, 12, 13] and knocked_turns() == [11, 12, 13]
   expect beats[..5].map(cue => cue.at - beats[0].at) == [0, 812, 1624, 2436, 3248]
 }

@@ -49,7 +49,7 @@ test "Powder is lost 190 ms late, and Wet 100 ms early" with Speaker = FakeSpeak
   you.keep_beat(5, offset: offset)
   expect you.tab.texts(css(".bubble")) == ["No, no. {advice}"]
   you.await_caption("Yours made 5 turns")
-  crunches = played().filter(cue => cue.sound is :crunch(_)).map(cue => cue.at)
+  crunches = played().filter(cue => cue.sound is :crunch(_, _)).map(cue => cue.at)
   expect played().filter(cue => cue.sound == :knock).map(cue => cue.at) == crunches[2..]
 }
 

@@ -3,6 +3,13 @@
 
 .wool { fill: var(--wool) }
 .snow-edge { fill: #e3eaf7; stroke: #23204a22; stroke-width: 1 }
+.snow-face { fill: #fffdf8 }
+.snow-powder .snow-edge { fill: #f3f0fc }
+.snow-wet .snow-edge { fill: #b4c8dc }
+.snow-wet .snow-face { fill: #e4eef4 }
+.dust { stroke: #cfc8ee; stroke-width: 4; stroke-linecap: round }
+.gloss { fill: none; stroke: #fff; stroke-width: 6; stroke-linecap: round }
+.drip { fill: #8fb4d4 }
 .coal { fill: #2a2740 }
 .tier path.coal { stroke: #8f9fd0; stroke-width: 1.5 }
 .carrot { fill: #ee8434 }

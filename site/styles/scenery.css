@@ -26,7 +26,7 @@
 
 .shadow { fill: #23204a; opacity: 0.2 }
 .lifted { filter: drop-shadow(0 -1px 2px #23204a40) }
-.white { fill: #fffdf8 }
+.white, .glitter { fill: #fffdf8 }
 .gold { fill: var(--gold) }
 
 /* Each of these papers has a color by day and another by night. */
@@ -34,6 +34,11 @@
 .near-hill { --day: #dae5f1; --dark: #7380b5 }
 .far-snow { --day: #dce8f4; --dark: #9facd8 }
 .near-snow { --day: #cfdff0; --dark: #8f9fd0 }
+.snow-powder .far-snow { --day: #ebebfa; --dark: #b0b2e2 }
+.snow-powder .near-snow { --day: #dfe0f6; --dark: #a2a5da }
+.snow-wet .far-snow { --day: #c5d5df; --dark: #8c9fc2 }
+.snow-wet .near-snow { --day: #b4c8d6; --dark: #7c91b8 }
+.puddle { --day: #8fadc6; --dark: #5d71a2 }
 .roof-snow { --day: #fffdf8; --dark: #c6cef0 }
 .ice { --day: #eef8ff; --dark: #c0cff2 }
 .fir { --day: #5d8f88; --dark: #263f5e }
@@ -51,7 +56,7 @@
 .neighbor :is(.door, .curtain) { --day: #38787a; --dark: #24526a }
 
 .far-hill, .near-hill, .far-snow, .near-snow, .roof-snow, .ice, .fir, .slate, .brick, .gutter,
-.trim, .picket, .pale-picket, .rail, .glass, .wall, .door, .curtain {
+.puddle, .trim, .picket, .pale-picket, .rail, .glass, .wall, .door, .curtain {
   fill: color-mix(in oklab, var(--day), var(--dark) var(--dusk));
   transition: fill 4s;
 }
@@ -77,6 +82,9 @@
   opacity: 0.8;
   animation: fall linear infinite;
 }
+
+.snow-powder .snowfall i { scale: 0.55 }
+.snow-wet .snowfall i { scale: 0.9 1.9; opacity: 0.6 }
 
 @keyframes fall {
   25% { translate: 22px 25vh }

@@ -17,7 +17,7 @@ pub data Cue { at: Int, sound: Sound, gain: F64, pan: F64 }
 spec fn written_pitch(sound: Sound) -> Int? {
   match sound {
     :hum(_, pitch, _) | :chime(pitch) | :huff(pitch) => pitch
-    :crunch(_) | :swish(_) | :pat | :knock | :scuff | :thud => none
+    :crunch(_, _) | :swish(_) | :pat | :knock | :scuff | :thud => none
   }
 }
 
@@ -33,11 +33,11 @@ spec fn is_hum_of(cue: Cue, sung: Sung) -> Bool {
 // With a `soloist`, the other snowman keeps quiet.
 pub fn cues(current: Beat, soloist: Side? = none) -> List<Cue> {
   // Just the turns crunch, and just the tapped beats knock, at the time that presses are judged by.
-  claim (any cue in result { cue.sound is :crunch(_) }) == (current.act == :roll)
+  claim (any cue in result { cue.sound is :crunch(_, _) }) == (current.act == :roll)
   claim (any cue in result { cue.sound is :knock }) == current.is_tapped
   claim (any cue in result { cue.sound is :pat }) == (current.act is :count(_))
   claim every cue in result {
-    if cue.sound is :crunch(_) | :knock | :pat { cue.at == current.at }
+    if cue.sound is :crunch(_, _) | :knock | :pat { cue.at == current.at }
   }
 
   // He huffs in each of your turns and in one more, but never so near a crunch that it's a hit.
@@ -71,7 +71,7 @@ fn yard_work(current: Beat) -> List<Cue> {
   var work: List<Cue> = match current.act {
     :count(4) => [yours(at, :pat, 0.3), swish]
     :count(_) => [yours(at, :pat, 0.3)]
-    :roll => [yours(at, :crunch(current.turns), 0.42), swish, huff(current)]
+    :roll => [yours(at, :crunch(current.turns, current.tower.snow), 0.42), swish, huff(current)]
     :lift => [huff(current)]
     :show(1) => [yours(at, :thud, 0.28)]
     :show(3) => [neighbors(at, :thud, 0.3)]

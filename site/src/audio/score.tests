@@ -12,7 +12,8 @@ fn first_beat(snow: Snow, is_wanted: fn(Beat) -> Bool) -> Beat {
 test "each turn starts with one crunch, and the neighbor huffs out of reach of both ends" {
   snow = each(Snow.all)
   for turn in beats_of(best, snow).filter(one => one.act == :roll) {
-    expect cues(turn).filter(cue => cue.sound is :crunch(_)).map(cue => cue.at) == [turn.at]
+    crunches = cues(turn).filter(cue => cue.sound is :crunch(_, _))
+    expect crunches.map(cue => (cue.at, cue.sound)) == [(turn.at, Sound.crunch(turn.turns, snow))]
     huffs = cues(turn).filter(cue => cue.sound is :huff(_))
     expect huffs.size == 1 and turn.at + snow.leeway < huffs[0].at < turn.ends_at() - snow.leeway
   }
@@ -20,7 +21,7 @@ test "each turn starts with one crunch, and the neighbor huffs out of reach of b
 
 test "the neighbor huffs through one more turn than you on every ball" {
   all = beats_of([9, 28, 5, 12, 16], each(Snow.all)).flat_map(one => cues(one))
-  expect all.count(cue => cue.sound is :crunch(_)) == 70
+  expect all.count(cue => cue.sound is :crunch(_, _)) == 70
   expect all.count(cue => cue.sound is :huff(_)) == 75
 }
 

@@ -1,5 +1,6 @@
 // Every sound in the game, worked out sample by sample.
 import ../rules/pace { Length, Turns }
+import ../rules/snow { Snow }
 import ../rules/tower { Side }
 import ./wave { Noise, Tone, decay, ramp, record, ring }
 
@@ -7,7 +8,7 @@ pub type Sound =
   | hum(side: Side, pitch: Int, length: Int)
   | chime(pitch: Int)
   | huff(pitch: Int)
-  | crunch(turns: Turns)
+  | crunch(turns: Turns, snow: Snow)
   | swish(length: Length)
   | pat
   | knock
@@ -19,7 +20,7 @@ pub fn render(sound: Sound) -> List<F32> {
     :hum(side, pitch, length) => hum(side, hertz_of(pitch), F64(length) / 1000.0)
     :chime(pitch) => chime(hertz_of(pitch))
     :huff(pitch) => huff(pitch)
-    :crunch(turns) => crunch(turns)
+    :crunch(turns, snow) => crunch(turns, texture(snow))
     :swish(length) => swish(F64(length) / 1000.0)
     :pat => thump(1300.0, 220.0, 0.022)
     :knock => knock()
@@ -73,17 +74,29 @@ fn huff(pitch: Int) -> List<F32> {
   })
 }
 
+// How high a crunch's grains are pitched, how many there are and how long they go on, against
+// Packed's, and how much of a thump there is under them.
+data Texture { pitch: F64, density: F64, length: F64, thump: F64 }
+
+// Powder is a fine, dry hiss, and Wet is a low, coarse creak.
+table texture(snow: Snow) -> Texture {
+  :powder => Texture { pitch: 1.55, density: 5.0, length: 0.7, thump: 0.2 }
+  :packed => Texture { pitch: 1.0, density: 1.0, length: 1.0, thump: 0.5 }
+  :wet    => Texture { pitch: 0.7, density: 0.35, length: 1.1, thump: 0.8 }
+}
+
 // A larger ball crunches lower and longer. The start is always sharp, since that's the beat.
-fn crunch(turns: Turns) -> List<F32> {
+fn crunch(turns: Turns, feel: Texture) -> List<F32> {
   size = F64(turns)
-  var crust = Noise(2300.0 - 32.0 * size, seed: turns)
-  var packing = Noise(800.0 - 10.0 * size, seed: -turns)
+  var crust = Noise(feel.pitch * (2300.0 - 32.0 * size), seed: turns)
+  var packing = Noise(feel.pitch * (800.0 - 10.0 * size), seed: -turns)
   record(0.24, time => {
-    grains = crust.next(density: 0.03 + 0.6 * decay(time, 0.015)) + 1.6 * packing.next(density: 0.1)
+    grains = crust.next(density: 0.03 * feel.density + 0.6 * decay(time, 0.015))
+      + 1.6 * packing.next(density: 0.1 * feel.density)
 
     // Squashing the loudest grains gives the crunch some body, where it would otherwise click.
-    (4.0 * grains).tanh() * decay(time, 0.05 + 0.0008 * size)
-      + 0.5 * ring(time, 160.0 - 2.4 * size, 0.03)
+    (4.0 * grains).tanh() * decay(time, feel.length * (0.05 + 0.0008 * size))
+      + feel.thump * ring(time, 160.0 - 2.4 * size, 0.03)
   })
 }
 

@@ -30,7 +30,8 @@ test "hums and chimes are in tune" {
 }
 
 test "whatever marks the beat is at its loudest within 20 ms" {
-  for sound in List.filled_by(33, turns => Sound.crunch(turns)) + [:pat, :knock] {
+  snow = each(Snow.all)
+  for sound in List.filled_by(33, turns => Sound.crunch(turns, snow)) + [:pat, :knock] {
     loudness = energies(render(sound))
     expect loudness[2..].all(later => later < max(loudness[0], loudness[1]))
   }
@@ -38,12 +39,34 @@ test "whatever marks the beat is at its loudest within 20 ms" {
 
 test "every sound starts and ends in silence, and peaks at exactly 1" {
   sounds: List<Sound> = [
-    :hum(:you, -19, 1148), :hum(:neighbor, 33, 233), :chime(26), :huff(-13), :crunch(32),
-    :swish(700), :pat, :knock, :scuff, :thud,
+    :hum(:you, -19, 1312),
+    :hum(:neighbor, 33, 233),
+    :chime(26),
+    :huff(-13),
+    :crunch(32, each(Snow.all)),
+    :swish(700),
+    :swish(1312),
+    :pat,
+    :knock,
+    :scuff,
+    :thud,
   ]
   for sound in sounds {
     samples = render(sound)
     expect samples[0] == 0.0 and samples[samples.size - 1].abs() < 0.001
     expect samples.all(x => x.abs() <= 1.0) and samples.any(x => x.abs() == 1.0)
   }
+}
+
+// The share of a sound that's treble, which the differences between its samples hold.
+fn brightness(samples: [F32]) -> F64 {
+  steps =
+    math.sum_of_pairs(samples[1..], samples[..samples.size - 1], (a, b) => F64((a - b) * (a - b)))
+  steps / math.sum_of(samples, x => F64(x * x))
+}
+
+test "at every size, Powder crunches far brighter than Packed, and Wet far duller" {
+  turns: Turns = each(1..=32)
+  levels = Snow.all.map(snow => brightness(render(:crunch(turns, snow))))
+  expect levels[0] > 1.5 * levels[1] and levels[1] > 1.5 * levels[2]
 }

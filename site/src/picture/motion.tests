@@ -16,7 +16,7 @@ test "your ball comes round at each crunch, and the neighbor's at each huff" {
   for current in beats_of(balls, each(Snow.all)) {
     for cue in score.cues(current) {
       instant = Instant(current, cue.at, 600.0)
-      if cue.sound is :crunch(turns) { expect instant.spin(:you) == F64(turns) }
+      if cue.sound is :crunch(turns, _) { expect instant.spin(:you) == F64(turns) }
       if cue.sound is :huff(_) {
         expect instant.spin(:neighbor).is_near(instant.spin(:neighbor).round(), 0.01)
       }

@@ -26,6 +26,11 @@ pub fn disc(radius: F64, seed: Int) -> Text {
   around(19, i => radius * (1.0 + 0.025 * wobble(seed * 31 + i)))
 }
 
+// The same, snipped into tufts.
+pub fn fluff(radius: F64, seed: Int) -> Text {
+  around(46, i => radius * (0.98 + 0.06 * F64(i % 2) + 0.02 * wobble(seed * 31 + i)))
+}
+
 pub fn star(radius: F64) -> Text {
   around(10, i => if i % 2 == 0 { radius } else { radius * 0.45 })
 }

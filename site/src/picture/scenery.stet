@@ -1,5 +1,6 @@
 // All that stands still: the sky, the hills, the two houses and the fence.
 import ../rules/tower { Side }
+import ../session
 import ./layout
 import ./paper { Cut, wobble }
 
@@ -17,7 +18,22 @@ pub view Scenery() {
   for side in Side.all { <House side={side}/> }
   <g class="lifted"><path class="far-snow" d={paper.ridge(-26.0, 6.0, 1)}/></g>
   <g class="lifted"><path class="near-snow" d={paper.ridge(42.0, 9.0, 4)}/></g>
+  <Drifts/>
   <Fence/>
+}
+
+// Powder glitters, and Wet lies in puddles.
+view Drifts() {
+  for i in -20..=20 {
+    (x, y) = (F64(i) * 71.0 + 25.0 * wobble(i + 60), 62.0 + 58.0 * wobble(i * 5 + 130))
+    <g transform="translate({x} {y}) scale({1.0 + 0.3 * wobble(i + 25)})">
+      match session.snow {
+        :powder => <path class="glitter" d="M0 -8 2 -2 8 0 2 2 0 8 -2 2 -8 0 -2 -2Z"/>
+        :packed => {}
+        :wet => <path class="puddle" d="M-26 0q4 -6 22 -5t30 4q-2 6 -24 6t-28 -5Z"/>
+      }
+    </g>
+  }
 }
 
 view Heavens() {

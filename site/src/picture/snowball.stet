@@ -12,8 +12,26 @@ pub const drawn_radius = 50.0
 const verdict_lasts = 650.0
 
 pub view Snow(seed: Int) {
-  <Cut color="snow-edge" outline={paper.disc(drawn_radius, seed)}/>
-  <path class="white" d={paper.disc(45.0, seed + 9)} transform="translate(-2 -3)"/>
+  live is_fluffy = session.snow == :powder
+
+  <Cut
+    color="snow-edge"
+    outline={
+      if @is_fluffy { paper.fluff(drawn_radius, seed) } else { paper.disc(drawn_radius, seed) }
+    }
+  />
+  <path class="snow-face" d={paper.disc(45.0, seed + 9)} transform="translate(-2 -3)"/>
+  match session.snow {
+    :powder => <path
+      class="dust"
+      d="M-30 -18h.1M-18 -32h.1M-33 4h.1M24 -28h.1M34 -6h.1M-22 26h.1M26 24h.1"
+    />
+    :packed => {}
+    :wet => {
+      <path class="gloss" d="M-36 -10Q-32 -30 -12 -37"/>
+      <path class="drip" d="M33 8q8 13 0 14t0 -14M-27 18q7 11 0 12t0 -12"/>
+    }
+  }
 }
 
 pub view Lane(side: Side, instant: Instant) {

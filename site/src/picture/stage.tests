@@ -1,6 +1,7 @@
 import test_tabs { css, wait }
 import ../audio/speaker { Speaker }
 import ../player { FakeSpeaker, Player, played }
+import ../rules/snow { Snow }
 
 with test_tabs
 
@@ -160,4 +161,24 @@ test "your ball lands and hums first, and then the neighbor's" with Speaker = Fa
   wait(200ms)
   expect transform(you, ".you > .tier", "scale")[1] == 0.57
   expect transform(you, ".neighbor > .tier", "scale")[1] > 0.61
+}
+
+test "each snow has its own look, which follows the choice only until a snowman is started"
+    with Speaker = FakeSpeaker() {
+  snow = each(Snow.all)
+  you = Player(snow: snow)
+  expect you.tab.count(css("main.snow-{snow.name}")) == 1
+  you.tab.press("space")
+  you.keep_beat(1)
+  you.tab.press("escape")
+  you.choose(if snow == :wet { :powder } else { :wet })
+  expect you.tab.count(css("main.snow-{snow.name}")) == 1
+  for (kind, mark) in [
+    (Snow.powder, ".dust"),
+    (:powder, ".glitter"),
+    (:wet, ".drip"),
+    (:wet, ".puddle"),
+  ] {
+    expect (you.tab.count(css(mark)) > 0) == (kind == snow)
+  }
 }
