@@ -2,9 +2,26 @@
 
 const snowmen = "?snowman=32-28-24-20-16"
 
-// How long after the first pat the other pats and the crunches come.
-const pats = [700, 1400, 2100]
-const crunches = [2800, 3514, 4242, 4984]
+// `crunches` says how long after the first pat they come.
+const snows = {
+  powder: { pat: 760, slowing: 6, leeway: 180, crunches: [3040, 3806, 4578, 5356] },
+  packed: { pat: 700, slowing: 14, leeway: 130, crunches: [2800, 3514, 4242, 4984] },
+  wet: { pat: 800, slowing: 16, leeway: 90, crunches: [3200, 4016, 4848, 5696] },
+}
+
+// Each check has a page of its own, so it can change these.
+let { pat, slowing, leeway, crunches } = snows.packed
+
+function checkInEachSnow(title, run) {
+  for (const [name, snow] of Object.entries(snows)) {
+    check(`${title}, in ${name}`, async () => {
+      ({ pat, slowing, leeway, crunches } = snow)
+      find(`.snow-choice [value=${name}]`).click()
+      await settle()
+      await run()
+    }, "", name === "packed" ? "main" : "other snows")
+  }
+}
 
 const pressSpace = stamp => pressKey(" ", stamp)
 const pressPointer = stamp =>
@@ -25,7 +42,8 @@ function verdict() { return find(".sparkle") ? "hit" : find(".verdict")?.textCon
 // A press is stamped `offset` after each crunch is heard, and handled `lateness` after that.
 async function expectVerdicts({ delay, begin = start, press = pressSpace, lateness = 0 }) {
   const heard = (await begin()) + delay
-  const cases = [[125, "hit"], [-135, "early"], [-125, "hit"], [135, "late"]]
+  const [inside, outside] = [leeway - 5, leeway + 5]
+  const cases = [[inside, "hit"], [-outside, "early"], [-inside, "hit"], [outside, "late"]]
   for (const [turn, [offset, expected]] of cases.entries()) {
     const stamp = heard + crunches[turn] + offset
     await waitUntil(stamp + lateness)
@@ -49,22 +67,22 @@ function strengthAt(hertz, part) {
 async function setVolume(percent) {
   pressKey("Escape")
   await wait(200)
-  find("input").value = percent
-  send(find("input"), new Event("input", { bubbles: true }))
+  find("[type=range]").value = percent
+  send(find("[type=range]"), new Event("input", { bubbles: true }))
   await wait(2000)
 }
 
-check("each pat and crunch comes out within 5 ms of its time", async () => {
+checkInEachSnow("each pat and crunch comes out within 5 ms of its time", async () => {
   const first = await start()
-  await waitUntil(first + 5100)
-  for (const due of [...pats, ...crunches]) {
+  await waitUntil(first + crunches[3] + 116)
+  for (const due of [pat, 2 * pat, 3 * pat, ...crunches]) {
     const at = first + due
     const rise = treble(at, at + 5) / treble(at - 7, at - 2)
     expect(rise > 10, `the treble rose ${rise} times at ${due} ms`)
   }
 })
 
-check("presses are judged after both of the delays that the browser reports", () => {
+checkInEachSnow("presses are judged after both of the delays that the browser reports", () => {
   Object.assign(device, { baseLatency: 0.04, outputLatency: 0.18 })
   return expectVerdicts({ delay: 220 })
 })
@@ -101,8 +119,11 @@ for (const [way, begin] of Object.entries(waysToStart)) {
   }
 }
 
+checkInEachSnow("a key that's handled late is judged by its stamp", () =>
+  expectVerdicts({ delay: 30, lateness: 100 }))
+
 // Chromium runs a busy page's overdue timers first, and hands over its taps a frame or two later.
-check("a tap on the beat is a hit, though the page was held up from before it", async () => {
+checkInEachSnow("a tap on the beat is a hit, though the page was held up from before it", async () => {
   const crunch = (await start()) + 30 + crunches[0]
   await waitUntil(crunch - 50)
   await holdUpUntil(crunch + 370)
@@ -136,7 +157,7 @@ check("the volume scales all that comes out, and 0 is silent", async () => {
   }
 })
 
-check("each sound has its own level, so the swish stays under the crunch", async () => {
+checkInEachSnow("each sound has its own level, so the swish stays under the crunch", async () => {
   const crunch = (await start()) + crunches[0]
   await waitUntil(crunch + 100)
   const rise = loudness(crunch, crunch + 50) / loudness(crunch - 70, crunch - 20)
@@ -215,7 +236,7 @@ async function expectCount(from, gap) {
   }
 }
 
-check("the game pauses if the device suspends its sound in mid-roll", async () => {
+checkInEachSnow("the game pauses if the device suspends its sound in mid-roll", async () => {
   const heard = (await start()) + 30
   for (const crunch of crunches) {
     await waitUntil(heard + crunch)
@@ -230,7 +251,7 @@ check("the game pauses if the device suspends its sound in mid-roll", async () =
   await wait(4000)
   expect(isPaused() && loudness(now - 1000, now) < 0.0001, "it carried on by itself")
   click("Carry on")
-  await expectCount(now, 756)
+  await expectCount(now, pat + 4 * slowing)
 })
 
 for (const state of ["suspended", "interrupted"]) {
@@ -252,7 +273,7 @@ check("a press that comes just as the sound stops doesn't set it going again", a
   expect(isPaused() && speaker.state === "suspended", "it went on")
 })
 
-check("while the device refuses sound the game waits, and each press asks again", async () => {
+checkInEachSnow("while the device refuses sound the game waits, and each press asks again", async () => {
   await waitUntil((await start()) + crunches[0] + 100)
   const allow = answer
   answer = () => Promise.reject(new DOMException("The device is busy", "InvalidStateError"))
@@ -272,7 +293,7 @@ check("while the device refuses sound the game waits, and each press asks again"
   // The last crunch has to die away.
   await wait(600)
   expect(!isPaused() && verdict() === undefined, `a press was ${verdict()}`)
-  await expectCount(now, 714)
+  await expectCount(now, pat + slowing)
 })
 
 check("Space asks for the sound again in the lullaby too", async () => {
@@ -287,15 +308,15 @@ check("Space asks for the sound again in the lullaby too", async () => {
   await start()
 }, snowmen)
 
-check("sound that takes two seconds to start is waited for, and no pat is lost", async () => {
+checkInEachSnow("sound that takes two seconds to start is waited for, and no pat is lost", async () => {
   answer = async () => setTimeout(() => speaker.become("running"), 2000)
   pressSpace()
   await wait(2000)
-  await expectCount(now, 700)
+  await expectCount(now, pat)
   expect(!isPaused(), "it paused")
 })
 
-check("a browser with no Web Audio can be played by eye", async () => {
+checkInEachSnow("a browser with no Web Audio can be played by eye", async () => {
   delete window.AudioContext
   const pressed = now
   pressSpace()
@@ -308,7 +329,7 @@ check("a browser with no Web Audio can be played by eye", async () => {
 })
 
 for (const tick of [150, 200]) {
-  check(`with 200 ms of delay and ${tick} ms ticks, help is one turn late at most`, async () => {
+  checkInEachSnow(`with 200 ms of delay and ${tick} ms ticks, help is one turn late at most`, async () => {
     device.outputLatency = 0.19
     shortestTimerMs = tick
     pressSpace()

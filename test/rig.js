@@ -137,7 +137,8 @@ function click(label) {
 
 const checks = []
 
-function check(title, run, query = "") { checks.push({ title, run, query }) }
+// Each group is run by a script of its own, so that they can go side by side.
+function check(title, run, query = "", group = "main") { checks.push({ title, run, query, group }) }
 
 function expect(isTrue, otherwise) { if (!isTrue) throw new Error(otherwise) }
 

@@ -1,6 +1,7 @@
 import test_tabs { css, wait }
 import ./audio/speaker { Speaker }
 import ./player { FakeSpeaker, Player, played }
+import ./rules/snow { Snow }
 
 with test_tabs
 
@@ -26,24 +27,26 @@ test "a whole ball can be rolled by ear" with Speaker = FakeSpeaker() {
 }
 
 test "presses are judged by when a crunch is heard" with Speaker = FakeSpeaker(delay: 220) {
-  you = Player(delay: 220)
+  you = Player(delay: 220, snow: each(Snow.all))
+  leeway = you.snow.leeway
   you.tab.press("space")
-  you.keep_beat(3, offset: 125)
-  you.keep_beat(3, offset: -125)
+  you.keep_beat(3, offset: leeway - 5)
+  you.keep_beat(3, offset: 5 - leeway)
   expect not played().any(cue => cue.sound == :scuff)
 
   // This one comes as the crunch leaves the computer, and the next is just too late.
   you.keep_beat(1, offset: -220)
-  you.keep_beat(1, offset: 135)
+  you.keep_beat(1, offset: leeway + 5)
   expect played().count(cue => cue.sound == :scuff) == 2
 }
 
 test "a press is timed by its stamp, however late it's handled"
     with Speaker = FakeSpeaker(busy: 100) {
-  you = Player()
+  you = Player(snow: each(Snow.all))
+  (inside, outside) = (you.snow.leeway - 5, you.snow.leeway + 5)
   is_by_key = each(true, false)
   you.tab.press("space")
-  for (offset, is_hit) in [(125, true), (-135, false), (-125, true), (135, false)] {
+  for (offset, is_hit) in [(inside, true), (-outside, false), (-inside, true), (outside, false)] {
     you.await_crunch(offset)
     if is_by_key { you.tab.press("space") } else { you.tab.click(css(".playfield")) }
     expect (played().last()?.sound is some(:chime(_))) == is_hit
@@ -63,15 +66,15 @@ fn answers() -> List<Answer> {
 
 test "a hit chimes, though a slow page hadn't yet planned its crunch"
     with Speaker = FakeSpeaker(tick: 200) {
-  you = Player()
-  you.wait_to_hear(you.count_in()[1] - 110)
+  you = Player(snow: each(Snow.all))
+  you.wait_to_hear(you.count_in()[1] - you.snow.leeway + 20)
   you.tab.press("space")
   wait(300ms)
   expect answers() == [:chime]
 }
 
 test "an early press scuffs at the first crunch too" with Speaker = FakeSpeaker() {
-  you = Player()
+  you = Player(snow: each(Snow.all))
   you.wait_to_hear(you.count_in()[0] - 200)
   you.tab.press("space")
   expect answers() == [:scuff]
@@ -80,21 +83,24 @@ test "an early press scuffs at the first crunch too" with Speaker = FakeSpeaker(
 test "each hit chimes once and each fumble scuffs once, on a quick page or a slow one"
     with Speaker = FakeSpeaker(tick: each(1, 170, 200)) {
   set_time_limit(120s)
-  offset = each(-350, -131, -130, 0, 130, 131, 260, 300)
-  you = Player()
+  you = Player(snow: each(Snow.all))
+  leeway = you.snow.leeway
+  offset = each(-350, -leeway - 1, -leeway, 0, leeway, leeway + 1, 260, 300)
   for crunch in you.count_in() {
     you.wait_to_hear(crunch + offset)
     you.tab.press("space")
   }
 
   wait(400ms)
-  expect answers() == List.filled(4, if offset.abs() <= 130 { Answer.chime } else { Answer.scuff })
+  expect answers()
+    == List.filled(4, if offset.abs() <= leeway { Answer.chime } else { Answer.scuff })
 }
 
 test "pressing along with the pats is no fumble" with Speaker = FakeSpeaker() {
-  you = Player()
+  you = Player(snow: each(Snow.all))
   first_crunch = you.count_in()[0]
-  for before in [2100, 1400, 700, 351] {
+  pat = you.snow.first_length
+  for before in [3 * pat, 2 * pat, pat, 351] {
     you.wait_to_hear(first_crunch - before)
     you.tab.press("space")
   }
@@ -103,7 +109,7 @@ test "pressing along with the pats is no fumble" with Speaker = FakeSpeaker() {
 }
 
 test "the neighbor knocks with the crunches until you recover" with Speaker = FakeSpeaker() {
-  you = Player()
+  you = Player(snow: each(Snow.all))
   you.tab.press("space")
   you.keep_beat(2, offset: 200)
   you.keep_beat(2)
@@ -115,7 +121,7 @@ test "the neighbor knocks with the crunches until you recover" with Speaker = Fa
 }
 
 test "a held key presses only once" with Speaker = FakeSpeaker() {
-  you = Player()
+  you = Player(snow: each(Snow.all))
   you.tab.key_down("space")
   for _ in 0..5 {
     you.await_crunch()

@@ -1,6 +1,7 @@
 import test_tabs { BrowserTab, css, open_tab, wait }
 import ./audio/speaker { Speaker }
 import ./player { FakeSpeaker, Player, gaps_in, played }
+import ./rules/snow { Snow }
 
 with test_tabs
 
@@ -132,7 +133,8 @@ fn snowman_in(tab: BrowserTab) -> Text { tab.name_of(css(".snowman.you")) }
 test "no ball that has landed is lost by leaving or starting over, at any height"
     with Speaker = FakeSpeaker() {
   set_time_limit(120s)
-  you = Player()
+  (snow, ending) = each((Snow.powder, "&snow=powder"), (:packed, ""), (:wet, "&snow=wet"))
+  you = Player(snow: snow)
   var balls = List<Text>()
   for hits in [3, 0, 4, 0, 0] {
     you.tab.press("space")
@@ -142,7 +144,7 @@ test "no ball that has landed is lost by leaving or starting over, at any height
     built = "Your snowman, of {balls.join(", ")} turns"
     you.tab.press("escape")
     reopened = open_tab(you.tab.address())
-    expect snowman_in(reopened) == built
+    expect snowman_in(reopened) == built and reopened.is_visible("{snow.title} snow")
     reopened.close()
 
     // The next game is left in mid-roll, and has its own place in the history.
@@ -159,7 +161,7 @@ test "no ball that has landed is lost by leaving or starting over, at any height
 
   you.tab.click("Hear them sing")
   you.await_caption("It was a duet all along.")
-  expect you.tab.address() == "/?snowman=8-5-9-5-5"
+  expect you.tab.address() == "/?snowman=8-5-9-5-5{ending}"
 }
 
 test "a half-built snowman can be carried on to the end" with Speaker = FakeSpeaker() {
@@ -176,7 +178,7 @@ test "nothing covers the snowmen that an address brings, at any height, on a des
     with Speaker = FakeSpeaker() {
   set_time_limit(120s)
   balls = ["32", "28", "24", "20", "16"][..each(1..=5)]
-  you = Player(address: "/?unfinished={balls.join("-")}")
+  you = Player(address: "/?unfinished={balls.join("-")}&snow={each(Snow.all).name}")
   for (width, height) in [(1280, 720), (390, 800), (800, 390)] {
     you.tab.resize(width, height)
     wait(200ms)

@@ -1,6 +1,7 @@
 import test_tabs { css, role, wait }
 import ./audio/speaker { Speaker }
 import ./player { FakeSpeaker, Player, played }
+import ./rules/snow { Snow }
 
 with test_tabs
 
@@ -8,7 +9,7 @@ type Interruption = escape | button | hidden_tab
 
 test "a pause is silent, costs nothing, and ends with a count" with Speaker = FakeSpeaker() {
   set_time_limit(120s)
-  you = Player()
+  you = Player(snow: each(Snow.all))
   you.tab.press("space")
   you.keep_beat(4)
   match each(Interruption.escape, Interruption.button, Interruption.hidden_tab) {
@@ -69,7 +70,7 @@ test "a held arrow goes on moving a slider" with Speaker = FakeSpeaker() {
 }
 
 test "the settings outlast a reload, and move the judging" with Speaker = FakeSpeaker() {
-  you = Player(delay: 230)
+  you = Player(delay: 230, snow: each(Snow.all))
   you.tab.press("space")
   you.tab.press("escape")
   you.tab.type("Volume", "50")

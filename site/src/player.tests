@@ -74,16 +74,32 @@ pub fn Player.wait_to_hear(self, time: Int) {
 pub fn Player.count_in(self) -> List<Int> {
   @tab.press("space")
   wait(400ms)
-  [2800, 3514, 4242, 4984].map(later => played()[0].at + later)
+  later: List<Int> = match @snow {
+    :powder => [3040, 3806, 4578, 5356]
+    :packed => [2800, 3514, 4242, 4984]
+    :wet => [3200, 4016, 4848, 5696]
+  }
+
+  later.map(time => played()[0].at + time)
+}
+
+// A very early press can't wait for its crunch to be sent, so it goes by the swish that leads
+// there.
+fn latest_crunch(offset: Int) -> Int? {
+  played()
+    .filter_map(cue => match cue.sound {
+      :crunch(_, _) if offset >= -150 => some(cue.at)
+      :swish(length) if offset < -150 => some(cue.at + length)
+      else => none
+    })
+    .last()
 }
 
 // Waits until `offset` after the next crunch is heard.
 pub fn Player.await_crunch(self, offset: Int = 0) {
   since = @heard() + 250
   for _ in 0..200 {
-    if played().last_where(cue => cue.sound is :crunch(_, _)) is some(cue) and cue.at > since {
-      return @wait_to_hear(cue.at + offset)
-    }
+    if latest_crunch(offset) is some(at) and at > since { return @wait_to_hear(at + offset) }
 
     wait(40ms)
   }

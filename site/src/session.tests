@@ -4,6 +4,7 @@ import ./audio/score { Cue }
 import ./audio/speaker { Speaker }
 import ./player { Player, clock_gap, played }
 import ./rules/ear { Reading }
+import ./rules/snow { Snow }
 
 // A test's way to stop the speaker's clock. `lost` is how long that has stood still in all.
 port Device {
@@ -63,12 +64,13 @@ fn knocked_turns() -> List<Int> {
 
 test "wherever in a ball the sound stops, it costs no fumble and the ball is counted in again" {
   set_time_limit(120s)
-  you = Player()
+  you = Player(snow: each(Snow.all))
   crunches = you.count_in()
 
   // In the count, at its very end, and on each side of the second crunch.
-  stop = crunches[1] + each(-2600, -860, -330, -140, -40, 40)
-  start = stop + each(300, 1500)
+  stop =
+    crunches[1] + each(-2600, crunches[0] - crunches[1] - 146, -330, -you.snow.leeway - 10, -40, 40)
+  start = stop + each(you.snow.leeway + 170, 1500)
 
   // This player goes on keeping the beat from memory, for as long as the game does.
   for time in (crunches + [stop, start, stop + 1000]).sorted() {
@@ -101,8 +103,10 @@ fn lose_the_sound(you: Player) -> Size {
 }
 
 test "losing the sound pauses the game between balls, and in the lullaby" {
-  (address, caption) = each(("/", "Press when"), ("/?snowman=5-5-5-5-5", "It was a duet"))
-  you = Player(address: address)
+  kind = each(Snow.all)
+  (address, caption) =
+    each(("/", "Press when"), ("/?snowman=5-5-5-5-5&snow={kind.name}", "It was a duet"))
+  you = Player(address: address, snow: if address == "/" { kind } else { :packed })
   you.tab.press("space")
   you.await_caption(caption)
   wait(500ms)
@@ -124,19 +128,20 @@ fn lose_the_sound_after_eight_hits(you: Player) -> Size {
 
 test "after the sound is lost, four pats at the ball's own pace lead into its next turn" {
   set_time_limit(120s)
-  you = Player()
+  (kind, pat) = each((Snow.powder, 808), (:packed, 812), (:wet, 928))
+  you = Player(snow: kind)
   before = lose_the_sound_after_eight_hits(you)
   you.tab.click("Carry on")
   Device.start()
   you.await_caption("Yours made 13 turns")
   beats = played()[before..].filter(cue => cue.sound is :pat | :crunch(_, _))
   expect turns_in(beats) == [0, 0, 0, 0, 9, 10, 11, 12, 13] and knocked_turns() == [11, 12, 13]
-  expect beats[..5].map(cue => cue.at - beats[0].at) == [0, 812, 1624, 2436, 3248]
+  expect beats[..5].map(cue => cue.at - beats[0].at) == [0, pat, 2 * pat, 3 * pat, 4 * pat]
 }
 
 test "the game stays paused when the sound comes back, and the whole ball can still be rolled" {
   set_time_limit(120s)
-  var you = Player()
+  var you = Player(snow: each(Snow.all))
   before = lose_the_sound_after_eight_hits(you)
   wait(2s)
   Device.start()
@@ -151,7 +156,7 @@ test "the game stays paused when the sound comes back, and the whole ball can st
 
 test "if you carry on with no sound, nothing rolls and no press is judged" {
   set_time_limit(120s)
-  you = Player()
+  you = Player(snow: each(Snow.all))
   before = lose_the_sound_after_eight_hits(you)
   you.tab.click("Carry on")
   ball = you.tab.attribute(css(".lane.you .spinning"), "transform")

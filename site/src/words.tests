@@ -2,6 +2,7 @@ import test_tabs { css, wait }
 import ./audio/speaker { Speaker }
 import ./player { FakeSpeaker, Player }
 import ./rules/judge { Verdict }
+import ./rules/snow { Snow }
 
 with test_tabs
 
@@ -29,7 +30,7 @@ test "on the second ball, his advice fits the later of the two fumbles that brin
     with Speaker = FakeSpeaker() {
   set_time_limit(120s)
   (first, second) = each((Verdict.late, Verdict.late), (:early, :early), (:early, :missed))
-  you = Player(address: "/?unfinished=9")
+  you = Player(address: "/?unfinished=9&snow={each(Snow.all).name}")
   you.tab.set_frame_rate(20)
   you.tab.press("space")
   you.keep_beat(4)
@@ -42,7 +43,8 @@ test "on the second ball, his advice fits the later of the two fumbles that brin
 test "on every ball, his advice changes with each fumble, and no hit changes it"
     with Speaker = FakeSpeaker() {
   set_time_limit(120s)
-  you = Player(address: "/?unfinished={["5", "5", "5", "5"][..each(0..5)].join("-")}")
+  (balls, snow) = (["5", "5", "5", "5"][..each(0..5)].join("-"), each(Snow.all))
+  you = Player(address: "/?unfinished={balls}&snow={snow.name}", snow: snow)
   you.tab.press("space")
   for verdict in [Verdict.missed, :missed, :hit] { earn(you, verdict) }
 
@@ -58,7 +60,7 @@ test "help that carries over to the next ball comes with the same advice"
     with Speaker = FakeSpeaker() {
   set_time_limit(120s)
   fumble = each(Verdict.early, Verdict.late, Verdict.missed)
-  you = Player()
+  you = Player(snow: each(Snow.all))
   you.tab.press("space")
   for verdict in [Verdict.late, :early, :missed, :late, fumble] { earn(you, verdict) }
 

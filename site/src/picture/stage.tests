@@ -6,7 +6,7 @@ import ../rules/snow { Snow }
 with test_tabs
 
 test "the lanes count the turns, and a fumble says which kind it was" with Speaker = FakeSpeaker() {
-  you = Player()
+  you = Player(snow: each(Snow.all))
   you.tab.set_frame_rate(20)
   you.tab.press("space")
   you.keep_beat(3)
@@ -16,6 +16,7 @@ test "the lanes count the turns, and a fumble says which kind it was" with Speak
   for (offset, word) in [(-200, "early"), (200, "late")] {
     wait(200ms)
     you.keep_beat(1, offset: offset)
+    wait(40ms)
     expect you.tab.texts(css(".verdict")) == [word] and you.tab.count(css(".sparkle")) == 0
   }
 
@@ -57,7 +58,7 @@ fn is_at_the_fence(you: Player) -> Bool {
 }
 
 test "the neighbor comes to the fence to help, and then goes back" with Speaker = FakeSpeaker() {
-  you = Player()
+  you = Player(snow: each(Snow.all))
   you.tab.press("space")
   you.keep_beat(2, offset: 200)
   you.keep_beat(3)
@@ -84,7 +85,7 @@ fn see_knock(you: Player) {
 }
 
 test "he's seen to make every knock, from the first" with Speaker = FakeSpeaker() {
-  you = Player()
+  you = Player(snow: each(Snow.all))
   crunches = you.count_in()
   you.wait_to_hear(crunches[1])
   you.tab.set_frame_rate(50)
@@ -98,7 +99,7 @@ test "he's seen to make every knock, from the first" with Speaker = FakeSpeaker(
 test "he walks over in time for the first knock, whatever brought him and however slow the sound"
     with Speaker = FakeSpeaker(delay: 200, tick: each(1, 200)) {
   set_time_limit(120s)
-  you = Player(delay: 200)
+  you = Player(delay: 200, snow: each(Snow.all))
   crunches = you.count_in()
   you.wait_to_hear(crunches[1] + each(-200, 250))
   you.tab.press("space")
@@ -111,7 +112,7 @@ test "he walks over in time for the first knock, whatever brought him and howeve
 test "he's there for the first pat of the next ball, however suddenly it's asked for"
     with Speaker = FakeSpeaker() {
   set_time_limit(120s)
-  you = Player()
+  you = Player(snow: each(Snow.all))
   you.tab.press("space")
   you.await_caption("Press when")
 
@@ -125,7 +126,7 @@ test "he's there for the first pat of the next ball, however suddenly it's asked
 }
 
 test "he's there for a knock that comes straight after a pause" with Speaker = FakeSpeaker() {
-  you = Player()
+  you = Player(snow: each(Snow.all))
   you.wait_to_hear(you.count_in()[1] + 200)
   you.tab.press("space")
   you.tab.press("escape")
@@ -138,7 +139,7 @@ test "he's there for a knock that comes straight after a pause" with Speaker = F
 
 test "the leaf is at the bottom of the ball as each crunch is heard"
     with Speaker = FakeSpeaker(delay: 200) {
-  you = Player(delay: 200)
+  you = Player(delay: 200, snow: each(Snow.all))
   you.tab.set_frame_rate(50)
   you.tab.press("space")
   for turn in 1..=3 {
