@@ -1,0 +1,77 @@
+// The knocks of a warm-up, and the presses that go with them. It knows nothing of the game. Its
+// times are those at which the browser says that things reach the ear.
+import ./offer { Lateness }
+
+pub const knocks = 16
+pub const listening_knocks = 4
+pub const gap = 800
+
+// A press belongs to a knock from this long before it, until it belongs to the next.
+const early_reach = 250
+
+// The answer comes this long after the last knock, so that a leftover press can't accept it.
+const thinking_time = 2000
+
+// A busy page runs its timers before it hands over the presses that were made meanwhile.
+const ticks_to_settle = 3
+
+pub type Knock = Int where 0 <= it < knocks
+
+// `quiet_ticks` counts the ticks since the last knock went out of reach.
+pub type Drill { first_knock: Int, pub readonly presses: List<Int> = [], quiet_ticks: Int = 0 }
+
+pub fn Drill.new(first_knock: Int) -> Drill { Drill { first_knock } }
+
+pub fn Drill.knock_at(self, knock: Knock) -> Int {
+  claim result == @first_knock + 800 * knock
+
+  @first_knock + gap * knock
+}
+
+pub fn Drill.knocks_left(self, heard: Int) -> Int {
+  claim 0 <= result <= 16
+  claim every knock in 0..16 { (@knock_at(knock) > heard) == (knock >= 16 - result) }
+
+  (knocks - 1 - (heard - @first_knock).floor_div(gap)).clamp(0, knocks)
+}
+
+pub fn Drill.press(edit self, heard: Int) {
+  claim identical(self, Drill { ..old self, presses: @presses })
+  claim @presses == old @presses + [heard]
+
+  @presses.push(heard)
+}
+
+// A knock gives a lateness just when it has exactly one press.
+fn Drill.lateness(self, knock: Knock) -> Lateness? {
+  spec due = @knock_at(knock)
+  claim (result is not none) == (@presses.count(press => -250 <= press - due < 550) == 1)
+  claim if result is some(late) { @presses.has(due + late) }
+
+  from = @knock_at(knock) - early_reach
+  [only] = @presses.filter(press => from <= press < from + gap) else return none
+  only - @knock_at(knock)
+}
+
+pub fn Drill.latenesses(self) -> List<Lateness> {
+  claim result == range_list(4, 16).filter_map(knock => @lateness(knock))
+
+  var found = List<Lateness>()
+  for knock in listening_knocks..knocks {
+    if @lateness(knock) is some(late) { found.push(late) }
+  }
+
+  found
+}
+
+// Returns whether it's time for his answer.
+pub fn Drill.tick(edit self, heard: Int) -> Bool {
+  spec last = old @first_knock + 15 * 800
+  claim result == (heard >= last + 2000 and old @quiet_ticks >= 3)
+  claim @quiet_ticks == if heard >= last + 550 { old @quiet_ticks + 1 } else { 0 }
+  claim identical(self, Drill { ..old self, quiet_ticks: @quiet_ticks })
+
+  since_last = heard - @knock_at(knocks - 1)
+  @quiet_ticks = if since_last >= gap - early_reach { @quiet_ticks + 1 } else { 0 }
+  since_last >= thinking_time and @quiet_ticks > ticks_to_settle
+}
