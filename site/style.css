@@ -2,6 +2,7 @@
 @import "./styles/scenery.css";
 @import "./styles/figures.css";
 @import "./styles/duet.css";
+@import "./styles/warm_up.css";
 
 @palette { color: #c4453c; gray: warm }
 
@@ -97,7 +98,7 @@ main::after {
 
 :is(.title, .invitation) button {
   min-height: 2.8rem;
-  padding-inline: 1.6rem;
+  padding-inline: min(1.6rem, 4vw);
   font-size: 1.2rem;
 }
 
@@ -117,6 +118,7 @@ main::after {
 .snow-choice label { display: flex; align-items: center; gap: 0.35rem; margin: 0; padding: 0.25rem 0.45rem; border-radius: var(--radius); font-size: 1rem; line-height: 1.15; text-align: start }
 .snow-choice label:has(:checked) { background: #f2b84b40 }
 .snow-choice small { display: block; font-style: italic }
+.title .row { justify-content: center }
 .title .snow-choice { margin-bottom: 1rem }
 
 .snow-name {

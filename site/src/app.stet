@@ -7,6 +7,8 @@ import ./pause { Pause }
 import ./picture/stage { Stage }
 import ./session
 import ./snow_choice { SnowChoice }
+import ./warm_up
+import ./warm_up_cards
 import ./words
 
 const config = site.Config { base: "./" }
@@ -30,7 +32,13 @@ view Page() {
       }
       <Footer/>
     </div>
-    if session.mode != :title { <Pause/> } else if session.is_at_title_card { <Title/> }
+    if warm_up.is_on {
+      <warm_up_cards.Controls/>
+    } else if session.mode != :title {
+      <Pause/>
+    } else if session.is_at_title_card {
+      <Title/>
+    }
     <toasts.ToastList/>
   </main>
 }
@@ -54,7 +62,8 @@ fn hear_key(event: KeyEvent) {
 
 // A finger can't start the game until it's lifted, since a browser allows no sound before then.
 fn hear_pointer(event: PointerEvent) {
-  if event.button == 0 and session.mode == :playing { session.press(event.time_stamp) }
+  is_under_way = session.mode == :playing or warm_up.is_on
+  if event.button == 0 and is_under_way { session.press(event.time_stamp) }
 }
 
 view Title() {
@@ -65,7 +74,10 @@ view Title() {
       "It slows as it grows, so slow down with it."
     </p>
     <SnowChoice group="title"/>
-    <button class="primary" on.click={session.resume()}>"Start rolling"</button>
+    <div class="row">
+      <button class="primary" on.click={session.resume()}>"Start rolling"</button>
+      <button on.click={warm_up.begin()} on.keydown={keep_space(event)}>"Warm up"</button>
+    </div>
   </section>
 }
 
@@ -86,14 +98,16 @@ view Invitation() {
   </div>
 }
 
-// Anywhere else, Space carries on.
+// Anywhere else, Space starts rolling or carries on.
 fn keep_space(event: KeyEvent) {
   if event.key == " " { event.stop_propagation() }
 }
 
 view Footer() {
   <footer>
-    if session.mode != :title {
+    if warm_up.is_on {
+      <warm_up_cards.Progress/>
+    } else if session.mode != :title {
       <p class="caption" role="status">
         {words.caption(session.beat, session.is_starting, session.is_awaiting_sound)}
       </p>

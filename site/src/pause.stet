@@ -4,6 +4,7 @@ import widgets/dialog
 import ./preferences
 import ./session
 import ./snow_choice { SnowChoice }
+import ./warm_up
 
 pub view Pause() {
   <button class="pause icon" aria-label="Pause and settings" on.click={session.pause()}>
@@ -49,13 +50,14 @@ view Settings() {
         />
         <small>
           "Raise this if you’re told you’re late when you’re right on the crunch. "
-          "Some wireless headphones need about 200."
+          "Some wireless headphones need about 200, and a warm-up can find yours."
         </small>
       </label>
       <SnowChoice group="pause"/>
       <div class="row">
         <button class="primary" autofocus on.click={session.resume()}>"Carry on"</button>
         <button on.click={session.start_over()}>"Start over"</button>
+        <button on.click={warm_up.begin()}>"Warm up"</button>
       </div>
     </div>
   </dialog.Dialog>

@@ -83,6 +83,14 @@ pub fn Player.count_in(self) -> List<Int> {
   later.map(time => played()[0].at + time)
 }
 
+// Starts a warm-up, and returns the times of its knocks.
+pub fn Player.warm_up(self, button: Str = "Warm up") -> List<Int> {
+  before = played().size
+  @tab.click(button)
+  wait(100ms)
+  played()[before..].map(cue => cue.at)
+}
+
 // A very early press can't wait for its crunch to be sent, so it goes by the swish that leads
 // there.
 fn latest_crunch(offset: Int) -> Int? {

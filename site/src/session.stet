@@ -10,6 +10,7 @@ import ./rules/game { Game }
 import ./rules/judge { Ruling }
 import ./rules/keepsake
 import ./rules/tower { Side, Tower }
+import ./warm_up
 
 pub type Mode = title | playing | paused
 
@@ -28,7 +29,7 @@ pub live choir = @progress.recent_beats().flat_map(recent => score.choir(recent,
 pub live latest_ruling = @progress.judge.latest
 pub live latest_fumble = @progress.judge.form.latest_fumble
 pub live knock_at = @progress.knock_at(@now)
-pub live is_lullaby = @mode != :title and @beat.act == :lullaby
+pub live is_lullaby = @mode != :title and not warm_up.is_on and @beat.act == :lullaby
 pub live is_starting = @progress.is_starting()
 pub live is_awaiting_sound = @mode == :playing and not @listener.has_sound()
 
@@ -62,6 +63,7 @@ task follow_history {
   run while router.arrival == :back_forward
   restart on router.url
 
+  warm_up.leave()
   replace_game(opening_beat())
   @mode = :title
 }
@@ -88,7 +90,9 @@ pub fn resume() {
   @mode = :playing
 }
 
+// Whatever would pause a roll calls a warm-up off.
 pub fn pause() {
+  warm_up.leave()
   if @mode != :playing { return }
   Speaker.hush()
   @progress.interrupt()
@@ -97,6 +101,7 @@ pub fn pause() {
 
 // A press is timed by its event's stamp, since a busy page may handle it much later.
 pub fn press(time_stamp: F64) {
+  if warm_up.is_on { return warm_up.press(time_stamp) }
   if @mode == :title { return resume() }
   if @mode != :playing { return }
 
@@ -156,7 +161,7 @@ task animate {
 task pause_when_left {
   loop {
     await Window.wait_for(["blur"])
-    if @beat.act.is_followed() or @is_starting { pause() }
+    if @beat.act.is_followed() or @is_starting or warm_up.is_on { pause() }
   }
 }
 

@@ -176,3 +176,20 @@ test "if you carry on with no sound, nothing rolls and no press is judged" {
   expect turns_in(played()[before..]) == [0, 0, 0, 0, 9, 10, 11] and knocked_turns() == [11]
   expect not played().any(cue => cue.sound == :scuff)
 }
+
+test "losing the sound calls a warm-up off, and leaves nothing behind" {
+  set_time_limit(120s)
+  var you = Player(snow: each(Snow.all))
+  knocks = you.warm_up()
+  you.wait_to_hear(knocks[9])
+  Device.stop()
+  you.wait_to_hear(you.heard() + 1000)
+  expect you.tab.is_visible("Start rolling") and Speaker.hush.calls.size == 1
+  Device.start()
+  wait(10s)
+  expect you.tab.is_visible("Start rolling") and you.choice() == you.snow
+  you.delay += Device.lost()
+  you.tab.press("space")
+  you.keep_beat(12)
+  expect not played()[16..].any(cue => cue.sound is :knock | :scuff)
+}

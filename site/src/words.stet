@@ -1,11 +1,14 @@
 // What the page says at each point of the game.
 import ./rules/beat { Beat }
+import ./rules/drill
 import ./rules/judge { Fumble }
 import ./rules/tower { Side, Tower }
 
+const waiting_for_sound = "Waiting for the sound. Press to ask for it again."
+
 pub fn caption(current: Beat, is_starting: Bool, is_awaiting_sound: Bool) -> Text {
   match current.act {
-    _ if is_awaiting_sound => "Waiting for the sound. Press to ask for it again."
+    _ if is_awaiting_sound => waiting_for_sound
     :wait if is_starting => "Scooping up some snow…"
     :wait if current.tower.balls.size == tower.levels - 1 =>
       "Press when you’re ready to roll the head."
@@ -19,6 +22,12 @@ pub fn caption(current: Beat, is_starting: Bool, is_awaiting_sound: Bool) -> Tex
     :show(_) => "His made {Side.neighbor.turns(current.tower.newest())}. Of course it did."
     :lullaby => "It was a duet all along."
   }
+}
+
+pub fn warm_up_caption(knocks_left: Int, is_awaiting_sound: Bool) -> Text {
+  if is_awaiting_sound { return waiting_for_sound }
+  if knocks_left > drill.knocks - drill.listening_knocks { return "Listen to four knocks." }
+  if knocks_left > 0 { "Now press with each knock, by ear." } else { "He’s thinking it over…" }
 }
 
 pub fn balls_left(built: Tower) -> Text {

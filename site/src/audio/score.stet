@@ -1,5 +1,6 @@
 // Turns a beat into the sounds that go with it, and says how loud each is and where it comes from.
 import ../rules/beat { Beat }
+import ../rules/drill { Drill }
 import ../rules/phrase { Note, ticks_per_beat }
 import ../rules/tower { Pair, Side }
 import ../rules/tune
@@ -78,8 +79,18 @@ fn yard_work(current: Beat) -> List<Cue> {
     :show(_) | :wait | :lullaby => []
   }
 
-  if current.is_tapped { work.push(Cue { at, sound: :knock, gain: 0.45, pan: 0.15 }) }
+  if current.is_tapped { work.push(knock(at)) }
   work
+}
+
+fn knock(at: Int) -> Cue { Cue { at, sound: :knock, gain: 0.45, pan: 0.15 } }
+
+pub fn warm_up(round: Drill) -> List<Cue> {
+  // Nothing sounds but sixteen knocks, at the times that the latenesses are taken from.
+  claim result.size == 16
+  claim every i, cue in result { cue.sound is :knock and cue.at == round.knock_at(i) }
+
+  List.filled_by(drill.knocks, i => knock(round.knock_at(i)))
 }
 
 // The huffs have the neighbor's half of the tune in them, long before anyone knows it.

@@ -1,7 +1,7 @@
 // What the neighbor makes of a warm-up: a headphone delay, and a snow to go with it.
 import ./snow { Snow }
 
-pub const most_lag = 400
+const most_lag = 400
 const lag_step = 10
 const steady_presses = 9
 

@@ -1,0 +1,222 @@
+import test_tabs { css, wait }
+import ./audio/speaker { Speaker }
+import ./player { FakeSpeaker, Player, gaps_in, played }
+import ./rules/snow { Snow }
+
+with test_tabs
+
+fn has_answer(you: Player) -> Bool { you.tab.is_visible(css("[role=alertdialog]")) }
+
+// The page's timer may take 40 ms to notice, and the fake's clock is up to 20 ms behind.
+const answer_due = 2060
+
+const uneven = [266, 228, 310, 245, 220, 275, 240, 290, 235, 270, 244, 281]
+
+// Presses this late for each knock from the fifth, and waits for the answer.
+fn press_along(you: Player, knocks: [Int], lates: [Int]) {
+  for i, late in lates {
+    you.wait_to_hear(knocks[4 + i] + late)
+    you.tab.press("space")
+  }
+
+  you.wait_to_hear(knocks[15] + answer_due)
+}
+
+fn offer_to(you: Player) -> List<Text> { you.tab.texts(css(".offer dd")) }
+
+fn saved_by(you: Player) -> Text? { you.tab.stored(:local, "snow-over-the-fence") }
+
+test "he knocks sixteen times, nothing else sounds, and each press and knock shows"
+    with Speaker = FakeSpeaker() {
+  set_time_limit(120s)
+  you = Player()
+  you.tab.set_frame_rate(20)
+  knocks = you.warm_up()
+  expect you.tab.is_visible("16 knocks left") and you.caption() == "Listen to four knocks."
+  for i, knock in knocks {
+    you.wait_to_hear(knock + 60)
+    if i % 2 == 0 { you.tab.press("space") } else { you.tab.click(css(".playfield")) }
+    expect you.tab.count(css(".press")) == i + 1 and you.tab.count(css(".knocked")) == i + 1
+    expect you.tab.is_visible(if i == 14 { "1 knock left" } else { "{15 - i} knocks left" })
+    expect you.caption().starts_with("Now press") == (3 <= i < 15)
+  }
+
+  expect played().map(cue => (cue.at - knocks[0], cue.sound == :knock))
+    == List.filled_by(16, i => (800 * i, true))
+}
+
+test "his offer leaves out the present setting, and is saved only by Use these"
+    with Speaker = FakeSpeaker() {
+  set_time_limit(120s)
+  you = Player()
+  you.tab.press("space")
+  you.tab.press("escape")
+  you.tab.type("Headphone delay", "100")
+  before = saved_by(you)
+  press_along(you, you.warm_up(), uneven.map(late => if late == 220 { 219 } else { late }))
+  expect offer_to(you) == ["250 ms", "Packed"]
+  press_along(you, you.warm_up(button: "Try again"), uneven)
+  expect offer_to(you) == ["250 ms", "Wet"]
+  you.tab.click("Not now")
+  expect you.tab.value("Headphone delay") == "100" and saved_by(you) == before
+  press_along(you, you.warm_up(), uneven)
+  you.tab.click("Use these")
+  expect you.tab.value("Headphone delay") == "250" and you.choice() == :wet
+  you.tab.reload()
+  you.tab.press("space")
+  you.tab.press("escape")
+  expect you.tab.value("Headphone delay") == "250" and you.snow_name() == "Wet snow"
+}
+
+test "he offers what he can, and says so when he couldn't tell"
+    with Speaker = FakeSpeaker(delay: 120, busy: 60) {
+  set_time_limit(120s)
+  (count, late, expected) = each(
+    (12, -100, "0 ms, Powder"),
+    (12, 500, "400 ms, Powder"),
+    (9, 200, "200 ms, Wet"),
+    (8, 200, ""),
+    (12, -160, ""),
+    (0, 0, ""),
+  )
+  you = Player(delay: 120)
+  press_along(you, you.warm_up(), List.filled(count, late))
+  expect offer_to(you).join(", ") == expected
+  expect you.tab.is_visible("“I couldn’t tell.”") == (expected == "")
+  expect you.tab.is_visible("Use these") == (expected != "")
+  you.tab.click("Not now")
+  expect you.tab.is_visible("Start rolling") and saved_by(you) is none
+}
+
+test "he couldn't tell from drumming" with Speaker = FakeSpeaker() {
+  set_time_limit(120s)
+  you = Player()
+  knocks = you.warm_up()
+  for time in knocks[0]..knocks[15] + 1000 by 150 {
+    you.wait_to_hear(time)
+    you.tab.press("space")
+  }
+
+  you.wait_to_hear(knocks[15] + answer_due)
+  expect you.tab.is_visible("“I couldn’t tell.”")
+}
+
+test "a leftover press can't accept his answer, even if it's held, but a fresh one does"
+    with Speaker = FakeSpeaker() {
+  set_time_limit(120s)
+  you = Player()
+  knocks = you.warm_up()
+  for time in knocks + [knocks[15] + 800, knocks[15] + 1600] {
+    you.wait_to_hear(time + 200)
+    you.tab.press("space")
+  }
+
+  you.wait_to_hear(knocks[15] + 1999)
+  expect not has_answer(you)
+  you.tab.key_down("space")
+  you.wait_to_hear(knocks[15] + answer_due)
+  you.tab.key_repeat("space")
+  you.tab.key_up("space")
+  expect has_answer(you) and saved_by(you) is none
+  you.tab.press("space")
+  expect you.tab.is_visible("Start rolling") and you.choice() == :wet
+}
+
+test "a warm-up in mid-roll costs nothing, and its delay applies at once but its snow doesn't"
+    with Speaker = FakeSpeaker() {
+  set_time_limit(120s)
+  you = Player(address: "/?unfinished=32")
+  you.tab.press("space")
+  you.keep_beat(8)
+  you.tab.press("escape")
+  press_along(you, you.warm_up(), List.filled(12, 200))
+  you.tab.click("Use these")
+  before = played().size
+  you.tab.click("Carry on")
+  you.keep_beat(20, offset: 320)
+  you.await_caption("Yours made 28 turns")
+  beats = played()[before..].filter(cue => cue.sound is :pat | :crunch(_, _) | :knock)
+  expect gaps_in(beats)[..4] == [812, 812, 812, 812] and beats[4].sound == :crunch(9, :packed)
+  expect beats.size == 24 and you.tab.address() == "/?unfinished=32-28"
+  you.tab.press("escape")
+  restart = played().size
+  you.tab.click("Start over")
+  you.await_crunch()
+  expect gaps_in(played()[restart..])[..4] == [800, 800, 800, 800]
+}
+
+test "presses in a warm-up neither mend a fumble nor start a ball" with Speaker = FakeSpeaker() {
+  set_time_limit(120s)
+  you = Player(snow: each(Snow.all))
+  you.roll(0)
+  you.tab.press("escape")
+  press_along(you, you.warm_up(), List.filled(12, 0))
+  you.tab.press("escape")
+  you.tab.click("Carry on")
+  for _ in 0..15 { wait(200ms) }
+
+  expect you.caption() == "Press when you’re ready for the next ball."
+  before = played().size
+  you.tab.press("space")
+  you.await_caption("Four pats")
+  expect played()[before..].any(cue => cue.sound == :knock)
+}
+
+type Exit = escape | button | hidden_tab
+
+test "what would pause a roll calls it off, back to the title card or the pause"
+    with Speaker = FakeSpeaker() {
+  set_time_limit(120s)
+  is_from_lullaby = each(false, true)
+  you = Player(address: if is_from_lullaby { "/?snowman=5-5-5-5-5" } else { "/" })
+  if is_from_lullaby {
+    you.tab.press("space")
+    you.tab.press("escape")
+  }
+
+  knocks = you.warm_up()
+  for knock in knocks[4..10] {
+    you.wait_to_hear(knock)
+    you.tab.press("space")
+  }
+
+  expect not you.tab.is_visible("Build another") and not you.tab.is_visible("Start rolling")
+  (hushes, sounds) = (Speaker.hush.calls.size, played().size)
+  match each(Exit.all) {
+    :escape => {
+      you.tab.key_down("escape")
+      you.tab.key_repeat("escape")
+      you.tab.key_up("escape")
+    }
+    :button => you.tab.click("Stop warming up")
+    :hidden_tab => you.tab.hide()
+  }
+
+  wait(10s)
+  you.tab.show()
+  expect Speaker.hush.calls.size == hushes + 1 and played().size == sounds
+  expect not has_answer(you) and saved_by(you) is none
+  expect you.is_paused() == is_from_lullaby
+  if is_from_lullaby { return }
+  expect you.tab.is_visible("Start rolling")
+  you.tab.press("space")
+  you.keep_beat(12)
+  expect not played()[sounds..].any(cue => cue.sound is :knock | :scuff)
+}
+
+test "Back calls it off too" with Speaker = FakeSpeaker() {
+  you = Player(address: "/?unfinished=9")
+  you.tab.click("Start over")
+  you.tab.press("escape")
+  _ = you.warm_up()
+  you.tab.back()
+  expect you.tab.is_visible("Four balls left to roll.")
+    and not you.tab.is_visible("Stop warming up")
+}
+
+test "Space warms up only if that has the focus" with Speaker = FakeSpeaker() {
+  you = Player()
+  you.tab.press_in("Warm up", "space")
+  wait(200ms)
+  expect you.caption() == "Listen to four knocks." and you.tab.count(css(".press")) == 0
+}

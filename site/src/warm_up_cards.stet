@@ -1,0 +1,95 @@
+// What's shown of a warm-up: its knocks and your presses, and then the neighbor's answer.
+import icons { Icon }
+import widgets/dialog
+import ./rules/drill { Drill }
+import ./rules/offer
+import ./session
+import ./warm_up
+import ./words
+
+const picket_gap = 20.0
+
+// It takes the footer's place.
+pub view Progress() {
+  <div class="warm-up">
+    <p class="caption" role="status">
+      {words.warm_up_caption(warm_up.knocks_left, warm_up.is_awaiting_sound)}
+    </p>
+    <svg viewBox="0 0 360 42" aria-hidden="true">
+      for knock in 0..drill.knocks {
+        <path
+          class={if knock < drill.listening_knocks { "to-hear" } else { "to-press" }}
+          class.knocked={knock < drill.knocks - warm_up.knocks_left}
+          d="M{picket_x(F64(knock)) - 5.0} 24V7l5 -6 5 6V24Z"
+        />
+      }
+      if warm_up.round is some(round) {
+        for i, press in round.presses key i {
+          <circle class="press" cx={press_x(round, press)} cy="34" r="4"/>
+        }
+      }
+    </svg>
+    <p class="knocks-left">"{warm_up.knocks_left.with_noun("knock", "knocks")} left"</p>
+  </div>
+}
+
+fn picket_x(knocks: F64) -> F64 { (knocks + 1.5) * picket_gap }
+
+// A press that comes long before or after the knocks still shows, at the edge.
+fn press_x(round: Drill, press: Int) -> F64 {
+  picket_x(F64(press - round.knock_at(0)) / F64(drill.gap)).clamp(5.0, 355.0)
+}
+
+// These take the place of the pause button and its settings.
+pub view Controls() {
+  <button class="pause icon" aria-label="Stop warming up" on.click={warm_up.leave()}>
+    <Icon name={icons.x}/>
+  </button>
+  if warm_up.is_answered { <Answer/> }
+}
+
+// A key that's still held from the knocks would press the button that has just got the focus.
+fn ignore_held_space(event: KeyEvent) {
+  if event.key == " " and event.repeat { event.prevent_default() }
+}
+
+// A stray tap outside doesn't close it.
+view Answer() {
+  live offered = offer.offer_for(warm_up.latenesses)
+
+  <dialog.AlertDialog
+    class="settings"
+    aria-label="His answer"
+    on.close={warm_up.leave()}
+    on.keydown={ignore_held_space(event)}
+  >
+    <div class="stack">
+      if @offered is some(found) {
+        <h2>"“This should suit you.”"</h2>
+        <dl class="offer">
+          <div><dt>"Headphone delay"</dt><dd>"{found.lag} ms"</dd></div>
+          <div><dt>"Snow"</dt><dd>{found.snow.title}</dd></div>
+        </dl>
+        if not session.is_at_title_card {
+          <p>"The snow is for your next snowman. This one stays in {session.snow.title}."</p>
+        }
+      } else {
+        <h2>"“I couldn’t tell.”"</h2>
+        <p>"Press just once for each of the last twelve knocks, as you hear it."</p>
+      }
+      <div class="row">
+        if @offered is some(found) {
+          <button class="primary" autofocus on.click={warm_up.accept(found)}>"Use these"</button>
+        }
+        <button
+          class.primary={@offered is none}
+          autofocus={@offered is none}
+          on.click={warm_up.begin()}
+        >
+          "Try again"
+        </button>
+        <button on.click={warm_up.leave()}>"Not now"</button>
+      </div>
+    </div>
+  </dialog.AlertDialog>
+}
