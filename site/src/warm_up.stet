@@ -24,6 +24,13 @@ pub live is_awaiting_sound = not @listener.has_sound()
 pub live knocks_left = @round?.knocks_left(@now) else drill.knocks
 pub live latenesses = @round?.latenesses() else []
 
+// How much of the gap before his next knock has gone, from 0 to 1.
+pub fn swing() -> F64 {
+  current = @round else return 0.0
+  if @knocks_left == 0 { return 0.0 }
+  (F64(@now - current.knock_at(0)) / F64(drill.gap)).floor_mod(1.0)
+}
+
 pub fn begin() {
   Speaker.wake()
   Speaker.set_gain(preferences.gain)

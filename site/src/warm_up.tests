@@ -32,7 +32,7 @@ test "he knocks sixteen times, nothing else sounds, and each press and knock sho
   you = Player()
   you.tab.set_frame_rate(20)
   knocks = you.warm_up()
-  expect you.tab.is_visible("16 knocks left") and you.caption() == "Listen to four knocks."
+  expect you.tab.is_visible("16 knocks left") and you.caption().starts_with("Listen to four")
   for i, knock in knocks {
     you.wait_to_hear(knock + 60)
     if i % 2 == 0 { you.tab.press("space") } else { you.tab.click(css(".playfield")) }
@@ -68,6 +68,23 @@ test "his offer leaves out the present setting, and is saved only by Use these"
   expect you.tab.value("Headphone delay") == "250" and you.snow_name() == "Wet snow"
 }
 
+test "his answer shows each press as early or late around the delay" with Speaker = FakeSpeaker() {
+  set_time_limit(120s)
+  you = Player()
+  press_along(you, you.warm_up(), [200, 170, 230, 200, 200, 340, 200, 130, 200, 200, 200])
+  expect you.tab.texts(css(".scatter text")) == ["early", "200 ms", "late"]
+  expect you.tab.name_of(css(".scatter"))
+    .starts_with("Around that delay, your presses were on time, 30 ms early, 30 ms late, on time")
+
+  // The furthest is at the edge, which makes each millisecond one unit.
+  across = List.filled_by(
+    you.tab.count(css(".scatter circle")),
+    i => you.tab.attribute(css(".scatter circle:nth-of-type({i + 1})"), "cx") else panic("no cx"),
+  )
+
+  expect across == ["0", "-30", "30", "0", "0", "140", "0", "-70", "0", "0", "0"]
+}
+
 test "he offers what he can, and says so when he couldn't tell"
     with Speaker = FakeSpeaker(delay: 120, busy: 60) {
   set_time_limit(120s)
@@ -83,6 +100,7 @@ test "he offers what he can, and says so when he couldn't tell"
   press_along(you, you.warm_up(), List.filled(count, late))
   expect offer_to(you).join(", ") == expected
   expect you.tab.is_visible("“I couldn’t tell.”") == (expected == "")
+  expect you.tab.count(css(".scatter circle")) == if expected == "" { 0 } else { count }
   expect you.tab.is_visible("Use these") == (expected != "")
   you.tab.click("Not now")
   expect you.tab.is_visible("Start rolling") and saved_by(you) is none
@@ -218,5 +236,5 @@ test "Space warms up only if that has the focus" with Speaker = FakeSpeaker() {
   you = Player()
   you.tab.press_in("Warm up", "space")
   wait(200ms)
-  expect you.caption() == "Listen to four knocks." and you.tab.count(css(".press")) == 0
+  expect you.caption().starts_with("Listen to four") and you.tab.count(css(".press")) == 0
 }

@@ -2,7 +2,7 @@
 import icons { Icon }
 import widgets/dialog
 import ./rules/drill { Drill }
-import ./rules/offer
+import ./rules/offer { Offer }
 import ./session
 import ./warm_up
 import ./words
@@ -58,7 +58,7 @@ view Answer() {
   live offered = offer.offer_for(warm_up.latenesses)
 
   <dialog.AlertDialog
-    class="settings"
+    class="settings answer"
     aria-label="His answer"
     on.close={warm_up.leave()}
     on.keydown={ignore_held_space(event)}
@@ -70,6 +70,7 @@ view Answer() {
           <div><dt>"Headphone delay"</dt><dd>"{found.lag} ms"</dd></div>
           <div><dt>"Snow"</dt><dd>{found.snow.title}</dd></div>
         </dl>
+        <Scatter offered={found}/>
         if not session.is_at_title_card {
           <p>"The snow is for your next snowman. This one stays in {session.snow.title}."</p>
         }
@@ -92,4 +93,23 @@ view Answer() {
       </div>
     </div>
   </dialog.AlertDialog>
+}
+
+// Each press has a row, in the order they came. The band is as wide as the suggested snow asks for.
+view Scatter(offered: Offer) {
+  offsets = warm_up.latenesses.map(late => late - offered.lag)
+  band = offer.spread(offered.snow)
+  furthest = offsets.map(offset => offset.abs()).max() else return
+  scale = 140.0 / F64(max(furthest, 2 * band))
+
+  <svg class="scatter" viewBox="-150 0 300 112" role="img" aria-label={words.scatter(offsets)}>
+    <rect x={-scale * F64(band)} width={2.0 * scale * F64(band)} height="92"/>
+    <path d="M0 0V92M-150 92H150"/>
+    for row, offset in offsets key row {
+      <circle cx={scale * F64(offset)} cy={7 + 7 * row} r="4"/>
+    }
+    <text x="-150" y="109">"early"</text>
+    <text y="109" text-anchor="middle">"{offered.lag} ms"</text>
+    <text x="150" y="109" text-anchor="end">"late"</text>
+  </svg>
 }

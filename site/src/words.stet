@@ -26,8 +26,21 @@ pub fn caption(current: Beat, is_starting: Bool, is_awaiting_sound: Bool) -> Tex
 
 pub fn warm_up_caption(knocks_left: Int, is_awaiting_sound: Bool) -> Text {
   if is_awaiting_sound { return waiting_for_sound }
-  if knocks_left > drill.knocks - drill.listening_knocks { return "Listen to four knocks." }
-  if knocks_left > 0 { "Now press with each knock, by ear." } else { "He’s thinking it over…" }
+  if knocks_left > drill.knocks - drill.listening_knocks { return "Listen to four knocks, then join in." }
+  if knocks_left > 0 { "Now press with each knock, by ear." } else { "That was the last knock." }
+}
+
+// What a screen reader says of the presses, which came `offsets` after the offered delay.
+pub fn scatter(offsets: [Int]) -> Text {
+  each_press = offsets.map(offset => {
+    if offset == 0 {
+      "on time"
+    } else {
+      "{offset.abs()} ms {if offset < 0 { "early" } else { "late" }}"
+    }
+  })
+
+  "Around that delay, your presses were {each_press.join(", ")}"
 }
 
 pub fn balls_left(built: Tower) -> Text {

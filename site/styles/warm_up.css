@@ -16,3 +16,14 @@
 
 .offer { display: flex; gap: 2rem; margin: 0 }
 .offer dd { margin: 0; font-size: 1.6rem; font-weight: bold; font-variant-numeric: lining-nums }
+
+.scatter { width: 100% }
+.scatter rect { fill: var(--gold); opacity: 0.25 }
+.scatter path { fill: none; stroke: var(--ink) }
+.scatter circle { fill: var(--yours) }
+.scatter text { fill: var(--ink); font-size: 15px; font-style: italic }
+
+@media (max-height: 480px) {
+  .answer .stack { --gap: 0.4rem }
+  .scatter { max-height: 22vh }
+}

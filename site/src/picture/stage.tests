@@ -67,14 +67,17 @@ test "the neighbor comes to the fence to help, and then goes back" with Speaker 
   expect not is_at_the_fence(you) and you.tab.count(css(".bubble")) == 0
 }
 
+fn arm_of_neighbor(you: Player) -> F64 {
+  transform(you, ".puppet.neighbor > g > g > g:last-child", "rotate")[0]
+}
+
 // Waits until the next knock is heard, and expects his mitten to be on the fence.
 fn see_knock(you: Player) {
   since = you.heard()
   for _ in 0..200 {
     if played().first_where(cue => cue.sound == :knock and cue.at > since) is some(knock) {
       you.wait_to_hear(knock.at)
-      arm = transform(you, ".puppet.neighbor > g > g > g:last-child", "rotate")[0]
-      expect is_at_the_fence(you) and arm.is_near(8.0, 12.0)
+      expect is_at_the_fence(you) and arm_of_neighbor(you).is_near(8.0, 12.0)
       return
     }
 
@@ -135,6 +138,21 @@ test "he's there for a knock that comes straight after a pause" with Speaker = F
   you.tab.click("Carry on")
   wait(20ms)
   see_knock(you)
+}
+
+test "he's seen to make a warm-up's knocks, from the first, and then goes back"
+    with Speaker = FakeSpeaker(delay: 200) {
+  you = Player(delay: 200)
+  you.tab.set_frame_rate(50)
+  for knock in you.warm_up()[..3] {
+    you.wait_to_hear(knock - 250)
+    expect arm_of_neighbor(you) < -30.0
+    see_knock(you)
+  }
+
+  you.tab.press("escape")
+  wait(600ms)
+  expect not is_at_the_fence(you)
 }
 
 test "the leaf is at the bottom of the ball as each crunch is heard"
