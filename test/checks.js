@@ -341,3 +341,99 @@ for (const tick of [150, 200]) {
     expect(/^Yours made [56] turns/.test(caption()), caption())
   })
 }
+
+function checkWarmUp(title, run, query = "") { check(title, run, query, "warm-up") }
+
+// Returns the times at which the knocks are made.
+async function warmUp() {
+  const asked = now
+  click("Warm up")
+  await wait(1200)
+  const first = asked + samples(asked, now).findIndex(x => Math.abs(x) > 0.001) / samplesPerMs
+  return Array.from({ length: 16 }, (_, knock) => first + 800 * knock)
+}
+
+function offer() {
+  return [...document.querySelectorAll(".offer dd")].map(it => it.textContent).join(", ")
+}
+
+checkWarmUp("a warm-up's knocks come within 5 ms of their times, on a page that stalls", async () => {
+  const knocks = await warmUp()
+  await holdUpUntil(knocks[6])
+  await waitUntil(knocks[15] + 1900)
+  for (const at of knocks) {
+    expect(treble(at, at + 5) > 10 * treble(at - 7, at - 2), `nothing began at ${at - knocks[0]} ms`)
+    expect(loudness(at + 400, at + 790) < loudness(at, at + 50) / 10, "something else sounded")
+  }
+
+  expect(loudness(knocks[15] + 1700, now) < 0.0001, "the knocks went on")
+})
+
+for (const [kind, press] of [["key", pressSpace], ["tap", pressPointer]]) {
+  for (const isFromPause of [false, true]) {
+    const from = isFromPause ? "a pause" : "the title card"
+    checkWarmUp(`a warm-up from ${from} times a ${kind} by its stamp and both delays`, async () => {
+      Object.assign(device, { baseLatency: 0.04, outputLatency: 0.08 })
+      if (isFromPause) {
+        await start()
+        pressKey("Escape")
+        await wait(2000)
+      }
+
+      const knocks = await warmUp()
+      for (const at of knocks.slice(4)) {
+        await waitUntil(at + 120 + 200 + 100)
+        press(at + 120 + 200)
+      }
+
+      await waitUntil(knocks[15] + 120 + 2100)
+      expect(offer() === "200 ms, Wet", `he offered "${offer()}"`)
+    })
+  }
+}
+
+checkWarmUp("a press that a held-up page hands over late still counts", async () => {
+  const knocks = (await warmUp()).map(at => at + 30)
+  for (const at of knocks.slice(7, 15)) {
+    await waitUntil(at)
+    pressSpace()
+  }
+
+  await holdUpUntil(knocks[15] + 2500)
+  await wait(32)
+  pressSpace(knocks[15])
+  await wait(200)
+  expect(offer() === "0 ms, Wet", `he offered "${offer()}"`)
+})
+
+const waysToCallOff = {
+  "Escape": () => pressKey("Escape"),
+  "leaving the window": leaveWindow,
+  "the device's stop": async () => {
+    speaker.become("interrupted")
+    await wait(100)
+    speaker.become("running")
+  },
+}
+
+for (const [way, callOff] of Object.entries(waysToCallOff)) {
+  checkWarmUp(`after ${way} at the tenth knock, no more are heard, even in a roll`, async () => {
+    const knocks = await warmUp()
+    await waitUntil(knocks[9] + 30)
+    await callOff()
+    await wait(2500)
+    expect(loudness(now - 900, now) < 0.0001, "the knocks went on")
+    expect(find(".title") && localStorage.length === 0, `it said "${caption()}"`)
+    await expectVerdicts({ delay: 30, lateness: 100 })
+    expect(!find("dialog"), "he answered")
+  })
+}
+
+checkWarmUp("leaving the window calls off a warm-up from the lullaby too", async () => {
+  await start()
+  pressKey("Escape")
+  await wait(2000)
+  await warmUp()
+  await leaveWindow()
+  expect(find("dialog[aria-label=Paused]"), "it went on")
+}, snowmen)
