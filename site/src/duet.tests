@@ -184,7 +184,7 @@ test "nothing covers the snowmen that an address brings, at any height, on a des
     wait(200ms)
     tiers = you.tab.bounding_boxes(css(".tier"))
     expect tiers.size == 2 * balls.size and tiers.all(tier => tier.y >= 0.0)
-    for card in you.tab.bounding_boxes(css(".title, .bubble, .snow-name, footer, button")) {
+    for card in you.tab.bounding_boxes(css(".title, .bubble, .snow-name, footer, button, label")) {
       expect card.x >= 0.0 and card.x + card.width <= F64(width)
       for tier in tiers {
         is_beside = tier.x >= card.x + card.width or card.x >= tier.x + tier.width

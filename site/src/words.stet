@@ -26,7 +26,10 @@ pub fn caption(current: Beat, is_starting: Bool, is_awaiting_sound: Bool) -> Tex
 
 pub fn warm_up_caption(knocks_left: Int, is_awaiting_sound: Bool) -> Text {
   if is_awaiting_sound { return waiting_for_sound }
-  if knocks_left > drill.knocks - drill.listening_knocks { return "Listen to four knocks, then join in." }
+  if knocks_left > drill.knocks - drill.listening_knocks {
+    return "Listen to four knocks, then join in."
+  }
+
   if knocks_left > 0 { "Now press with each knock, by ear." } else { "That was the last knock." }
 }
 

@@ -28,7 +28,7 @@ pub view Baby() {
       </g>
     </g>
     if @is_asleep {
-      <path class="snore" d="M20 -52h8l-8 9h8M34 -72h11l-11 12h11"/>
+      <path class="snore" d="M-30 -68h8l-8 9h8M-58 -88h11l-11 12h11"/>
     }
   </g>
 }

@@ -48,3 +48,35 @@ test "the largest balls and their builders stay in the picture, on a phone or a 
     }
   }
 }
+
+test "however near your lane comes, you and your ball stay in the picture" {
+  nearness = each(0.3, 0.7, 1.0)
+  for current in beats_of([32, 28, 24, 20, 16], each(Snow.all)) {
+    for now in current.at..current.ends_at() by 100 {
+      sky = camera.sky(current, now)
+      instant = Instant(current, now, camera.yard(sky, 390, 800))
+      near = camera.Closeup(nearness)
+      expect near.x - near.scale * (pose.of(:you, instant).from_fence + 15.0) > -instant.yard
+      ball = instant.loose_ball(:you) else continue
+      close = camera.Closeup(camera.ball_nearness(instant, nearness))
+      expect (close.x + close.scale * ball.x).abs() + close.scale * ball.radius < instant.yard
+      expect close.y + close.scale * (ball.y - ball.radius) > -sky
+    }
+  }
+}
+
+test "a tossed ball leaves from your lane and lands on the snowman, however near you are" {
+  for current in beats_of(balls, :packed).filter(one => one.act == :lift) {
+    expect camera.ball_nearness(Instant(current, current.at, 335.0), 1.0) == 1.0
+    expect camera.ball_nearness(Instant(current, current.ends_at(), 335.0), 1.0) == 0.0
+  }
+}
+
+test "your lane comes forward only in a tall window" {
+  expect camera.room(390, 800) == 1.0
+  for (width, height) in [(1280, 800), (800, 390), (2560, 1440), (900, 900)] {
+    expect camera.room(width, height) == 0.0
+  }
+
+  expect camera.Closeup(0.0) == camera.Closeup { x: 0.0, y: 0.0, scale: 1.0 }
+}

@@ -42,7 +42,7 @@ pub fn ridge(top: F64, swell: F64, seed: Int) -> Text {
     point(F64(i - 50) * 56.0, top - swell * rise)
   })
 
-  "M-2800 200 {points.join(" ")} 2800 200Z"
+  "M-2800 700 {points.join(" ")} 2800 700Z"
 }
 
 // The rest of an outline: a hem of `count` scallops, running leftward.

@@ -3,6 +3,7 @@ import ../rules/tower { Side }
 import ../session
 import ../warm_up
 import ../words
+import ./glide { glide }
 import ./layout { lane_y, outward }
 import ./motion { Instant, neighbor_lag }
 import ./paper { Cut }
@@ -15,24 +16,12 @@ const dash_lasts = 200.0
 const wind_up = 100
 
 // Where the neighbor is between his ball, at 0, and the fence, at 1.
-var errand = 0.0
-live is_helping = session.knock_at is not none or warm_up.is_on
+live errand = glide(session.knock_at is not none or warm_up.is_on, stomp_lasts)
 
 // How far he has to have come by now.
 fn least_errand() -> F64 {
   spare = (session.knock_at else return 0.0) - wind_up - session.now
   (1.0 - F64(spare) / dash_lasts).clamp(0.0, 1.0)
-}
-
-task stomp_over {
-  restart on @is_helping
-
-  (from, to) = (@errand, if @is_helping { 1.0 } else { 0.0 })
-  start = await Window.next_frame()
-  while @errand != to {
-    share = (await Window.next_frame() - start) / stomp_lasts
-    @errand = if share >= 1.0 { to } else { layout.between(from, to, share) }
-  }
 }
 
 pub view You(instant: Instant) {
@@ -48,7 +37,7 @@ pub view You(instant: Instant) {
 }
 
 pub view Neighbor(instant: Instant) {
-  live walked = max(@errand, least_errand())
+  live walked = max(@errand.share, least_errand())
   live swing = if warm_up.is_on { warm_up.swing() } else { instant.phase }
   live stance = pose.of(:neighbor, instant).walking_to(pose.knocking(@swing), @walked)
   live has_thawed = instant.beat.act == :lullaby

@@ -20,6 +20,11 @@ pub view Scenery() {
   <g class="lifted"><path class="near-snow" d={paper.ridge(42.0, 9.0, 4)}/></g>
   <Drifts/>
   <Fence/>
+
+  // Only a tall window reaches this far down.
+  <g class="lifted"><path class="far-snow" d={paper.ridge(200.0, 16.0, 7)}/></g>
+  <g class="lifted"><path class="near-snow" d={paper.ridge(370.0, 20.0, 3)}/></g>
+  <g transform="translate(0 270) scale(2.2)"><Drifts/></g>
 }
 
 // Powder glitters, and Wet lies in puddles.

@@ -2,7 +2,9 @@
 import ../rules/tower { Side }
 import ../session
 import ./baby { Baby }
-import ./camera
+import ./camera { Closeup }
+import ./glide { glide }
+import ./layout
 import ./motion { Instant }
 import ./notes { DriftingNotes }
 import ./people { Neighbor, You }
@@ -14,6 +16,13 @@ var window_size = Window.size()
 live sky = camera.sky(session.beat, session.now)
 live yard = camera.yard(@sky, @window_size.0, @window_size.1)
 
+const approach_lasts = 900.0
+
+// How much of the way you've come toward the viewer, from 0 to 1.
+live approach = glide(session.mode != :title and camera.is_near(session.beat), approach_lasts)
+live room = camera.room(@window_size.0, @window_size.1)
+live nearness = @room * layout.ease(@approach.share)
+
 task follow_window {
   loop {
     await Window.wait_for(["resize"])
@@ -22,7 +31,8 @@ task follow_window {
 }
 
 pub view Stage() {
-  live frame = "{-@yard} {-@sky} {2.0 * @yard} {@sky + camera.foreground}"
+  live ground = camera.foreground + camera.near_ground * @nearness
+  live frame = "{-@yard} {-@sky} {2.0 * @yard} {@sky + @ground}"
 
   <div class="stage">
     <svg viewBox={@frame} preserveAspectRatio="xMidYMax meet" aria-hidden="true"><Scenery/></svg>
@@ -38,7 +48,16 @@ view Action() {
   if session.beat.act == :lullaby { <KnottedScarves sway={@instant.sway()}/> }
   for side in Side.all { <Snowman side={side}/> }
   <DriftingNotes/>
-  for side in Side.all { <Lane side={side} instant={@instant}/> }
-  <You instant={@instant}/>
+  <Lane side={:neighbor} instant={@instant}/>
   <Neighbor instant={@instant}/>
+  <Near share={camera.ball_nearness(@instant, @nearness)}>
+    <Lane side={:you} instant={@instant}/>
+  </Near>
+  <Near share={@nearness}><You instant={@instant}/></Near>
+}
+
+view Near(share: F64, children: view()) {
+  closeup = Closeup(share)
+
+  <g transform="translate({closeup.x} {closeup.y}) scale({closeup.scale})">children()</g>
 }

@@ -11,7 +11,8 @@ test "the lanes count the turns, and a fumble says which kind it was" with Speak
   you.tab.press("space")
   you.keep_beat(3)
   wait(100ms)
-  expect you.tab.texts(css(".turns")) == ["3", "2"]
+  expect you.tab.texts(css(".you .turns")) == ["3"]
+    and you.tab.texts(css(".neighbor .turns")) == ["2"]
   expect you.tab.count(css(".sparkle")) == 1
   for (offset, word) in [(-200, "early"), (200, "late")] {
     wait(200ms)
