@@ -7,7 +7,7 @@ const jitter = 40
 const nudge = 2
 
 // A device may take this much sound at once, and then be slow to wake.
-const warm_up = 120
+const waking_time = 120
 
 // At `page_time`, the speaker had made its sound up to `made`, which comes out `delay` later.
 // `is_stopped` is what the device says, but its clock can also stand still unannounced.
@@ -64,7 +64,11 @@ pub fn Ear.follow(edit self, reading: Reading, snow: Snow) {
   @flow = match @flow {
     :awaited if has_moved and not reading.is_stopped => :running(reading.made)
     :running(_) if reading.is_stopped => :lost
-    :running(since) if has_run_dry => if reading.made - since > warm_up { :lost } else { :awaited }
+    :running(since) if has_run_dry => if reading.made - since > waking_time {
+      :lost
+    } else {
+      :awaited
+    }
     else => @flow
   }
 
