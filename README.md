@@ -2,7 +2,7 @@
 
 A gentle rhythm game, about three minutes long. You roll five snowballs, your neighbor rolls five slightly better ones, and the two snowmen turn out to be halves of one lullaby. The page synthesizes all of its own sound.
 
-Turn your sound on. After four pats, press **Space**, click or tap each time your ball comes round with a crunch, and slow down as it grows. **Escape** pauses, and has settings for the volume and for wireless headphones. There are three kinds of snow, and **Warm up** finds the one that suits you, along with your headphones' delay. At the end you can hear either half alone, or copy a link at which your snowmen will sing.
+Turn your sound on. After four pats, press **Space**, click or tap each time your ball comes round with a crunch, and slow down as it grows. **Escape** pauses, and has settings for the volume and for wireless headphones. There are three kinds of snow, and **Warm up** finds the one that suits you, along with your headphones' delay. **R** rolls your newest ball again. At the end you can hear either half alone, or copy a link at which your snowmen will sing.
 
     stet run --watch      # serves it at http://127.0.0.1:8080, and needs Node 22.15 or later
     stet prove            # proves the claims
@@ -22,7 +22,7 @@ It's written in Stet, whose pages are experimental. It has only been tried in Ch
 
 Pats go at the pace of the coming turn, and each snow has its own look and crunch. Every rule holds in every snow, with that snow's numbers.
 
-You can choose the snow wherever you can start a new snowman. The browser remembers your choice, which is Packed at first. A snowman is rolled in one snow from its first ball to its last, and the page names it. Its address ends in `&snow=powder` or `&snow=wet`, and without that it's Packed. An unknown snow makes it a bad link, and no link changes your choice.
+You can choose the snow beside each button that's for starting a new snowman. The browser remembers your choice, which is Packed at first. A snowman is rolled in one snow from its first ball to its last, and the page names it. Its address ends in `&snow=powder` or `&snow=wet`, and without that it's Packed. An unknown snow makes it a bad link, and no link changes your choice.
 
 ## The warm-up
 
@@ -31,6 +31,16 @@ You can choose the snow wherever you can start a new snowman. The browser rememb
 Two seconds after the last knock he offers a headphone delay. It's the middle lateness (the lower of two), rounded to the nearest 10 ms with halves going up, and kept within 0 to 400. He suggests Wet if nine latenesses are within 30 ms of it, or else Packed for 60 ms, or else Powder for 150 ms. Otherwise he couldn't tell, and offers neither.
 
 A warm-up never costs or earns a turn, a hit or a fumble, and only **Use these** changes a setting. Anything that would pause a roll calls it off. However you leave it, you're back at the title card or the pause that you came from.
+
+## Rolling a ball again
+
+**Roll it again** is offered while the game waits for your next ball, on a half-built snowman's screen, and in the lullaby. **R** alone does the same. It isn't offered with empty yards, once you've asked for a ball, or in a pause or a warm-up, and R does nothing then.
+
+Each time, just the newest ball comes off each snowman, and those beneath keep their sizes. The two stop humming, the address drops the ball at once, and four pats count you in. The new ball starts from nothing, and has as much snow as the old one had. If he was tapping, he goes on until you recover.
+
+The new ball stays, even if it's smaller, and can be rolled again as often as you like. The snowman looks and sings just like one that got the same balls at the first try. Once new heads are on, the lullaby starts from the top, with both halves.
+
+It's rolled with your present volume and headphone delay. A first ball is rolled in your present choice of snow too, since it leaves the yards empty. **Any later ball is rolled in its snowman's snow, whatever you've chosen since,** because a snowman has one snow.
 
 ## Its rules
 
