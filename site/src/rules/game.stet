@@ -2,6 +2,7 @@
 // and are kept until they have gone past the ear.
 import ./beat { Beat, Prompt }
 import ./judge { Judge, Ruling }
+import ./snow { Snow }
 
 // A beat is planned this long before the speaker needs it.
 const lookahead = 200
@@ -247,6 +248,24 @@ pub fn Game.interrupt(edit self) {
 
   @judge.forgive()
   if @prompt != :start { @prompt = :count_again }
+}
+
+// Whether the newest ball may come off, which is while the game can be heard to have stopped for
+// the next one, or for good.
+pub fn Game.can_roll_again(self, heard: Int) -> Bool {
+  last = @last_planned()
+  is_at_rest = last.act == :lullaby or (last.act == :wait and not @is_starting())
+  is_at_rest and @beat_at(heard).act == last.act and not last.tower.balls.is_empty()
+}
+
+// The game that goes on without the newest pair of balls, and has asked for another. A snowman has
+// one snow, so the `chosen` one is only for yards that are left empty.
+pub fn Game.rolled_again(self, chosen: Snow) -> Game {
+  require not @last_planned().tower.balls.is_empty()
+
+  built = @last_planned().tower
+  first = if built.balls.size == 1 { Beat(chosen) } else { Beat.partway(built.without_newest()) }
+  Game { ..Game(first), judge: @judge.afresh(first.tower.snow) }
 }
 
 // For the claim below, which can only speak of a call that may overflow by way of an optional.

@@ -240,6 +240,63 @@ test "after a stall the ball is counted in again at its own pace, with nothing l
   expect trial.game.judge.form.fumbles == 0
 }
 
+// Lets the game be heard to come to rest, and takes the newest ball off.
+fn Trial.take_off(edit self, chosen: Snow) {
+  @run_until(@game.last_planned().at)
+  expect @game.can_roll_again(@now)
+  @game = @game.rolled_again(chosen)
+  @sent.clear()
+}
+
+test "at any height, a ball can be rolled again and again, and the last one stays" {
+  (snow, level) = (each(Snow.all), each(0..5))
+  var trial = Trial(snow)
+  for _ in 0..=level { trial.roll(turn => turn <= 4) }
+
+  for (hits, turns) in [(32, 32 - 4 * level), (0, 5), (7, 12)] {
+    trial.take_off(snow)
+    expect trial.balls() == List.filled(level, 9)
+    trial.roll(turn => turn <= hits)
+    expect trial.balls() == List.filled(level, 9) + [turns]
+  }
+}
+
+test "a ball that's rolled again is counted in with no press, and he taps until you recover" {
+  var trial = Trial(each(Snow.all))
+  trial.roll(_ => false)
+  trial.take_off(each(Snow.all))
+  expect trial.await_beat().act == :count(1)
+  trial.roll(_ => true)
+  expect trial.tapped_turns() == [0, 0, 0, 0, 1, 2, 3] and trial.balls() == [32]
+}
+
+test "only a first ball is rolled again in the chosen snow" {
+  (snow, chosen) = (each(Snow.all), each(Snow.all))
+  for (count, expected) in [(1, chosen), (2, snow), (5, snow)] {
+    var trial = Trial(snow)
+    for _ in 0..count { trial.roll(_ => false) }
+
+    trial.take_off(chosen)
+    expect trial.await_beat().length == expected.first_length and trial.game.judge.snow == expected
+  }
+}
+
+test "no ball can come off until the wait is heard, or once the next has been asked for" {
+  var trial = Trial(each(Snow.all), delay: each(0, 400))
+  while trial.game.beat_at(trial.now).act != :wait or trial.balls().is_empty() {
+    expect not trial.game.can_roll_again(trial.now)
+    trial.run_until(trial.now + 10)
+  }
+
+  trial.game.interrupt()
+  expect trial.game.can_roll_again(trial.now)
+  trial.press_at(trial.now)
+  while trial.balls().size == 1 {
+    expect not trial.game.can_roll_again(trial.now)
+    trial.run_until(trial.now + 10)
+  }
+}
+
 type Mishap = press | interruption | stall(u16) | silence(u16)
 type Mishaps = List<Mishap> where it.size <= 30
 

@@ -181,6 +181,9 @@ pub spec fn Judge.has_taken_on(self, crunch_at: Int, stray_press: Int?, earlier:
 
 pub fn Judge.new(snow: Snow) -> Judge { Judge { snow } }
 
+// A judge with nothing to listen for yet, who remembers how the player was doing.
+pub fn Judge.afresh(self, snow: Snow) -> Judge { Judge { snow, form: @form } }
+
 pub fn Judge.listen_for(edit self, crunch_at: Int) {
   proved require every crunch in @crunches { crunch_at - crunch >= 700 }
   claim @has_taken_on(crunch_at, old @stray_press, old @form)

@@ -49,6 +49,13 @@ pub fn Tower.topped_with(self, turns: Turns) -> Tower {
   Tower { snow: @snow, balls: copy @balls + [turns] }
 }
 
+pub fn Tower.without_newest(self) -> Tower {
+  require not @balls.is_empty()
+  claim result.balls + [@newest()] == @balls and result.snow == @snow
+
+  Tower { snow: @snow, balls: @balls[..@balls.size - 1] }
+}
+
 // The height of one side's lowest `count` balls.
 pub fn Tower.height(self, side: Side, count: Size) -> Int {
   require count <= @balls.size
