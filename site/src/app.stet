@@ -44,21 +44,26 @@ view Page() {
 }
 
 fn hear_key(event: KeyEvent) {
-  if event.key == "Escape" and not event.repeat {
-    // Otherwise the same key would close the dialog that it opens.
-    event.prevent_default()
-    session.pause()
+  match event.key {
+    "Escape" if not event.repeat => {
+      // Otherwise the same key would close the dialog that it opens.
+      event.prevent_default()
+      return session.pause()
+    }
+    " " => {
+      // Once there's nothing left to roll, Space goes back to pressing buttons.
+      if not session.is_lullaby { event.prevent_default() }
+      if not event.repeat { session.press(event.time_stamp) }
+    }
+    "r" | "R" if is_alone(event) and not event.repeat => session.roll_again()
+    else => return
   }
-
-  if event.key != " " { return }
-
-  // Once there's nothing left to roll, Space goes back to pressing buttons.
-  if not session.is_lullaby { event.prevent_default() }
-  if not event.repeat { session.press(event.time_stamp) }
 
   // While nothing has the focus, a key comes here as a copy that has lost its stamp.
   if event.target_is_self { Window.focus("game") }
 }
+
+fn is_alone(event: KeyEvent) -> Bool { not (event.ctrl or event.meta or event.alt or event.shift) }
 
 // A finger can't start the game until it's lifted, since a browser allows no sound before then.
 fn hear_pointer(event: PointerEvent) {

@@ -39,6 +39,20 @@ pub fn gaps_in(cues: [Cue]) -> List<Int> {
   List.filled_by(beats.size - 1, i => beats[i + 1].at - beats[i].at)
 }
 
+// The turns that these sounds crunch for, and a 0 for each pat.
+pub fn turns_in(cues: [Cue]) -> List<Int> {
+  cues.filter_map(cue => match cue.sound {
+    :pat => some(0)
+    :crunch(turns, _) => some(Int(turns))
+    else => none
+  })
+}
+
+pub fn knocked_turns(cues: [Cue]) -> List<Int> {
+  knocks = cues.filter(cue => cue.sound == :knock).map(cue => cue.at)
+  turns_in(cues.filter(cue => knocks.has(cue.at)))
+}
+
 // `delay` is how long a sound takes to reach this player, who chooses `snow` as the page opens.
 pub data Player { tab: BrowserTab, opened: Moment, delay: Int, snow: Snow }
 

@@ -37,6 +37,12 @@ pub live is_awaiting_sound = @mode == :playing and not @listener.has_sound()
 pub live is_showing_snowmen = @mode == :title and not @beat.tower.balls.is_empty()
 pub live is_at_title_card = @mode == :title and not @is_showing_snowmen
 
+pub live can_roll_again = match @mode {
+  :title => @is_showing_snowmen and not @beat.tower.is_finished()
+  :playing => @progress.can_roll_again(@now)
+  :paused => false
+}
+
 // Until a snowman is started, the yards follow the choice.
 pub live snow = if @is_at_title_card { preferences.snow } else { @beat.tower.snow }
 
@@ -64,7 +70,7 @@ task follow_history {
   restart on router.url
 
   warm_up.leave()
-  replace_game(opening_beat())
+  replace_game(Game(opening_beat()))
   @mode = :title
 }
 
@@ -73,12 +79,25 @@ pub fn listen_to(side: Side?) { @soloist = side }
 // The old snowmen stay in the history, so that Back brings them back.
 pub fn start_over() {
   if not @beat.tower.balls.is_empty() { router.step("?") }
-  replace_game(Beat(preferences.snow))
+  replace_game(Game(Beat(preferences.snow)))
   resume()
 }
 
-fn replace_game(first: Beat) {
-  @progress = Game(first)
+pub fn roll_again() {
+  if not @can_roll_again { return }
+  replace_game(@progress.rolled_again(preferences.snow))
+
+  // Empty yards have no address to keep, so the old ball would be left in this one.
+  if @beat.tower.balls.is_empty() { router.replace("?") }
+  if @mode == :title { return resume() }
+
+  // The first pat is planned at once, so that the picture knows when he's to knock.
+  reading = listen_and_wake()
+  if @listener.has_sound() { tick(reading) }
+}
+
+fn replace_game(take fresh: Game) {
+  @progress = fresh
   @soloist = none
   Speaker.hush()
 }
@@ -104,10 +123,7 @@ pub fn press(time_stamp: F64) {
   if warm_up.is_on { return warm_up.press(time_stamp) }
   if @mode == :title { return resume() }
   if @mode != :playing { return }
-
-  // This comes before waking the speaker, which would hide a stop.
-  _ = listen()
-  if @listener.flow != :lost { Speaker.wake() }
+  _ = listen_and_wake()
   if not @listener.has_sound() { return }
   heard = @listener.heard_at(time_stamp.to_int_clamped())
   if @progress.press(heard) is some(ruling) and ruling.verdict == :hit {
@@ -137,6 +153,13 @@ fn listen() -> Reading {
   var reading = Speaker.read_clock()
   reading.delay += preferences.lag
   @listener.follow(reading, @progress.judge.snow)
+  reading
+}
+
+// It listens first, since waking the speaker would hide a stop.
+fn listen_and_wake() -> Reading {
+  reading = listen()
+  if @listener.flow != :lost { Speaker.wake() }
   reading
 }
 

@@ -2,7 +2,7 @@
 import test_tabs { css, wait }
 import ./audio/score { Cue }
 import ./audio/speaker { Speaker }
-import ./player { Player, clock_gap, played }
+import ./player { Player, clock_gap, knocked_turns, played, turns_in }
 import ./rules/ear { Reading }
 import ./rules/snow { Snow }
 
@@ -48,20 +48,6 @@ with test_tabs
 with Device = FakeDevice {}
 with Speaker = FitfulSpeaker { opened: Clock.now() }
 
-// The turns that these sounds crunch for, and a 0 for each pat.
-fn turns_in(cues: [Cue]) -> List<Int> {
-  cues.filter_map(cue => match cue.sound {
-    :pat => some(0)
-    :crunch(turns, _) => some(Int(turns))
-    else => none
-  })
-}
-
-fn knocked_turns() -> List<Int> {
-  knocks = played().filter(cue => cue.sound == :knock).map(cue => cue.at)
-  turns_in(played().filter(cue => knocks.has(cue.at)))
-}
-
 test "wherever in a ball the sound stops, it costs no fumble and the ball is counted in again" {
   set_time_limit(120s)
   you = Player(snow: each(Snow.all))
@@ -90,7 +76,7 @@ test "wherever in a ball the sound stops, it costs no fumble and the ball is cou
   // It takes two fresh fumbles to bring him over.
   last = turns_in(played()[..before]).max() else panic("nothing had been played")
   expect turns_in(played()[before..]) == [0, 0, 0, 0, last + 1, last + 2, last + 3]
-  expect knocked_turns() == [last + 3] and not played().any(cue => cue.sound == :scuff)
+  expect knocked_turns(played()) == [last + 3] and not played().any(cue => cue.sound == :scuff)
 }
 
 // Returns how many sounds had been sent.
@@ -135,7 +121,8 @@ test "after the sound is lost, four pats at the ball's own pace lead into its ne
   Device.start()
   you.await_caption("Yours made 13 turns")
   beats = played()[before..].filter(cue => cue.sound is :pat | :crunch(_, _))
-  expect turns_in(beats) == [0, 0, 0, 0, 9, 10, 11, 12, 13] and knocked_turns() == [11, 12, 13]
+  expect turns_in(beats) == [0, 0, 0, 0, 9, 10, 11, 12, 13]
+    and knocked_turns(played()) == [11, 12, 13]
   expect beats[..5].map(cue => cue.at - beats[0].at) == [0, pat, 2 * pat, 3 * pat, 4 * pat]
 }
 
@@ -151,7 +138,7 @@ test "the game stays paused when the sound comes back, and the whole ball can st
   you.tab.click("Carry on")
   you.keep_beat(24)
   you.await_caption("Yours made 32 turns")
-  expect knocked_turns() == []
+  expect knocked_turns(played()) == []
 }
 
 test "if you carry on with no sound, nothing rolls and no press is judged" {
@@ -173,8 +160,25 @@ test "if you carry on with no sound, nothing rolls and no press is judged" {
   you.wait_to_hear(you.heard() + 150)
   you.tab.press("space")
   you.await_caption("He’s tapping")
-  expect turns_in(played()[before..]) == [0, 0, 0, 0, 9, 10, 11] and knocked_turns() == [11]
+  expect turns_in(played()[before..]) == [0, 0, 0, 0, 9, 10, 11] and knocked_turns(played()) == [11]
   expect not played().any(cue => cue.sound == :scuff)
+}
+
+test "a ball that's to be rolled again waits for the sound, and R takes no more off meanwhile" {
+  you = Player(address: "/?snowman=5-6-7-8-9")
+  you.tab.press("space")
+  wait(500ms)
+  before = lose_the_sound(you)
+  you.tab.click("Carry on")
+  for _ in 0..2 {
+    you.tab.press("r")
+    wait(800ms)
+  }
+
+  expect you.tab.address() == "/?unfinished=5-6-7-8" and played().size == before
+  Device.start()
+  you.await_caption("He’s tapping")
+  expect turns_in(played()[before..]) == [0, 0, 0, 0, 1, 2, 3]
 }
 
 test "losing the sound calls a warm-up off, and leaves nothing behind" {

@@ -129,6 +129,18 @@ test "he's there for the first pat of the next ball, however suddenly it's asked
   see_knock(you)
 }
 
+test "he's there for the first pat of a ball that's rolled again, and doesn't jump ahead"
+    with Speaker = FakeSpeaker(delay: 200) {
+  you = Player(delay: 200)
+  you.tab.press("space")
+  you.await_caption("Press when")
+  you.tab.set_frame_rate(50)
+  wait(600ms)
+  you.tab.press("r")
+  expect not is_at_the_fence(you)
+  see_knock(you)
+}
+
 test "he's there for a knock that comes straight after a pause" with Speaker = FakeSpeaker() {
   you = Player(snow: each(Snow.all))
   you.wait_to_hear(you.count_in()[1] + 200)

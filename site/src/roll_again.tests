@@ -1,0 +1,207 @@
+// Rolling a ball again, with the R key and with its button.
+import test_tabs { css, wait }
+import ./audio/score { Cue }
+import ./audio/speaker { Speaker }
+import ./player { FakeSpeaker, Player, gaps_in, knocked_turns, played }
+import ./rules/samples { tower_of }
+import ./rules/beat { Beat }
+import ./rules/snow { Snow }
+import ./rules/tower
+
+with test_tabs
+
+// Presses R, and returns how many sounds had been sent.
+fn press_r(you: Player) -> Size {
+  before = played().size
+  you.tab.press("r")
+  before
+}
+
+fn pitches(cues: [Cue]) -> List<Int> {
+  cues.filter_map(cue => if cue.sound is :hum(_, pitch, _) { some(pitch) } else { none })
+}
+
+// What's hummed during the pats, when these balls have just been rolled for the first time.
+fn pitches_in_count(built: tower.Tower) -> List<Int> {
+  var current = Beat.partway(built), hummed = List<Int>()
+  for _ in 0..4 {
+    current = current.next(:start, samples.form_after_misses(0))
+    hummed += pitches(score.cues(current))
+  }
+
+  hummed
+}
+
+fn await_four_pats(since: Size) {
+  for _ in 0..100 {
+    if played()[since..].count(cue => cue.sound == :pat) == 4 { return }
+    wait(40ms)
+  }
+
+  panic("four pats didn't come")
+}
+
+fn tiers(you: Player) -> (Int, Int) {
+  (you.tab.count(css(".you > .tier")), you.tab.count(css(".neighbor > .tier")))
+}
+
+test "R on a half-built snowman's screen rolls its ball again, and a smaller one stays"
+    with Speaker = FakeSpeaker() {
+  set_time_limit(120s)
+  you = Player(address: "/?unfinished=32-28-24&snow=wet", snow: :wet)
+  you.tab.press("r")
+  expect you.tab.address() == "/?unfinished=32-28&snow=wet" and tiers(you) == (2, 2)
+  await_four_pats(0)
+  expect gaps_in(played()) == [800, 800, 800]
+  expect pitches(played()) == pitches_in_count(tower_of([32, 28], snow: :wet))
+  you.await_caption("Press when")
+  expect knocked_turns(played()) == [3, 4, 5]
+  expect you.tab.address() == "/?unfinished=32-28-5&snow=wet"
+
+  // The beats that had been sent have the old balls' hums in them, and so they're hushed.
+  hushes = Speaker.hush.calls.size
+  before = press_r(you)
+  expect Speaker.hush.calls.size == hushes + 1
+  await_four_pats(before)
+  expect pitches(played()[before..]) == pitches_in_count(tower_of([32, 28], snow: :wet))
+  you.keep_beat(24)
+  you.await_caption("Yours made 24 turns")
+  expect you.tab.address() == "/?unfinished=32-28-24&snow=wet"
+}
+
+test "a first ball is rolled again with the delay and the snow that a warm-up has found"
+    with Speaker = FakeSpeaker() {
+  set_time_limit(120s)
+  you = Player()
+  you.tab.press("space")
+  you.await_caption("Press when")
+  expect you.tab.address() == "/?unfinished=5"
+  you.tab.press("escape")
+  knocks = you.warm_up()
+  for i, knock in knocks[4..] {
+    you.wait_to_hear(knock + [200, 100, 300][i % 3])
+    you.tab.press("space")
+  }
+
+  you.wait_to_hear(knocks[15] + 2100)
+  expect you.tab.texts(css(".offer dd")) == ["200 ms", "Powder"]
+  you.tab.click("Use these")
+  you.tab.click("Carry on")
+  wait(400ms)
+  before = press_r(you)
+  expect tiers(you) == (0, 0) and you.tab.address() == "/" and you.snow_name() == "Powder snow"
+  await_four_pats(before)
+  first_crunch = played()[before].at + 4 * 760
+  for turn in 0..32 {
+    you.wait_to_hear(first_crunch + 760 * turn + 3 * turn * (turn + 1) + 300)
+    you.tab.press("space")
+  }
+
+  you.await_caption("Yours made 32 turns")
+  expect gaps_in(played()[before..])[..4] == [760, 760, 760, 760]
+  expect knocked_turns(played()[before..]) == [0, 0, 0, 0, 1, 2, 3]
+  expect you.tab.address() == "/?unfinished=32&snow=powder"
+}
+
+test "a later ball is rolled again in its snowman's snow, whatever is chosen"
+    with Speaker = FakeSpeaker() {
+  (balls, left, pat) = each(("9", "/", 760), ("9-8", "/?unfinished=9&snow=wet", 800))
+  you = Player(address: "/?unfinished={balls}&snow=wet", snow: :powder)
+  await_four_pats(press_r(you))
+  expect gaps_in(played()) == [pat, pat, pat] and you.tab.address() == left
+  you.tab.press("escape")
+  expect you.choice() == :powder
+}
+
+test "R takes off one ball, though it's pressed twice or held" with Speaker = FakeSpeaker() {
+  you = Player(address: "/?unfinished=32-28-9")
+  you.tab.key_down("r")
+  is_held = each(true, false)
+  if not is_held { you.tab.key_up("r") }
+  for gap in [0ms, 10ms, 80ms, 500ms] {
+    wait(gap)
+    if is_held { you.tab.key_repeat("r") } else { you.tab.press("r") }
+  }
+
+  expect you.tab.address() == "/?unfinished=32-28" and you.caption().starts_with("Four pats")
+
+  // A page that's closing can't reach a test's fake to hush it, so this pauses first.
+  you.tab.press("escape")
+  you.tab.reload()
+  expect tiers(you) == (2, 2) and you.tab.is_visible("Three balls left to roll.")
+}
+
+test "an R that's still held when the game next waits takes nothing off"
+    with Speaker = FakeSpeaker() {
+  you = Player(address: "/?unfinished=32-28-9")
+  you.tab.key_down("r")
+  you.await_caption("Press when")
+  you.tab.key_repeat("r")
+  expect you.tab.address() == "/?unfinished=32-28-5"
+}
+
+fn expect_r_to_do_nothing(you: Player, key: Str = "r") {
+  before = (you.tab.address(), you.tab.screen(), played().size, Speaker.hush.calls.size)
+  you.tab.press(key)
+  expect (you.tab.address(), you.tab.screen(), played().size, Speaker.hush.calls.size) == before
+}
+
+test "R does nothing on the title card, or before a link's snowmen sing"
+    with Speaker = FakeSpeaker() {
+  you = Player(address: each("/", "/?snowman=5-5-5-5-5"))
+  expect_r_to_do_nothing(you)
+  expect Speaker.wake.calls.is_empty()
+}
+
+test "R does nothing from the press that asks for a ball until the game next waits"
+    with Speaker = FakeSpeaker() {
+  set_time_limit(120s)
+  you = Player(address: "/?unfinished=32")
+
+  // The first press is on the half-built snowman's screen, and the second is in the wait.
+  for _ in 0..2 {
+    you.tab.press("space")
+    while not you.caption().starts_with("Press when") {
+      expect_r_to_do_nothing(you)
+      wait(200ms)
+    }
+  }
+
+  expect you.tab.address() == "/?unfinished=32-5-5"
+}
+
+test "R does nothing in a pause or a warm-up, between balls or in the lullaby"
+    with Speaker = FakeSpeaker() {
+  (address, caption) = each(("/?unfinished=32", "Press when"), ("/?snowman=5-5-5-5-5", "It was"))
+  you = Player(address: address)
+  you.tab.press("space")
+  you.await_caption(caption)
+  you.tab.press("escape")
+  expect_r_to_do_nothing(you)
+  _ = you.warm_up()
+  expect_r_to_do_nothing(you)
+}
+
+test "R takes nothing off with another key, and Space starts the next ball"
+    with Speaker = FakeSpeaker() {
+  you = Player(address: "/?unfinished=32")
+  you.tab.press("space")
+  you.await_caption("Press when")
+  for other in ["ctrl", "meta", "alt", "shift"] { expect_r_to_do_nothing(you, key: "{other}+r") }
+
+  you.tab.press("space")
+  you.await_caption("Yours made")
+  expect you.tab.address() == "/?unfinished=32-5-5"
+}
+
+test "a ball that has come off doesn't come back with the history" with Speaker = FakeSpeaker() {
+  (balls, left) = each(("9", "/"), ("9-8", "/?unfinished=9"))
+  you = Player(address: "/?unfinished={balls}")
+  you.tab.click("Start over")
+  you.tab.back()
+  you.tab.press("r")
+  you.await_caption("Four pats")
+  you.tab.forward()
+  you.tab.back()
+  expect you.tab.address() == left
+}
