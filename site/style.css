@@ -65,6 +65,10 @@ main::after {
   text-wrap: balance;
 }
 
+/* The button goes beside the caption, so that the footer keeps its height as that comes and goes. */
+.prompt { display: flex; align-items: center; gap: min(1.6rem, 3vw) }
+.prompt button { flex: none }
+
 .title {
   position: absolute;
   top: 7%;
@@ -94,6 +98,7 @@ main::after {
 }
 
 .invitation { --gap: 0.6rem 1.6rem; justify-content: center }
+.invitation .row { --gap: 0.5rem; justify-content: center }
 .invitation h1 { font-size: 1.8rem }
 
 :is(.title, .invitation) button {

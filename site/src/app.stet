@@ -5,6 +5,7 @@ import ./audio/speaker { Speaker, WebAudio }
 import ./duet { Duet }
 import ./pause { Pause }
 import ./picture/stage { Stage }
+import ./roll_again { RollAgain }
 import ./session
 import ./snow_choice { SnowChoice }
 import ./warm_up
@@ -96,6 +97,7 @@ view Invitation() {
       <p class="caption">{words.balls_left(session.beat.tower)}</p>
       <div class="row">
         <button class="primary" on.click={session.resume()}>"Carry on"</button>
+        <RollAgain/>
         <button on.click={session.start_over()} on.keydown={keep_space(event)}>"Start over"</button>
       </div>
       <SnowChoice group="invitation"/>
@@ -113,9 +115,12 @@ view Footer() {
     if warm_up.is_on {
       <warm_up_cards.Progress/>
     } else if session.mode != :title {
-      <p class="caption" role="status">
-        {words.caption(session.beat, session.is_starting, session.is_awaiting_sound)}
-      </p>
+      <div class="prompt">
+        <p class="caption" role="status">
+          {words.caption(session.beat, session.is_starting, session.is_awaiting_sound)}
+        </p>
+        if not session.is_lullaby { <RollAgain/> }
+      </div>
     } else if session.is_showing_snowmen {
       <Invitation/>
     } else {

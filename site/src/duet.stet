@@ -1,6 +1,7 @@
 // What's shown with the lullaby: its tune, stitched in two colors, and a way to hear each half.
 import browser
 import widgets/toasts
+import ./roll_again { RollAgain }
 import ./rules/beat { Place, tune_beats }
 import ./rules/phrase { ticks_per_beat }
 import ./rules/tower { Pair, Side }
@@ -28,6 +29,7 @@ pub view Duet() {
       <Singers label="His half" soloist={some(Side.neighbor)}/>
     </div>
     <button on.click={await copy_link()}>"Copy link"</button>
+    <RollAgain/>
     <button class="primary" on.click={session.start_over()}>"Build another"</button>
     <SnowChoice group="duet"/>
   </div>

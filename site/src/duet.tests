@@ -204,7 +204,7 @@ test "at any height, Space carries on unless it's on Start over, which Back undo
   )
   you = Player(address: "/?unfinished={balls}")
   built = snowman_in(you.tab)
-  expect you.tab.texts(css("button")) == ["Carry on", "Start over"]
+  expect you.tab.texts(css("button")) == ["Carry on", "Roll it again", "Start over"]
   you.tab.press_in("Start over", "space")
   you.await_caption("Four pats")
   expect you.tab.count(css(".tier")) == 0 and you.tab.address() == "/"

@@ -39,11 +39,36 @@ test "the sleeping baby and her z's are in view, above the duet's controls"
   you = on_a_phone("/?snowman=32-28-24-20-16")
   you.tab.click("Hear them sing")
   wait(400ms)
-  expect_in_view(you, ".baby, .snore, button, .snow-choice label", 11)
+  expect_in_view(you, ".baby, .snore, button, .snow-choice label", 12)
 
   // The box leaves out the pen's width.
   snore = you.tab.bounding_box(css(".snore"))
   expect snore.x + snore.width < 380.0
+}
+
+test "Roll it again fits wherever it's offered, and doesn't shift the picture between balls"
+    with Speaker = FakeSpeaker() {
+  set_time_limit(120s)
+  you = on_a_phone("/?unfinished=32-28-24")
+  expect_in_view(you, "button, .snow-choice label", 6)
+  you.tab.click("Carry on")
+  you.await_caption("His made")
+  stage = you.tab.bounding_box(css(".stage"))
+  you.await_caption("Press when")
+  expect_in_view(you, ".caption, button", 3)
+  expect you.tab.bounding_box(css(".stage")) == stage
+  for (width, height) in [(320, 640), (800, 390), (1280, 720)] {
+    you.tab.resize(width, height)
+    wait(200ms)
+    button = you.tab.bounding_box("Roll it again")
+    expect button.x + button.width <= F64(width) and button.y + button.height <= F64(height)
+    expect not button.overlaps(you.tab.bounding_box(css(".caption")))
+  }
+
+  you.tab.resize(390, 800)
+  you.tab.tap("Roll it again")
+  expect you.tab.address() == "/?unfinished=32-28-24"
+  you.await_caption("Four pats")
 }
 
 test "the choice of snow and the whole warm-up fit a phone" with Speaker = FakeSpeaker() {

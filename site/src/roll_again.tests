@@ -3,10 +3,9 @@ import test_tabs { css, wait }
 import ./audio/score { Cue }
 import ./audio/speaker { Speaker }
 import ./player { FakeSpeaker, Player, gaps_in, knocked_turns, played }
-import ./rules/samples { tower_of }
 import ./rules/beat { Beat }
-import ./rules/snow { Snow }
-import ./rules/tower
+import ./rules/samples { tower_of }
+import ./rules/tower { Side, Tower }
 
 with test_tabs
 
@@ -22,7 +21,7 @@ fn pitches(cues: [Cue]) -> List<Int> {
 }
 
 // What's hummed during the pats, when these balls have just been rolled for the first time.
-fn pitches_in_count(built: tower.Tower) -> List<Int> {
+fn pitches_in_count(built: Tower) -> List<Int> {
   var current = Beat.partway(built), hummed = List<Int>()
   for _ in 0..4 {
     current = current.next(:start, samples.form_after_misses(0))
@@ -43,6 +42,139 @@ fn await_four_pats(since: Size) {
 
 fn tiers(you: Player) -> (Int, Int) {
   (you.tab.count(css(".you > .tier")), you.tab.count(css(".neighbor > .tier")))
+}
+
+test "a lost ball is rolled again at a click, and he taps until you recover"
+    with Speaker = FakeSpeaker() {
+  set_time_limit(120s)
+  you = Player()
+  you.tab.press("space")
+  you.keep_beat(32)
+  you.await_caption("Press when")
+  you.tab.press("space")
+  you.await_caption("Four pats")
+  you.await_caption("Press when")
+  expect you.tab.address() == "/?unfinished=32-5"
+  before = played().size
+  you.tab.click("Roll it again")
+  expect you.tab.address() == "/?unfinished=32" and tiers(you) == (1, 1)
+  you.keep_beat(28)
+  you.await_caption("Yours made 28 turns")
+  you.await_caption("His made 29.")
+  expect gaps_in(played()[before..])[..4] == [700, 700, 700, 700]
+  expect knocked_turns(played()[before..]) == [0, 0, 0, 0, 1, 2, 3]
+  expect you.tab.address() == "/?unfinished=32-28"
+}
+
+// Each hum and chime in the lullaby's first eight beats, with its loudness and its place.
+fn opening_from(first_beat: Size) -> List<(Side?, Int, F64, F64)> {
+  while Speaker.play.calls.size < first_beat + 8 { wait(200ms) }
+
+  cues = Speaker.play.calls[first_beat..first_beat + 8].flat_map(call => call.args.cues)
+  cues.map(cue => match cue.sound {
+    :hum(side, pitch, _) => (some(side), pitch, cue.gain, cue.pan)
+    :chime(pitch) => (none, pitch, cue.gain, cue.pan)
+    else => panic("the lullaby has another sound in it")
+  })
+}
+
+// Where each ball stands, and what a screen reader says of the snowmen.
+fn looks(you: Player) -> List<Text> {
+  var seen = List<Text>()
+  for side in ["you", "neighbor"] {
+    seen.push(you.tab.name_of(css(".snowman.{side}")))
+    for place in 1..=5 {
+      whole = you.tab.attribute(css(".{side} > .tier:nth-child({place})"), "transform")
+      seen.push((whole else panic("it has no transform")).cut(')').0)
+    }
+  }
+
+  seen
+}
+
+test "new heads sing from the top with both halves, just as their link does"
+    with Speaker = FakeSpeaker() {
+  set_time_limit(120s)
+  you = Player(address: "/?snowman=32-28-24-20-5")
+  you.tab.click("Hear them sing")
+  you.tab.click("His half")
+  wait(3s)
+  before = played().size
+  you.tab.click("Roll it again")
+  expect you.tab.address() == "/?unfinished=32-28-24-20" and tiers(you) == (4, 4)
+  await_four_pats(before)
+  expect pitches(played()[before..]) == pitches_in_count(tower_of([32, 28, 24, 20]))
+  you.keep_beat(16)
+  you.await_caption("It was a duet")
+  expect you.tab.address() == "/?snowman=32-28-24-20-16"
+  expect you.tab.attribute("Together", "aria-pressed") == "true"
+
+  // His head lands with a thud, two beats before the lullaby.
+  landing =
+    Speaker.play.calls.find_last_where(call => call.args.cues.any(cue => cue.sound == :thud))
+  (sung, seen) = (opening_from((landing else panic("no head landed")) + 2), looks(you))
+  you.tab.press("escape")
+  you.tab.reload()
+  afresh = Speaker.play.calls.size
+  you.tab.click("Hear them sing")
+  expect opening_from(afresh) == sung and looks(you) == seen
+}
+
+test "a double click takes off one ball, wherever the button is" with Speaker = FakeSpeaker() {
+  set_time_limit(120s)
+  (address, caption, left) = each(
+    ("/?unfinished=32-28-9", "", "/?unfinished=32-28"),
+    ("/?unfinished=32-28", "Press when", "/?unfinished=32-28"),
+    ("/?snowman=9-8-7-6-5", "It was a duet", "/?unfinished=9-8-7-6"),
+  )
+  you = Player(address: address)
+  if caption != "" {
+    you.tab.press("space")
+    you.await_caption(caption)
+    wait(2s)
+  }
+
+  // Only Chromium knows what the second click lands on.
+  _ = you.tab.bounding_box("Roll it again")
+  you.tab.double_click("Roll it again")
+  you.await_caption("Four pats")
+  expect you.tab.address() == left and not you.tab.is_visible("Roll it again")
+}
+
+test "the second half of a double click on Hear them sing takes no head off"
+    with Speaker = FakeSpeaker() {
+  you = Player(address: "/?snowman=9-8-7-6-5")
+  you.tab.resize(800, 390)
+  wait(200ms)
+
+  // In a low window, the lullaby's buttons come up under this one's bottom edge.
+  box = you.tab.bounding_box("Hear them sing")
+  you.tab.point_at("Hear them sing", box.width / 2.0, box.height - 2.0)
+  you.tab.double_click("Hear them sing")
+  expect you.tab.address() == "/?snowman=9-8-7-6-5" and you.tab.is_visible("Roll it again")
+}
+
+test "Enter works the button, and Space does so only in the lullaby" with Speaker = FakeSpeaker() {
+  (address, key, left) = each(
+    ("/?unfinished=9-8", "enter", "/?unfinished=9"),
+    ("/?unfinished=9-8", "space", "/?unfinished=9-8"),
+    ("/?snowman=9-8-7-6-5", "space", "/?unfinished=9-8-7-6"),
+  )
+  you = Player(address: address)
+  if address.contains("snowman") { you.tab.click("Hear them sing") }
+  you.tab.press_in("Roll it again", key)
+  you.keep_beat(1)
+  expect you.tab.address() == left and played().last()?.sound is some(:chime(_))
+}
+
+test "a tap beside the button starts the next ball" with Speaker = FakeSpeaker() {
+  you = Player(address: "/?unfinished=32")
+  you.tab.press("space")
+  you.await_caption("Press when")
+  you.tab.click(css(".caption"))
+  expect not you.tab.is_visible("Roll it again")
+  you.await_caption("Four pats")
+  expect you.tab.address() == "/?unfinished=32-5"
 }
 
 test "R on a half-built snowman's screen rolls its ball again, and a smaller one stays"
@@ -140,8 +272,10 @@ test "an R that's still held when the game next waits takes nothing off"
   expect you.tab.address() == "/?unfinished=32-28-5"
 }
 
+// Wherever R alone does nothing, there's no button either.
 fn expect_r_to_do_nothing(you: Player, key: Str = "r") {
   before = (you.tab.address(), you.tab.screen(), played().size, Speaker.hush.calls.size)
+  expect you.tab.is_visible("Roll it again") == (key != "r")
   you.tab.press(key)
   expect (you.tab.address(), you.tab.screen(), played().size, Speaker.hush.calls.size) == before
 }

@@ -1,0 +1,15 @@
+// The button that takes the newest ball off. It shows only while that can be done.
+import ./session
+
+// Anywhere else, the pointer's going down would ask for the next ball before the click could come.
+pub view RollAgain() {
+  if not session.can_roll_again { return }
+
+  <button
+    aria-keyshortcuts="R"
+    on.pointerdown={event.stop_propagation()}
+    on.click={session.roll_again()}
+  >
+    "Roll it again"
+  </button>
+}
