@@ -253,6 +253,11 @@ pub fn Game.interrupt(edit self) {
 // Whether the newest ball may come off, which is while the game can be heard to have stopped for
 // the next one, or for good.
 pub fn Game.can_roll_again(self, heard: Int) -> Bool {
+  spec acts = (@beat_at(heard).act, @last_planned().act)
+  spec is_waiting = acts is (:wait, :wait) and @prompt != :start
+  claim result
+    == ((is_waiting or acts is (:lullaby, :lullaby)) and @last_planned().tower.balls.size > 0)
+
   last = @last_planned()
   is_at_rest = last.act == :lullaby or (last.act == :wait and not @is_starting())
   is_at_rest and @beat_at(heard).act == last.act and not last.tower.balls.is_empty()
@@ -263,16 +268,41 @@ pub fn Game.can_roll_again(self, heard: Int) -> Bool {
 pub fn Game.rolled_again(self, chosen: Snow) -> Game {
   require not @last_planned().tower.balls.is_empty()
 
+  // Just the newest ball comes off, and those beneath keep their sizes and their snow.
+  spec before = @last_planned().tower
+  spec left = result.last_planned().tower
+  claim left.balls + [before.newest()] == before.balls
+  claim left.snow == if left.balls.is_empty() { chosen } else { before.snow }
+
+  // No beat is left that has the old ball in it, and only the form tells this game from a link's.
+  claim result.beats == [Beat.partway(left)] and result.prompt == :start
+  claim result.judge.crunches.is_empty() and result.judge.stray_press is none
+  claim result.judge.form == @judge.form
+
+  // Asking twice can't cost a second ball.
+  claim every heard: Int { not result.can_roll_again(heard) }
+
   built = @last_planned().tower
   first = if built.balls.size == 1 { Beat(chosen) } else { Beat.partway(built.without_newest()) }
   Game { ..Game(first), judge: @judge.afresh(first.tower.snow) }
 }
 
-// For the claim below, which can only speak of a call that may overflow by way of an optional.
+// For the claims below, which can only speak of a call that may overflow by way of an optional.
 fn Game.after_tick(self, heard: Int, made: Int) -> Game? {
   var later = self
   _ = later.advance(heard, made)
   later
+}
+
+// The next tick counts in a ball of no turns and no fumbles, and he knocks if he was helping.
+pub proof fn counts_in_again(game: Game, chosen: Snow, heard: Int, made: Int, later: Game) {
+  require not game.last_planned().tower.balls.is_empty() and made >= 0
+  require game.rolled_again(chosen).after_tick(heard, made) == some(later)
+
+  spec pat = later.last_planned()
+  claim pat.act == :count(1) and pat.turns == 0 and later.judge.form.fumbles == 0
+  claim pat.is_tapped == game.judge.form.needs_help
+  claim not later.can_roll_again(heard)
 }
 
 // However long the page is held up after a press on the beat, its crunch is still open three ticks

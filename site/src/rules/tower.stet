@@ -56,6 +56,12 @@ pub fn Tower.without_newest(self) -> Tower {
   Tower { snow: @snow, balls: @balls[..@balls.size - 1] }
 }
 
+// A ball that has come off leaves no trace.
+pub proof fn forgets_the_old_ball(built: Tower, turns: Turns) {
+  require not built.is_finished() and turns >= fewest_turns
+  claim built.topped_with(turns).without_newest() == built
+}
+
 // The height of one side's lowest `count` balls.
 pub fn Tower.height(self, side: Side, count: Size) -> Int {
   require count <= @balls.size
