@@ -53,19 +53,21 @@ They stop there. The page's own wiring in session.stet, warm_up.stet and app.ste
 | The slowing is smooth | Each turn is as long as its snow's row says, and so at most 2% longer than the last, whatever you press. Unless the page has stalled or been paused, each beat starts exactly as the last one ends. Every turn starts with a crunch, and no other beat has one. | Pats and crunches come out of Web Audio within 5 ms of their times. A crunch has a sharp start, and stands out from the humming. A player who goes by sound alone can roll a whole ball, and one who won't slow down loses it. |
 | Presses are judged against what you hear | A crunch is judged once, by the first press from 350 ms before it to 260 ms after, and is missed if there's none. That press is a hit exactly when it's within the snow's leeway. However long the page is held up after a press on the beat, its crunch stays open for three more ticks of the game's timer, unless a stall forgives it. Whenever the speaker's clock is seen to have moved, the estimate of what you're hearing is within 40 ms of it, less its delay. | That reading has both of the delays that the browser reports, and your headphone setting. A key or a tap is timed by its event's stamp and that estimate, whether Space or a button started the game. A hit chimes and a fumbled press scuffs, even on a slow page. Holding the key gets nowhere, and nor does drumming on it at least every 170 ms in Powder, 220 in Packed or 260 in Wet. |
 | The neighbor taps until you recover | Help starts at your second fumble, and stops at your third hit in a row. Every pat and turn that's planned in between has a knock at its start, and no other beat has one. With up to 200 ms of delay, and a timer that ticks at least every 55 ms, each beat is planned from the verdicts on all the crunches before it. With that delay and ticks up to 200 ms apart, only the latest can be missing, and one more verdict can't undo a start or an end of help, or a loss. So the knocks start and end, and a lost ball stops, one turn late at most. | The page plays those knocks. He sets off as soon as one is due, and is seen to make each, from the first. Whole balls on slow pages keep to that one turn. |
-| A long roll hums deep | A ball stops exactly when its snow runs out, or when it has made five turns and has five fumbles since the last three hits in a row. It goes onto the snowman at that size, and from then on every beat has a hum for each note of its part, unless you ask for the other half alone. More turns never raise a note of the line that it shares with the neighbor's ball, unless they take the fourth ball past the gutters. | Whatever it stands on, one more turn never raises your ball's average pitch, even there. If it used all its snow, it averages at least an octave below one that was lost at once. Both are tried for every size, on every height of snowman. |
+| A long roll hums deep | A ball stops exactly when its snow runs out, or when it has made five turns and has five fumbles since the last three hits in a row. It goes onto the snowman at that size, and from then on every beat has a hum for each note of its part, unless you ask for the other half alone or take the ball off. More turns never raise a note of the line that it shares with the neighbor's ball, unless they take the fourth ball past the gutters. | Whatever it stands on, one more turn never raises your ball's average pitch, even there. If it used all its snow, it averages at least an octave below one that was lost at once. Both are tried for every size, on every height of snowman. |
 | His advice fits your latest fumble | Each fumble becomes the latest, and stays so through hits, pauses and the start of the next ball. He never helps before there has been one. | While he taps, on any ball, he says to slow down if it was early, to keep up if it was late, and to join in if it was missed. |
 | The neighbor's is slightly better | His ball has one more turn, and is larger by under a tenth. He huffs in each of your turns and in one more, further from any crunch than the snow's leeway. | His phrase has one more note. |
 | Any two snowmen sound lovely | Any two hums, huffs or chimes that are written for one beat are a unison, third, fourth, fifth or sixth apart, give or take octaves. No note of a phrase is written past the end of its beat, though its sound rings on a little. | The lullaby sends every note of every ball, on its tick. The voices are in tune, and the fullest moments don't clip before the echo is added. |
 | The phrases mesh past the gutters | Every finished snowman is taller than the gutters. A pair of balls up there interlocks, yours on the beats and his in the gaps. Any two heads hum the whole tune between them. Each roll goes through the tune in order, and so does the lullaby. | The voices draw together as they climb. Each half can be heard alone, and comes from its own side. |
 | A pause or a stall costs nothing | The crunches that were still open aren't held against you, and a ball that has turns to come is counted in again at its own pace. A ball that you've asked for still starts. | What pauses the game, that a held key does so once, and that the sound then fades out and comes back. |
 | Losing the sound pauses the game | Running sound is lost as soon as the device says that it has stopped. After its first 120 ms, it's also lost if what you should be hearing is more than the snow's leeway past all that has been made. It's lost in no other way, so never while it's yet to start, and it stays lost though it comes back. While there's sound, it's never too late to hit a crunch that's yet to be made. | That a stop pauses the game within a second, in a count, in a roll, between balls or in the lullaby, and costs no fumble. It stays paused until you carry on, and with no sound nothing rolls and no press is judged. A browser with no Web Audio can be played by eye. |
-| No snowman is lost | | At every height, the address brings back each ball that has landed, and its snow, and so do Back and Forward. No card or speech covers them then, on a desk or a phone. |
-| A snowman has one snow | Every beat of a game is planned and judged in the snow that the game began in, whatever presses, pauses and stalls there are. | A new snowman begins in your choice, and a link's in the link's. Only you change the choice, and it outlasts a reload. Each snow has its own look and crunch, and the same notes. |
+| No snowman is lost | | At every height, the address brings back each ball that has landed and that you haven't taken off, and its snow, and so do Back and Forward. No card or speech covers them then, on a desk or a phone. |
+| A snowman has one snow | Every beat of a game is planned and judged in the snow that the game began in, whatever presses, pauses and stalls there are. Taking a ball off keeps that snow, unless it leaves the yards empty. | A new snowman begins in your choice, and a link's in the link's. A first ball that's rolled again begins a new one. Only you change the choice, and it outlasts a reload. Each snow has its own look and crunch, and the same notes. |
+| Just the newest pair comes off | Taking a ball off leaves exactly those that were beneath it, and asking again straight away is refused. The next tick plans the first pat of a ball with no turns and no fumbles, with a knock if he was helping. A game that's under way allows it just when it has a ball, and both the beat that's heard and the last one planned are the lullaby, or a wait in which no ball has been asked for. | The button and R go by that, work on a half-built snowman's screen too, and do nothing in a pause or a warm-up. A held key, a double click or R with another key costs no extra ball. The address drops the ball at once, its humming stops, and the new one has your present delay. The button fits a phone. |
+| A ball that was rolled again leaves no trace | What's left is the same snowman as before the old ball went on, and the game goes on from the same beat as that snowman's link would. Only how you were doing is kept. | With new heads, the balls stand where their link's do, and the lullaby opens with the same notes, in both halves. |
 | The warm-up finds your delay and your snow | Its list of sounds is sixteen knocks, 800 ms apart. Each of the last twelve gives a lateness just when it has exactly one press. From those, the delay and the snow are as above, so at least nine of them would be hits with what he offers. His answer is never due before two seconds have passed. | Presses are timed by their stamps and the browser's delays alone. The page shows each press, the knocks that are left, and his answer. A leftover press or a held key doesn't accept it. |
 | A warm-up costs nothing | | A ball carries on afterward as from any pause, and only Use these saves anything. Escape, a hidden tab, another window or lost sound calls it off, and the knocks stop. |
 
-In test/, three scripts run the built page in Chromium and measure the samples that Web Audio renders. They step the clock themselves and make up the events and the device's delays and stops, so they can't tell whether a real device reports those truly.
+In test/, four scripts run the built page in Chromium and measure the samples that Web Audio renders. They step the clock themselves and make up the events and the device's delays and stops, so they can't tell whether a real device reports those truly.
 
 ## Where the brief was silent
 
@@ -73,14 +75,16 @@ In test/, three scripts run the built page in Chromium and measure the samples t
 - A link may also say `&snow=packed`. A snow in an address that has no snowman is ignored.
 - A warm-up can be called off while its answer is showing, which is the same as Not now. Back calls it off too, and so does the cross in the corner. A stall doesn't, since it can't move the knocks. Its answer has the focus on Use these, and a page that was held up first waits three ticks for the presses that were made meanwhile.
 - A half-built snowman's screen has the choice of snow but no Warm up, which is in the pause once you've carried on.
+- Space does what it did before there was a **Roll it again**, even with the focus on that button, so it works the button only in the lullaby. Enter always does. R works with Caps Lock on, but not with Shift.
+- Back doesn't undo Roll it again, since the new address takes the old one's place in the history. A finished snowman's link offers it only once they're singing.
 - In a tall window, such as a phone's, your lane comes toward you as the game starts, to about twice the size at 390 by 800. The neighbor and both snowmen stay in view behind it, and you go back to the fence for the lullaby.
-- There's snow for 32 turns of the first ball, and four fewer for each after it. No ball makes fewer than five, so every game ends in the lullaby. Each new ball waits for a press.
+- There's snow for 32 turns of the first ball, and four fewer for each after it. No ball makes fewer than five, so every game ends in the lullaby. Each new ball waits for a press, or for Roll it again.
 - The whole page has one pulse, so the finished balls slow down along with the one that you're rolling.
 - The neighbor's advice goes by the verdict, and changes as soon as there's a new fumble. A press that's out of reach of any crunch has no verdict, so he takes it for no press.
 - Your hits chime your half of the tune, and the neighbor's huffs have his half in them, from the first ball on. A chime that would be heard more than two thirds of a turn after its crunch is left out, which takes about 330 ms of delay or more.
 - The heads only have two registers, an octave apart, so that the tune stays the same tune. So does the fourth ball if it's past the gutters, where it sings harmony. A head drops at 11 turns, and that ball at 10. Two registers are enough, though a head that's lost after six hits is as deep as a perfect one.
 - "Deep if you kept it rolling long" is about your ball alone. The turn that takes the fourth ball past the gutters changes its part, so single notes may rise while its phrase as a whole falls. The turn that takes the third past them shares the same line out afresh, and leaves the neighbor more of its upper notes, which can raise his average by up to two semitones.
-- Each ball goes in the page's address as it lands, so a reload goes on from there, and Back undoes **Start over** or **Build another**. A half-built snowman comes back with the number of balls that are left, and offers **Carry on** and **Start over**. Space carries on, unless the focus is on Start over. A ball that hadn't landed is rolled afresh. The address and the history are all that keep a snowman, so the plain address always starts a new one.
+- Each ball goes in the page's address as it lands, so a reload goes on from there, and Back undoes **Start over** or **Build another**. A half-built snowman comes back with the number of balls that are left, and offers **Carry on**, **Roll it again** and **Start over**. Space carries on, unless the focus is on Start over. A ball that hadn't landed is rolled afresh. The address and the history are all that keep a snowman, so the plain address always starts a new one.
 - Hiding the tab pauses the game, and so does leaving the window once you've asked for a ball, until it stops rolling. After a pause or a stall, the ball is counted in again at its own pace, and no fumble is charged. A crunch that's forgiven still counts as a turn, so you can pause your way through a whole ball.
 - If you carry on before the sound is back, the game waits, and each press asks the device again. Space carries on from any pause, even one that you didn't ask for. The rest of the interrupted turn is silent, and a press in it doesn't scuff.
 - A device may stop its clock without saying so. In its first 120 ms of sound, that's taken for a slow start. Later, a gap that's shorter than the snow's leeway plus its delay goes unnoticed, and puts the beat back by that much.
@@ -95,4 +99,4 @@ In test/, three scripts run the built page in Chromium and measure the samples t
 - **site/src/session.stet** keeps those in step, and app.stet is the page.
 - **site/src/warm_up.stet** runs a warm-up, by the rules in drill.stet and offer.stet.
 
-It uses Stet's look, dialog, toasts and icons. It leaves out widgets/shortcuts, since its one real key is timed by each event's stamp and needs no palette, and widgets/tooltips, since its only icons are a pause sign and a cross. The snows are plain radio buttons, so that all three show at once and Space is left free.
+It uses Stet's look, dialog, toasts and icons. It leaves out widgets/shortcuts, since Space is timed by each event's stamp, and Escape and R need no palette, and widgets/tooltips, since its only icons are a pause sign and a cross. The snows are plain radio buttons, so that all three show at once and Space is left free.

@@ -276,8 +276,9 @@ pub fn Game.rolled_again(self, chosen: Snow) -> Game {
 
   // No beat is left that has the old ball in it, and only the form tells this game from a link's.
   claim result.beats == [Beat.partway(left)] and result.prompt == :start
+  claim result.ticks == Game(Beat.partway(left)).ticks
   claim result.judge.crunches.is_empty() and result.judge.stray_press is none
-  claim result.judge.form == @judge.form
+  claim result.judge.latest is none and result.judge.form == @judge.form
 
   // Asking twice can't cost a second ball.
   claim every heard: Int { not result.can_roll_again(heard) }
