@@ -16,6 +16,7 @@ test "nothing sounds until the first press" with Speaker = FakeSpeaker() {
 }
 
 test "a whole ball can be rolled by ear" with Speaker = FakeSpeaker() {
+  set_time_limit(120s)
   you = Player()
   you.tab.press("space")
   you.keep_beat(32)

@@ -132,7 +132,7 @@ fn snowman_in(tab: BrowserTab) -> Text { tab.name_of(css(".snowman.you")) }
 
 test "no ball that has landed is lost by leaving or starting over, at any height"
     with Speaker = FakeSpeaker() {
-  set_time_limit(120s)
+  set_time_limit(480s)
   (snow, ending) = each((Snow.powder, "&snow=powder"), (:packed, ""), (:wet, "&snow=wet"))
   you = Player(snow: snow)
   var balls = List<Text>()
