@@ -44,28 +44,78 @@ It's rolled with your present volume and headphone delay. A first ball is rolled
 
 ## Its rules
 
-The proofs cover site/src/rules, and the list of sounds that audio/score.stet makes for each beat and for a warm-up. They hold in all three snows. They follow a press to its crunch's verdict, the verdicts to the beat that's planned next, and a beat to its sounds. They say nothing of a call that panics.
+Each rule says what's proved of it, in all three snows, and what's only tested. These gaps apply to them all:
 
-They stop there. The page's own wiring in session.stet, warm_up.stet and app.stet, which feeds them the time and the presses and sends each beat on, is only tested. So are each sound's loudness, the samples, the speaker and the picture. Whatever depends on a snow's numbers is tested in each snow.
+- The proofs are about the game's decisions, in site/src/rules, and the lists of sounds that audio/score.stet makes. They say nothing of a call that panics.
+- The page's wiring is only tested. That's session.stet, warm_up.stet and app.stet, which pass in the time and your presses, and send the sounds on. So are the address, the picture, the speaker, and how each sound is made and how loud it is.
+- Whatever depends on a snow's numbers is tested in each snow.
 
-| Rule | Proved | Only tested |
-|-|-|-|
-| The slowing is smooth | Each turn is as long as its snow's row says, and so at most 2% longer than the last, whatever you press. Unless the page has stalled or been paused, each beat starts exactly as the last one ends. Every turn starts with a crunch, and no other beat has one. | Pats and crunches come out of Web Audio within 5 ms of their times. A crunch has a sharp start, and stands out from the humming. A player who goes by sound alone can roll a whole ball, and one who won't slow down loses it. |
-| Presses are judged against what you hear | A crunch is judged once, by the first press from 350 ms before it to 260 ms after, and is missed if there's none. That press is a hit exactly when it's within the snow's leeway. However long the page is held up after a press on the beat, its crunch stays open for three more ticks of the game's timer, unless a stall forgives it. Whenever the speaker's clock is seen to have moved, the estimate of what you're hearing is within 40 ms of it, less its delay. | That reading has both of the delays that the browser reports, and your headphone setting. A key or a tap is timed by its event's stamp and that estimate, whether Space or a button started the game. A hit chimes and a fumbled press scuffs, even on a slow page. Holding the key gets nowhere, and nor does drumming on it at least every 170 ms in Powder, 220 in Packed or 260 in Wet. |
-| The neighbor taps until you recover | Help starts at your second fumble, and stops at your third hit in a row. Every pat and turn that's planned in between has a knock at its start, and no other beat has one. With up to 200 ms of delay, and a timer that ticks at least every 55 ms, each beat is planned from the verdicts on all the crunches before it. With that delay and ticks up to 200 ms apart, only the latest can be missing, and one more verdict can't undo a start or an end of help, or a loss. So the knocks start and end, and a lost ball stops, one turn late at most. | The page plays those knocks. He sets off as soon as one is due, and is seen to make each, from the first. Whole balls on slow pages keep to that one turn. |
-| A long roll hums deep | A ball stops exactly when its snow runs out, or when it has made five turns and has five fumbles since the last three hits in a row. It goes onto the snowman at that size, and from then on every beat has a hum for each note of its part, unless you ask for the other half alone or take the ball off. More turns never raise a note of the line that it shares with the neighbor's ball, unless they take the fourth ball past the gutters. | Whatever it stands on, one more turn never raises your ball's average pitch, even there. If it used all its snow, it averages at least an octave below one that was lost at once. Both are tried for every size, on every height of snowman. |
-| His advice fits your latest fumble | Each fumble becomes the latest, and stays so through hits, pauses and the start of the next ball. He never helps before there has been one. | While he taps, on any ball, he says to slow down if it was early, to keep up if it was late, and to join in if it was missed. |
-| The neighbor's is slightly better | His ball has one more turn, and is larger by under a tenth. He huffs in each of your turns and in one more, further from any crunch than the snow's leeway. | His phrase has one more note. |
-| Any two snowmen sound lovely | Any two hums, huffs or chimes that are written for one beat are a unison, third, fourth, fifth or sixth apart, give or take octaves. No note of a phrase is written past the end of its beat, though its sound rings on a little. | The lullaby sends every note of every ball, on its tick. The voices are in tune, and the fullest moments don't clip before the echo is added. |
-| The phrases mesh past the gutters | Every finished snowman is taller than the gutters. A pair of balls up there interlocks, yours on the beats and his in the gaps. Any two heads hum the whole tune between them. Each roll goes through the tune in order, and so does the lullaby. | The voices draw together as they climb. Each half can be heard alone, and comes from its own side. |
-| A pause or a stall costs nothing | The crunches that were still open aren't held against you, and a ball that has turns to come is counted in again at its own pace. A ball that you've asked for still starts. | What pauses the game, that a held key does so once, and that the sound then fades out and comes back. |
-| Losing the sound pauses the game | Running sound is lost as soon as the device says that it has stopped. After its first 120 ms, it's also lost if what you should be hearing is more than the snow's leeway past all that has been made. It's lost in no other way, so never while it's yet to start, and it stays lost though it comes back. While there's sound, it's never too late to hit a crunch that's yet to be made. | That a stop pauses the game within a second, in a count, in a roll, between balls or in the lullaby, and costs no fumble. It stays paused until you carry on, and with no sound nothing rolls and no press is judged. A browser with no Web Audio can be played by eye. |
-| No snowman is lost | | At every height, the address brings back each ball that has landed and that you haven't taken off, and its snow, and so do Back and Forward. No card or speech covers them then, on a desk or a phone. |
-| A snowman has one snow | Every beat of a game is planned and judged in the snow that the game began in, whatever presses, pauses and stalls there are. Taking a ball off keeps that snow, unless it leaves the yards empty. | A new snowman begins in your choice, and a link's in the link's. A first ball that's rolled again begins a new one. Only you change the choice, and it outlasts a reload. Each snow has its own look and crunch, and the same notes. |
-| Just the newest pair comes off | Taking a ball off leaves exactly those that were beneath it, and asking again straight away is refused. The next tick plans the first pat of a ball with no turns and no fumbles, with a knock if he was helping. A game that's under way allows it just when it has a ball, and both the beat that's heard and the last one planned are the lullaby, or a wait in which no ball has been asked for. | The button and R go by that, work on a half-built snowman's screen too, and do nothing in a pause or a warm-up. A held key, a double click or R with another key costs no extra ball. The address drops the ball at once, its humming stops, and the new one has your present delay. The button fits a phone. |
-| A ball that was rolled again leaves no trace | What's left is the same snowman as before the old ball went on, and the game goes on from the same beat as that snowman's link would. Only how you were doing is kept. | With new heads, the balls stand where their link's do, and the lullaby opens with the same notes, in both halves. |
-| The warm-up finds your delay and your snow | Its list of sounds is sixteen knocks, 800 ms apart. Each of the last twelve gives a lateness just when it has exactly one press. From those, the delay and the snow are as above, so at least nine of them would be hits with what he offers. His answer is never due before two seconds have passed. | Presses are timed by their stamps and the browser's delays alone. The page shows each press, the knocks that are left, and his answer. A leftover press or a held key doesn't accept it. |
-| A warm-up costs nothing | | A ball carries on afterward as from any pause, and only Use these saves anything. Escape, a hidden tab, another window or lost sound calls it off, and the knocks stop. |
+A *beat* is one pulse of the game, such as a pat, a turn or a beat of the lullaby. A *fumble* is a crunch that you press early or late for, or miss. The game's *timer* ticks about every 40 ms, and plans each beat a little before it's heard. A *stall* is when the page is held up for so long that the next beat can't start on time.
+
+**The slowing is smooth.**
+- Proved: Each turn is as long as the table of snows says, and so at most 2% longer than the last, whatever you press. Each beat starts exactly as the last one ends, except after a stall or a pause. Every turn starts with a crunch, and no other beat has one.
+- Only tested: Pats and crunches come out of Web Audio within 5 ms of their times. A crunch has a sharp start, and stands out from the humming. A player who goes by sound alone can roll a whole ball, and one who won't slow down loses it.
+
+**Presses are judged against what you hear.**
+- Proved: A crunch is judged once, by the first press from 350 ms before it to 260 ms after, and is missed if there's none. That press is a hit exactly when it's within the snow's leeway. If the page is held up after a press on the beat, it waits three more ticks for that press, unless a stall forgives the crunch. Whenever the game sees the speaker's clock move, its idea of what you're hearing is within 40 ms of that clock, less the delay.
+- Only tested: The delay includes both of those that the browser reports, and your headphone setting. A key or a tap is timed by when you made it, however the game was started. A hit chimes and a fumbled press scuffs, even on a slow page. Holding the key gets nowhere, and nor does drumming on it at least every 170 ms in Powder, 220 in Packed or 260 in Wet.
+
+**The neighbor taps until you recover.**
+- Proved: His help starts when you have two fumbles, and stops at your third hit in a row. Three hits in a row clear your fumbles, and so does a new ball, though help that has started carries over. Every pat and turn that's planned while he's helping starts with a knock, and no other beat has one.
+- Proved, with up to 200 ms of delay, counting your headphone setting: If the timer ticks at least every 55 ms, each beat takes account of every crunch before it. If it ticks at least every 200 ms, the knocks start and end, and a lost ball stops, one turn late at most.
+- Only tested: The page plays those knocks. He sets off as soon as one is due, and is seen to make each, from the first. Whole balls on slow pages keep to that one turn.
+
+**His advice fits your latest fumble.**
+- Proved: The game remembers your latest fumble through hits, pauses and the start of the next ball. He never helps before there has been one.
+- Only tested: While he taps, on any ball, he says to slow down if it was early, to keep up if it was late, and to join in if it was missed.
+
+**A long roll hums deep.**
+- Proved: A ball stops exactly when its snow runs out, or when it has made at least five turns and you have five fumbles that haven't been cleared. It goes onto the snowman at that size. More turns never raise a note of the line that it shares with the neighbor's ball, unless they take the fourth ball past the gutters. Each ball that the game counts as landed hums every note of its part, unless you ask for the other half alone.
+- Only tested: Which balls it counts as landed, on each side. One more turn never raises your ball's average pitch, even at the gutters. A ball that used all its snow averages at least an octave below one that was lost at once. Those two are tried for every size, on every height of snowman.
+
+**The neighbor's is slightly better.**
+- Proved: His ball has one more turn, and is wider by under a tenth. He huffs in each of your turns and in one more, never so near a crunch that pressing with him would be a hit.
+- Only tested: His phrase has one more note.
+
+**Any two snowmen sound lovely.**
+- Proved: Any two hums, huffs or chimes of one beat are a unison, third, fourth, fifth or sixth apart, give or take octaves. As the music is written, no note runs past the end of its beat.
+- Only tested: The lullaby plays every note of every ball at its written time and length, though its sound rings on a little. The voices are in tune, and the fullest moments don't clip before the echo is added.
+
+**The phrases mesh past the gutters.**
+- Proved: Every finished snowman is taller than the gutters. Once your ball is past them, its notes are written on the beats, and those of his answer in the gaps. The two heads have the whole tune between them, whatever their size. Each roll goes through the tune in order, and so does the lullaby.
+- Only tested: The notes are played where they're written. The voices draw together as they climb. Each half can be heard alone, and comes from its own side.
+
+**A pause or a stall costs nothing.**
+- Proved: Crunches that hadn't been judged yet aren't held against you. A ball that has turns to come is counted in again at its own pace, and one that you've asked for still starts.
+- Only tested: What pauses the game, that a held key does so once, and that the sound then fades out and comes back.
+
+**Losing the sound pauses the game.**
+- Proved: The game counts running sound as lost in just two cases. One is that the device says that it has stopped. The other, after its first 120 ms, is that what you should be hearing is more than the snow's leeway past all the sound that the device has made. Sound that's yet to start is never lost, and lost sound stays lost even if it comes back. While there's sound, you can't be too late for a crunch that the device has yet to make.
+- Only tested: A stop pauses the game within a second, in a count, in a roll, between balls or in the lullaby, and costs no fumble. It stays paused until you carry on, and with no sound nothing rolls and no press is judged. A browser with no Web Audio can be played by eye.
+
+**No snowman is lost.**
+- None of this is proved.
+- Only tested: At every height, the address brings back the snow and each ball that has landed and hasn't been taken off. So do Back and Forward. No card or speech covers the snowmen then, on a desk or a phone.
+
+**A snowman has one snow.**
+- Proved: Every beat of a game is timed and judged in the snow that the game began in, whatever presses, pauses and stalls there are. Taking a ball off keeps that snow, unless it leaves the yards empty.
+- Only tested: A new snowman begins in your choice, and a link's in the link's. A first ball that's rolled again begins a new snowman. Only you change the choice, and it outlasts a reload. Each snow has its own look and crunch, and the same notes.
+
+**Roll it again takes off just the newest pair.**
+- Proved: Exactly the balls beneath are left, and asking again straight away is refused. The next tick plans the first pat of a ball with no turns and no fumbles, with a knock if he was helping. Once a game is under way, it's allowed just when there's a ball to take off, and you're hearing the lullaby, or a wait in which you haven't asked for a ball.
+- Only tested: The button and R go by that, work on a half-built snowman's screen too, and do nothing in a pause or a warm-up. A held key, a double click or R with another key costs no extra ball. The address drops the ball at once, its humming stops, and the new one has your present delay. The button fits a phone.
+
+**A ball that was rolled again leaves no trace.**
+- Proved: What's left is the same snowman as before the old ball went on, and the game starts afresh from there. All that it remembers is how you were doing, so that his help can go on.
+- Only tested: With new heads, the balls stand where their link's do, and the lullaby opens with the same notes, in both halves.
+
+**The warm-up finds your delay and your snow.**
+- Proved: Its only sounds are sixteen knocks, 800 ms apart. Each of the last twelve gives a lateness just when it has exactly one press. The delay and the snow follow from those as "The warm-up" says, so at least nine of those presses would be hits with what he offers. His answer is never due until two seconds after the last knock.
+- Only tested: Presses are timed by when you made them and the browser's delays alone. The page shows each press, the knocks that are left, and his answer. A leftover press or a held key doesn't accept it.
+
+**A warm-up costs nothing.**
+- None of this is proved.
+- Only tested: A ball carries on afterward as from any pause, and only Use these saves anything. Escape, a hidden tab, another window or lost sound calls it off, and the knocks stop.
 
 In test/, four scripts run the built page in Chromium and measure the samples that Web Audio renders. They step the clock themselves and make up the events and the device's delays and stops, so they can't tell whether a real device reports those truly.
 
@@ -88,7 +138,7 @@ In test/, four scripts run the built page in Chromium and measure the samples th
 - Hiding the tab pauses the game, and so does leaving the window once you've asked for a ball, until it stops rolling. After a pause or a stall, the ball is counted in again at its own pace, and no fumble is charged. A crunch that's forgiven still counts as a turn, so you can pause your way through a whole ball.
 - If you carry on before the sound is back, the game waits, and each press asks the device again. Space carries on from any pause, even one that you didn't ask for. The rest of the interrupted turn is silent, and a press in it doesn't scuff.
 - A device may stop its clock without saying so. In its first 120 ms of sound, that's taken for a slow start. Later, a gap that's shorter than the snow's leeway plus its delay goes unnoticed, and puts the beat back by that much.
-- Sound is sent before it's heard. With up to 200 ms of delay in the speaker and ticks up to 200 ms apart, the knocks start and end, and a lost ball stops, one turn late at most. The ticks are timed by the speaker's clock. Beyond either limit they may be later, and a longer gap can be a stall.
+- Sound is sent before it's heard. With up to 200 ms of delay, counting your headphone setting, and ticks up to 200 ms apart, the knocks start and end, and a lost ball stops, one turn late at most. The ticks are timed by the speaker's clock. Beyond either limit they may be later, and a longer gap can be a stall.
 - A crunch is called missed 260 ms after it's heard. A page that was held up first waits three ticks of 40 ms for the presses that were made meanwhile. One that the browser hands over later still can't undo a miss.
 
 ## The code
