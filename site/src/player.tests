@@ -1,5 +1,5 @@
 // A speaker for the page tests, and a player with its eyes shut, who knows only what that plays.
-import test_tabs { BrowserTab, css, open_tab, role, wait }
+import test_tabs { BoundingBox, BrowserTab, css, open_tab, role, wait }
 import ./audio/score { Cue }
 import ./audio/speaker { Speaker }
 import ./rules/ear { Reading }
@@ -76,6 +76,40 @@ pub fn Player.caption(self) -> Text { @tab.texts(role(:status)).join("") }
 pub fn Player.snow_name(self) -> Text { @tab.texts(css(".snow-name")).join("") }
 
 pub fn Player.is_paused(self) -> Bool { @tab.is_visible(role(:dialog)) }
+
+// A place in the window, which is tapped with no regard to what's there by then.
+pub data Spot { x: F64, y: F64 }
+
+pub fn middle_of(box: BoundingBox) -> Spot {
+  Spot { x: box.x + box.width / 2.0, y: box.y + box.height / 2.0 }
+}
+
+pub fn Player.spot_of(self, target: Str) -> Spot { middle_of(@tab.bounding_box(target)) }
+
+pub fn Player.tap(self, spot: Spot, is_by_mouse: Bool = false) {
+  // A step can't name what's behind a dialog.
+  front = css(if @is_paused() { "dialog" } else { "main" })
+  corner = @tab.bounding_box(front)
+  (x, y) = (spot.x - corner.x, spot.y - corner.y)
+  if is_by_mouse {
+    @tab.point_at(front, x, y)
+    @tab.pointer_down()
+    @tab.pointer_up()
+  } else {
+    @tab.finger_down(front, x, y)
+    @tab.finger_up()
+  }
+}
+
+pub fn Player.saved(self) -> Text? { @tab.stored(:local, "snow-over-the-fence") }
+
+// The time between the pats that are about to be played.
+pub fn Player.next_pace(self) -> Int {
+  before = played().size
+  for _ in 0..10 { wait(200ms) }
+
+  gaps_in(played()[before..])[0]
+}
 
 pub fn Player.heard(self) -> Int { (Clock.now() - @opened).ms() + clock_gap - @delay }
 

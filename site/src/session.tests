@@ -2,7 +2,7 @@
 import test_tabs { css, wait }
 import ./audio/score { Cue }
 import ./audio/speaker { Speaker }
-import ./player { Player, clock_gap, knocked_turns, played, turns_in }
+import ./player { Player, Spot, clock_gap, gaps_in, knocked_turns, played, turns_in }
 import ./rules/ear { Reading }
 import ./rules/snow { Snow }
 
@@ -196,4 +196,65 @@ test "losing the sound calls a warm-up off, and leaves nothing behind" {
   you.tab.press("space")
   you.keep_beat(12)
   expect not played()[16..].any(cue => cue.sound is :knock | :scuff)
+}
+
+fn on_a_phone() -> Player {
+  you = Player()
+  you.tab.resize(390, 800)
+  you
+}
+
+fn tap_the_beat(you: Player, spot: Spot, taps: Int, is_by_mouse: Bool = false) {
+  for _ in 0..taps {
+    wait(800ms)
+    you.tap(spot, is_by_mouse: is_by_mouse)
+  }
+}
+
+test "going on tapping where Start over comes up costs nothing" {
+  set_time_limit(240s)
+  var you = on_a_phone()
+  _ = lose_the_sound_after_eight_hits(you)
+  tap_the_beat(you, you.spot_of("Start over"), 5)
+  expect you.is_paused()
+  Device.start()
+  you.delay += Device.lost()
+  before = played().size
+  you.tab.tap("Carry on")
+  you.keep_beat(24)
+  you.await_caption("Yours made 32 turns")
+  expect gaps_in(played()[before..])[..4] == [812, 812, 812, 812]
+  expect you.tab.address() == "/?unfinished=32" and you.saved() is none
+}
+
+// The sound stops just after the eighth knock.
+fn lose_a_warm_up(you: Player) {
+  eighth = you.warm_up()[7]
+  while you.heard() < eighth { wait(200ms) }
+
+  Device.stop()
+  you.wait_to_hear(you.heard() + 400)
+}
+
+test "taps after a warm-up from a pause is lost leave the ball waiting" {
+  set_time_limit(240s)
+  you = on_a_phone()
+  you.tab.press("space")
+  you.keep_beat(8)
+  you.tab.press("escape")
+  lose_a_warm_up(you)
+  tap_the_beat(you, you.spot_of("Start over"), 3)
+  expect you.is_paused()
+  Device.start()
+  you.tab.tap("Carry on")
+  expect you.next_pace() == 812
+}
+
+test "taps after a warm-up from the title card is lost leave that card as it was" {
+  set_time_limit(120s)
+  you = on_a_phone()
+  spot = you.spot_of(each(css("[value=wet]"), "Start rolling"))
+  lose_a_warm_up(you)
+  tap_the_beat(you, spot, 3)
+  expect you.tab.is_visible("Start rolling") and you.choice() == :packed
 }

@@ -1,16 +1,8 @@
-import test_tabs { css, wait }
+import test_tabs { css }
 import ./audio/speaker { Speaker }
 import ./player { FakeSpeaker, Player, gaps_in, played }
 
 with test_tabs
-
-// The time between the pats that are about to be played.
-fn next_pace() -> Int {
-  before = played().size
-  for _ in 0..10 { wait(200ms) }
-
-  gaps_in(played()[before..])[0]
-}
 
 test "Packed is chosen at first, and the gentlest is marked" with Speaker = FakeSpeaker() {
   you = Player()
@@ -60,10 +52,10 @@ test "a first ball keeps its snow, whatever is chosen in a pause" with Speaker =
   you.tab.press("escape")
   you.choose(:powder)
   you.tab.click("Carry on")
-  expect next_pace() == 928 and you.snow_name() == "Wet snow"
+  expect you.next_pace() == 928 and you.snow_name() == "Wet snow"
   you.tab.press("escape")
   you.tab.click("Start over")
-  expect next_pace() == 760 and you.snow_name() == "Powder snow"
+  expect you.next_pace() == 760 and you.snow_name() == "Powder snow"
 }
 
 test "a link's snow doesn't change the choice, which the next snowman is rolled in"
@@ -72,13 +64,13 @@ test "a link's snow doesn't change the choice, which the next snowman is rolled 
   you = Player(address: "/?unfinished=32-28&snow=wet", snow: :powder)
   you.tab.reload()
   you.tab.click("Carry on")
-  expect next_pace() == 800
+  expect you.next_pace() == 800
   you.keep_beat(24)
   you.await_caption("Yours made 24 turns")
   expect you.tab.address() == "/?unfinished=32-28-24&snow=wet"
   you.tab.press("escape")
   you.tab.click("Start over")
-  expect next_pace() == 760
+  expect you.next_pace() == 760
   you.tab.back()
   expect you.tab.name_of(css(".snowman.you")) == "Your snowman, of 32, 28, 24 turns"
   expect you.snow_name() == "Wet snow"
@@ -91,7 +83,7 @@ test "a link that names no snow is in Packed, whatever is chosen" with Speaker =
   you = Player(address: "/?unfinished=32-28", snow: :wet)
   you.tab.reload()
   you.tab.click("Carry on")
-  expect next_pace() == 700
+  expect you.next_pace() == 700
   you.keep_beat(24)
   you.await_caption("Yours made 24 turns")
   expect you.tab.address() == "/?unfinished=32-28-24"
@@ -109,7 +101,7 @@ test "every way to start a new snowman has the choice beside it" with Speaker = 
   expect you.choice() == :packed
   you.choose(:wet)
   you.tab.click(button)
-  expect next_pace() == 800 and you.snow_name() == "Wet snow"
+  expect you.next_pace() == 800 and you.snow_name() == "Wet snow"
 }
 
 test "the duet and the pause over it show the same choice" with Speaker = FakeSpeaker() {

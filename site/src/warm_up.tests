@@ -24,8 +24,6 @@ fn press_along(you: Player, knocks: [Int], lates: [Int]) {
 
 fn offer_to(you: Player) -> List<Text> { you.tab.texts(css(".offer dd")) }
 
-fn saved_by(you: Player) -> Text? { you.tab.stored(:local, "snow-over-the-fence") }
-
 test "he knocks sixteen times, nothing else sounds, and each press and knock shows"
     with Speaker = FakeSpeaker() {
   set_time_limit(120s)
@@ -52,13 +50,13 @@ test "his offer leaves out the present setting, and is saved only by Use these"
   you.tab.press("space")
   you.tab.press("escape")
   you.tab.type("Headphone delay", "100")
-  before = saved_by(you)
+  before = you.saved()
   press_along(you, you.warm_up(), uneven.map(late => if late == 220 { 219 } else { late }))
   expect offer_to(you) == ["250 ms", "Packed"]
   press_along(you, you.warm_up(button: "Try again"), uneven)
   expect offer_to(you) == ["250 ms", "Wet"]
   you.tab.click("Not now")
-  expect you.tab.value("Headphone delay") == "100" and saved_by(you) == before
+  expect you.tab.value("Headphone delay") == "100" and you.saved() == before
   press_along(you, you.warm_up(), uneven)
   you.tab.click("Use these")
   expect you.tab.value("Headphone delay") == "250" and you.choice() == :wet
@@ -103,7 +101,7 @@ test "he offers what he can, and says so when he couldn't tell"
   expect you.tab.count(css(".scatter circle")) == if expected == "" { 0 } else { count }
   expect you.tab.is_visible("Use these") == (expected != "")
   you.tab.click("Not now")
-  expect you.tab.is_visible("Start rolling") and saved_by(you) is none
+  expect you.tab.is_visible("Start rolling") and you.saved() is none
 }
 
 test "he couldn't tell from drumming" with Speaker = FakeSpeaker() {
@@ -135,7 +133,7 @@ test "a leftover press can't accept his answer, even if it's held, but a fresh o
   you.wait_to_hear(knocks[15] + answer_due)
   you.tab.key_repeat("space")
   you.tab.key_up("space")
-  expect has_answer(you) and saved_by(you) is none
+  expect has_answer(you) and you.saved() is none
   you.tab.press("space")
   expect you.tab.is_visible("Start rolling") and you.choice() == :wet
 }
@@ -213,7 +211,7 @@ test "what would pause a roll calls it off, back to the title card or the pause"
   wait(10s)
   you.tab.show()
   expect Speaker.hush.calls.size == hushes + 1 and played().size == sounds
-  expect not has_answer(you) and saved_by(you) is none
+  expect not has_answer(you) and you.saved() is none
   expect you.is_paused() == is_from_lullaby
   if is_from_lullaby { return }
   expect you.tab.is_visible("Start rolling")
