@@ -2,7 +2,7 @@
 import test_tabs { css, wait }
 import ./audio/score { Cue }
 import ./audio/speaker { Speaker }
-import ./player { Player, Spot, clock_gap, gaps_in, knocked_turns, played, turns_in }
+import ./player { Player, Spot, clock_gap, gaps_in, knocked_turns, middle_of, played, turns_in }
 import ./rules/ear { Reading }
 import ./rules/snow { Snow }
 
@@ -257,4 +257,47 @@ test "taps after a warm-up from the title card is lost leave that card as it was
   lose_a_warm_up(you)
   tap_the_beat(you, spot, 3)
   expect you.tab.is_visible("Start rolling") and you.choice() == :packed
+}
+
+type Surprise = lost_roll | hidden_tab | lost_warm_up_from_pause | lost_warm_up_from_title
+
+// Brings up a card that the player didn't ask for.
+fn spring(you: Player, surprise: Surprise) {
+  if surprise != :lost_warm_up_from_title { you.tab.press("space") }
+  if surprise == :lost_warm_up_from_pause { you.tab.press("escape") }
+  if surprise is :lost_warm_up_from_pause | :lost_warm_up_from_title { _ = you.warm_up() }
+  for _ in 0..2 { wait(200ms) }
+
+  if surprise == :hidden_tab {
+    you.tab.hide()
+    wait(3s)
+    you.tab.show()
+  } else {
+    Device.stop()
+    for _ in 0..2 { wait(200ms) }
+  }
+}
+
+// All that a tap could have changed, or set going.
+fn standing(you: Player) -> (Text, Text?, Size) {
+  (you.tab.screen(), you.saved(), Speaker.wake.calls.size)
+}
+
+test "on a card that I didn't ask for, no tap does anything while I go on tapping, but Carry on" {
+  set_time_limit(240s)
+  (width, height, is_by_mouse) = each((390, 800, false), (1280, 720, true))
+  you = Player()
+  you.tab.resize(width, height)
+  spring(you, each(Surprise.all))
+  card = if you.is_paused() { "dialog" } else { ".title" }
+  controls = you.tab.bounding_boxes(css("{card} :is(h2, input, label, button):not([autofocus])"))
+  outside = [Spot { x: 5.0, y: F64(height - 5) }, Spot { x: F64(width - 30), y: 30.0 }]
+  before = standing(you)
+  for spot in controls.map(middle_of) + outside {
+    you.tap(spot, is_by_mouse: is_by_mouse)
+    expect standing(you) == before
+
+    // No turn is longer than this.
+    wait(1312ms)
+  }
 }
