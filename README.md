@@ -42,6 +42,10 @@ The new ball stays, even if it's smaller, and can be rolled again as often as yo
 
 It's rolled with your present volume and headphone delay. A first ball is rolled in your present choice of snow too, since it leaves the yards empty. **Any later ball is rolled in its snowman's snow, whatever you've chosen since,** because a snowman has one snow.
 
+## Stray taps
+
+A pause that you didn't ask for may come up under your finger. So it's dimmed, and ignores taps and clicks anywhere in the window, until it has been in sight for two seconds with none. **Carry on** and the keys work at once. The same goes for the pause or the title card that comes back when a warm-up is called off by lost sound, a hidden tab or another window, since a phone call may do all three. In a pause that you opened, everything works at once.
+
 ## Its rules
 
 Each rule says what's proved of it, in all three snows, and what's only tested. These gaps apply to them all:
@@ -92,6 +96,10 @@ A *beat* is one pulse of the game, such as a pat, a turn or a beat of the lullab
 **Losing the sound pauses the game.**
 - Proved: The game counts running sound as lost in just two cases. One is that the device says that it has stopped. The other, after its first 120 ms, is that what you should be hearing is more than the snow's leeway past all the sound that the device has made. Sound that's yet to start is never lost, and lost sound stays lost even if it comes back. While there's sound, you can't be too late for a crunch that the device has yet to make.
 - Only tested: A stop pauses the game within a second, in a count, in a roll, between balls or in the lullaby, and costs no fumble. It stays paused until you carry on, and with no sound nothing rolls and no press is judged. A browser with no Web Audio can be played by eye.
+
+**A stray tap costs nothing.**
+- None of this is proved.
+- Only tested: While you go on tapping, no control but Carry on works on a card that you didn't ask for, and nor does a tap outside it. That's tried with a finger and a mouse, and on a page that's held up.
 
 **No snowman is lost.**
 - None of this is proved.

@@ -142,6 +142,13 @@ main::after {
 .settings h2 { font-size: 1.6rem }
 .settings label { font-size: 1.05rem }
 
+/* The shield covers the window. A dialog that rose into place would confine it meanwhile. */
+.shield { position: fixed; inset: 0; user-select: none; -webkit-user-select: none; touch-action: pinch-zoom }
+.settings { animation-name: appear }
+.settings > * { margin: 0 }
+.carry-on { position: relative; z-index: 1 }
+:has(~ .shield) :is(label, legend, button:not(.carry-on)) { opacity: 0.4 }
+
 .toasts { --toasts-inset: 4rem 1rem auto auto }
 
 /* One line leaves more of the window to the snowmen. */

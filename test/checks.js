@@ -201,6 +201,38 @@ check("leaving the window in mid-roll pauses the game, and coming to it doesn't"
   }
 })
 
+// Taps whatever is on top at the middle of this element.
+function tapOver(selector, stamp) {
+  const { x, y, width, height } = find(selector).getBoundingClientRect()
+  const target = document.elementFromPoint(x + width / 2, y + height / 2)
+  send(target, new PointerEvent("pointerdown", { bubbles: true }), stamp)
+  send(target, new PointerEvent("pointerup", { bubbles: true }), stamp)
+  target.click()
+}
+
+for (const [way, spring] of [
+  ["leaving the window", leaveWindow],
+  ["the device's stop", () => speaker.become("interrupted")],
+]) {
+  check(`the pause after ${way} is dimmed, and ignores a tap that's handed over late`, async () => {
+    await start()
+    await spring()
+    await wait(300)
+    const wet = "dialog label:has([value=wet])"
+    const opacity = selector => Number(getComputedStyle(find(selector)).opacity)
+    expect(opacity(wet) < 0.5 && opacity(".carry-on") === 1, "it didn't look inactive")
+    const tapped = now + 500
+    await holdUpUntil(now + 3000)
+    await wait(32)
+    tapOver(wet, tapped)
+    await wait(2100)
+    expect(localStorage.length === 0 && opacity(wet) === 1, "it took the tap, or stayed dim")
+    tapOver(wet)
+    await wait(100)
+    expect(find("dialog [value=wet]").checked, "it went on ignoring taps")
+  })
+}
+
 check("leaving the window just after asking for a ball pauses the game", async () => {
   pressSpace()
   await wait(50)

@@ -7,6 +7,7 @@ import ./pause { Pause }
 import ./picture/stage { Stage }
 import ./roll_again { RollAgain }
 import ./session
+import ./shield { Shield }
 import ./snow_choice { SnowChoice }
 import ./warm_up
 import ./warm_up_cards
@@ -39,6 +40,7 @@ view Page() {
       <Pause/>
     } else if session.is_at_title_card {
       <Title/>
+      if session.is_shielded { <Shield on.lift={session.unshield()}/> }
     }
     <toasts.ToastList/>
   </main>

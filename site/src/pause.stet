@@ -3,6 +3,7 @@ import icons { Icon }
 import widgets/dialog
 import ./preferences
 import ./session
+import ./shield { Shield }
 import ./snow_choice { SnowChoice }
 import ./warm_up
 
@@ -55,10 +56,11 @@ view Settings() {
       </label>
       <SnowChoice group="pause"/>
       <div class="row">
-        <button class="primary" autofocus on.click={session.resume()}>"Carry on"</button>
+        <button class="primary carry-on" autofocus on.click={session.resume()}>"Carry on"</button>
         <button on.click={session.start_over()}>"Start over"</button>
         <button on.click={warm_up.begin()}>"Warm up"</button>
       </div>
     </div>
+    if session.is_shielded { <Shield on.lift={session.unshield()}/> }
   </dialog.Dialog>
 }

@@ -54,7 +54,8 @@ pub fn knocked_turns(cues: [Cue]) -> List<Int> {
 }
 
 // `delay` is how long a sound takes to reach this player, who chooses `snow` as the page opens.
-pub data Player { tab: BrowserTab, opened: Moment, delay: Int, snow: Snow }
+// Time goes by a `stride` at most, since a fake's clock can stand still until a wait ends.
+pub data Player { tab: BrowserTab, opened: Moment, delay: Int, snow: Snow, stride: Int = 20 }
 
 pub fn Player.new(delay: Int = 30, address: Str = "/", snow: Snow = :packed) -> Player {
   opened = Clock.now()
@@ -62,6 +63,13 @@ pub fn Player.new(delay: Int = 30, address: Str = "/", snow: Snow = :packed) -> 
   tab.set_frame_rate(5)
   you = Player { tab, opened, delay, snow }
   if snow != :packed { you.choose(snow) }
+  you
+}
+
+// A window with a size is Chromium's, where each wait is slow, so this player takes fewer.
+pub fn in_window(width: Int, height: Int, address: Str = "/") -> Player {
+  you = Player { ..Player(address: address), stride: 120 }
+  you.tab.resize(width, height)
   you
 }
 
@@ -113,9 +121,8 @@ pub fn Player.next_pace(self) -> Int {
 
 pub fn Player.heard(self) -> Int { (Clock.now() - @opened).ms() + clock_gap - @delay }
 
-// It goes in short steps, since a fake's clock can stand still until a wait ends.
 pub fn Player.wait_to_hear(self, time: Int) {
-  while @heard() < time { wait(Duration.from_ms(min(time - @heard(), 20))) }
+  while @heard() < time { wait(Duration.from_ms(min(time - @heard(), @stride))) }
 }
 
 // Starts the game, and works out from its first pat when the first four crunches will come.
@@ -157,7 +164,7 @@ pub fn Player.await_crunch(self, offset: Int = 0) {
   for _ in 0..200 {
     if latest_crunch(offset) is some(at) and at > since { return @wait_to_hear(at + offset) }
 
-    wait(40ms)
+    wait(Duration.from_ms(max(40, @stride)))
   }
 
   panic("no crunch came")

@@ -18,6 +18,9 @@ pub var mode = Mode.title
 var progress = Game(opening_beat())
 var listener = Ear()
 
+// The pause or the title card has come up unasked, and the player may still be tapping the beat.
+pub var is_shielded = false
+
 // The time that was reaching the ear at the latest frame.
 pub var now = -1000
 
@@ -70,6 +73,7 @@ task follow_history {
   restart on router.url
 
   warm_up.leave()
+  unshield()
   replace_game(Game(opening_beat()))
   @mode = :title
 }
@@ -106,6 +110,7 @@ pub fn resume() {
   if @is_at_title_card { @progress = Game(Beat(@snow)) }
   Speaker.wake()
   Speaker.set_gain(preferences.gain)
+  unshield()
   @mode = :playing
 }
 
@@ -117,6 +122,13 @@ pub fn pause() {
   @progress.interrupt()
   @mode = :paused
 }
+
+pub fn pause_unasked() {
+  if @mode == :playing or warm_up.is_on { @is_shielded = true }
+  pause()
+}
+
+pub fn unshield() { @is_shielded = false }
 
 // A press is timed by its event's stamp, since a busy page may handle it much later.
 pub fn press(time_stamp: F64) {
@@ -184,18 +196,18 @@ task animate {
 task pause_when_left {
   loop {
     await Window.wait_for(["blur"])
-    if @beat.act.is_followed() or @is_starting or warm_up.is_on { pause() }
+    if @beat.act.is_followed() or @is_starting or warm_up.is_on { pause_unasked() }
   }
 }
 
 task pause_when_silenced {
   run while @listener.flow == :lost
 
-  pause()
+  pause_unasked()
 }
 
 task pause_when_hidden {
   run while not tab.visible
 
-  pause()
+  pause_unasked()
 }

@@ -2,7 +2,9 @@
 import test_tabs { css, wait }
 import ./audio/score { Cue }
 import ./audio/speaker { Speaker }
-import ./player { Player, Spot, clock_gap, gaps_in, knocked_turns, middle_of, played, turns_in }
+import ./player {
+  Player, Spot, clock_gap, gaps_in, in_window, knocked_turns, middle_of, played, turns_in,
+}
 import ./rules/ear { Reading }
 import ./rules/snow { Snow }
 
@@ -198,12 +200,6 @@ test "losing the sound calls a warm-up off, and leaves nothing behind" {
   expect not played()[16..].any(cue => cue.sound is :knock | :scuff)
 }
 
-fn on_a_phone() -> Player {
-  you = Player()
-  you.tab.resize(390, 800)
-  you
-}
-
 fn tap_the_beat(you: Player, spot: Spot, taps: Int, is_by_mouse: Bool = false) {
   for _ in 0..taps {
     wait(800ms)
@@ -213,7 +209,7 @@ fn tap_the_beat(you: Player, spot: Spot, taps: Int, is_by_mouse: Bool = false) {
 
 test "going on tapping where Start over comes up costs nothing" {
   set_time_limit(240s)
-  var you = on_a_phone()
+  var you = in_window(390, 800)
   _ = lose_the_sound_after_eight_hits(you)
   tap_the_beat(you, you.spot_of("Start over"), 5)
   expect you.is_paused()
@@ -238,7 +234,7 @@ fn lose_a_warm_up(you: Player) {
 
 test "taps after a warm-up from a pause is lost leave the ball waiting" {
   set_time_limit(240s)
-  you = on_a_phone()
+  you = in_window(390, 800)
   you.tab.press("space")
   you.keep_beat(8)
   you.tab.press("escape")
@@ -252,7 +248,7 @@ test "taps after a warm-up from a pause is lost leave the ball waiting" {
 
 test "taps after a warm-up from the title card is lost leave that card as it was" {
   set_time_limit(120s)
-  you = on_a_phone()
+  you = in_window(390, 800)
   spot = you.spot_of(each(css("[value=wet]"), "Start rolling"))
   lose_a_warm_up(you)
   tap_the_beat(you, spot, 3)
@@ -286,8 +282,7 @@ fn standing(you: Player) -> (Text, Text?, Size) {
 test "on a card that I didn't ask for, no tap does anything while I go on tapping, but Carry on" {
   set_time_limit(240s)
   (width, height, is_by_mouse) = each((390, 800, false), (1280, 720, true))
-  you = Player()
-  you.tab.resize(width, height)
+  you = in_window(width, height)
   spring(you, each(Surprise.all))
   card = if you.is_paused() { "dialog" } else { ".title" }
   controls = you.tab.bounding_boxes(css("{card} :is(h2, input, label, button):not([autofocus])"))
@@ -300,4 +295,58 @@ test "on a card that I didn't ask for, no tap does anything while I go on tappin
     // No turn is longer than this.
     wait(1312ms)
   }
+}
+
+fn has_shield(you: Player) -> Bool { you.tab.count(css(".shield")) == 1 }
+
+test "two seconds after my last tap, Start over works at the first tap" {
+  set_time_limit(120s)
+  you = in_window(390, 800)
+  you.tab.press("space")
+  you.keep_beat(1)
+  _ = lose_the_sound(you)
+  spot = you.spot_of("Start over")
+  you.tap(spot)
+  wait(1950ms)
+  expect has_shield(you)
+  wait(100ms)
+  expect you.spot_of("Start over") == spot
+  Device.start()
+  you.tap(spot)
+  expect you.next_pace() == 700
+}
+
+test "Carry on and the keys work at once, even after a stray tap" {
+  set_time_limit(120s)
+  you = in_window(390, 800)
+  spring(you, :lost_roll)
+  you.tap(you.spot_of("Volume"))
+  expect you.tab.is_focused("Carry on")
+  you.tab.press_in("Headphone delay", "right")
+  expect you.tab.value("Headphone delay") == "10"
+  match each("tap", "enter", "escape") {
+    "tap" => you.tap(you.spot_of("Carry on"))
+    "enter" => you.tab.press_in("Carry on", "enter")
+    else => you.tab.press("escape")
+  }
+
+  expect not you.is_paused()
+}
+
+test "a card that I ask for works at once, even just after one that I didn't" {
+  you = Player()
+  spring(you, each(Surprise.all))
+  expect has_shield(you)
+  if each(true, false) {
+    you.tab.press_in("Warm up", "enter")
+    you.tab.click("Stop warming up")
+  } else {
+    you.tab.press("space")
+    if each(true, false) { you.tab.press("escape") } else { you.tab.click("Pause and settings") }
+  }
+
+  // Leaving the tab brings up no card, since one is up already.
+  you.tab.hide()
+  you.tab.show()
+  expect not has_shield(you) and you.tab.is_visible("Warm up")
 }

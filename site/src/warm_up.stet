@@ -38,6 +38,7 @@ pub fn begin() {
   @round = none
   @is_answered = false
   @is_on = true
+  session.unshield()
   Window.focus("game")
 }
 
@@ -105,5 +106,5 @@ task animate {
 task leave_when_silenced {
   run while @listener.flow == :lost
 
-  leave()
+  session.pause_unasked()
 }
