@@ -62,11 +62,14 @@ class Chromium:
             sys.exit(f"{method}: {reply['error']}")
         return reply["result"]
 
-    def evaluate(self, address, prelude, expression):
+    def evaluate(self, address, prelude, expression, size=None):
         """Opens a tab in which `prelude` runs before the page does, and awaits the expression."""
         target = self.call("Target.createTarget", url="about:blank")["targetId"]
         session = self.call("Target.attachToTarget", targetId=target, flatten=True)["sessionId"]
         self.call("Page.enable", session)
+        if size:
+            metrics = {**size, "deviceScaleFactor": 1, "mobile": False}
+            self.call("Emulation.setDeviceMetricsOverride", session, **metrics)
         self.call("Page.addScriptToEvaluateOnNewDocument", session, source=prelude)
         self.call("Page.navigate", session, url=address)
         reply = self.call(
@@ -91,7 +94,7 @@ def count_failures(browser, site):
         if check["group"] != GROUP:
             continue
         try:
-            browser.evaluate(site + check["query"], prelude, f"runCheck({number})")
+            browser.evaluate(site + check["query"], prelude, f"runCheck({number})", check.get("size"))
             print(f"ok: {check['title']}")
         except AssertionError as error:
             print(f"FAILED: {check['title']}\n  {error}")

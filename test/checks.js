@@ -201,15 +201,6 @@ check("leaving the window in mid-roll pauses the game, and coming to it doesn't"
   }
 })
 
-// Taps whatever is on top at the middle of this element.
-function tapOver(selector, stamp) {
-  const { x, y, width, height } = find(selector).getBoundingClientRect()
-  const target = document.elementFromPoint(x + width / 2, y + height / 2)
-  send(target, new PointerEvent("pointerdown", { bubbles: true }), stamp)
-  send(target, new PointerEvent("pointerup", { bubbles: true }), stamp)
-  target.click()
-}
-
 for (const [way, spring] of [
   ["leaving the window", leaveWindow],
   ["the device's stop", () => speaker.become("interrupted")],
@@ -224,10 +215,10 @@ for (const [way, spring] of [
     const tapped = now + 500
     await holdUpUntil(now + 3000)
     await wait(32)
-    tapOver(wet, tapped)
+    tap(middleOf(find(wet)), tapped)
     await wait(2100)
     expect(localStorage.length === 0 && opacity(wet) === 1, "it took the tap, or stayed dim")
-    tapOver(wet)
+    tap(middleOf(find(wet)))
     await wait(100)
     expect(find("dialog [value=wet]").checked, "it went on ignoring taps")
   })
@@ -510,3 +501,33 @@ checkRollAgain("an R that comes just as the sound stops doesn't set it going aga
   click("Carry on")
   await expectCount(now, pat)
 }, snowmen)
+
+// CSS goes by the real clock, so this sets the lullaby's controls to where they'd be.
+function unfoldTo(time) {
+  for (const animation of find(".duet").getAnimations()) {
+    animation.pause()
+    animation.currentTime = time
+  }
+}
+
+for (const [width, height] of [[390, 800], [360, 640], [844, 390]]) {
+  check(`more taps where Hear them sing was leave them singing, at ${width} by ${height}`, async () => {
+    const [spot, began] = [middleOf(button("Hear them sing")), now]
+    tap(spot)
+    for (let time = 100; time <= 1900; time += 100) {
+      await waitUntil(began + time)
+      unfoldTo(time)
+      tap(spot)
+      await settle()
+      expect(location.search === snowmen, `a tap at ${time} ms left ${location.search}`)
+      expect(localStorage.length === 0, `a tap at ${time} ms changed the snow`)
+      expect(button("Together").ariaPressed === "true", `a tap at ${time} ms silenced a half`)
+    }
+
+    await waitUntil(began + 3000)
+    unfoldTo(3000)
+    tap(middleOf(button("Roll it again")))
+    await wait(100)
+    expect(location.search === "?unfinished=32-28-24-20", `the address was ${location.search}`)
+  }, snowmen, "roll again", { width, height })
+}

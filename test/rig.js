@@ -129,16 +129,35 @@ function pressKey(key, stamp) {
   send(document.activeElement, event, stamp)
 }
 
+function button(label) {
+  return [...document.querySelectorAll("button")].find(it => it.textContent === label)
+}
+
 function click(label) {
-  const button = [...document.querySelectorAll("button")].find(it => it.textContent === label)
-  button.focus()
-  button.click()
+  const target = button(label)
+  target.focus()
+  target.click()
+}
+
+function middleOf(element) {
+  const { x, y, width, height } = element.getBoundingClientRect()
+  return [x + width / 2, y + height / 2]
+}
+
+// Taps whatever is on top at this spot.
+function tap(spot, stamp) {
+  const target = document.elementFromPoint(...spot)
+  send(target, new PointerEvent("pointerdown", { bubbles: true }), stamp)
+  send(target, new PointerEvent("pointerup", { bubbles: true }), stamp)
+  send(target, new MouseEvent("click", { bubbles: true, cancelable: true }), stamp)
 }
 
 const checks = []
 
 // Each group is run by a script of its own, so that they can go side by side.
-function check(title, run, query = "", group = "main") { checks.push({ title, run, query, group }) }
+function check(title, run, query = "", group = "main", size = null) {
+  checks.push({ title, run, query, group, size })
+}
 
 function expect(isTrue, otherwise) { if (!isTrue) throw new Error(otherwise) }
 

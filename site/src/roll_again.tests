@@ -2,7 +2,7 @@
 import test_tabs { css, wait }
 import ./audio/score { Cue }
 import ./audio/speaker { Speaker }
-import ./player { FakeSpeaker, Player, gaps_in, knocked_turns, played }
+import ./player { FakeSpeaker, Player, Spot, gaps_in, in_window, knocked_turns, played }
 import ./rules/beat { Beat }
 import ./rules/samples { tower_of }
 import ./rules/tower { Side, Tower }
@@ -338,4 +338,20 @@ test "a ball that has come off doesn't come back with the history" with Speaker 
   you.tab.forward()
   you.tab.back()
   expect you.tab.address() == left
+}
+
+test "a tap where I tapped on every crunch asks for the next ball" with Speaker = FakeSpeaker() {
+  set_time_limit(240s)
+  you = in_window(390, 800, address: "/?unfinished=32-28-24")
+  thumb = Spot { x: 315.0, y: 760.0 }
+  you.tab.tap("Carry on")
+  for _ in 0..20 {
+    you.await_crunch()
+    you.tap(thumb)
+  }
+
+  you.await_caption("Press when")
+  you.tap(thumb)
+  you.await_caption("Four pats")
+  expect you.tab.address() == "/?unfinished=32-28-24-20"
 }
