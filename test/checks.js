@@ -531,3 +531,13 @@ for (const [width, height] of [[390, 800], [360, 640], [844, 390]]) {
     expect(location.search === "?unfinished=32-28-24-20", `the address was ${location.search}`)
   }, snowmen, "roll again", { width, height })
 }
+
+checkRollAgain("the lullaby's controls are at rest within two seconds", async () => {
+  click("Hear them sing")
+  await settle()
+  const places = () => JSON.stringify([...find("footer").querySelectorAll("button")].map(middleOf))
+  unfoldTo(1800)
+  const early = places()
+  unfoldTo(60_000)
+  expect(places() === early, "they were still moving")
+}, snowmen)

@@ -2,7 +2,7 @@
 import test_tabs { css, wait }
 import ./audio/score { Cue }
 import ./audio/speaker { Speaker }
-import ./player { FakeSpeaker, Player, Spot, gaps_in, in_window, knocked_turns, played }
+import ./player { FakeSpeaker, Player, Spot, gaps_in, in_window, knocked_turns, middle_of, played }
 import ./rules/beat { Beat }
 import ./rules/samples { tower_of }
 import ./rules/tower { Side, Tower }
@@ -354,4 +354,56 @@ test "a tap where I tapped on every crunch asks for the next ball" with Speaker 
   you.tap(thumb)
   you.await_caption("Four pats")
   expect you.tab.address() == "/?unfinished=32-28-24-20"
+}
+
+test "none of the lullaby's controls takes a tap that begins in its first two seconds"
+    with Speaker = FakeSpeaker() {
+  set_time_limit(240s)
+  (address, is_by_mouse) = each(
+    ("/?snowman=32-28-24-20-5", false),
+    ("/?snowman=32-28-24-20-5", true),
+    ("/?unfinished=32-28-24-20", false),
+  )
+  you = in_window(390, 800, address: address)
+  you.tab.press("space")
+  you.await_caption("It was a duet")
+  controls = you.tab.bounding_boxes(css("footer :is(button, label)")).map(middle_of)
+  for gap in [0ms, if address.contains("snowman") { 1900ms } else { 1700ms }] {
+    wait(gap)
+    for spot in controls { you.tap(spot, is_by_mouse: is_by_mouse) }
+  }
+
+  // A finger clicks what's under it as it's lifted.
+  again = you.spot_of("Roll it again")
+  you.tab.finger_down(css("main"), again.x, again.y)
+  wait(350ms)
+  you.tab.finger_up()
+  expect you.tab.address() == "/?snowman=32-28-24-20-5" and you.saved() is none
+  expect you.tab.attribute("Together", "aria-pressed") == "true" and you.tab.copied() is none
+  wait(750ms)
+  you.tap(again, is_by_mouse: is_by_mouse)
+  expect you.tab.address() == "/?unfinished=32-28-24-20"
+}
+
+// Every control is level with the pause button, and so out of a resting thumb's way.
+fn expect_controls_at_the_top(you: Player) {
+  for (width, height) in [(320, 568), (844, 390), (1280, 720), (390, 800)] {
+    you.tab.resize(width, height)
+    wait(200ms)
+    pause = you.tab.bounding_box("Pause and settings")
+    for control in you.tab.bounding_boxes(css("button, input, a")) {
+      expect control.y >= 0.0 and control.y + control.height <= pause.y + pause.height + 1.0
+      expect control.x >= 0.0 and control.x + control.width <= F64(width)
+    }
+  }
+}
+
+test "between balls, no control comes up anywhere but by the pause button"
+    with Speaker = FakeSpeaker() {
+  set_time_limit(240s)
+  you = in_window(390, 800, address: each("/", "/?unfinished=32-28"))
+  you.tab.press("space")
+  you.await_caption("Press when")
+  expect you.tab.is_visible("Roll it again")
+  expect_controls_at_the_top(you)
 }
