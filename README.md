@@ -34,7 +34,7 @@ A warm-up never costs or earns a turn, a hit or a fumble, and only **Use these**
 
 ## Rolling a ball again
 
-**Roll it again** is offered while the game waits for your next ball, on a half-built snowman's screen, and in the lullaby. **R** alone does the same. It isn't offered with empty yards, once you've asked for a ball, or in a pause or a warm-up, and R does nothing then.
+**Roll it again** is offered up by the pause button while the game waits for your next ball, on a half-built snowman's screen, and in the lullaby. It says that it takes the last ball off. **R** alone does the same. It isn't offered with empty yards, once you've asked for a ball, or in a pause or a warm-up, and R does nothing then.
 
 Each time, just the newest ball comes off each snowman, and those beneath keep their sizes. The two stop humming, the address drops the ball at once, and four pats count you in. The new ball starts from nothing, and has as much snow as the old one had. If he was tapping, he goes on until you recover.
 
@@ -45,6 +45,8 @@ It's rolled with your present volume and headphone delay. A first ball is rolled
 ## Stray taps
 
 A pause that you didn't ask for may come up under your finger. So it's dimmed, and ignores taps and clicks anywhere in the window, until it has been in sight for two seconds with none. **Carry on** and the keys work at once. The same goes for the pause or the title card that comes back when a warm-up is called off by lost sound, a hidden tab or another window, since a phone call may do all three. In a pause that you opened, everything works at once.
+
+The lullaby's controls are dimmed too, and take no tap or click that begins in their first two seconds. They're at rest by then, and tapping doesn't put that off.
 
 ## Its rules
 
@@ -99,7 +101,7 @@ A *beat* is one pulse of the game, such as a pat, a turn or a beat of the lullab
 
 **A stray tap costs nothing.**
 - None of this is proved.
-- Only tested: While you go on tapping, no control but Carry on works on a card that you didn't ask for, and nor does a tap outside it. That's tried with a finger and a mouse, and on a page that's held up.
+- Only tested: While you go on tapping, no control but Carry on works on a card that you didn't ask for, and nor does a tap outside it. That's tried with a finger and a mouse, and on a page that's held up. The lullaby's controls take no early tap, even as they slide in. Between balls, the only controls are by the pause button, clear of the snowmen.
 
 **No snowman is lost.**
 - None of this is proved.

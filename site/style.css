@@ -65,10 +65,6 @@ main::after {
   text-wrap: balance;
 }
 
-/* The button goes beside the caption, so that the footer keeps its height as that comes and goes. */
-.prompt { display: flex; align-items: center; gap: min(1.6rem, 3vw) }
-.prompt button { flex: none }
-
 .title {
   position: absolute;
   top: 7%;
@@ -98,7 +94,7 @@ main::after {
 }
 
 .invitation { --gap: 0.6rem 1.6rem; justify-content: center }
-.invitation .row { --gap: 0.5rem; justify-content: center }
+.invitation .row { --gap: 0.5rem; justify-content: center; align-items: start }
 .invitation h1 { font-size: 1.8rem }
 
 :is(.title, .invitation) button {
@@ -114,6 +110,20 @@ main::after {
   width: 2.6rem;
   height: 2.6rem;
   border: 0;
+  background: var(--card-paper);
+  box-shadow: 0 3px 0 #2c2a4833;
+}
+
+.roll-again { display: grid; text-align: center; user-select: none; -webkit-user-select: none }
+.roll-again small { color: inherit; font-size: 0.75rem; font-style: italic; line-height: 1.4 }
+
+/* Between balls it's by the pause button, away from a thumb that has been tapping the beat. */
+main > .roll-again {
+  position: absolute;
+  top: 0.8rem;
+  right: 3.9rem;
+  padding: 0.2rem 0.3rem 0.1rem;
+  border-radius: var(--radius);
   background: var(--card-paper);
   box-shadow: 0 3px 0 #2c2a4833;
 }
@@ -147,7 +157,7 @@ main::after {
 .settings { animation-name: appear }
 .settings > * { margin: 0 }
 .carry-on { position: relative; z-index: 1 }
-:has(~ .shield) :is(label, legend, button:not(.carry-on)) { opacity: 0.4 }
+:has(~ .shield) :is(label, legend, .roll-again small, button:not(.carry-on)) { opacity: 0.4 }
 
 .toasts { --toasts-inset: 4rem 1rem auto auto }
 

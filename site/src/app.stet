@@ -37,10 +37,13 @@ view Page() {
     if warm_up.is_on {
       <warm_up_cards.Controls/>
     } else if session.mode != :title {
+      if not session.is_lullaby { <RollAgain/> }
       <Pause/>
     } else if session.is_at_title_card {
       <Title/>
-      if session.is_shielded { <Shield on.lift={session.unshield()}/> }
+      if session.is_shielded {
+        <Shield waits_for_quiet={true} on.lift={session.unshield()}/>
+      }
     }
     <toasts.ToastList/>
   </main>
@@ -117,12 +120,9 @@ view Footer() {
     if warm_up.is_on {
       <warm_up_cards.Progress/>
     } else if session.mode != :title {
-      <div class="prompt">
-        <p class="caption" role="status">
-          {words.caption(session.beat, session.is_starting, session.is_awaiting_sound)}
-        </p>
-        if not session.is_lullaby { <RollAgain/> }
-      </div>
+      <p class="caption" role="status">
+        {words.caption(session.beat, session.is_starting, session.is_awaiting_sound)}
+      </p>
     } else if session.is_showing_snowmen {
       <Invitation/>
     } else {

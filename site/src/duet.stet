@@ -6,6 +6,7 @@ import ./rules/beat { Place, tune_beats }
 import ./rules/phrase { ticks_per_beat }
 import ./rules/tower { Pair, Side }
 import ./session
+import ./shield { Shield }
 import ./snow_choice { SnowChoice }
 
 // Every pair of heads sings the same tune, give or take an octave.
@@ -14,6 +15,8 @@ const heads = Pair { level: tower.levels - 1, turns: 16, is_past_gutters: true }
 const tick_width = 10
 
 pub view Duet() {
+  var is_shielded = true
+
   <svg
     class="sampler"
     viewBox="0 0 {tune_beats * ticks_per_beat * tick_width} 62"
@@ -33,6 +36,9 @@ pub view Duet() {
     <button class="primary" on.click={session.start_over()}>"Build another"</button>
     <SnowChoice group="duet"/>
   </div>
+  if @is_shielded {
+    <Shield waits_for_quiet={false} on.lift={@is_shielded = false}/>
+  }
 }
 
 fn copy_link() {

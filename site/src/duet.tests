@@ -119,7 +119,7 @@ test "a reload keeps a half-built snowman" with Speaker = FakeSpeaker() {
 
 test "Back undoes Build another" with Speaker = FakeSpeaker() {
   you = Player(address: "/?snowman=32-28-9-20-16")
-  you.tab.click("Hear them sing")
+  you.hear_them_sing()
   you.tab.click("Build another")
   you.tab.back()
   expect you.tab.name_of(css(".snowman.you")) == "Your snowman, of 32, 28, 9, 20, 16 turns"

@@ -61,6 +61,8 @@ view Settings() {
         <button on.click={warm_up.begin()}>"Warm up"</button>
       </div>
     </div>
-    if session.is_shielded { <Shield on.lift={session.unshield()}/> }
+    if session.is_shielded {
+      <Shield waits_for_quiet={true} on.lift={session.unshield()}/>
+    }
   </dialog.Dialog>
 }

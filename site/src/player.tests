@@ -138,6 +138,12 @@ pub fn Player.count_in(self) -> List<Int> {
   later.map(time => played()[0].at + time)
 }
 
+// Starts a link's lullaby, and waits until its controls take clicks.
+pub fn Player.hear_them_sing(self) {
+  @tab.click("Hear them sing")
+  for _ in 0..11 { wait(200ms) }
+}
+
 // Starts a warm-up, and returns the times of its knocks.
 pub fn Player.warm_up(self, button: Str = "Warm up") -> List<Int> {
   before = played().size

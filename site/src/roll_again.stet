@@ -5,11 +5,10 @@ import ./session
 pub view RollAgain() {
   if not session.can_roll_again { return }
 
-  <button
-    aria-keyshortcuts="R"
-    on.pointerdown={event.stop_propagation()}
-    on.click={session.roll_again()}
-  >
-    "Roll it again"
-  </button>
+  <div class="roll-again" on.pointerdown={event.stop_propagation()}>
+    <button aria-keyshortcuts="R" aria-describedby="its-cost" on.click={session.roll_again()}>
+      "Roll it again"
+    </button>
+    <small id="its-cost">"Takes the last ball off"</small>
+  </div>
 }

@@ -96,7 +96,7 @@ test "new heads sing from the top with both halves, just as their link does"
     with Speaker = FakeSpeaker() {
   set_time_limit(120s)
   you = Player(address: "/?snowman=32-28-24-20-5")
-  you.tab.click("Hear them sing")
+  you.hear_them_sing()
   you.tab.click("His half")
   wait(3s)
   before = played().size
@@ -351,6 +351,7 @@ test "a tap where I tapped on every crunch asks for the next ball" with Speaker 
   }
 
   you.await_caption("Press when")
+  expect_clear_controls_at_the_top(you)
   you.tap(thumb)
   you.await_caption("Four pats")
   expect you.tab.address() == "/?unfinished=32-28-24-20"
@@ -385,8 +386,8 @@ test "none of the lullaby's controls takes a tap that begins in its first two se
   expect you.tab.address() == "/?unfinished=32-28-24-20"
 }
 
-// Every control is level with the pause button, and so out of a resting thumb's way.
-fn expect_controls_at_the_top(you: Player) {
+// Every control is level with the pause button, out of the way of a resting thumb and the snowmen.
+fn expect_clear_controls_at_the_top(you: Player) {
   for (width, height) in [(320, 568), (844, 390), (1280, 720), (390, 800)] {
     you.tab.resize(width, height)
     wait(200ms)
@@ -395,6 +396,10 @@ fn expect_controls_at_the_top(you: Player) {
       expect control.y >= 0.0 and control.y + control.height <= pause.y + pause.height + 1.0
       expect control.x >= 0.0 and control.x + control.width <= F64(width)
     }
+
+    card = you.tab.bounding_box(css(".roll-again"))
+    neighbors = you.tab.bounding_boxes(css(".snowman, .snow-name, .pause"))
+    expect card.x >= 0.0 and not neighbors.any(box => box.overlaps(card))
   }
 }
 
@@ -404,6 +409,6 @@ test "between balls, no control comes up anywhere but by the pause button"
   you = in_window(390, 800, address: each("/", "/?unfinished=32-28"))
   you.tab.press("space")
   you.await_caption("Press when")
-  expect you.tab.is_visible("Roll it again")
-  expect_controls_at_the_top(you)
+  expect you.tab.is_visible("Roll it again") and you.tab.is_visible("Takes the last ball off")
+  expect_clear_controls_at_the_top(you)
 }

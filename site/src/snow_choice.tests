@@ -97,7 +97,7 @@ test "every way to start a new snowman has the choice beside it" with Speaker = 
     ("/?snowman=5-5-5-5-5&snow=powder", "Build another"),
   )
   you = Player(address: address)
-  if button == "Build another" { you.tab.click("Hear them sing") }
+  if button == "Build another" { you.hear_them_sing() }
   expect you.choice() == :packed
   you.choose(:wet)
   you.tab.click(button)

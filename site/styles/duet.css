@@ -1,11 +1,13 @@
-.duet { width: min(100%, 46rem); animation: unfold 2s ease-in-out }
+/* It's at rest before its shield, which covers just the footer, is lifted. */
+.duet { width: min(100%, 46rem); animation: unfold 1.6s ease-in-out }
+.duet .shield { position: absolute }
 
 .sampler { display: block; width: 100%; margin-block: 0.2rem 0.4rem; overflow: visible }
 .sampler rect { transform-box: fill-box; transform-origin: center; transition: scale 0.3s, opacity 0.3s }
 .sampler .sounding { scale: 1.15 1.8 }
 .sampler .resting { opacity: 0.14; scale: 1 }
 
-.choices { justify-content: center }
+.choices { justify-content: center; align-items: start }
 
 .knotted { animation: appear 1.5s }
 .knotted .scarf { stroke-width: 14; stroke-linejoin: round }
