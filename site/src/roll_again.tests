@@ -328,16 +328,37 @@ test "R takes nothing off with another key, and Space starts the next ball"
   expect you.tab.address() == "/?unfinished=32-5-5"
 }
 
-test "a ball that has come off doesn't come back with the history" with Speaker = FakeSpeaker() {
-  (balls, left) = each(("9", "/"), ("9-8", "/?unfinished=9"))
-  you = Player(address: "/?unfinished={balls}")
-  you.tab.click("Start over")
-  you.tab.back()
+// The address, and what the page shows of the snowman and its snow.
+fn kept(you: Player) -> (Text, Text, Text) {
+  (you.tab.address(), you.tab.name_of(css(".snowman.you")), you.snow_name())
+}
+
+test "Back undoes each R in turn, and Forward returns" with Speaker = FakeSpeaker() {
+  set_time_limit(120s)
+  you = Player(address: "/?snowman=32-28-24-20-16")
+  you.hear_them_sing()
   you.tab.press("r")
   you.await_caption("Four pats")
-  you.tab.forward()
+  you.await_caption("It was a duet")
+  you.tab.press("r")
+  you.await_caption("Four pats")
+  smaller = ("/?snowman=32-28-24-20-5", "Your snowman, of 32, 28, 24, 20, 5 turns", "Packed snow")
   you.tab.back()
-  expect you.tab.address() == left
+  expect kept(you) == smaller
+  you.tab.back()
+  expect kept(you)
+    == ("/?snowman=32-28-24-20-16", "Your snowman, of 32, 28, 24, 20, 16 turns", "Packed snow")
+  you.tab.forward()
+  expect kept(you) == smaller
+}
+
+test "Back brings a first ball back in its own snow" with Speaker = FakeSpeaker() {
+  you = Player(address: "/?unfinished=9&snow=wet")
+  you.tab.press("r")
+  expect you.snow_name() == "Packed snow"
+  you.tab.back()
+  expect kept(you) == ("/?unfinished=9&snow=wet", "Your snowman, of 9 turns", "Wet snow")
+  expect you.choice() == :packed
 }
 
 test "a tap where I tapped on every crunch asks for the next ball" with Speaker = FakeSpeaker() {
