@@ -361,6 +361,48 @@ test "Back brings a first ball back in its own snow" with Speaker = FakeSpeaker(
   expect you.choice() == :packed
 }
 
+test "at any height, the history has each snowman that lost a ball, whatever took it off"
+    with Speaker = FakeSpeaker() {
+  set_time_limit(240s)
+  (height, snow) = each((1, "wet"), (2, "powder"), (3, "wet"), (4, "powder"), (5, "wet"))
+  balls = ["9", "8", "7", "6", "16"][..height].join("-")
+  you = Player(
+    address: "/?{if height == 5 { "snowman" } else { "unfinished" }}={balls}&snow={snow}"
+  )
+  if height == 5 { you.hear_them_sing() }
+
+  // The second and third are alike, since each new ball is lost at five turns.
+  var history = [kept(you)].list()
+  for way in ["R", "Roll it again", if height % 2 == 0 { "Start over" } else { "R" }] {
+    if way == "Start over" { you.tab.press("escape") }
+    if way == "R" { you.tab.press("r") } else { you.tab.click(way) }
+    you.await_caption("Four pats")
+    if history.size < 3 {
+      you.await_caption(if height == 5 { "It was a duet" } else { "Press when" })
+      for _ in 0..11 { wait(200ms) }
+    }
+
+    history.push(kept(you))
+  }
+
+  for place in [2, 1, 0] {
+    you.tab.back()
+    expect kept(you) == history[place] and you.tab.is_visible("Snow Over the Fence")
+    you.tab.press("space")
+    wait(400ms)
+  }
+
+  for place in [1, 2] {
+    you.tab.forward()
+    expect kept(you) == history[place] and you.tab.is_visible("Snow Over the Fence")
+    you.tab.press("space")
+    wait(400ms)
+  }
+
+  you.tab.forward()
+  expect you.tab.address() == history[3].0 and kept(you).1 == history[3].1
+}
+
 test "a tap where I tapped on every crunch asks for the next ball" with Speaker = FakeSpeaker() {
   set_time_limit(240s)
   you = in_window(390, 800, address: "/?unfinished=32-28-24")
