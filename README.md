@@ -38,7 +38,7 @@ A warm-up never costs or earns a turn, a hit or a fumble, and only **Use these**
 
 Each time, just the newest ball comes off each snowman, and those beneath keep their sizes. The two stop humming, the address drops the ball at once, and four pats count you in. The new ball starts from nothing, and has as much snow as the old one had. If he was tapping, he goes on until you recover.
 
-The new ball stays, even if it's smaller, and can be rolled again as often as you like. The snowman looks and sings just like one that got the same balls at the first try. Once new heads are on, the lullaby starts from the top, with both halves.
+The new ball stays, even if it's smaller, and can be rolled again as often as you like. Back undoes each Roll it again, one at a time, and Forward returns. The snowman looks and sings just like one that got the same balls at the first try. Once new heads are on, the lullaby starts from the top, with both halves.
 
 It's rolled with your present volume and headphone delay. A first ball is rolled in your present choice of snow too, since it leaves the yards empty. **Any later ball is rolled in its snowman's snow, whatever you've chosen since,** because a snowman has one snow.
 
@@ -105,7 +105,7 @@ A *beat* is one pulse of the game, such as a pat, a turn or a beat of the lullab
 
 **No snowman is lost.**
 - None of this is proved.
-- Only tested: At every height, the address brings back the snow and each ball that has landed and hasn't been taken off. So do Back and Forward. No card or speech covers the snowmen then, on a desk or a phone.
+- Only tested: At every height, the address brings back the snow and each ball that has landed. Back brings back each snowman that Roll it again, Start over or Build another has changed, with its balls and its snow, and Forward returns. No card or speech covers the snowmen then, on a desk or a phone.
 
 **A snowman has one snow.**
 - Proved: Every beat of a game is timed and judged in the snow that the game began in, whatever presses, pauses and stalls there are. Taking a ball off keeps that snow, unless it leaves the yards empty.
@@ -136,7 +136,7 @@ In test/, four scripts run the built page in Chromium and measure the samples th
 - A warm-up can be called off while its answer is showing, which is the same as Not now. Back calls it off too, and so does the cross in the corner. A stall doesn't, since it can't move the knocks. Its answer has the focus on Use these, and a page that was held up first waits three ticks for the presses that were made meanwhile.
 - A half-built snowman's screen has the choice of snow but no Warm up, which is in the pause once you've carried on.
 - Space does what it did before there was a **Roll it again**, even with the focus on that button, so it works the button only in the lullaby. Enter always does. R works with Caps Lock on, but not with Shift.
-- Back doesn't undo Roll it again, since the new address takes the old one's place in the history. A finished snowman's link offers it only once they're singing.
+- A finished snowman's link offers Roll it again only once they're singing.
 - In a tall window, such as a phone's, your lane comes toward you as the game starts, to about twice the size at 390 by 800. The neighbor and both snowmen stay in view behind it, and you go back to the fence for the lullaby.
 - There's snow for 32 turns of the first ball, and four fewer for each after it. No ball makes fewer than five, so every game ends in the lullaby. Each new ball waits for a press, or for Roll it again.
 - The whole page has one pulse, so the finished balls slow down along with the one that you're rolling.
@@ -144,7 +144,7 @@ In test/, four scripts run the built page in Chromium and measure the samples th
 - Your hits chime your half of the tune, and the neighbor's huffs have his half in them, from the first ball on. A chime that would be heard more than two thirds of a turn after its crunch is left out, which takes about 330 ms of delay or more.
 - The heads only have two registers, an octave apart, so that the tune stays the same tune. So does the fourth ball if it's past the gutters, where it sings harmony. A head drops at 11 turns, and that ball at 10. Two registers are enough, though a head that's lost after six hits is as deep as a perfect one.
 - "Deep if you kept it rolling long" is about your ball alone. The turn that takes the fourth ball past the gutters changes its part, so single notes may rise while its phrase as a whole falls. The turn that takes the third past them shares the same line out afresh, and leaves the neighbor more of its upper notes, which can raise his average by up to two semitones.
-- Each ball goes in the page's address as it lands, so a reload goes on from there, and Back undoes **Start over** or **Build another**. A half-built snowman comes back with the number of balls that are left, and offers **Carry on**, **Roll it again** and **Start over**. Space carries on, unless the focus is on Start over. A ball that hadn't landed is rolled afresh. The address and the history are all that keep a snowman, so the plain address always starts a new one.
+- Each ball goes in the page's address as it lands, so a reload goes on from there, and Back undoes **Start over** or **Build another**. A half-built snowman comes back with the number of balls that are left, and offers **Carry on**, **Roll it again** and **Start over**. Space carries on, unless the focus is on Start over. A ball that hadn't landed is rolled afresh. The address and the history are all that keep a snowman, so the plain address always starts a new one, and Back goes only as far as the browser remembers.
 - Hiding the tab pauses the game, and so does leaving the window once you've asked for a ball, until it stops rolling. After a pause or a stall, the ball is counted in again at its own pace, and no fumble is charged. A crunch that's forgiven still counts as a turn, so you can pause your way through a whole ball.
 - If you carry on before the sound is back, the game waits, and each press asks the device again. Space carries on from any pause, even one that you didn't ask for. The rest of the interrupted turn is silent, and a press in it doesn't scuff.
 - A device may stop its clock without saying so. In its first 120 ms of sound, that's taken for a slow start. Later, a gap that's shorter than the snow's leeway plus its delay goes unnoticed, and puts the beat back by that much.

@@ -87,12 +87,11 @@ pub fn start_over() {
   resume()
 }
 
+// Here too, the old snowmen stay in the history.
 pub fn roll_again() {
   if not @can_roll_again { return }
   replace_game(@progress.rolled_again(preferences.snow))
-
-  // Empty yards have no address to keep, so the old ball would be left in this one.
-  if @beat.tower.balls.is_empty() { router.replace("?") }
+  router.step(if @beat.tower.balls.is_empty() { "?" } else { keepsake.address(@beat.tower) })
   if @mode == :title { return resume() }
 
   // The first pat is planned at once, so that the picture knows when he's to knock.
