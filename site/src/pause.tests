@@ -102,3 +102,26 @@ test "starting over forgets the ball and the fumbles" with Speaker = FakeSpeaker
     == :crunch(1, :packed)
   expect not played()[before..].any(cue => cue.sound == :knock)
 }
+
+fn pause_after_three_hits() -> Player {
+  you = Player()
+  you.tab.press("space")
+  you.keep_beat(3)
+  you.tab.press("escape")
+  you
+}
+
+test "Space carries on after I've moved the headphone delay" with Speaker = FakeSpeaker() {
+  you = pause_after_three_hits()
+  if each(true, false) {
+    you.tab.click("Headphone delay")
+    you.tab.type("Headphone delay", "200")
+  } else {
+    for _ in 0..20 { you.tab.press_in("Headphone delay", "right") }
+  }
+
+  you.tab.press("space")
+  expect not you.is_paused() and you.next_pace() == 742
+  you.tab.press("escape")
+  expect you.tab.value("Headphone delay") == "200"
+}
