@@ -125,3 +125,41 @@ test "Space carries on after I've moved the headphone delay" with Speaker = Fake
   you.tab.press("escape")
   expect you.tab.value("Headphone delay") == "200"
 }
+
+test "wherever the focus is in a pause, Space carries on, but for Start over and Warm up"
+    with Speaker = FakeSpeaker() {
+  set_time_limit(120s)
+  you = pause_after_three_hits()
+
+  // Tab goes through every control, in turn. Each pause starts it at Carry on.
+  (controls, snows) = (you.tab.count(css("dialog :is(input, button)")), Snow.all.size)
+  for tabs in 0..=controls - snows {
+    for _ in 0..tabs { you.tab.press("shift+tab") }
+
+    if not (you.tab.is_focused("Start over") or you.tab.is_focused("Warm up")) {
+      expect_space_to_carry_on(you)
+    } else {
+      you.tab.focus("Carry on")
+    }
+  }
+
+  for place in ["Volume", css("dialog [value=wet]"), css("dialog h2"), css("dialog legend")] {
+    you.tab.click(place)
+    expect_space_to_carry_on(you)
+  }
+
+  you.tab.press_in("Warm up", "space")
+  expect you.tab.is_visible("16 knocks left")
+  you.tab.press("escape")
+  you.choose(:packed)
+  you.tab.press_in("Start over", "space")
+  expect you.next_pace() == 700
+}
+
+// It pauses again afterward, before the count is over.
+fn expect_space_to_carry_on(you: Player) {
+  saved = you.saved()
+  you.tab.press("space")
+  expect not you.is_paused() and you.saved() == saved and you.next_pace() == 742
+  you.tab.press("escape")
+}
