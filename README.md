@@ -93,7 +93,7 @@ A *beat* is one pulse of the game, such as a pat, a turn or a beat of the lullab
 
 **A pause or a stall costs nothing.**
 - Proved: Crunches that hadn't been judged yet aren't held against you. A ball that has turns to come is counted in again at its own pace, and one that you've asked for still starts.
-- Only tested: What pauses the game, that a held key does so once, and that the sound then fades out and comes back.
+- Only tested: What pauses the game, that a held key does so once, and that the sound then fades out and comes back. Space carries on wherever the focus is, apart from Start over and Warm up.
 
 **Losing the sound pauses the game.**
 - Proved: The game counts running sound as lost in just two cases. One is that the device says that it has stopped. The other, after its first 120 ms, is that what you should be hearing is more than the snow's leeway past all the sound that the device has made. Sound that's yet to start is never lost, and lost sound stays lost even if it comes back. While there's sound, you can't be too late for a crunch that the device has yet to make.
@@ -146,7 +146,7 @@ In test/, four scripts run the built page in Chromium and measure the samples th
 - "Deep if you kept it rolling long" is about your ball alone. The turn that takes the fourth ball past the gutters changes its part, so single notes may rise while its phrase as a whole falls. The turn that takes the third past them shares the same line out afresh, and leaves the neighbor more of its upper notes, which can raise his average by up to two semitones.
 - Each ball goes in the page's address as it lands, so a reload goes on from there, and Back undoes **Start over** or **Build another**. A half-built snowman comes back with the number of balls that are left, and offers **Carry on**, **Roll it again** and **Start over**. Space carries on, unless the focus is on Start over. A ball that hadn't landed is rolled afresh. The address and the history are all that keep a snowman, so the plain address always starts a new one, and Back goes only as far as the browser remembers.
 - Hiding the tab pauses the game, and so does leaving the window once you've asked for a ball, until it stops rolling. After a pause or a stall, the ball is counted in again at its own pace, and no fumble is charged. A crunch that's forgiven still counts as a turn, so you can pause your way through a whole ball.
-- If you carry on before the sound is back, the game waits, and each press asks the device again. Space carries on from any pause, even one that you didn't ask for. The rest of the interrupted turn is silent, and a press in it doesn't scuff.
+- If you carry on before the sound is back, the game waits, and each press asks the device again. Space carries on from any pause, even one that you didn't ask for, unless the focus is on Start over or Warm up, which it presses. The rest of the interrupted turn is silent, and a press in it doesn't scuff.
 - A device may stop its clock without saying so. In its first 120 ms of sound, that's taken for a slow start. Later, a gap that's shorter than the snow's leeway plus its delay goes unnoticed, and puts the beat back by that much.
 - Sound is sent before it's heard. With up to 200 ms of delay, counting your headphone setting, and ticks up to 200 ms apart, the knocks start and end, and a lost ball stops, one turn late at most. The ticks are timed by the speaker's clock. Beyond either limit they may be later, and a longer gap can be a stall.
 - A crunch is called missed 260 ms after it's heard. A page that was held up first waits three ticks of 40 ms for the presses that were made meanwhile. One that the browser hands over later still can't undo a miss.

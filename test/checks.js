@@ -106,6 +106,14 @@ const waysToStart = {
   "Start rolling": () => start(() => click("Start rolling")),
   "Carry on": () => startFromPause("Carry on"),
   "Start over": () => startFromPause("Start over"),
+  "Space on a slider": async () => {
+    pressSpace()
+    await wait(100)
+    pressKey("Escape")
+    await wait(3000)
+    find("[type=range]").focus()
+    return start()
+  },
   "Space, once the focus has been dropped": () => {
     document.activeElement.blur()
     return start()

@@ -3,7 +3,7 @@ import site
 import widgets/toasts
 import ./audio/speaker { Speaker, WebAudio }
 import ./duet { Duet }
-import ./pause { Pause }
+import ./pause { Pause, keep_space }
 import ./picture/stage { Stage }
 import ./roll_again { RollAgain }
 import ./session
@@ -57,8 +57,9 @@ fn hear_key(event: KeyEvent) {
       return session.pause()
     }
     " " => {
-      // Once there's nothing left to roll, Space goes back to pressing buttons.
-      if not session.is_lullaby { event.prevent_default() }
+      // Once there's nothing left to roll, Space goes back to pressing buttons, unless it's still
+      // held from carrying on.
+      if not session.is_lullaby or event.repeat { event.prevent_default() }
       if not event.repeat { session.press(event.time_stamp) }
     }
     "r" | "R" if is_alone(event) and not event.repeat => session.roll_again()
@@ -108,11 +109,6 @@ view Invitation() {
       <SnowChoice group="invitation"/>
     }
   </div>
-}
-
-// Anywhere else, Space starts rolling or carries on.
-fn keep_space(event: KeyEvent) {
-  if event.key == " " { event.stop_propagation() }
 }
 
 view Footer() {

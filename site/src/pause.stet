@@ -1,4 +1,5 @@
 // The pause button, and the settings behind it.
+import browser
 import icons { Icon }
 import widgets/dialog
 import ./preferences
@@ -14,17 +15,40 @@ pub view Pause() {
   if session.mode == :paused { <Settings/> }
 }
 
-// Its repeats would close the dialog that it has just opened.
-fn ignore_held_escape(event: KeyEvent) {
-  if event.key == "Escape" and event.repeat { event.prevent_default() }
+// No key leaves a dialog for the page to hear.
+fn hear_key(event: KeyEvent) {
+  match event.key {
+    // Its repeats would close the dialog that it has just opened.
+    "Escape" if event.repeat => event.prevent_default()
+    " " => {
+      event.prevent_default()
+      if not event.repeat { session.press(event.time_stamp) }
+    }
+    else => {}
+  }
+}
+
+// For a button that Space should press. Anywhere else, it starts rolling or carries on.
+pub fn keep_space(event: KeyEvent) {
+  if event.key == " " { event.stop_propagation() }
 }
 
 view Settings() {
+  // Tab can leave nothing with the focus, and then the dialog hears no key. This waits for Space to
+  // come up, since the page would hear its going down too once the dialog had gone.
+  task hear_unfocused_space {
+    loop {
+      released = await document.next_keyup()
+      is_unfocused = document.query_selector("dialog:focus-within") is none
+      if is_unfocused and released.key == " " { session.resume() }
+    }
+  }
+
   <dialog.Dialog
     class="settings"
     aria-label="Paused"
     on.close={session.resume()}
-    on.keydown={ignore_held_escape(event)}
+    on.keydown={hear_key(event)}
   >
     <div class="stack">
       <h2>"The snow will keep"</h2>
@@ -57,8 +81,8 @@ view Settings() {
       <SnowChoice group="pause"/>
       <div class="row">
         <button class="primary carry-on" autofocus on.click={session.resume()}>"Carry on"</button>
-        <button on.click={session.start_over()}>"Start over"</button>
-        <button on.click={warm_up.begin()}>"Warm up"</button>
+        <button on.click={session.start_over()} on.keydown={keep_space(event)}>"Start over"</button>
+        <button on.click={warm_up.begin()} on.keydown={keep_space(event)}>"Warm up"</button>
       </div>
     </div>
     if session.is_shielded {

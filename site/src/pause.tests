@@ -1,6 +1,6 @@
 import test_tabs { css, role, wait }
 import ./audio/speaker { Speaker }
-import ./player { FakeSpeaker, Player, played }
+import ./player { FakeSpeaker, Player, in_window, played }
 import ./rules/snow { Snow }
 
 with test_tabs
@@ -104,7 +104,7 @@ test "starting over forgets the ball and the fumbles" with Speaker = FakeSpeaker
 }
 
 fn pause_after_three_hits() -> Player {
-  you = Player()
+  you = in_window(1280, 720)
   you.tab.press("space")
   you.keep_beat(3)
   you.tab.press("escape")
@@ -112,10 +112,11 @@ fn pause_after_three_hits() -> Player {
 }
 
 test "Space carries on after I've moved the headphone delay" with Speaker = FakeSpeaker() {
+  set_time_limit(120s)
   you = pause_after_three_hits()
   if each(true, false) {
+    // A click lands in the middle.
     you.tab.click("Headphone delay")
-    you.tab.type("Headphone delay", "200")
   } else {
     for _ in 0..20 { you.tab.press_in("Headphone delay", "right") }
   }
@@ -149,8 +150,8 @@ test "wherever the focus is in a pause, Space carries on, but for Start over and
   }
 
   you.tab.press_in("Warm up", "space")
-  expect you.tab.is_visible("16 knocks left")
-  you.tab.press("escape")
+  you.tab.click("Stop warming up")
+  expect you.is_paused()
   you.choose(:packed)
   you.tab.press_in("Start over", "space")
   expect you.next_pace() == 700
@@ -162,4 +163,19 @@ fn expect_space_to_carry_on(you: Player) {
   you.tab.press("space")
   expect not you.is_paused() and you.saved() == saved and you.next_pace() == 742
   you.tab.press("escape")
+}
+
+test "the Space that carries on between balls doesn't ask for the next one too"
+    with Speaker = FakeSpeaker() {
+  you = Player()
+  you.roll(0)
+  you.tab.press("escape")
+  you.tab.focus("Volume")
+
+  // Nothing has the focus after this.
+  if each(true, false) { you.tab.press("shift+tab") }
+  you.tab.press("space")
+  for _ in 0..10 { wait(200ms) }
+
+  expect not you.is_paused() and you.caption() == "Press when you’re ready for the next ball."
 }

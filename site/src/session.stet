@@ -132,8 +132,7 @@ pub fn unshield() { @is_shielded = false }
 // A press is timed by its event's stamp, since a busy page may handle it much later.
 pub fn press(time_stamp: F64) {
   if warm_up.is_on { return warm_up.press(time_stamp) }
-  if @mode == :title { return resume() }
-  if @mode != :playing { return }
+  if @mode != :playing { return resume() }
   _ = listen_and_wake()
   if not @listener.has_sound() { return }
   heard = @listener.heard_at(time_stamp.to_int_clamped())
