@@ -1,6 +1,6 @@
 import test_tabs { css, wait }
 import ./audio/speaker { Speaker }
-import ./player { FakeSpeaker, Player }
+import ./player { FakeSpeaker, Player, knocked_turns, played }
 import ./rules/judge { Verdict }
 import ./rules/snow { Snow }
 
@@ -70,4 +70,34 @@ test "help that carries over to the next ball comes with the same advice"
   expect_advice(you, fumble)
   earn(you, :hit)
   expect_advice(you, fumble)
+}
+
+// Adds the word by the ball and his remark, if they're showing.
+fn note_words(you: Player, edit seen: Set<Text>) {
+  for words in you.tab.texts(css(".verdict, .bubble")) { seen.add(words) }
+}
+
+test "a press 300 ms after each crunch is only ever called late, and no press missed"
+    with Speaker = FakeSpeaker() {
+  set_time_limit(120s)
+  (is_pressing, word, remark) =
+    each((true, "late", "No, no. Keep up."), (false, "missed", "No, no. Join in."))
+  you = Player(snow: each(Snow.all))
+  you.tab.set_frame_rate(20)
+  you.tab.press("space")
+  for turn in 1..=5 {
+    you.await_crunch(offset: 60)
+    var seen = Set<Text>()
+    for time in 60..700 by 20 {
+      if time == 300 and is_pressing { you.tab.press("space") }
+      note_words(you, edit seen)
+      wait(20ms)
+    }
+
+    expect seen == if turn < 3 { Set.of([Text(word)]) } else { Set.of([Text(word), remark]) }
+    expect you.tab.texts(css(".you .turns")) == ["{turn}"]
+  }
+
+  you.await_caption("Yours made 5 turns")
+  expect knocked_turns(played()) == [3, 4, 5]
 }
