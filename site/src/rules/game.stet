@@ -162,6 +162,13 @@ pub fn Game.advance(edit self, heard: Int, made: Int) -> Beat? {
     @judge.form == form
   }
 
+  // Nobody who has pressed is told that they missed. That word waits until the crunch was 350 ms
+  // old three ticks ago, or at a press that has come already.
+  claim if @judge.latest != old @judge.latest and @judge.latest is some(told) {
+    heard_from = max(old @ticks[0], old @judge.stray_press else old @ticks[0])
+    told.verdict != :missed or heard_from - told.crunch_at >= 350
+  }
+
   // With up to 200 ms of delay, and ticks that average up to 55 ms apart, every earlier crunch has
   // its verdict before a beat is planned.
   claim if result is some(planned) and made - heard <= 200 and heard - old @ticks[0] <= 165 {
@@ -216,6 +223,13 @@ pub fn Game.press(edit self, heard: Int) -> Ruling? {
   }
 
   claim @judge.keeps_crunches_from(old @judge, heard + 351)
+
+  // Any other first press that's less than 350 ms after its crunch is called late.
+  claim every crunch in old @judge.crunches {
+    if @judge.snow.leeway < heard - crunch < 350 {
+      @judge.latest == Ruling { crunch_at: crunch, verdict: :late }
+    }
+  }
 
   // The first press in reach of a beat that isn't planned yet is kept for it.
   spec kept = old @judge.stray_press

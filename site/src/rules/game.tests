@@ -129,17 +129,23 @@ data SlowPage { snow: Snow, gaps: [Gap; 5], delay: Int, backlog: Int }
 
 // The turns of the first ball, for a player who earns these verdicts and then stops pressing.
 fn SlowPage.roll(self, verdicts: [Verdict]) -> List<Beat> {
+  offsets = verdicts.map(verdict => match verdict {
+    :hit => some(@snow.leeway)
+    :early => some(-350)
+    :late => some(260)
+    :missed => none
+  })
+
+  @play(offsets, _ => {})
+}
+
+// The same for presses this long after each crunch. `watch` sees the game after every change.
+fn SlowPage.play(self, offsets: [Int?], watch: fn(Game)) -> List<Beat> {
   var game = Game(Beat(@snow)), turns = List<Beat>(), ticks: List<Int> = [0, 0, 0, 0]
   first = game.advance(0, @delay) else panic("the count starts at once")
   var presses = Deque<Int>(), crunch = first.at + 4 * @snow.first_length
-  for i, verdict in verdicts {
-    match verdict {
-      :hit => presses.push_back(crunch + @snow.leeway)
-      :early => presses.push_back(crunch - 350)
-      :late => presses.push_back(crunch + 260)
-      :missed => {}
-    }
-
+  for i, offset in offsets {
+    if offset is some(after) { presses.push_back(crunch + after) }
     crunch += @snow.first_length + @snow.slowing * (i + 1)
   }
 
@@ -149,11 +155,14 @@ fn SlowPage.roll(self, verdicts: [Verdict]) -> List<Beat> {
     while presses.first() is some(at) and at <= ticks[ticks.size - 1 - @backlog] {
       _ = game.press(at)
       _ = presses.pop_front()
+      watch(game)
     }
 
     if game.advance(now, now + @delay) is some(planned) and planned.act == :roll {
       turns.push(planned)
     }
+
+    watch(game)
   }
 
   turns
@@ -199,6 +208,28 @@ test "help is one turn late at most on the slowest pages of all" {
   recovery = [fumble, fumble, :hit, :hit, :hit]
   loss = List.filled(5, fumble)
   expect_one_turn_late_at_most(page, hits(each(0..4)) + recovery + loss + hits(3))
+}
+
+type Lateness = Int where 0 <= it < 350
+
+fn expect_no_word_of_a_miss(page: SlowPage, lates: [Lateness]) {
+  _ = page.play(List.filled_by(32, turn => some(Int(lates[turn % lates.size]))), game => {
+    expect game.judge.latest?.verdict is none | some(:hit | :late)
+    expect game.judge.form.latest_fumble is none | some(:late)
+  })
+}
+
+test "whoever presses less than 350 ms after each crunch is at no moment told of a miss" (
+  page: SlowPage,
+  lates: [Lateness; 4],
+) {
+  expect_no_word_of_a_miss(page, lates)
+}
+
+test "nor is one who presses at an edge of that time, on the quickest or the slowest page" {
+  gap: Gap = each(1, 40, 200)
+  page = SlowPage { snow: each(Snow.all), gaps: [gap; 5], delay: each(0, 200), backlog: each(0, 3) }
+  expect_no_word_of_a_miss(page, [each(260, 261, 349)])
 }
 
 test "the neighbor taps from the second fumble until the third hit in a row" {
