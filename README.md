@@ -48,6 +48,10 @@ A pause that you didn't ask for may come up under your finger. So it's dimmed, a
 
 The lullaby's controls are dimmed too, and take no tap or click that begins in their first two seconds. They're at rest by then, and tapping doesn't put that off.
 
+## Limits
+
+- From 350 ms after a crunch, nobody can tell late from early. Such a press is called early for the next crunch if it's within 350 ms of that, and otherwise he takes it for no press. If you're on the crunch and are told anything else, a warm-up can find your delay.
+
 ## Its rules
 
 Each rule says what's proved of it, in all three snows, and what's only tested. These gaps apply to them all:
@@ -63,7 +67,7 @@ A *beat* is one pulse of the game, such as a pat, a turn or a beat of the lullab
 - Only tested: Pats and crunches come out of Web Audio within 5 ms of their times. A crunch has a sharp start, and stands out from the humming. A player who goes by sound alone can roll a whole ball, and one who won't slow down loses it.
 
 **Presses are judged against what you hear.**
-- Proved: A crunch is judged once, by the first press from 350 ms before it to 260 ms after, and is missed if there's none. That press is a hit exactly when it's within the snow's leeway. If the page is held up after a press on the beat, it waits three more ticks for that press, unless a stall forgives the crunch. Whenever the game sees the speaker's clock move, its idea of what you're hearing is within 40 ms of that clock, less the delay.
+- Proved: A crunch is judged once, by the first press from 350 ms before it to 260 ms after, and is a fumble if there's none. That press is a hit exactly when it's within the snow's leeway. If the page is held up after a press on the beat, it waits three more ticks for that press, unless a stall forgives the crunch. Whenever the game sees the speaker's clock move, its idea of what you're hearing is within 40 ms of that clock, less the delay.
 - Only tested: The delay includes both of those that the browser reports, and your headphone setting. A key or a tap is timed by when you made it, however the game was started. A hit chimes and a fumbled press scuffs, even on a slow page. Holding the key gets nowhere, and nor does drumming on it at least every 170 ms in Powder, 220 in Packed or 260 in Wet.
 
 **The neighbor taps until you recover.**
@@ -73,7 +77,8 @@ A *beat* is one pulse of the game, such as a pat, a turn or a beat of the lullab
 
 **His advice fits your latest fumble.**
 - Proved: The game remembers your latest fumble through hits, pauses and the start of the next ball. He never helps before there has been one.
-- Only tested: While he taps, on any ball, he says to slow down if it was early, to keep up if it was late, and to join in if it was missed.
+- Proved: A first press that's too late for a hit, but under 350 ms after its crunch, is called late. A crunch is called missed only once it was 350 ms old three ticks ago, or at a press that's at least that long after it. Waiting for that word doesn't put the fumble off.
+- Only tested: While he taps, on any ball, he says to slow down if it was early, to keep up if it was late, and to join in if it was missed. The page shows the same word, and neither flashes another first, even if the sound is lost just before your press.
 
 **A long roll hums deep.**
 - Proved: A ball stops exactly when its snow runs out, or when it has made at least five turns and you have five fumbles that haven't been cleared. It goes onto the snowman at that size. More turns never raise a note of the line that it shares with the neighbor's ball, unless they take the fourth ball past the gutters. Each ball that the game counts as landed hums every note of its part, unless you ask for the other half alone.
@@ -140,7 +145,7 @@ In test/, four scripts run the built page in Chromium and measure the samples th
 - In a tall window, such as a phone's, your lane comes toward you as the game starts, to about twice the size at 390 by 800. The neighbor and both snowmen stay in view behind it, and you go back to the fence for the lullaby.
 - There's snow for 32 turns of the first ball, and four fewer for each after it. No ball makes fewer than five, so every game ends in the lullaby. Each new ball waits for a press, or for Roll it again.
 - The whole page has one pulse, so the finished balls slow down along with the one that you're rolling.
-- The neighbor's advice goes by the verdict, and changes as soon as there's a new fumble. A press that's out of reach of any crunch has no verdict, so he takes it for no press.
+- The neighbor's advice goes by the verdict, and changes as soon as a new fumble has its word.
 - Your hits chime your half of the tune, and the neighbor's huffs have his half in them, from the first ball on. A chime that would be heard more than two thirds of a turn after its crunch is left out, which takes about 330 ms of delay or more.
 - The heads only have two registers, an octave apart, so that the tune stays the same tune. So does the fourth ball if it's past the gutters, where it sings harmony. A head drops at 11 turns, and that ball at 10. Two registers are enough, though a head that's lost after six hits is as deep as a perfect one.
 - "Deep if you kept it rolling long" is about your ball alone. The turn that takes the fourth ball past the gutters changes its part, so single notes may rise while its phrase as a whole falls. The turn that takes the third past them shares the same line out afresh, and leaves the neighbor more of its upper notes, which can raise his average by up to two semitones.
@@ -149,7 +154,7 @@ In test/, four scripts run the built page in Chromium and measure the samples th
 - If you carry on before the sound is back, the game waits, and each press asks the device again. Space carries on from any pause, even one that you didn't ask for, unless the focus is on Start over or Warm up, which it presses. The rest of the interrupted turn is silent, and a press in it doesn't scuff.
 - A device may stop its clock without saying so. In its first 120 ms of sound, that's taken for a slow start. Later, a gap that's shorter than the snow's leeway plus its delay goes unnoticed, and puts the beat back by that much.
 - Sound is sent before it's heard. With up to 200 ms of delay, counting your headphone setting, and ticks up to 200 ms apart, the knocks start and end, and a lost ball stops, one turn late at most. The ticks are timed by the speaker's clock. Beyond either limit they may be later, and a longer gap can be a stall.
-- A crunch is called missed 260 ms after it's heard. A page that was held up first waits three ticks of 40 ms for the presses that were made meanwhile. One that the browser hands over later still can't undo a miss.
+- A crunch with no press costs its fumble 260 ms after it's heard. It's called missed at about 500 ms, since the page waits three ticks of 40 ms for any presses that it was too busy to take, and that word stays until the next crunch. A press that the browser hands over later still can't undo either.
 
 ## The code
 

@@ -141,6 +141,17 @@ checkInEachSnow("a tap on the beat is a hit, though the page was held up from be
   expect(verdict() === "hit", `it was ${verdict()}`)
 })
 
+checkInEachSnow("a tap 340 ms late isn't called missed, though the page was held up", async () => {
+  const crunch = (await start()) + 30 + crunches[0]
+  await waitUntil(crunch + 300)
+  await holdUpUntil(crunch + 450)
+  await wait(32)
+  expect(verdict() === undefined, `it was ${verdict()} too soon`)
+  pressPointer(crunch + 340)
+  await wait(40)
+  expect(verdict() === "late", `it was ${verdict()}`)
+})
+
 check("a pause fades out what has been sent, and the sound comes back after it", async () => {
   const first = await start()
   const singing = loudness(first, now)

@@ -49,6 +49,7 @@ view Settings() {
     aria-label="Paused"
     on.close={session.resume()}
     on.keydown={hear_key(event)}
+    on.pointerdown={session.note_press(event.time_stamp)}
   >
     <div class="stack">
       <h2>"The snow will keep"</h2>
@@ -74,8 +75,8 @@ view Settings() {
           on.input={preferences.set_lag(value)}
         />
         <small>
-          "Raise this if you’re told you’re late when you’re right on the crunch. "
-          "Some wireless headphones need about 200, and a warm-up can find yours."
+          "If you’re right on the crunch but are told late, early or missed, try a warm-up. "
+          "It can find your delay, which may be 200 or more."
         </small>
       </label>
       <SnowChoice group="pause"/>

@@ -30,7 +30,7 @@ pub var soloist: Side? = none
 pub live beat = @progress.beat_at(@now)
 pub live choir = @progress.recent_beats().flat_map(recent => score.choir(recent, @soloist))
 pub live latest_ruling = @progress.judge.latest
-pub live latest_fumble = @progress.judge.form.latest_fumble
+pub live latest_fumble = @progress.judge.latest_fumble
 pub live knock_at = @progress.knock_at(@now)
 pub live is_lullaby = @mode != :title and not warm_up.is_on and @beat.act == :lullaby
 pub live is_starting = @progress.is_starting()
@@ -132,15 +132,24 @@ pub fn unshield() { @is_shielded = false }
 // A press is timed by its event's stamp, since a busy page may handle it much later.
 pub fn press(time_stamp: F64) {
   if warm_up.is_on { return warm_up.press(time_stamp) }
-  if @mode != :playing { return resume() }
+  if @mode != :playing {
+    note_press(time_stamp)
+    return resume()
+  }
+
   _ = listen_and_wake()
-  if not @listener.has_sound() { return }
+  if not @listener.has_sound() { return note_press(time_stamp) }
   heard = @listener.heard_at(time_stamp.to_int_clamped())
   if @progress.press(heard) is some(ruling) and ruling.verdict == :hit {
     chime(@progress.beat_at(ruling.crunch_at))
   } else if @progress.is_fumbled_at(heard) {
     Speaker.play([score.fumble(Speaker.read_clock().made)])
   }
+}
+
+// The sound may be lost between a crunch and a late press for it.
+pub fn note_press(time_stamp: F64) {
+  @progress.note_press(@listener.heard_at(time_stamp.to_int_clamped()))
 }
 
 fn chime(turn: Beat) {

@@ -350,3 +350,27 @@ test "a card that I ask for works at once, even just after one that I didn't" {
   you.tab.show()
   expect not has_shield(you) and you.tab.is_visible("Warm up")
 }
+
+type Press = key | tap | nothing
+
+test "a late press isn't called missed, though the sound was lost just before it" {
+  set_time_limit(120s)
+  you = Player(snow: :wet)
+  crunches = you.count_in()
+  you.wait_to_hear(crunches[0] - 200)
+  you.tab.press("space")
+
+  // The pause comes after the crunch has cost its fumble, at 260 ms.
+  you.wait_to_hear(crunches[1] + 170)
+  Device.stop()
+  you.wait_to_hear(crunches[1] + 345)
+  expect you.is_paused()
+  press = each(Press.all)
+  if press == :tap { you.tab.click(css(".shield")) }
+  if press == :nothing { wait(1s) }
+  you.tab.press("space")
+  Device.start()
+  you.await_caption("Four pats")
+  expect you.tab.texts(css(".bubble"))
+    == [if press == :nothing { "No, no. Join in." } else { "No, no. Keep up." }]
+}

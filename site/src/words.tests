@@ -84,9 +84,10 @@ test "a press 300 ms after each crunch is only ever called late, and no press mi
     each((true, "late", "No, no. Keep up."), (false, "missed", "No, no. Join in."))
   you = Player(snow: each(Snow.all))
   you.tab.set_frame_rate(20)
-  you.tab.press("space")
+  var crunch = you.count_in()[0]
   for turn in 1..=5 {
-    you.await_crunch(offset: 60)
+    you.wait_to_hear(crunch + 60)
+    crunch += you.snow.first_length + you.snow.slowing * turn
     var seen = Set<Text>()
     for time in 60..700 by 20 {
       if time == 300 and is_pressing { you.tab.press("space") }
@@ -100,4 +101,16 @@ test "a press 300 ms after each crunch is only ever called late, and no press mi
 
   you.await_caption("Yours made 5 turns")
   expect knocked_turns(played()) == [3, 4, 5]
+}
+
+test "a pause before a crunch has been called missed doesn't change his advice"
+    with Speaker = FakeSpeaker() {
+  you = Player()
+  you.tab.press("space")
+  earn(you, :early)
+  you.await_crunch(offset: 420)
+  you.tab.press("escape")
+  you.tab.click("Carry on")
+  you.await_caption("Four pats")
+  expect_advice(you, :missed)
 }

@@ -70,7 +70,10 @@ view Pickings() {
 view Verdict(ruling: Ruling, ball: Ball) {
   live age = max(0.0, F64(session.now - ruling.crunch_at) / verdict_lasts)
 
-  if @age >= 1.0 { return }
+  // "Missed" is only said once no late press can come, so it stays for the rest of the turn.
+  is_over = if ruling.verdict == :missed { session.beat.at > ruling.crunch_at } else { @age >= 1.0 }
+
+  if is_over { return }
   if ruling.verdict == :hit {
     <g class="sparkle" opacity={1.0 - @age * @age} transform="translate({ball.x} {ball.y})">
       for i in -2..=2 {

@@ -21,8 +21,11 @@ test "the lanes count the turns, and a fumble says which kind it was" with Speak
     expect you.tab.texts(css(".verdict")) == [word] and you.tab.count(css(".sparkle")) == 0
   }
 
-  you.await_crunch(offset: 400)
+  // It waits three ticks beyond the latest that a press could be late, and goes at the next crunch.
+  you.await_crunch(offset: 520)
   expect you.tab.texts(css(".verdict")) == ["missed"]
+  you.wait_to_hear(you.heard() - 520 + you.snow.first_length + 6 * you.snow.slowing + 60)
+  expect you.tab.count(css(".verdict")) == 0
 }
 
 // The numbers in one step of an element's transform, such as its "translate".

@@ -20,6 +20,7 @@ pub type Game { beats: List<Beat>, pub readonly judge: Judge, prompt: Prompt, ti
     last = @beats[@beats.size - 1]
     (crunch == last.at and last.act == :roll) or crunch <= last.at - 700
   }
+  claim if @judge.in_doubt is some(crunch) { crunch <= @beats[@beats.size - 1].at }
   // No two beats overlap, whatever stalls and pauses there have been.
   claim every later in 0..@beats.size {
     every earlier in 0..later {
@@ -157,7 +158,6 @@ pub fn Game.advance(edit self, heard: Int, made: Int) -> Beat? {
     @judge.form.fumbles == 0
       and @judge.form.streak == form.streak
       and @judge.form.needs_help == form.needs_help
-      and @judge.form.latest_fumble == form.latest_fumble
   } else if result?.act != :roll {
     @judge.form == form
   }
@@ -167,6 +167,22 @@ pub fn Game.advance(edit self, heard: Int, made: Int) -> Beat? {
   claim if @judge.latest != old @judge.latest and @judge.latest is some(told) {
     heard_from = max(old @ticks[0], old @judge.stray_press else old @ticks[0])
     told.verdict != :missed or heard_from - told.crunch_at >= 350
+  }
+
+  // By then it is said. Only that, or a press for the new turn, changes the latest fumble.
+  spec quiet_until = min(heard, old @ticks[0])
+  spec is_missed = if due < made {
+    old @judge.in_doubt is some(doubted) and quiet_until - doubted >= 350
+  } else {
+    (old @judge).has_untold(quiet_until, 350)
+  }
+
+  claim if result?.act == :roll and @judge.crunches.is_empty() and @judge.latest?.verdict != :hit {
+    @judge.latest is some(told) and @judge.latest_fumble == told.verdict
+  } else if is_missed {
+    @judge.latest_fumble == :missed
+  } else {
+    @judge.latest_fumble == old @judge.latest_fumble
   }
 
   // With up to 200 ms of delay, and ticks that average up to 55 ms apart, every earlier crunch has
@@ -202,9 +218,11 @@ pub fn Game.advance(edit self, heard: Int, made: Int) -> Beat? {
 }
 
 // A busy page runs its timers before it hands over the presses that were made meanwhile. So a
-// crunch stays open for three ticks after the last moment at which it could be hit.
+// crunch stays open for three ticks after the last moment at which it could be hit, and
+// isn't called missed until three ticks after the last at which a press would be late.
 fn Game.call_misses(edit self, heard: Int) {
   @judge.pass_time(min(heard, @ticks[0] + judge.late_reach - @judge.snow.leeway))
+  @judge.rule_out_presses(min(heard, @ticks[0]))
 
   // What's heard steps back if the speaker's delay grows.
   @ticks = [min(@ticks[1], heard), min(@ticks[2], heard), heard]
@@ -226,10 +244,14 @@ pub fn Game.press(edit self, heard: Int) -> Ruling? {
 
   // Any other first press that's less than 350 ms after its crunch is called late.
   claim every crunch in old @judge.crunches {
-    if @judge.snow.leeway < heard - crunch < 350 {
-      @judge.latest == Ruling { crunch_at: crunch, verdict: :late }
-    }
+    if @judge.snow.leeway < heard - crunch < 350 { @judge.has_called_late(crunch) }
   }
+
+  claim if old @judge.in_doubt is some(crunch) and 0 <= heard - crunch < 350 {
+    @judge.has_called_late(crunch)
+  }
+
+  claim @judge.latest_fumble == (old @judge).fumble_after_press(heard, result)
 
   // The first press in reach of a beat that isn't planned yet is kept for it.
   spec kept = old @judge.stray_press
@@ -247,6 +269,17 @@ pub fn Game.press(edit self, heard: Int) -> Ruling? {
   if @has_early_press() { none } else { @judge.press(heard) }
 }
 
+// A press in a pause, or with no sound, isn't judged. It may still show that a crunch wasn't
+// missed.
+pub fn Game.note_press(edit self, heard: Int) {
+  claim identical(@judge.form, old @judge.form) and @judge.crunches == old @judge.crunches
+  claim if old @judge.in_doubt is some(crunch) and 0 <= heard - crunch < 350 {
+    @judge.has_called_late(crunch)
+  }
+
+  @judge.note_press(heard)
+}
+
 // Whether a press is already waiting for the beat that will be planned next.
 fn Game.has_early_press(self) -> Bool {
   at = @judge.stray_press else return false
@@ -256,6 +289,7 @@ fn Game.has_early_press(self) -> Bool {
 // An interruption costs the player nothing, and a rolling ball is counted in again after it.
 pub fn Game.interrupt(edit self) {
   claim identical(@judge.form, old @judge.form)
+  claim @judge.latest_fumble == old @judge.latest_fumble and @judge.in_doubt == old @judge.in_doubt
   claim @judge.crunches.is_empty() and @beats == old @beats
   claim if @last_planned().act.is_followed() { @prompt == :count_again }
   claim (@prompt == :start) == (old @prompt == :start)
@@ -288,11 +322,14 @@ pub fn Game.rolled_again(self, chosen: Snow) -> Game {
   claim left.balls + [before.newest()] == before.balls
   claim left.snow == if left.balls.is_empty() { chosen } else { before.snow }
 
-  // No beat is left that has the old ball in it, and only the form tells this game from a link's.
+  // No beat is left that has the old ball in it, and only how you were doing tells it from a
+  // link's.
   claim result.beats == [Beat.partway(left)] and result.prompt == :start
   claim result.ticks == Game(Beat.partway(left)).ticks
   claim result.judge.crunches.is_empty() and result.judge.stray_press is none
   claim result.judge.latest is none and result.judge.form == @judge.form
+  claim result.judge.in_doubt is none
+  claim if @judge.in_doubt is none { result.judge.latest_fumble == @judge.latest_fumble }
 
   // Asking twice can't cost a second ball.
   claim every heard: Int { not result.can_roll_again(heard) }

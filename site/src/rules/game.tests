@@ -215,7 +215,7 @@ type Lateness = Int where 0 <= it < 350
 fn expect_no_word_of_a_miss(page: SlowPage, lates: [Lateness]) {
   _ = page.play(List.filled_by(32, turn => some(Int(lates[turn % lates.size]))), game => {
     expect game.judge.latest?.verdict is none | some(:hit | :late)
-    expect game.judge.form.latest_fumble is none | some(:late)
+    expect game.judge.latest_fumble is none | some(:late)
   })
 }
 
@@ -230,6 +230,21 @@ test "nor is one who presses at an edge of that time, on the quickest or the slo
   gap: Gap = each(1, 40, 200)
   page = SlowPage { snow: each(Snow.all), gaps: [gap; 5], delay: each(0, 200), backlog: each(0, 3) }
   expect_no_word_of_a_miss(page, [each(260, 261, 349)])
+}
+
+test "from 350 ms on, a press is taken for a miss, or for an early one at the next crunch" {
+  (snow, late, word) = each(
+    (Snow.packed, 349, Verdict.late),
+    (:packed, 350, :missed),
+    (:packed, 400, :early),
+    (:wet, 400, :missed),
+  )
+  var trial = Trial(snow)
+  crunch_at = trial.await_beat().at + 4 * snow.first_length
+  trial.press_at(crunch_at + late)
+  trial.run_until(crunch_at + snow.first_length)
+  expect trial.game.judge.latest?.verdict == word and trial.game.judge.latest_fumble == word
+  expect trial.game.judge.form.fumbles == if word == :early { 2 } else { 1 }
 }
 
 test "the neighbor taps from the second fumble until the third hit in a row" {

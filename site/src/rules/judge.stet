@@ -5,6 +5,10 @@ import ./snow { Snow }
 const early_reach = 350
 pub const late_reach = 260
 
+// Out of reach, a press is still called late until this long after its crunch. From then on it
+// could as well be early for the next.
+const late_limit = 350
+
 const fumbles_for_help = 2
 const fumbles_to_lose = 5
 const hits_to_recover = 3
@@ -29,13 +33,11 @@ pub type Form {
   pub readonly fumbles: Int = 0,
   pub readonly streak: Int = 0,
   pub readonly needs_help: Bool = false,
-  pub readonly latest_fumble: Fumble? = none,
 }
   claim 0 <= @fumbles <= fumbles_to_lose and 0 <= @streak <= hits_to_recover
   // Nobody who keeps fumbling is left alone, and nobody who has recovered is nagged.
   claim if @fumbles >= 2 { @needs_help }
   claim if @streak >= 3 { not @needs_help and @fumbles == 0 }
-  claim if @needs_help { @latest_fumble is not none }
 
 pub fn Form.has_lost_the_beat(self) -> Bool {
   claim result == (@fumbles >= 5)
@@ -48,7 +50,6 @@ pub fn Form.after(self, verdict: Verdict) -> Form {
   claim result.streak == if verdict == :hit { min(@streak + 1, 3) } else { 0 }
   claim result.needs_help == if @needs_help { result.streak < 3 } else { result.fumbles >= 2 }
   claim if verdict != :hit { result.fumbles == min(@fumbles + 1, 5) }
-  claim result.latest_fumble == if verdict == :hit { @latest_fumble } else { some(verdict) }
 
   // Only the third hit in a row wipes out the fumbles.
   claim if verdict == :hit {
@@ -57,14 +58,10 @@ pub fn Form.after(self, verdict: Verdict) -> Form {
 
   if verdict == :hit {
     streak = min(@streak + 1, hits_to_recover)
-    if streak == hits_to_recover {
-      Form { streak, latest_fumble: @latest_fumble }
-    } else {
-      Form { ..self, streak }
-    }
+    if streak == hits_to_recover { Form { streak } } else { Form { ..self, streak } }
   } else {
     fumbles = min(@fumbles + 1, fumbles_to_lose)
-    Form { fumbles, needs_help: @needs_help or fumbles >= fumbles_for_help, latest_fumble: verdict }
+    Form { fumbles, needs_help: @needs_help or fumbles >= fumbles_for_help }
   }
 }
 
@@ -115,13 +112,17 @@ pub proof fn is_lost_at_five_fumbles(start: Form, verdicts: [Verdict]) {
 pub data Ruling { crunch_at: Int, verdict: Verdict }
 
 // `crunches` are those that still await a verdict, oldest first. `stray_press` is the latest press
-// that belonged to none of them.
+// that belonged to none of them. `latest` and `latest_fumble` are what the player has been told.
+// A crunch that goes out of reach is a fumble at once, but is `in_doubt` until it's known whether
+// that was late or missed.
 pub type Judge {
   pub readonly snow: Snow,
   pub readonly crunches: List<Int> = [],
   pub readonly stray_press: Int? = none,
   pub readonly form: Form = Form {},
+  pub readonly in_doubt: Int? = none,
   pub readonly latest: Ruling? = none,
+  pub readonly latest_fumble: Fumble? = none,
 }
   // Crunches are so far apart that no press is in reach of two.
   claim every later in 0..@crunches.size {
@@ -131,6 +132,13 @@ pub type Judge {
   claim if @stray_press is some(at) {
     every crunch in @crunches { at - crunch < -350 }
   }
+  claim if @in_doubt is some(doubted) {
+    every crunch in @crunches { crunch - doubted >= 700 }
+  }
+  claim if @in_doubt is some(doubted) and @stray_press is some(at) { at < doubted }
+  // He always has advice to give when he helps.
+  claim if @form.needs_help { @latest_fumble is not none }
+  claim if @form.fumbles > 0 { @latest_fumble is not none or @in_doubt is not none }
 
 // The form once each crunch that's out of reach by `now` has been counted as missed.
 pub spec fn Judge.form_by(self, now: Int) -> Form {
@@ -158,6 +166,44 @@ pub spec fn Judge.form_after_press(self, at: Int, outcome: Ruling?) -> Form {
   if outcome is some(ruling) { @form_by(at).after(ruling.verdict) } else { @form_by(at) }
 }
 
+// Whether a crunch that has yet to be given its word was this long before `time`.
+pub spec fn Judge.has_untold(self, time: Int, least: Int) -> Bool {
+  (@in_doubt is some(doubted) and time - doubted >= least)
+    or any crunch in @crunches { time - crunch >= least }
+}
+
+// A press that's under 350 ms after its crunch is late at worst. Any before that crunch were
+// missed.
+pub spec fn Judge.fumble_after_press(self, at: Int, outcome: Ruling?) -> Verdict? {
+  if outcome is some(ruling) and ruling.verdict != :hit { return ruling.verdict }
+  if @in_doubt is some(doubted) and 0 <= at - doubted < 350 { return :late }
+  if any crunch in @crunches { 260 < at - crunch < 350 } { return :late }
+  if @has_untold(at, 350) { :missed } else { @latest_fumble }
+}
+
+// The page and the neighbor both say that this crunch was late, and it can get no other word.
+pub spec fn Judge.has_called_late(self, crunch_at: Int) -> Bool {
+  @latest == Ruling { crunch_at, verdict: :late }
+    and @latest_fumble == :late
+    and @in_doubt is none
+    and not @crunches.has(crunch_at)
+}
+
+// The last of the crunches that have gone since `earlier` is in doubt, and none before it is.
+spec fn Judge.has_put_in_doubt(self, earlier: Judge) -> Bool {
+  gone = earlier.crunches.size - @crunches.size
+  is_told_the_same = @latest == earlier.latest and @latest_fumble == earlier.latest_fumble
+  if gone <= 0 { return @in_doubt == earlier.in_doubt and is_told_the_same }
+  newest = earlier.crunches[gone - 1]
+  before = if gone > 1 { some(earlier.crunches[gone - 2]) } else { earlier.in_doubt }
+  @in_doubt == newest
+    and if before is some(crunch_at) {
+      @latest == Ruling { crunch_at, verdict: :missed } and @latest_fumble == :missed
+    } else {
+      is_told_the_same
+    }
+}
+
 // Of the crunches that `earlier` had open, just those at `time` or later are open still.
 pub spec fn Judge.keeps_crunches_from(self, earlier: Judge, time: Int) -> Bool {
   gone = earlier.crunches.size - @crunches.size
@@ -182,10 +228,17 @@ pub spec fn Judge.has_taken_on(self, crunch_at: Int, stray_press: Int?, earlier:
 pub fn Judge.new(snow: Snow) -> Judge { Judge { snow } }
 
 // A judge with nothing to listen for yet, who remembers how the player was doing.
-pub fn Judge.afresh(self, snow: Snow) -> Judge { Judge { snow, form: @form } }
+pub fn Judge.afresh(self, snow: Snow) -> Judge {
+  Judge {
+    snow,
+    form: @form,
+    latest_fumble: if @in_doubt is none { @latest_fumble } else { :missed },
+  }
+}
 
 pub fn Judge.listen_for(edit self, crunch_at: Int) {
   proved require every crunch in @crunches { crunch_at - crunch >= 700 }
+  proved require if @in_doubt is some(doubted) { crunch_at - doubted >= 700 }
   claim @has_taken_on(crunch_at, old @stray_press, old @form)
   claim @crunches == old @crunches + [crunch_at] or @crunches == old @crunches
 
@@ -208,7 +261,7 @@ pub fn Judge.forgive(edit self) {
 pub fn Judge.start_ball(edit self) {
   claim @form.fumbles == 0
   claim @form.needs_help == old @form.needs_help and @form.streak == old @form.streak
-  claim @form.latest_fumble == old @form.latest_fumble
+  claim @latest_fumble == old @latest_fumble
 
   @form = Form { ..@form, fumbles: 0 }
   @latest = none
@@ -220,19 +273,45 @@ pub fn Judge.pass_time(edit self, now: Int) {
   claim @form == old @form_by(now)
   claim @stray_press == old @stray_press
 
-  while @crunches.first() is some(crunch_at) and now - crunch_at > late_reach { @rule(:missed) }
+  // The newest of them is left in doubt, and any before it are called missed.
+  claim @has_put_in_doubt(old self)
+
+  while @crunches.first() is some(crunch_at) and now - crunch_at > late_reach {
+    @settle(:missed)
+    @in_doubt = @crunches.remove(0)
+    @form = @form.after(:missed)
+  }
+}
+
+// Every press that was made before `time` has been handed over.
+pub fn Judge.rule_out_presses(edit self, time: Int) {
+  if @in_doubt is some(doubted) and time - doubted >= late_limit { @settle(:missed) }
+}
+
+// A press that comes after the crunch that's in doubt shows what kind of fumble that was.
+pub fn Judge.note_press(edit self, at: Int) {
+  @rule_out_presses(at)
+  if @in_doubt is some(doubted) and at >= doubted { @settle(:late) }
+}
+
+fn Judge.settle(edit self, fumble: Fumble) {
+  @tell(Ruling { crunch_at: @in_doubt else return, verdict: fumble })
+  @in_doubt = none
 }
 
 // Only the first press near a crunch counts, so drumming on the key gets nowhere.
 pub fn Judge.press(edit self, at: Int) -> Ruling? {
   claim (old self).is_fair(at, result)
   claim @form == (old self).form_after_press(at, result)
+  claim @latest_fumble == (old self).fumble_after_press(at, result)
   claim @keeps_crunches_from(old self, at + 351)
   claim if result is none { @stray_press == at } else { @latest == result }
 
   @pass_time(at)
+  @note_press(at)
   if @crunches.first() is some(crunch_at) and verdict_on(@snow, at - crunch_at) is some(verdict) {
-    @rule(verdict)
+    @tell(Ruling { crunch_at: @crunches.remove(0), verdict })
+    @form = @form.after(verdict)
     return @latest
   }
 
@@ -240,7 +319,7 @@ pub fn Judge.press(edit self, at: Int) -> Ruling? {
   none
 }
 
-fn Judge.rule(edit self, verdict: Verdict) {
-  @latest = Ruling { crunch_at: @crunches.remove(0), verdict }
-  @form = @form.after(verdict)
+fn Judge.tell(edit self, ruling: Ruling) {
+  @latest = ruling
+  if ruling.verdict != :hit { @latest_fumble = ruling.verdict }
 }
