@@ -69,11 +69,12 @@ view Pickings() {
 
 view Verdict(ruling: Ruling, ball: Ball) {
   live age = max(0.0, F64(session.now - ruling.crunch_at) / verdict_lasts)
+  live is_its_turn = session.beat.at == ruling.crunch_at and session.now < session.beat.ends_at()
 
   // "Missed" is only said once no late press can come, so it stays for the rest of the turn.
-  is_over = if ruling.verdict == :missed { session.beat.at > ruling.crunch_at } else { @age >= 1.0 }
+  is_showing = if ruling.verdict == :missed { @is_its_turn } else { @age < 1.0 }
 
-  if is_over { return }
+  if not is_showing { return }
   if ruling.verdict == :hit {
     <g class="sparkle" opacity={1.0 - @age * @age} transform="translate({ball.x} {ball.y})">
       for i in -2..=2 {

@@ -164,17 +164,15 @@ pub fn Game.advance(edit self, heard: Int, made: Int) -> Beat? {
 
   // Nobody who has pressed is told that they missed. That word waits until the crunch was 350 ms
   // old three ticks ago, or at a press that has come already.
-  claim if @judge.latest != old @judge.latest and @judge.latest is some(told) {
-    heard_from = max(old @ticks[0], old @judge.stray_press else old @ticks[0])
-    told.verdict != :missed or heard_from - told.crunch_at >= 350
-  }
+  spec heard_from = max(old @ticks[0], old @judge.stray_press else old @ticks[0])
+  claim @judge.has_waited_until(old @judge, heard_from)
 
-  // By then it is said. Only that, or a press for the new turn, changes the latest fumble.
+  // The latest fumble changes only for such a miss, or for a press that was waiting for this turn.
   spec quiet_until = min(heard, old @ticks[0])
   spec is_missed = if due < made {
     old @judge.in_doubt is some(doubted) and quiet_until - doubted >= 350
   } else {
-    (old @judge).has_untold(quiet_until, 350)
+    (old @judge).has_miss_by(quiet_until)
   }
 
   claim if result?.act == :roll and @judge.crunches.is_empty() and @judge.latest?.verdict != :hit {
@@ -218,8 +216,8 @@ pub fn Game.advance(edit self, heard: Int, made: Int) -> Beat? {
 }
 
 // A busy page runs its timers before it hands over the presses that were made meanwhile. So a
-// crunch stays open for three ticks after the last moment at which it could be hit, and
-// isn't called missed until three ticks after the last at which a press would be late.
+// crunch stays open for three ticks after the last moment at which it could be hit, and isn't
+// called missed until three ticks after the last at which a press would be late.
 fn Game.call_misses(edit self, heard: Int) {
   @judge.pass_time(min(heard, @ticks[0] + judge.late_reach - @judge.snow.leeway))
   @judge.rule_out_presses(min(heard, @ticks[0]))
@@ -252,6 +250,7 @@ pub fn Game.press(edit self, heard: Int) -> Ruling? {
   }
 
   claim @judge.latest_fumble == (old @judge).fumble_after_press(heard, result)
+  claim @judge.has_waited_until(old @judge, heard)
 
   // The first press in reach of a beat that isn't planned yet is kept for it.
   spec kept = old @judge.stray_press
@@ -273,8 +272,15 @@ pub fn Game.press(edit self, heard: Int) -> Ruling? {
 // missed.
 pub fn Game.note_press(edit self, heard: Int) {
   claim identical(@judge.form, old @judge.form) and @judge.crunches == old @judge.crunches
-  claim if old @judge.in_doubt is some(crunch) and 0 <= heard - crunch < 350 {
-    @judge.has_called_late(crunch)
+  claim @judge.has_waited_until(old @judge, heard)
+  claim if old @judge.in_doubt is some(crunch) and heard >= crunch {
+    if heard - crunch < 350 {
+      @judge.has_called_late(crunch)
+    } else {
+      @judge.latest_fumble == :missed
+    }
+  } else {
+    @judge == old @judge
   }
 
   @judge.note_press(heard)
@@ -322,8 +328,7 @@ pub fn Game.rolled_again(self, chosen: Snow) -> Game {
   claim left.balls + [before.newest()] == before.balls
   claim left.snow == if left.balls.is_empty() { chosen } else { before.snow }
 
-  // No beat is left that has the old ball in it, and only how you were doing tells it from a
-  // link's.
+  // No beat has the old ball in it, and only how you were doing tells this game from a link's.
   claim result.beats == [Beat.partway(left)] and result.prompt == :start
   claim result.ticks == Game(Beat.partway(left)).ticks
   claim result.judge.crunches.is_empty() and result.judge.stray_press is none

@@ -166,10 +166,16 @@ pub spec fn Judge.form_after_press(self, at: Int, outcome: Ruling?) -> Form {
   if outcome is some(ruling) { @form_by(at).after(ruling.verdict) } else { @form_by(at) }
 }
 
-// Whether a crunch that has yet to be given its word was this long before `time`.
-pub spec fn Judge.has_untold(self, time: Int, least: Int) -> Bool {
-  (@in_doubt is some(doubted) and time - doubted >= least)
-    or any crunch in @crunches { time - crunch >= least }
+// Whether some crunch has had no press for 350 ms by `time`, and has yet to be called missed.
+pub spec fn Judge.has_miss_by(self, time: Int) -> Bool {
+  (@in_doubt is some(doubted) and time - doubted >= 350)
+    or any crunch in @crunches { time - crunch >= 350 }
+}
+
+// Since `earlier`, the page has called no crunch missed that was under 350 ms old at `time`.
+pub spec fn Judge.has_waited_until(self, earlier: Judge, time: Int) -> Bool {
+  told = @latest else return true
+  @latest == earlier.latest or told.verdict != :missed or time - told.crunch_at >= 350
 }
 
 // A press that's under 350 ms after its crunch is late at worst. Any before that crunch were
@@ -178,7 +184,7 @@ pub spec fn Judge.fumble_after_press(self, at: Int, outcome: Ruling?) -> Verdict
   if outcome is some(ruling) and ruling.verdict != :hit { return ruling.verdict }
   if @in_doubt is some(doubted) and 0 <= at - doubted < 350 { return :late }
   if any crunch in @crunches { 260 < at - crunch < 350 } { return :late }
-  if @has_untold(at, 350) { :missed } else { @latest_fumble }
+  if @has_miss_by(at) { :missed } else { @latest_fumble }
 }
 
 // The page and the neighbor both say that this crunch was late, and it can get no other word.
@@ -227,7 +233,8 @@ pub spec fn Judge.has_taken_on(self, crunch_at: Int, stray_press: Int?, earlier:
 
 pub fn Judge.new(snow: Snow) -> Judge { Judge { snow } }
 
-// A judge with nothing to listen for yet, who remembers how the player was doing.
+// A judge with nothing to listen for yet, who remembers how the player was doing. By the time that
+// a ball can come off, no late press is still to come.
 pub fn Judge.afresh(self, snow: Snow) -> Judge {
   Judge {
     snow,
