@@ -51,20 +51,26 @@ The lullaby's controls are dimmed too, and take no tap or click that begins in t
 ## Limits
 
 - From 350 ms after a crunch, nobody can tell late from early. Such a press is called early for the next crunch if it's within 350 ms of that, and otherwise he takes it for no press. If you're on the crunch and are told anything else, a warm-up can find your delay.
+- A later ball that's rolled again keeps its snowman's snow, so a gentler snow needs a new snowman.
+- The bound on late help, of one turn at most, covers 200 ms of delay, counting your headphone setting.
+- A ball is in the address only once it has landed, so a reload while it's rolling or being lifted loses it.
+- A short gap in the sound that the device doesn't announce may cost a fumble.
+- R needs a Latin keyboard layout, and the title card needs a window about 330 px high.
+- A well-chosen steady pace can roll a short ball whole, with no slowing down. A press every 800 ms makes a full head in Powder, as 770 does in Packed.
 
 ## Its rules
 
 Each rule says what's proved of it, in all three snows, and what's only tested. These gaps apply to them all:
 
 - The proofs are about the game's decisions, in site/src/rules, and the lists of sounds that audio/score.stet makes. They say nothing of a call that panics.
-- The page's wiring is only tested. That's session.stet, warm_up.stet and app.stet, which pass in the time and your presses, and send the sounds on. So are the address, the picture, the speaker, and how each sound is made and how loud it is.
+- The page's wiring is only tested. That's session.stet, warm_up.stet, pause.stet and app.stet, which pass in the time and your presses, and send the sounds on. So are the address, the picture, the speaker, and how each sound is made and how loud it is.
 - Whatever depends on a snow's numbers is tested in each snow.
 
 A *beat* is one pulse of the game, such as a pat, a turn or a beat of the lullaby. A *fumble* is a crunch that you press early or late for, or miss. The game's *timer* ticks about every 40 ms, and plans each beat a little before it's heard. A *stall* is when the page is held up for so long that the next beat can't start on time.
 
 **The slowing is smooth.**
 - Proved: Each turn is as long as the table of snows says, and so at most 2% longer than the last, whatever you press. Each beat starts exactly as the last one ends, except after a stall or a pause. Every turn starts with a crunch, and no other beat has one.
-- Only tested: Pats and crunches come out of Web Audio within 5 ms of their times. A crunch has a sharp start, and stands out from the humming. A player who goes by sound alone can roll a whole ball, and one who won't slow down loses it.
+- Only tested: Pats and crunches come out of Web Audio within 5 ms of their times. A crunch has a sharp start, and stands out from the humming. A player who goes by sound alone can roll a whole ball, and one who keeps to the pats' pace loses a first ball. Another steady pace can roll a short ball whole, as "Limits" says.
 
 **Presses are judged against what you hear.**
 - Proved: A crunch is judged once, by the first press from 350 ms before it to 260 ms after, and is a fumble if there's none. That press is a hit exactly when it's within the snow's leeway. If the page is held up after a press on the beat, it waits three more ticks for that press, unless a stall forgives the crunch. Whenever the game sees the speaker's clock move, its idea of what you're hearing is within 40 ms of that clock, less the delay.
@@ -163,5 +169,6 @@ In test/, four scripts run the built page in Chromium and measure the samples th
 - **site/src/picture** draws the beat that's being heard, in SVG.
 - **site/src/session.stet** keeps those in step, and app.stet is the page.
 - **site/src/warm_up.stet** runs a warm-up, by the rules in drill.stet and offer.stet.
+- **site/src/shield.stet** keeps stray taps off controls that have just come up.
 
 It uses Stet's look, dialog, toasts and icons. It leaves out widgets/shortcuts, since Space is timed by each event's stamp, and Escape and R need no palette, and widgets/tooltips, since its only icons are a pause sign and a cross. The snows are plain radio buttons, so that all three show at once and Space is left free.

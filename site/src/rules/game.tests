@@ -1,5 +1,6 @@
 import ./beat { Act }
 import ./judge { Verdict }
+import ./samples
 import ./snow { Snow }
 
 // Plays a game in steps of 10 ms, with a speaker that's heard `delay` late.
@@ -71,7 +72,7 @@ test "a player who never finds the beat still gets a whole snowman" {
   expect trial.game.last_planned().act == :lullaby
 }
 
-test "a player who won't slow down loses the ball" {
+test "a player who keeps to the pats' pace loses the ball" {
   // In Packed the presses are 0, 14, 42 and 84 ms early, and from the fifth they're fumbles.
   (snow, hits) = each((Snow.powder, 8), (:packed, 4), (:wet, 3))
   var trial = Trial(snow)
@@ -79,6 +80,17 @@ test "a player who won't slow down loses the ball" {
   for turn in 0..hits + 9 { trial.press_at(first_pat + (4 + turn) * snow.first_length) }
 
   expect trial.balls() == [hits + 5]
+}
+
+test "a well-chosen steady pace can roll a head whole" {
+  (snow, gap) = each((Snow.powder, 800), (:packed, 770))
+  var trial = Trial(snow)
+  trial.game = Game(Beat.partway(samples.tower_of([32, 28, 24, 20], snow: snow)))
+  first_crunch = trial.await_beat().at + 4 * snow.first_length
+  for turn in 0..16 { trial.press_at(first_crunch + turn * gap) }
+
+  trial.run_until(trial.now + 4000)
+  expect trial.balls() == [32, 28, 24, 20, 16]
 }
 
 test "drumming on the key loses the ball at once" {
