@@ -105,6 +105,7 @@ test "a press 300 ms after each crunch is only ever called late, and no press mi
 
 test "a pause before a crunch has been called missed doesn't change his advice"
     with Speaker = FakeSpeaker() {
+  set_time_limit(120s)
   you = Player()
   you.tab.press("space")
   earn(you, :early)
