@@ -256,6 +256,20 @@ check("the lullaby goes on when you leave the window", async () => {
   expect(!isPaused(), "it paused")
 }, snowmen)
 
+check("if the browser refuses to copy the link, the page says where it is", async () => {
+  navigator.clipboard.writeText = navigator.clipboard.write =
+    () => Promise.reject(new DOMException("Write permission denied", "NotAllowedError"))
+  const first = await start()
+  const singing = loudness(first, now)
+  await wait(2000)
+  click("Copy link")
+  await wait(1000)
+  const notice = find(".toasts").textContent
+  expect(notice.includes("That didn’t copy, but the link is in the address bar."), notice)
+  expect(!isPaused() && loudness(now - 500, now) > singing / 2, "the lullaby stopped")
+  expect(location.search === snowmen, `the address was ${location.search}`)
+}, snowmen)
+
 function caption() { return find(".caption").textContent }
 
 async function awaitCaption(opening) {
@@ -479,6 +493,54 @@ checkWarmUp("leaving the window calls off a warm-up from the lullaby too", async
   await leaveWindow()
   expect(find("dialog[aria-label=Paused]"), "it went on")
 }, snowmen)
+
+checkWarmUp("a warm-up waits while the device refuses sound, and each press asks again", async () => {
+  const allow = answer
+  let requests = 0
+  answer = () => {
+    requests++
+    return Promise.reject(new DOMException("The device is busy", "InvalidStateError"))
+  }
+  pressSpace()
+  await wait(100)
+  pressKey("Escape")
+  await wait(100)
+  click("Warm up")
+  for (let presses = 0; presses < 3; presses++) {
+    await wait(800)
+    expect(caption() === "Waiting for the sound. Press to ask for it again.", caption())
+    expect(find(".knocks-left").textContent === "16 knocks left", "a knock was counted")
+    const before = requests
+    pressSpace()
+    await settle()
+    expect(requests === before + 1 && !find(".press"), "it didn't ask, or it left a mark")
+  }
+
+  expect(loudness(speaker.began, now) === 0, "something sounded")
+  answer = allow
+  const asked = now
+  pressSpace()
+  await wait(1200)
+  const first = asked + samples(asked, now).findIndex(x => Math.abs(x) > 0.001) / samplesPerMs
+  await waitUntil(first + 15 * 800 + 100)
+  for (let knock = 0; knock < 16; knock++) {
+    const at = first + 800 * knock
+    expect(treble(at, at + 5) > 10 * treble(at - 7, at - 2), `nothing began at ${at - first} ms`)
+  }
+
+  expect(!find(".press"), "the press that brought the sound left a mark")
+})
+
+checkWarmUp("a press that comes just as the sound stops doesn't keep a warm-up going", async () => {
+  click("Warm up")
+  await wait(5000)
+  speaker.become("suspended")
+  pressSpace()
+  await wait(1000)
+  expect(speaker.state === "suspended", "the press woke the sound")
+  expect(Number(getComputedStyle(button("Start rolling")).opacity) < 0.5, "the card wasn't dimmed")
+  expect(localStorage.length === 0, "something was saved")
+})
 
 function checkRollAgain(title, run, query = "") { check(title, run, query, "roll again") }
 

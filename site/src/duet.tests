@@ -72,6 +72,30 @@ test "a broken link just starts a new game" with Speaker = FakeSpeaker() {
   expect you.tab.is_visible("Start rolling") and you.tab.count(css(".tier")) == 0
 }
 
+test "a finished snowman's address is corrected once it sings, whatever the link called it"
+    with Speaker = FakeSpeaker() {
+  you = Player(address: "/?unfinished=32-28-24-20-16&snow=wet")
+  expect you.tab.texts(css("button")) == ["Hear them sing"]
+  you.tab.click("Hear them sing")
+  expect you.tab.address() == "/?snowman=32-28-24-20-16&snow=wet"
+}
+
+test "an address that has both kinds of snowman goes by the finished one, even if that's broken"
+    with Speaker = FakeSpeaker() {
+  (balls, button, snowman) = each(
+    ("5-5-5-5-5", "Hear them sing", "Your snowman, of 5, 5, 5, 5, 5 turns"),
+    ("32-28", "Start rolling", "Your yard, with no snowman yet"),
+  )
+  you = Player(address: "/?snowman={balls}&unfinished=9")
+  expect you.tab.is_visible(button) and snowman_in(you.tab) == snowman
+}
+
+test "Packed is dropped from the address once I carry on" with Speaker = FakeSpeaker() {
+  you = Player(address: "/?unfinished=9&snow=packed")
+  you.tab.click("Carry on")
+  expect you.tab.address() == "/?unfinished=9"
+}
+
 test "a link's snow is named, sets the pace, and stays in the address"
     with Speaker = FakeSpeaker() {
   (ending, name, pat) = each(

@@ -316,6 +316,26 @@ test "two seconds after my last tap, Start over works at the first tap" {
   expect you.next_pace() == 700
 }
 
+test "the title card that a hidden tab brings back is dimmed until two seconds after my last tap" {
+  set_time_limit(120s)
+  you = in_window(390, 800)
+  spot = you.spot_of("Start rolling")
+  _ = you.warm_up()
+  you.wait_to_hear(you.heard() + 4900)
+  you.tab.hide()
+  wait(10s)
+  you.tab.show()
+  wait(1s)
+  expect has_shield(you)
+  before = standing(you)
+  you.tap(spot)
+  wait(1500ms)
+  expect has_shield(you) and standing(you) == before
+  wait(1500ms)
+  you.tap(spot)
+  expect you.next_pace() == 700
+}
+
 test "Carry on and the keys work at once, even after a stray tap" {
   set_time_limit(120s)
   you = in_window(390, 800)

@@ -115,3 +115,40 @@ test "a pause before a crunch has been called missed doesn't change his advice"
   you.await_caption("Four pats")
   expect_advice(you, :missed)
 }
+
+test "he has a grumble and a boast for each ball" with Speaker = FakeSpeaker() {
+  set_time_limit(120s)
+  you = Player()
+  expect remark_to(you) == "Hush. The baby won’t sleep."
+  for (grumble, boast) in [
+    ("No, no.", "Hmph. Mine’s bigger."),
+    ("Listen.", "Three buttons, you’ll notice."),
+    ("For pity’s sake.", "Not bad. For your side."),
+    ("Good grief.", "Is yours copying mine?"),
+    ("You’ll get it.", "Hang on. Listen."),
+  ] {
+    you.tab.press("space")
+    you.await_caption("He’s tapping")
+    expect remark_to(you) == "{grumble} Join in."
+    you.await_caption("His made")
+    expect remark_to(you) == boast
+    wait(2400ms)
+  }
+}
+
+test "he speaks twice in the lullaby, for six beats each time" with Speaker = FakeSpeaker() {
+  set_time_limit(120s)
+  you = Player(address: "/?snowman=32-28-24-20-16")
+  you.tab.click("Hear them sing")
+  for count in 1..=32 {
+    you.wait_to_hear(you.heard() + 600)
+    you.wait_to_hear(Speaker.play.calls[count - 1].args.cues[0].at + 400)
+    expected = match count {
+      9..=14 => "Well, I never. She’s asleep."
+      25..=30 => "Same time tomorrow?"
+      else => ""
+    }
+
+    expect remark_to(you) == expected
+  }
+}
