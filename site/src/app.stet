@@ -9,7 +9,6 @@ import ./roll_again { RollAgain }
 import ./session
 import ./shield { Shield }
 import ./snow_choice { SnowChoice }
-import ./warm_up
 import ./warm_up_cards
 import ./words
 
@@ -29,21 +28,24 @@ view Page() {
   >
     <div class="playfield" on.pointerdown={hear_pointer(event)}>
       <Stage/>
-      if not session.is_at_title_card {
+      if session.showing.has_snowman() {
         <p class="snow-name">"{session.snow.title} snow"</p>
       }
       <Footer/>
     </div>
-    if warm_up.is_on {
-      <warm_up_cards.Controls/>
-    } else if session.mode != :title {
-      if not session.is_lullaby { <RollAgain/> }
-      <Pause/>
-    } else if session.is_at_title_card {
-      <Title/>
-      if session.is_shielded {
-        <Shield waits_for_quiet={true} on.lift={session.unshield()}/>
+    match session.showing {
+      :title(is_shielded) => {
+        <Title/>
+        if is_shielded {
+          <Shield waits_for_quiet={true} on.lift={session.lift_shield()}/>
+        }
       }
+      :invitation => {}
+      :game | :pause(_) => {
+        if not session.is_lullaby { <RollAgain/> }
+        <Pause/>
+      }
+      :warm_up(_) => <warm_up_cards.Controls/>
     }
     <toasts.ToastList/>
   </main>
@@ -54,7 +56,7 @@ fn hear_key(event: KeyEvent) {
     "Escape" if not event.repeat => {
       // Otherwise the same key would close the dialog that it opens.
       event.prevent_default()
-      return session.pause()
+      return session.stop()
     }
     " " => {
       // Once there's nothing left to roll, Space goes back to pressing buttons, unless it's still
@@ -74,7 +76,7 @@ fn is_alone(event: KeyEvent) -> Bool { not (event.ctrl or event.meta or event.al
 
 // A finger can't start the game until it's lifted, since a browser allows no sound before then.
 fn hear_pointer(event: PointerEvent) {
-  is_under_way = session.mode == :playing or warm_up.is_on
+  is_under_way = session.showing is :game | :warm_up(_)
   if event.button == 0 and is_under_way { session.press(event.time_stamp) }
 }
 
@@ -88,7 +90,7 @@ view Title() {
     <SnowChoice group="title"/>
     <div class="row">
       <button class="primary" on.click={session.resume()}>"Start rolling"</button>
-      <button on.click={warm_up.begin()} on.keydown={keep_space(event)}>"Warm up"</button>
+      <button on.click={session.begin_warm_up()} on.keydown={keep_space(event)}>"Warm up"</button>
     </div>
   </section>
 }
@@ -113,16 +115,17 @@ view Invitation() {
 
 view Footer() {
   <footer>
-    if warm_up.is_on {
-      <warm_up_cards.Progress/>
-    } else if session.mode != :title {
-      <p class="caption" role="status">
-        {words.caption(session.beat, session.is_starting, session.is_awaiting_sound)}
+    match session.showing {
+      :title(_) => <p class="caption">
+        "Turn your sound on. You can play this with your eyes shut."
       </p>
-    } else if session.is_showing_snowmen {
-      <Invitation/>
-    } else {
-      <p class="caption">"Turn your sound on. You can play this with your eyes shut."</p>
+      :invitation => <Invitation/>
+      :game | :pause(_) => {
+        <p class="caption" role="status">
+          {words.caption(session.beat, session.is_starting, session.is_awaiting_sound)}
+        </p>
+      }
+      :warm_up(_) => <warm_up_cards.Progress/>
     }
     if session.is_lullaby {
       <div class="duet"><Duet/></div>

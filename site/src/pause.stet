@@ -6,13 +6,12 @@ import ./preferences
 import ./session
 import ./shield { Shield }
 import ./snow_choice { SnowChoice }
-import ./warm_up
 
 pub view Pause() {
-  <button class="pause icon" aria-label="Pause and settings" on.click={session.pause()}>
+  <button class="pause icon" aria-label="Pause and settings" on.click={session.stop()}>
     <Icon name={icons.pause}/>
   </button>
-  if session.mode == :paused { <Settings/> }
+  if session.showing is :pause(_) { <Settings/> }
 }
 
 // No key leaves a dialog for the page to hear.
@@ -83,11 +82,11 @@ view Settings() {
       <div class="row">
         <button class="primary carry-on" autofocus on.click={session.resume()}>"Carry on"</button>
         <button on.click={session.start_over()} on.keydown={keep_space(event)}>"Start over"</button>
-        <button on.click={warm_up.begin()} on.keydown={keep_space(event)}>"Warm up"</button>
+        <button on.click={session.begin_warm_up()} on.keydown={keep_space(event)}>"Warm up"</button>
       </div>
     </div>
-    if session.is_shielded {
-      <Shield waits_for_quiet={true} on.lift={session.unshield()}/>
+    if session.showing.is_shielded() {
+      <Shield waits_for_quiet={true} on.lift={session.lift_shield()}/>
     }
   </dialog.Dialog>
 }

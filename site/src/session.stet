@@ -1,57 +1,63 @@
-// The page's state. It keeps the game in step with the speaker, and passes presses on to it.
+// The page's state: the game, and which screen is up. Only this file changes either.
 import router
 import tab
 import ./audio/score
 import ./audio/speaker { Speaker }
+import ./listener { listener }
 import ./preferences
 import ./rules/beat { Beat }
-import ./rules/ear { Ear, Reading }
+import ./rules/ear { Reading }
 import ./rules/game { Game }
 import ./rules/judge { Ruling }
 import ./rules/keepsake
+import ./rules/offer { Offer }
 import ./rules/tower { Side, Tower }
-import ./warm_up
+import ./screen { Screen }
+import ./warm_up { warming_up }
 
-pub type Mode = title | playing | paused
-
-pub var mode = Mode.title
 var progress = Game(opening_beat())
-var listener = Ear()
-
-// The pause or the title card has come up unasked, and the player may still be tapping the beat.
-pub var is_shielded = false
-
-// The time that was reaching the ear at the latest frame.
-pub var now = -1000
+pub var showing = opening_screen()
 
 // Once the snowmen are built, either can be heard alone.
 pub var soloist: Side? = none
 
+live hearing = listener(
+  is_on: @showing == :game,
+  is_animated: true,
+  lag: preferences.lag,
+  snow: @progress.judge.snow,
+  on.tick: tick(value),
+)
+
+// Until a snowman is started, the yards follow the choice.
+pub live snow = if @showing.has_snowman() { @progress.judge.snow } else { preferences.snow }
+
+pub live is_warming_up = @showing is :warm_up(_)
+pub live warm_up = warming_up(is_on: @is_warming_up, snow: @snow)
+
+pub live now = @hearing.now
 pub live beat = @progress.beat_at(@now)
 pub live choir = @progress.recent_beats().flat_map(recent => score.choir(recent, @soloist))
 pub live latest_ruling = @progress.judge.latest
 pub live latest_fumble = @progress.judge.latest_fumble
 pub live knock_at = @progress.knock_at(@now)
-pub live is_lullaby = @mode != :title and not warm_up.is_on and @beat.act == :lullaby
+pub live is_lullaby = @showing is :game | :pause(_) and @beat.act == :lullaby
 pub live is_starting = @progress.is_starting()
-pub live is_awaiting_sound = @mode == :playing and not @listener.has_sound()
+pub live is_awaiting_sound = @showing == :game and not @hearing.has_sound
 
-// The address has brought some balls, and the game has yet to be started.
-pub live is_showing_snowmen = @mode == :title and not @beat.tower.balls.is_empty()
-pub live is_at_title_card = @mode == :title and not @is_showing_snowmen
-
-pub live can_roll_again = match @mode {
-  :title => @is_showing_snowmen and not @beat.tower.is_finished()
-  :playing => @progress.can_roll_again(@now)
-  :paused => false
+pub live can_roll_again = match @showing {
+  :invitation => not @beat.tower.is_finished()
+  :game => @progress.can_roll_again(@now)
+  :title(_) | :pause(_) | :warm_up(_) => false
 }
-
-// Until a snowman is started, the yards follow the choice.
-pub live snow = if @is_at_title_card { preferences.snow } else { @beat.tower.snow }
 
 fn opening_beat() -> Beat {
   built = kept_snowman() else Tower(preferences.snow)
   if built.is_finished() { Beat.encore(built) } else { Beat.partway(built) }
+}
+
+fn opening_screen() -> Screen {
+  if kept_snowman() is none { :title(is_shielded: false) } else { :invitation }
 }
 
 fn kept_snowman() -> Tower? {
@@ -62,7 +68,7 @@ fn kept_snowman() -> Tower? {
 
 // Each ball goes in the address as it lands, where it outlasts a reload and can be shared.
 task keep_snowmen {
-  run while @mode != :title and not @beat.tower.balls.is_empty()
+  run while @showing.is_started() and not @beat.tower.balls.is_empty()
   restart on @beat.tower
 
   router.replace(keepsake.address(@beat.tower))
@@ -72,10 +78,8 @@ task follow_history {
   run while router.arrival == :back_forward
   restart on router.url
 
-  warm_up.leave()
-  unshield()
   replace_game(Game(opening_beat()))
-  @mode = :title
+  @showing = opening_screen()
 }
 
 pub fn listen_to(side: Side?) { @soloist = side }
@@ -92,11 +96,11 @@ pub fn roll_again() {
   if not @can_roll_again { return }
   replace_game(@progress.rolled_again(preferences.snow))
   router.step(if @beat.tower.balls.is_empty() { "?" } else { keepsake.address(@beat.tower) })
-  if @mode == :title { return resume() }
+  if @showing == :invitation { return resume() }
 
   // The first pat is planned at once, so that the picture knows when he's to knock.
-  reading = listen_and_wake()
-  if @listener.has_sound() { tick(reading) }
+  reading = @hearing.listen_and_wake()
+  if @hearing.has_sound { tick(reading) }
 }
 
 fn replace_game(take fresh: Game) {
@@ -106,40 +110,76 @@ fn replace_game(take fresh: Game) {
 }
 
 pub fn resume() {
-  if @is_at_title_card { @progress = Game(Beat(@snow)) }
+  if @showing is :title(_) { @progress = Game(Beat(preferences.snow)) }
+  show_with_sound(:game)
+}
+
+// If one is on already, it starts again.
+pub fn begin_warm_up() {
+  @warm_up.start_afresh()
+  show_with_sound(if @showing.card() is some(card) { :warm_up(from: card) } else { @showing })
+  Window.focus("game")
+}
+
+fn show_with_sound(next: Screen) {
   Speaker.wake()
   Speaker.set_gain(preferences.gain)
-  unshield()
-  @mode = :playing
+  @showing = next
 }
 
-// Whatever would pause a roll calls a warm-up off.
-pub fn pause() {
-  warm_up.leave()
-  if @mode != :playing { return }
+pub fn accept_offer(offered: Offer) {
+  preferences.adopt(offered)
+  stop()
+}
+
+// Pauses the game, or calls a warm-up off.
+pub fn stop(is_unasked: Bool = false) {
+  match @showing {
+    :game => {
+      @progress.interrupt()
+      @showing = :pause(is_shielded: is_unasked)
+    }
+    :warm_up(from) => @showing = from.screen(is_shielded: is_unasked)
+    :title(_) | :invitation | :pause(_) => return
+  }
+
   Speaker.hush()
-  @progress.interrupt()
-  @mode = :paused
 }
 
-pub fn pause_unasked() {
-  if @mode == :playing or warm_up.is_on { @is_shielded = true }
-  pause()
+pub fn lift_shield() {
+  if @showing.card() is some(card) { @showing = card.screen(is_shielded: false) }
 }
 
-pub fn unshield() { @is_shielded = false }
+// Presses would go to the other window, and the ball would be lost.
+task stop_when_left {
+  loop {
+    await Window.wait_for(["blur"])
+    if @beat.act.is_followed() or @is_starting or @is_warming_up { stop(is_unasked: true) }
+  }
+}
 
-// A press is timed by its event's stamp, since a busy page may handle it much later.
+task stop_when_silenced {
+  run while @hearing.has_lost_sound or @warm_up.has_lost_sound
+
+  stop(is_unasked: true)
+}
+
+task stop_when_hidden {
+  run while not tab.visible
+
+  stop(is_unasked: true)
+}
+
 pub fn press(time_stamp: F64) {
-  if warm_up.is_on { return warm_up.press(time_stamp) }
-  if @mode != :playing {
+  if @is_warming_up { return @warm_up.press(time_stamp) }
+  if @showing != :game {
     note_press(time_stamp)
     return resume()
   }
 
-  _ = listen_and_wake()
-  if not @listener.has_sound() { return note_press(time_stamp) }
-  heard = @listener.heard_at(time_stamp.to_int_clamped())
+  _ = @hearing.listen_and_wake()
+  if not @hearing.has_sound { return note_press(time_stamp) }
+  heard = @hearing.heard_at(time_stamp)
   if @progress.press(heard) is some(ruling) and ruling.verdict == :hit {
     chime(@progress.beat_at(ruling.crunch_at))
   } else if @progress.is_fumbled_at(heard) {
@@ -148,73 +188,16 @@ pub fn press(time_stamp: F64) {
 }
 
 // The sound may be lost between a crunch and a late press for it.
-pub fn note_press(time_stamp: F64) {
-  @progress.note_press(@listener.heard_at(time_stamp.to_int_clamped()))
-}
-
-fn chime(turn: Beat) {
-  if score.reward(turn, Speaker.read_clock().made) is some(cue) { Speaker.play([cue]) }
-}
-
-// This goes by a timer and not by frames, so that slow drawing can't upset the beat.
-task conduct {
-  run while @mode == :playing
-
-  @listener.await_sound()
-  loop {
-    reading = listen()
-    if @listener.has_sound() { tick(reading) }
-    await sleep(40ms)
-  }
-}
-
-fn listen() -> Reading {
-  var reading = Speaker.read_clock()
-  reading.delay += preferences.lag
-  @listener.follow(reading, @progress.judge.snow)
-  reading
-}
-
-// It listens first, since waking the speaker would hide a stop.
-fn listen_and_wake() -> Reading {
-  reading = listen()
-  if @listener.flow != :lost { Speaker.wake() }
-  reading
-}
+pub fn note_press(time_stamp: F64) { @progress.note_press(@hearing.heard_at(time_stamp)) }
 
 fn tick(reading: Reading) {
-  planned = @progress.advance(@listener.heard_at(reading.page_time), reading.made) else return
+  planned = @progress.advance(@hearing.heard_during(reading), reading.made) else return
   Speaker.play(score.cues(planned, soloist: @soloist))
 
   // On a busy page, a hit can come before its crunch has been planned.
   if @latest_ruling == Ruling { crunch_at: planned.at, verdict: :hit } { chime(planned) }
 }
 
-task animate {
-  run while @mode == :playing and @listener.has_sound()
-
-  loop {
-    frame_time = await Window.next_frame()
-    @now = @listener.heard_at(frame_time.to_int_clamped())
-  }
-}
-
-// Presses would go to the other window, and the ball would be lost.
-task pause_when_left {
-  loop {
-    await Window.wait_for(["blur"])
-    if @beat.act.is_followed() or @is_starting or warm_up.is_on { pause_unasked() }
-  }
-}
-
-task pause_when_silenced {
-  run while @listener.flow == :lost
-
-  pause_unasked()
-}
-
-task pause_when_hidden {
-  run while not tab.visible
-
-  pause_unasked()
+fn chime(turn: Beat) {
+  if score.reward(turn, Speaker.read_clock().made) is some(cue) { Speaker.play([cue]) }
 }

@@ -4,7 +4,6 @@ import widgets/dialog
 import ./rules/drill { Drill }
 import ./rules/offer { Offer }
 import ./session
-import ./warm_up
 import ./words
 
 const picket_gap = 20.0
@@ -13,23 +12,23 @@ const picket_gap = 20.0
 pub view Progress() {
   <div class="warm-up">
     <p class="caption" role="status">
-      {words.warm_up_caption(warm_up.knocks_left, warm_up.is_awaiting_sound)}
+      {words.warm_up_caption(session.warm_up.knocks_left, session.warm_up.is_awaiting_sound)}
     </p>
     <svg viewBox="0 0 360 42" aria-hidden="true">
       for knock in 0..drill.knocks {
         <path
           class={if knock < drill.listening_knocks { "to-hear" } else { "to-press" }}
-          class.knocked={knock < drill.knocks - warm_up.knocks_left}
+          class.knocked={knock < drill.knocks - session.warm_up.knocks_left}
           d="M{picket_x(F64(knock)) - 5.0} 24V7l5 -6 5 6V24Z"
         />
       }
-      if warm_up.round is some(round) {
+      if session.warm_up.round is some(round) {
         for i, press in round.presses key i {
           <circle class="press" cx={press_x(round, press)} cy="34" r="4"/>
         }
       }
     </svg>
-    <p class="knocks-left">"{warm_up.knocks_left.with_noun("knock", "knocks")} left"</p>
+    <p class="knocks-left">"{session.warm_up.knocks_left.with_noun("knock", "knocks")} left"</p>
   </div>
 }
 
@@ -42,10 +41,10 @@ fn press_x(round: Drill, press: Int) -> F64 {
 
 // These take the place of the pause button and its settings.
 pub view Controls() {
-  <button class="pause icon" aria-label="Stop warming up" on.click={warm_up.leave()}>
+  <button class="pause icon" aria-label="Stop warming up" on.click={session.stop()}>
     <Icon name={icons.x}/>
   </button>
-  if warm_up.is_answered { <Answer/> }
+  if session.warm_up.is_answered { <Answer/> }
 }
 
 // A key that's still held from the knocks would press the button that has just got the focus.
@@ -55,12 +54,12 @@ fn ignore_held_space(event: KeyEvent) {
 
 // A stray tap outside doesn't close it.
 view Answer() {
-  live offered = offer.offer_for(warm_up.latenesses)
+  live offered = offer.offer_for(session.warm_up.latenesses)
 
   <dialog.AlertDialog
     class="settings answer"
     aria-label="His answer"
-    on.close={warm_up.leave()}
+    on.close={session.stop()}
     on.keydown={ignore_held_space(event)}
   >
     <div class="stack">
@@ -71,7 +70,7 @@ view Answer() {
           <div><dt>"Snow"</dt><dd>{found.snow.title}</dd></div>
         </dl>
         <Scatter offered={found}/>
-        if not session.is_at_title_card {
+        if session.showing.has_snowman() {
           <p>"The snow is for your next snowman. This one stays in {session.snow.title}."</p>
         }
       } else {
@@ -80,16 +79,18 @@ view Answer() {
       }
       <div class="row">
         if @offered is some(found) {
-          <button class="primary" autofocus on.click={warm_up.accept(found)}>"Use these"</button>
+          <button class="primary" autofocus on.click={session.accept_offer(found)}>
+            "Use these"
+          </button>
         }
         <button
           class.primary={@offered is none}
           autofocus={@offered is none}
-          on.click={warm_up.begin()}
+          on.click={session.begin_warm_up()}
         >
           "Try again"
         </button>
-        <button on.click={warm_up.leave()}>"Not now"</button>
+        <button on.click={session.stop()}>"Not now"</button>
       </div>
     </div>
   </dialog.AlertDialog>
@@ -97,7 +98,7 @@ view Answer() {
 
 // Each press has a row, in the order they came. The band is as wide as the suggested snow asks for.
 view Scatter(offered: Offer) {
-  offsets = warm_up.latenesses.map(late => late - offered.lag)
+  offsets = session.warm_up.latenesses.map(late => late - offered.lag)
   band = offer.spread(offered.snow)
   furthest = offsets.map(offset => offset.abs()).max() else return
   scale = 140.0 / F64(max(furthest, 2 * band))

@@ -1,7 +1,6 @@
 // You and the neighbor, as jointed paper puppets. Each is drawn facing right, with its feet at 0.
 import ../rules/tower { Side }
 import ../session
-import ../warm_up
 import ../words
 import ./glide { glide }
 import ./layout { lane_y, outward }
@@ -16,7 +15,7 @@ const dash_lasts = 200.0
 const wind_up = 100
 
 // Where the neighbor is between his ball, at 0, and the fence, at 1.
-live errand = glide(session.knock_at is not none or warm_up.is_on, stomp_lasts)
+live errand = glide(session.knock_at is not none or session.is_warming_up, stomp_lasts)
 
 // How far he has to have come by now.
 fn least_errand() -> F64 {
@@ -38,11 +37,11 @@ pub view You(instant: Instant) {
 
 pub view Neighbor(instant: Instant) {
   live walked = max(@errand.share, least_errand())
-  live swing = if warm_up.is_on { warm_up.swing() } else { instant.phase }
+  live swing = if session.is_warming_up { session.warm_up.swing() } else { instant.phase }
   live stance = pose.of(:neighbor, instant).walking_to(pose.knocking(@swing), @walked)
   live has_thawed = instant.beat.act == :lullaby
 
-  <Puppet side={:neighbor} stance={@stance} has_cocoa={@has_thawed and not warm_up.is_on}>
+  <Puppet side={:neighbor} stance={@stance} has_cocoa={@has_thawed and not session.is_warming_up}>
     <Cut color="skin" outline={paper.disc(19.0, 8)}/>
     <Cut color="whiskers" outline="M-20 -8 -8 -8 -10 6 -19 9Z"/>
     <path class="pen fine" d={if @has_thawed { "M5 -2q3 3 7 0" } else { "M9 -1v1M4 -8l10 4" }}/>
@@ -53,7 +52,7 @@ pub view Neighbor(instant: Instant) {
       <Breath share={(instant.phase - neighbor_lag) / (1.0 - neighbor_lag)}/>
     }
   </Puppet>
-  if session.is_showing_snowmen or warm_up.is_on { return }
+  if session.showing is :invitation | :warm_up(_) { return }
   if words.remark(instant.beat, session.latest_fumble) is some(remark) {
     <Bubble remark={remark} speaker_x={@stance.from_fence} yard={instant.yard}/>
   }

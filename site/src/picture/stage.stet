@@ -19,7 +19,7 @@ live yard = camera.yard(@sky, @window_size.0, @window_size.1)
 const approach_lasts = 900.0
 
 // How much of the way you've come toward the viewer, from 0 to 1.
-live approach = glide(session.mode != :title and camera.is_near(session.beat), approach_lasts)
+live approach = glide(session.showing.is_started() and camera.is_near(session.beat), approach_lasts)
 live room = camera.room(@window_size.0, @window_size.1)
 live nearness = @room * layout.ease(@approach.share)
 
