@@ -8,10 +8,10 @@ import ./preferences
 import ./rules/beat { Beat }
 import ./rules/ear { Reading }
 import ./rules/game { Game }
-import ./rules/judge { Ruling }
 import ./rules/keepsake
 import ./rules/offer { Offer }
 import ./rules/tower { Side, Tower }
+import ./rules/verdict { Ruling }
 import ./screen { Screen }
 import ./warm_up { warming_up }
 

@@ -1,8 +1,8 @@
 // What the page says at each point of the game.
 import ./rules/beat { Beat }
 import ./rules/drill
-import ./rules/judge { Fumble }
 import ./rules/tower { Side, Tower }
+import ./rules/verdict { Fumble }
 
 const waiting_for_sound = "Waiting for the sound. Press to ask for it again."
 

@@ -1,8 +1,8 @@
 import test_tabs { css, wait }
 import ./audio/speaker { Speaker }
 import ./player { FakeSpeaker, Player, knocked_turns, played }
-import ./rules/judge { Verdict }
 import ./rules/snow { Snow }
+import ./rules/verdict { Verdict }
 
 with test_tabs
 

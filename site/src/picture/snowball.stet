@@ -1,6 +1,6 @@
 // A ball of snow, and the lane that it's rolled along.
-import ../rules/judge { Ruling }
 import ../rules/tower { Side }
+import ../rules/verdict { Ruling }
 import ../session
 import ./layout { Ball, lane_y, outward }
 import ./motion { Instant }

@@ -1,9 +1,10 @@
 // The game is one chain of beats. Each holds all that's needed to sound it and to draw it, so the
 // ear, the eye and the judge work from the same facts.
-import ./judge
+import ./form { Form }
 import ./pace { Length, Turns }
 import ./snow { Snow }
 import ./tower { Side, Tower }
+import ./verdict { verdict_on }
 
 pub const tune_beats = 32
 
@@ -81,7 +82,7 @@ pub fn Beat.is_fumbled_at(self, heard: Int) -> Bool {
   snow = @tower.snow
   match @act {
     :roll => @at + snow.leeway < heard < @ends_at() - snow.leeway
-    :count(4) => judge.verdict_on(snow, heard - @ends_at()) == :early
+    :count(4) => verdict_on(snow, heard - @ends_at()) == :early
     else => false
   }
 }
@@ -93,7 +94,7 @@ pub fn Beat.balls_on(self, side: Side) -> Size {
 
 pub fn Beat.put_off_until(edit self, at: Int) { @at = max(@at, at) }
 
-pub fn Beat.next(self, prompt: Prompt, form: judge.Form) -> Beat {
+pub fn Beat.next(self, prompt: Prompt, form: Form) -> Beat {
   claim result.at == @at + @length
   claim result.tower.snow == @tower.snow
 
@@ -158,7 +159,7 @@ pub fn Beat.next(self, prompt: Prompt, form: judge.Form) -> Beat {
   }
 }
 
-fn Beat.next_act(self, prompt: Prompt, form: judge.Form) -> Act {
+fn Beat.next_act(self, prompt: Prompt, form: Form) -> Act {
   match @act {
     :wait => if prompt == :start { :count(1) } else { :wait }
     :roll if @is_out_of_snow() => :lift

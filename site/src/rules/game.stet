@@ -1,8 +1,10 @@
 // A game in progress. Sound has to be sent before it's heard, so beats are planned a little ahead,
 // and are kept until they have gone past the ear.
 import ./beat { Beat, Prompt }
-import ./judge { Judge, Ruling }
+import ./form { Form }
+import ./judge { Judge }
 import ./snow { Snow }
+import ./verdict { Ruling, late_reach, verdict_on }
 
 // A beat is planned this long before the speaker needs it.
 const lookahead = 200
@@ -76,7 +78,7 @@ pub fn Game.knock_at(self, heard: Int) -> Int? {
 }
 
 // The brief's rules for the beat that comes after `last`, for a player in this form.
-spec fn follows(planned: Beat, last: Beat, form: judge.Form) -> Bool {
+spec fn follows(planned: Beat, last: Beat, form: Form) -> Bool {
   is_lost = form.fumbles >= 5 and last.turns >= 5
   stops = last.act == :roll and (is_lost or last.turns == 32 - 4 * last.tower.balls.size)
   balls = if last.act == :lift { last.tower.balls + [last.turns] } else { last.tower.balls }
@@ -219,7 +221,7 @@ pub fn Game.advance(edit self, heard: Int, made: Int) -> Beat? {
 // crunch stays open for three ticks after the last moment at which it could be hit, and isn't
 // called missed until three ticks after the last at which a press would be late.
 fn Game.call_misses(edit self, heard: Int) {
-  @judge.pass_time(min(heard, @ticks[0] + judge.late_reach - @judge.snow.leeway))
+  @judge.pass_time(min(heard, @ticks[0] + late_reach - @judge.snow.leeway))
   @judge.rule_out_presses(min(heard, @ticks[0]))
 
   // What's heard steps back if the speaker's delay grows.
@@ -289,7 +291,7 @@ pub fn Game.note_press(edit self, heard: Int) {
 // Whether a press is already waiting for the beat that will be planned next.
 fn Game.has_early_press(self) -> Bool {
   at = @judge.stray_press else return false
-  judge.verdict_on(@judge.snow, at - @last_planned().ends_at()) is not none
+  verdict_on(@judge.snow, at - @last_planned().ends_at()) is not none
 }
 
 // An interruption costs the player nothing, and a rolling ball is counted in again after it.

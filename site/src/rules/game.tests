@@ -1,7 +1,7 @@
 import ./beat { Act }
-import ./judge { Verdict }
 import ./samples
 import ./snow { Snow }
+import ./verdict { Verdict }
 
 // Plays a game in steps of 10 ms, with a speaker that's heard `delay` late.
 pub data Trial { game: Game, now: Int = 0, delay: Int, sent: List<Beat> = [] }

@@ -1,5 +1,6 @@
 // Snowmen and games for the other tests to use.
 import ./beat { Beat }
+import ./form { Form }
 import ./judge { Judge }
 import ./pace { Turns }
 import ./snow { Snow }
@@ -23,7 +24,7 @@ pub fn Knack.built(self) -> Tower {
   )
 }
 
-pub fn form_after_misses(count: Int) -> judge.Form {
+pub fn form_after_misses(count: Int) -> Form {
   var listener = Judge(:packed)
   for turn in 0..count { listener.listen_for(1000 * turn) }
 
