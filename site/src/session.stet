@@ -38,8 +38,8 @@ pub live warm_up = warming_up(is_on: @is_warming_up, snow: @snow)
 pub live now = @hearing.now
 pub live beat = @progress.beat_at(@now)
 pub live choir = @progress.recent_beats().flat_map(recent => score.choir(recent, @soloist))
-pub live latest_ruling = @progress.judge.latest
-pub live latest_fumble = @progress.judge.latest_fumble
+pub live latest_ruling = @progress.judge.report.latest
+pub live latest_fumble = @progress.judge.report.latest_fumble
 pub live knock_at = @progress.knock_at(@now)
 pub live is_lullaby = @showing is :game | :pause(_) and @beat.act == :lullaby
 pub live is_starting = @progress.is_starting()

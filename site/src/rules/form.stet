@@ -36,20 +36,22 @@ pub fn Form.after(self, verdict: Verdict) -> Form {
     result.fumbles == if @streak >= 2 { 0 } else { @fumbles }
   }
 
-  if verdict == :hit {
-    streak = min(@streak + 1, hits_to_recover)
-    if streak == hits_to_recover { Form { streak } } else { Form { ..self, streak } }
-  } else {
-    fumbles = min(@fumbles + 1, fumbles_to_lose)
-    Form { fumbles, needs_help: @needs_help or fumbles >= fumbles_for_help }
-  }
+  if verdict != :hit { return @after_fumble() }
+  streak = min(@streak + 1, hits_to_recover)
+  if streak == hits_to_recover { Form { streak } } else { Form { ..self, streak } }
+}
+
+// Every kind of fumble costs the same, so one can be charged before its kind is known.
+pub fn Form.after_fumble(self) -> Form {
+  fumbles = min(@fumbles + 1, fumbles_to_lose)
+  Form { fumbles, needs_help: @needs_help or fumbles >= fumbles_for_help }
 }
 
 // A new ball starts with no fumbles, but the neighbor goes on helping until the player recovers.
 pub fn Form.for_new_ball(self) -> Form { Form { ..self, fumbles: 0 } }
 
-pub spec fn Form.after_misses(self, count: Int) -> Form {
-  if count <= 0 { self } else { @after_misses(count - 1).after(:missed) }
+pub spec fn Form.after_fumbles(self, count: Int) -> Form {
+  if count <= 0 { self } else { @after_fumbles(count - 1).after(:missed) }
 }
 
 // A slow page may plan a beat only once the next verdict is in too. By then, help that has just

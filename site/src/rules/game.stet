@@ -22,7 +22,7 @@ pub type Game { beats: List<Beat>, pub readonly judge: Judge, prompt: Prompt, ti
     last = @beats[@beats.size - 1]
     (crunch == last.at and last.act == :roll) or crunch <= last.at - 700
   }
-  claim if @judge.in_doubt is some(crunch) { crunch <= @beats[@beats.size - 1].at }
+  claim if @judge.report.in_doubt is some(crunch) { crunch <= @beats[@beats.size - 1].at }
   // No two beats overlap, whatever stalls and pauses there have been.
   claim every later in 0..@beats.size {
     every earlier in 0..later {
@@ -138,7 +138,7 @@ pub fn Game.advance(edit self, heard: Int, made: Int) -> Beat? {
 
   // The judge listens for each turn's crunch at the time that's sent to the speaker.
   claim if result is some(planned) and planned.act == :roll {
-    @judge.has_taken_on(planned.at, old @judge.stray_press, form)
+    @judge.has_taken_on(planned.at, old @judge.unmatched_press, form)
   }
 
   // It listens for nothing else, and drops no crunch that can still be pressed.
@@ -152,8 +152,8 @@ pub fn Game.advance(edit self, heard: Int, made: Int) -> Beat? {
   }
 
   // No press is made up, and one that's waiting for a turn is kept until that's planned.
-  claim @judge.stray_press == old @judge.stray_press
-    or (@judge.stray_press is none and result is some(planned) and planned.act == :roll)
+  claim @judge.unmatched_press == old @judge.unmatched_press
+    or (@judge.unmatched_press is none and result is some(planned) and planned.act == :roll)
 
   // Apart from verdicts, only the start of a ball changes the form, by clearing its fumbles.
   claim if result is some(planned) and planned.act == :count(1) and planned.turns == 0 {
@@ -166,23 +166,25 @@ pub fn Game.advance(edit self, heard: Int, made: Int) -> Beat? {
 
   // Nobody who has pressed is told that they missed. That word waits until the crunch was 350 ms
   // old three ticks ago, or at a press that has come already.
-  spec heard_from = max(old @ticks[0], old @judge.stray_press else old @ticks[0])
+  spec heard_from = max(old @ticks[0], old @judge.unmatched_press else old @ticks[0])
   claim @judge.has_waited_until(old @judge, heard_from)
 
   // The latest fumble changes only for such a miss, or for a press that was waiting for this turn.
   spec quiet_until = min(heard, old @ticks[0])
   spec is_missed = if due < made {
-    old @judge.in_doubt is some(doubted) and quiet_until - doubted >= 350
+    old @judge.report.in_doubt is some(doubted) and quiet_until - doubted >= 350
   } else {
     (old @judge).has_miss_by(quiet_until)
   }
 
-  claim if result?.act == :roll and @judge.crunches.is_empty() and @judge.latest?.verdict != :hit {
-    @judge.latest is some(told) and @judge.latest_fumble == told.verdict
+  claim if result?.act == :roll
+      and @judge.crunches.is_empty()
+      and @judge.report.latest?.verdict != :hit {
+    @judge.report.latest is some(told) and @judge.report.latest_fumble == told.verdict
   } else if is_missed {
-    @judge.latest_fumble == :missed
+    @judge.report.latest_fumble == :missed
   } else {
-    @judge.latest_fumble == old @judge.latest_fumble
+    @judge.report.latest_fumble == old @judge.report.latest_fumble
   }
 
   // With up to 200 ms of delay, and ticks that average up to 55 ms apart, every earlier crunch has
@@ -221,8 +223,8 @@ pub fn Game.advance(edit self, heard: Int, made: Int) -> Beat? {
 // crunch stays open for three ticks after the last moment at which it could be hit, and isn't
 // called missed until three ticks after the last at which a press would be late.
 fn Game.call_misses(edit self, heard: Int) {
-  @judge.pass_time(min(heard, @ticks[0] + late_reach - @judge.snow.leeway))
-  @judge.rule_out_presses(min(heard, @ticks[0]))
+  @judge.charge_unpressed(min(heard, @ticks[0] + late_reach - @judge.snow.leeway))
+  @judge.note_quiet_until(min(heard, @ticks[0]))
 
   // What's heard steps back if the speaker's delay grows.
   @ticks = [min(@ticks[1], heard), min(@ticks[2], heard), heard]
@@ -247,17 +249,17 @@ pub fn Game.press(edit self, heard: Int) -> Ruling? {
     if @judge.snow.leeway < heard - crunch < 350 { @judge.has_called_late(crunch) }
   }
 
-  claim if old @judge.in_doubt is some(crunch) and 0 <= heard - crunch < 350 {
+  claim if old @judge.report.in_doubt is some(crunch) and 0 <= heard - crunch < 350 {
     @judge.has_called_late(crunch)
   }
 
-  claim @judge.latest_fumble == (old @judge).fumble_after_press(heard, result)
+  claim @judge.report.latest_fumble == (old @judge).fumble_after_press(heard, result)
   claim @judge.has_waited_until(old @judge, heard)
 
   // The first press in reach of a beat that isn't planned yet is kept for it.
-  spec kept = old @judge.stray_press
+  spec kept = old @judge.unmatched_press
   spec has_one = kept is some(at) and -350 <= at - old @last_planned().ends_at() <= 260
-  claim @judge.stray_press == if result is none and not has_one { some(heard) } else { kept }
+  claim @judge.unmatched_press == if result is none and not has_one { some(heard) } else { kept }
 
   // A press asks for the next ball whenever the game can be heard to be waiting for one.
   claim if @beat_at(heard).act == :wait and @last_planned().act == :wait { @prompt == :start }
@@ -275,11 +277,11 @@ pub fn Game.press(edit self, heard: Int) -> Ruling? {
 pub fn Game.note_press(edit self, heard: Int) {
   claim identical(@judge.form, old @judge.form) and @judge.crunches == old @judge.crunches
   claim @judge.has_waited_until(old @judge, heard)
-  claim if old @judge.in_doubt is some(crunch) and heard >= crunch {
+  claim if old @judge.report.in_doubt is some(crunch) and heard >= crunch {
     if heard - crunch < 350 {
       @judge.has_called_late(crunch)
     } else {
-      @judge.latest_fumble == :missed
+      @judge.report.latest_fumble == :missed
     }
   } else {
     @judge == old @judge
@@ -290,14 +292,15 @@ pub fn Game.note_press(edit self, heard: Int) {
 
 // Whether a press is already waiting for the beat that will be planned next.
 fn Game.has_early_press(self) -> Bool {
-  at = @judge.stray_press else return false
+  at = @judge.unmatched_press else return false
   verdict_on(@judge.snow, at - @last_planned().ends_at()) is not none
 }
 
 // An interruption costs the player nothing, and a rolling ball is counted in again after it.
 pub fn Game.interrupt(edit self) {
   claim identical(@judge.form, old @judge.form)
-  claim @judge.latest_fumble == old @judge.latest_fumble and @judge.in_doubt == old @judge.in_doubt
+  claim @judge.report.latest_fumble == old @judge.report.latest_fumble
+    and @judge.report.in_doubt == old @judge.report.in_doubt
   claim @judge.crunches.is_empty() and @beats == old @beats
   claim if @last_planned().act.is_followed() { @prompt == :count_again }
   claim (@prompt == :start) == (old @prompt == :start)
@@ -333,10 +336,12 @@ pub fn Game.rolled_again(self, chosen: Snow) -> Game {
   // No beat has the old ball in it, and only how you were doing tells this game from a link's.
   claim result.beats == [Beat.partway(left)] and result.prompt == :start
   claim result.ticks == Game(Beat.partway(left)).ticks
-  claim result.judge.crunches.is_empty() and result.judge.stray_press is none
-  claim result.judge.latest is none and result.judge.form == @judge.form
-  claim result.judge.in_doubt is none
-  claim if @judge.in_doubt is none { result.judge.latest_fumble == @judge.latest_fumble }
+  claim result.judge.crunches.is_empty() and result.judge.unmatched_press is none
+  claim result.judge.report.latest is none and result.judge.form == @judge.form
+  claim result.judge.report.in_doubt is none
+  claim if @judge.report.in_doubt is none {
+    result.judge.report.latest_fumble == @judge.report.latest_fumble
+  }
 
   // Asking twice can't cost a second ball.
   claim every heard: Int { not result.can_roll_again(heard) }

@@ -121,7 +121,7 @@ test "only the first press counts, even if a busy page plans its crunch late" {
   _ = trial.game.press(crunch_at - 100)
   trial.now = crunch_at - 100
   trial.run_until(crunch_at)
-  expect trial.game.judge.latest == Ruling { crunch_at, verdict: :early }
+  expect trial.game.judge.report.latest == Ruling { crunch_at, verdict: :early }
 }
 
 test "a page that's always slow still calls the misses" {
@@ -226,8 +226,8 @@ type Lateness = Int where 0 <= it < 350
 
 fn expect_no_word_of_a_miss(page: SlowPage, lates: [Lateness]) {
   _ = page.play(List.filled_by(32, turn => some(Int(lates[turn % lates.size]))), game => {
-    expect game.judge.latest?.verdict is none | some(:hit | :late)
-    expect game.judge.latest_fumble is none | some(:late)
+    expect game.judge.report.latest?.verdict is none | some(:hit | :late)
+    expect game.judge.report.latest_fumble is none | some(:late)
   })
 }
 
@@ -255,7 +255,8 @@ test "from 350 ms on, a press is taken for a miss, or for an early one at the ne
   crunch_at = trial.await_beat().at + 4 * snow.first_length
   trial.press_at(crunch_at + late)
   trial.run_until(crunch_at + snow.first_length)
-  expect trial.game.judge.latest?.verdict == word and trial.game.judge.latest_fumble == word
+  expect trial.game.judge.report.latest?.verdict == word
+    and trial.game.judge.report.latest_fumble == word
   expect trial.game.judge.form.fumbles == if word == :early { 2 } else { 1 }
 }
 

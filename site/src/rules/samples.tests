@@ -28,7 +28,7 @@ pub fn form_after_misses(count: Int) -> Form {
   var listener = Judge(:packed)
   for turn in 0..count { listener.listen_for(1000 * turn) }
 
-  listener.pass_time(1000 * count)
+  listener.charge_unpressed(1000 * count)
   listener.form
 }
 
