@@ -6,6 +6,8 @@ import ./judge { Judge }
 import ./snow { Snow }
 import ./verdict { Ruling, late_reach, verdict_on }
 
+part game_ticks
+
 // A beat is planned this long before the speaker needs it.
 const lookahead = 200
 
@@ -77,27 +79,9 @@ pub fn Game.knock_at(self, heard: Int) -> Int? {
   if next.is_tapped { next.at } else { none }
 }
 
-// The brief's rules for the beat that comes after `last`, for a player in this form.
-spec fn follows(planned: Beat, last: Beat, form: Form) -> Bool {
-  is_lost = form.fumbles >= 5 and last.turns >= 5
-  stops = last.act == :roll and (is_lost or last.turns == 32 - 4 * last.tower.balls.size)
-  balls = if last.act == :lift { last.tower.balls + [last.turns] } else { last.tower.balls }
-  grows_smoothly = match planned.act {
-    :roll =>
-      planned.turns == last.turns + 1 and planned.length == last.length + last.tower.snow.slowing
-    :count(_) | :lift => planned.turns == last.turns
-    else => true
-  }
-
-  planned.is_tapped == (form.needs_help and planned.act is :count(_) | :roll)
-    and (planned.act == :lift) == stops
-    and planned.tower.balls == balls
-    and planned.tower.snow == last.tower.snow
-    and grows_smoothly
-}
-
 // Moves the game on, and returns the next beat if it's time to send it. The ear has reached
-// `heard`, and it's too late to send a sound for any time before `made`.
+// `heard`, and it's too late to send a sound for any time before `made`. The claims here are
+// about its timing, and game_ticks.stet has those about the beat, the judging and the words.
 pub fn Game.advance(edit self, heard: Int, made: Int) -> Beat? {
   claim @judge.snow == old @judge.snow
 
@@ -109,100 +93,13 @@ pub fn Game.advance(edit self, heard: Int, made: Int) -> Beat? {
   claim if result is some(planned) and due >= made { planned.at == due }
 
   // A beat is planned as soon as the speaker will need it within 200 ms, and is then kept.
-  spec last = old @last_planned()
   claim (result is none) == (due > made + 200)
-  claim @last_planned() == (result else last)
+  claim @last_planned() == (result else old @last_planned())
 
-  // A crunch has gone by if it's out of reach now, and was too old for a hit three ticks ago.
-  spec judged = min(heard, old @ticks[0] + 260 - old @judge.snow.leeway)
-  claim @ticks[2] == heard and every i in 0..2 { @ticks[i] == min((old @ticks)[i + 1], heard) }
-
-  // The beat follows from every verdict so far, and from each crunch that has gone by unanswered.
-  // After a stall those aren't held against the player.
-  spec form = if due < made { old @judge.form } else { (old @judge).form_by(judged) }
-  claim if result is some(planned) { follows(planned, last, form) }
-
-  // An interrupted ball is counted in again before its next turn, and no other ball is.
-  spec is_interrupted = due < made or old @prompt == :count_again
-  claim if result is some(planned) and last.act.is_followed() and planned.act != :lift {
-    (planned.act == :count(1)) == is_interrupted
-  }
-
-  claim if result is none and last.act.is_followed() { (@prompt == :count_again) == is_interrupted }
-  claim if result is not none { @prompt == :carry_on }
-
-  // A ball that has been asked for starts with the next beat, and no other ball does.
-  claim if last.act == :wait {
-    (@prompt == :start or result?.act == :count(1)) == (old @prompt == :start)
-  }
-
-  // The judge listens for each turn's crunch at the time that's sent to the speaker.
-  claim if result is some(planned) and planned.act == :roll {
-    @judge.has_taken_on(planned.at, old @judge.unmatched_press, form)
-  }
-
-  // It listens for nothing else, and drops no crunch that can still be pressed.
-  claim every crunch in @judge.crunches {
-    (due >= made and (old @judge.crunches).has(crunch) and judged - crunch <= 260)
-      or (result is some(planned) and planned.act == :roll and crunch == planned.at)
-  }
-
-  claim every crunch in old @judge.crunches {
-    if due >= made and judged - crunch <= 260 { @judge.crunches.has(crunch) }
-  }
-
-  // No press is made up, and one that's waiting for a turn is kept until that's planned.
-  claim @judge.unmatched_press == old @judge.unmatched_press
-    or (@judge.unmatched_press is none and result is some(planned) and planned.act == :roll)
-
-  // Apart from verdicts, only the start of a ball changes the form, by clearing its fumbles.
-  claim if result is some(planned) and planned.act == :count(1) and planned.turns == 0 {
-    @judge.form.fumbles == 0
-      and @judge.form.streak == form.streak
-      and @judge.form.needs_help == form.needs_help
-  } else if result?.act != :roll {
-    @judge.form == form
-  }
-
-  // Nobody who has pressed is told that they missed. That word waits until the crunch was 350 ms
-  // old three ticks ago, or at a press that has come already.
-  spec heard_from = max(old @ticks[0], old @judge.unmatched_press else old @ticks[0])
-  claim @judge.has_waited_until(old @judge, heard_from)
-
-  // The latest fumble changes only for such a miss, or for a press that was waiting for this turn.
-  spec quiet_until = min(heard, old @ticks[0])
-  spec is_missed = if due < made {
-    old @judge.report.in_doubt is some(doubted) and quiet_until - doubted >= 350
-  } else {
-    (old @judge).has_miss_by(quiet_until)
-  }
-
-  claim if result?.act == :roll
-      and @judge.crunches.is_empty()
-      and @judge.report.latest?.verdict != :hit {
-    @judge.report.latest is some(told) and @judge.report.latest_fumble == told.verdict
-  } else if is_missed {
-    @judge.report.latest_fumble == :missed
-  } else {
-    @judge.report.latest_fumble == old @judge.report.latest_fumble
-  }
-
-  // With up to 200 ms of delay, and ticks that average up to 55 ms apart, every earlier crunch has
-  // its verdict before a beat is planned.
-  claim if result is some(planned) and made - heard <= 200 and heard - old @ticks[0] <= 165 {
-    every crunch in @judge.crunches { crunch == planned.at }
-  }
-
-  // With ticks up to 200 ms apart, only the latest crunch can still lack its verdict, so the beat
-  // is one turn behind at most. This allows 40 ms of error in each estimate of what's heard.
-  claim if result is some(planned)
-      and made - heard <= 200 + 40
-      and heard - old @ticks[0] <= 600 + 80 {
-    every crunch in @judge.crunches { crunch == planned.at or crunch == last.at }
-  }
-
-  // Nor can such a page stall, which would forgive the fumbles that should bring help.
+  // So a page whose ticks are up to 200 ms apart can't stall, which would forgive its fumbles.
   claim @last_planned().at + @last_planned().length > made + 200
+
+  claim @ticks[2] == heard and every i in 0..2 { @ticks[i] == min((old @ticks)[i + 1], heard) }
 
   has_stalled = @last_planned().ends_at() < made
   if has_stalled { @interrupt() }
@@ -349,36 +246,4 @@ pub fn Game.rolled_again(self, chosen: Snow) -> Game {
   built = @last_planned().tower
   first = if built.balls.size == 1 { Beat(chosen) } else { Beat.partway(built.without_newest()) }
   Game { ..Game(first), judge: @judge.afresh(first.tower.snow) }
-}
-
-// For the claims below, which can only speak of a call that may overflow by way of an optional.
-fn Game.after_tick(self, heard: Int, made: Int) -> Game? {
-  var later = self
-  _ = later.advance(heard, made)
-  later
-}
-
-// The next tick counts in a ball of no turns and no fumbles, and he knocks if he was helping.
-pub proof fn counts_in_again(game: Game, chosen: Snow, heard: Int, made: Int, later: Game) {
-  require not game.last_planned().tower.balls.is_empty() and made >= 0
-  require game.rolled_again(chosen).after_tick(heard, made) == some(later)
-
-  spec pat = later.last_planned()
-  claim pat.act == :count(1) and pat.turns == 0 and later.judge.form.fumbles == 0
-  claim pat.is_tapped == game.judge.form.needs_help
-  claim not later.can_roll_again(heard)
-}
-
-// However long the page is held up after a press on the beat, its crunch is still open three ticks
-// later, so the press is a hit. If the sound runs dry meanwhile, the crunch is forgiven instead.
-pub proof fn waits_for_a_hit(pressed: Int, games: [Game; 5], heard: [Int; 4], made: [Int; 4]) {
-  // The first tick is the last one before the press.
-  require heard[0] <= pressed
-  require every i in 0..4 { games[i].after_tick(heard[i], made[i]) == some(games[i + 1]) }
-  require every i in 1..4 { made[i] <= games[i].last_planned().ends_at() }
-  claim every crunch in games[1].judge.crunches {
-    if (pressed - crunch).abs() <= games[0].judge.snow.leeway {
-      games[4].judge.crunches.has(crunch)
-    }
-  }
 }
