@@ -84,11 +84,17 @@ task follow_history {
 
 pub fn listen_to(side: Side?) { @soloist = side }
 
+// Begins a snowman from the title card, in the snow that's chosen by now.
+pub fn start_rolling() {
+  @progress = Game(Beat(preferences.snow))
+  carry_on()
+}
+
 // The old snowmen stay in the history, so that Back brings them back.
 pub fn start_over() {
   if not @beat.tower.balls.is_empty() { router.step("?") }
   replace_game(Game(Beat(preferences.snow)))
-  resume()
+  carry_on()
 }
 
 // Here too, the old snowmen stay in the history.
@@ -96,7 +102,7 @@ pub fn roll_again() {
   if not @can_roll_again { return }
   replace_game(@progress.rolled_again(preferences.snow))
   router.step(if @beat.tower.balls.is_empty() { "?" } else { keepsake.address(@beat.tower) })
-  if @showing == :invitation { return resume() }
+  if @showing == :invitation { return carry_on() }
 
   // The first pat is planned at once, so that the picture knows when he's to knock.
   reading = @hearing.listen_and_wake()
@@ -109,10 +115,7 @@ fn replace_game(take fresh: Game) {
   Speaker.hush()
 }
 
-pub fn resume() {
-  if @showing is :title(_) { @progress = Game(Beat(preferences.snow)) }
-  show_with_sound(:game)
-}
+pub fn carry_on() { show_with_sound(:game) }
 
 // If one is on already, it starts again.
 pub fn begin_warm_up() {
@@ -170,13 +173,8 @@ task stop_when_hidden {
   stop(is_unasked: true)
 }
 
+// A press in the game is judged against its crunch, or asks for the next ball.
 pub fn press(time_stamp: F64) {
-  if @is_warming_up { return @warm_up.press(time_stamp) }
-  if @showing != :game {
-    note_press(time_stamp)
-    return resume()
-  }
-
   _ = @hearing.listen_and_wake()
   if not @hearing.has_sound { return note_press(time_stamp) }
   heard = @hearing.heard_at(time_stamp)
@@ -187,7 +185,7 @@ pub fn press(time_stamp: F64) {
   }
 }
 
-// The sound may be lost between a crunch and a late press for it.
+// A press in a pause isn't judged, but the sound may be lost between a crunch and a late press.
 pub fn note_press(time_stamp: F64) { @progress.note_press(@hearing.heard_at(time_stamp)) }
 
 fn tick(reading: Reading) {

@@ -1,6 +1,7 @@
 // What's shown of a warm-up: its knocks and your presses, and then the neighbor's answer.
 import icons { Icon }
 import widgets/dialog
+import ./input
 import ./rules/drill { Drill }
 import ./rules/offer { Offer }
 import ./session
@@ -47,11 +48,6 @@ pub view Controls() {
   if session.warm_up.is_answered { <Answer/> }
 }
 
-// A key that's still held from the knocks would press the button that has just got the focus.
-fn ignore_held_space(event: KeyEvent) {
-  if event.key == " " and event.repeat { event.prevent_default() }
-}
-
 // A stray tap outside doesn't close it.
 view Answer() {
   live offered = offer.offer_for(session.warm_up.latenesses)
@@ -60,7 +56,7 @@ view Answer() {
     class="settings answer"
     aria-label="His answer"
     on.close={session.stop()}
-    on.keydown={ignore_held_space(event)}
+    on.keydown={input.hear_key_in_dialog(event)}
   >
     <div class="stack">
       if @offered is some(found) {
