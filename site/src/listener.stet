@@ -1,5 +1,6 @@
 // Keeps the page in step with the speaker. The game has one listener, and the warm-up another.
 import ./audio/speaker { Speaker }
+import ./rules/busy_page
 import ./rules/ear { Ear, Reading }
 import ./rules/snow { Snow }
 
@@ -45,7 +46,7 @@ pub helper listener(is_on: Bool, is_animated: Bool, lag: Int, snow: Snow, on.tic
     loop {
       reading = listen()
       if @has_sound { on.tick(reading) }
-      await sleep(40ms)
+      await sleep(busy_page.tick)
     }
   }
 

@@ -1,10 +1,9 @@
 // Lies over controls that may have come up under a finger, and takes the taps in their place. The
 // keys go past it.
 import tab
+import ./rules/busy_page { tick, ticks_to_hand_over }
 
 const lasts = 2s
-const tick = 40ms
-const last_ticks = 3
 
 // It asks to be lifted after two seconds in sight. If it `waits_for_quiet`, each tap starts those
 // again.
@@ -16,12 +15,12 @@ pub view Shield(waits_for_quiet: Bool, on.lift) {
     run while tab.visible
     restart on @restarts
 
-    await sleep(lasts - tick * last_ticks)
+    await sleep(lasts - tick * ticks_to_hand_over)
 
-    // A busy page runs its timers before it hands over the taps that were made meanwhile, and a
-    // finger clicks whatever is under it as it's lifted.
+    // The wait for a busy page's taps starts again while a finger is down, since that clicks
+    // whatever is under it as it's lifted.
     var clear_ticks = 0
-    while clear_ticks < last_ticks {
+    while clear_ticks < ticks_to_hand_over {
       await sleep(tick)
       clear_ticks = if @is_touched { 0 } else { clear_ticks + 1 }
     }

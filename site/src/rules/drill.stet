@@ -1,5 +1,6 @@
 // The knocks of a warm-up, and the presses that go with them. It knows nothing of the game. Its
 // times are those at which the browser says that things reach the ear.
+import ./busy_page { Ticks }
 import ./offer { Lateness }
 
 pub const knocks = 16
@@ -12,15 +13,11 @@ const early_reach = 250
 // The answer comes this long after the last knock, so that a leftover press can't accept it.
 const thinking_time = 2000
 
-// A busy page runs its timers before it hands over the presses that were made meanwhile.
-const ticks_to_settle = 3
-
 pub type Knock = Int where 0 <= it < knocks
 
-// `quiet_ticks` counts the ticks since the last knock went out of reach.
-pub type Drill { first_knock: Int, pub readonly presses: List<Int> = [], quiet_ticks: Int = 0 }
+pub type Drill { first_knock: Int, pub readonly presses: List<Int> = [], ticks: Ticks }
 
-pub fn Drill.new(first_knock: Int) -> Drill { Drill { first_knock } }
+pub fn Drill.new(first_knock: Int) -> Drill { Drill { first_knock, ticks: Ticks(first_knock) } }
 
 pub fn Drill.knock_at(self, knock: Knock) -> Int {
   claim result == @first_knock + 800 * knock
@@ -64,14 +61,15 @@ pub fn Drill.latenesses(self) -> List<Lateness> {
   found
 }
 
-// Returns whether it's time for his answer.
+// Returns whether it's time for his answer, which waits for every press in the last knock's reach.
 pub fn Drill.tick(edit self, heard: Int) -> Bool {
   spec last = old @first_knock + 15 * 800
-  claim result == (heard >= last + 2000 and old @quiet_ticks >= 3)
-  claim @quiet_ticks == if heard >= last + 550 { old @quiet_ticks + 1 } else { 0 }
-  claim identical(self, Drill { ..old self, quiet_ticks: @quiet_ticks })
+  claim result == (heard >= last + 2000 and old @ticks.heard[0] >= last + 550)
+  claim @ticks == (old @ticks).after(heard)
+  claim identical(self, Drill { ..old self, ticks: @ticks })
 
-  since_last = heard - @knock_at(knocks - 1)
-  @quiet_ticks = if since_last >= gap - early_reach { @quiet_ticks + 1 } else { 0 }
-  since_last >= thinking_time and @quiet_ticks > ticks_to_settle
+  last_knock = @knock_at(knocks - 1)
+  has_every_press = @ticks.handed_over_until(heard) - last_knock >= gap - early_reach
+  @ticks = @ticks.after(heard)
+  has_every_press and heard - last_knock >= thinking_time
 }

@@ -1,6 +1,7 @@
 // A game in progress. Sound has to be sent before it's heard, so beats are planned a little ahead,
 // and are kept until they have gone past the ear.
 import ./beat { Beat, Prompt }
+import ./busy_page { Ticks }
 import ./form { Form }
 import ./judge { Judge }
 import ./snow { Snow }
@@ -17,8 +18,8 @@ const head_start = 120
 // A beat is kept this long after it ends, while its notes drift away in the picture.
 const memory = 2000
 
-// A tick is a call of `advance`. `ticks` has what was being heard at the last three, oldest first.
-pub type Game { beats: List<Beat>, pub readonly judge: Judge, prompt: Prompt, ticks: [Int; 3] }
+// A tick is a call of `advance`.
+pub type Game { beats: List<Beat>, pub readonly judge: Judge, prompt: Prompt, ticks: Ticks }
   claim @beats.size > 0
   claim every crunch in @judge.crunches {
     last = @beats[@beats.size - 1]
@@ -39,7 +40,7 @@ pub fn Game.new(take first: Beat) -> Game {
   require not first.act.is_followed()
   claim result.judge.snow == first.tower.snow
 
-  Game { ticks: [first.at; 3], judge: Judge(first.tower.snow), beats: [first], prompt: :start }
+  Game { ticks: Ticks(first.at), judge: Judge(first.tower.snow), beats: [first], prompt: :start }
 }
 
 // The beat that's sounding at this time.
@@ -84,6 +85,7 @@ pub fn Game.knock_at(self, heard: Int) -> Int? {
 // about its timing, and game_ticks.stet has those about the beat, the judging and the words.
 pub fn Game.advance(edit self, heard: Int, made: Int) -> Beat? {
   claim @judge.snow == old @judge.snow
+  claim @ticks == (old @ticks).after(heard)
 
   // Even if the page has stalled, no beat is planned for a time at which it couldn't be heard.
   claim if result is some(planned) { planned.at >= made }
@@ -99,11 +101,10 @@ pub fn Game.advance(edit self, heard: Int, made: Int) -> Beat? {
   // So a page whose ticks are up to 200 ms apart can't stall, which would forgive its fumbles.
   claim @last_planned().at + @last_planned().length > made + 200
 
-  claim @ticks[2] == heard and every i in 0..2 { @ticks[i] == min((old @ticks)[i + 1], heard) }
-
   has_stalled = @last_planned().ends_at() < made
   if has_stalled { @interrupt() }
-  @call_misses(heard)
+  @close_unpressed(heard)
+  @ticks = @ticks.after(heard)
   if @beats.size > 1 and @beats[1].at <= heard - memory { @beats.remove(0) }
   if @last_planned().ends_at() > made + lookahead { return none }
 
@@ -116,15 +117,12 @@ pub fn Game.advance(edit self, heard: Int, made: Int) -> Beat? {
   next
 }
 
-// A busy page runs its timers before it hands over the presses that were made meanwhile. So a
-// crunch stays open for three ticks after the last moment at which it could be hit, and isn't
-// called missed until three ticks after the last at which a press would be late.
-fn Game.call_misses(edit self, heard: Int) {
-  @judge.charge_unpressed(min(heard, @ticks[0] + late_reach - @judge.snow.leeway))
-  @judge.note_quiet_until(min(heard, @ticks[0]))
-
-  // What's heard steps back if the speaker's delay grows.
-  @ticks = [min(@ticks[1], heard), min(@ticks[2], heard), heard]
+// A crunch that's out of reach stays open until any press that would hit it has been handed over,
+// and isn't called missed until any that would be late has been too.
+fn Game.close_unpressed(edit self, heard: Int) {
+  handed_over = @ticks.handed_over_until(heard)
+  @judge.charge_unpressed(min(heard, handed_over + late_reach - @judge.snow.leeway))
+  @judge.note_quiet_until(handed_over)
 }
 
 // A press starts the next ball if the game is waiting for that, and otherwise it's judged.

@@ -15,7 +15,7 @@ spec fn Game.is_stalled(self, made: Int) -> Bool { @last_planned().ends_at() < m
 // A crunch has gone by if it's out of reach by this time. It then is now too, and was too old for a
 // hit three ticks ago.
 spec fn Game.judged_until(self, heard: Int) -> Int {
-  min(heard, @ticks[0] + 260 - @judge.snow.leeway)
+  min(heard, @ticks.heard[0] + 260 - @judge.snow.leeway)
 }
 
 spec fn Game.can_still_press(self, crunch: Int, heard: Int, made: Int) -> Bool {
@@ -112,11 +112,11 @@ pub proof fn reports_truly(game: Game, heard: Int, made: Int, later: Game, next:
 
   // Nobody who has pressed is told that they missed. That word waits until the crunch was 350 ms
   // old three ticks ago, or at a press that has come already.
-  spec heard_from = max(game.ticks[0], game.judge.unmatched_press else game.ticks[0])
+  spec heard_from = max(game.ticks.heard[0], game.judge.unmatched_press else game.ticks.heard[0])
   claim later.judge.has_waited_until(game.judge, heard_from)
 
   // The latest fumble changes only for such a miss, or for a press that was waiting for this turn.
-  spec quiet_until = min(heard, game.ticks[0])
+  spec quiet_until = min(heard, game.ticks.heard[0])
   spec is_missed = if game.is_stalled(made) {
     game.judge.report.in_doubt is some(doubted) and quiet_until - doubted >= 350
   } else {
@@ -139,7 +139,7 @@ pub proof fn keeps_up_with_verdicts(game: Game, heard: Int, made: Int, later: Ga
 
   // With up to 200 ms of delay, and ticks that average up to 55 ms apart, every earlier crunch has
   // its verdict before a beat is planned.
-  claim if next is some(planned) and made - heard <= 200 and heard - game.ticks[0] <= 165 {
+  claim if next is some(planned) and made - heard <= 200 and heard - game.ticks.heard[0] <= 165 {
     every crunch in later.judge.crunches { crunch == planned.at }
   }
 
@@ -147,7 +147,7 @@ pub proof fn keeps_up_with_verdicts(game: Game, heard: Int, made: Int, later: Ga
   // is one turn behind at most. This allows 40 ms of error in each estimate of what's heard.
   claim if next is some(planned)
       and made - heard <= 200 + 40
-      and heard - game.ticks[0] <= 600 + 80 {
+      and heard - game.ticks.heard[0] <= 600 + 80 {
     every crunch in later.judge.crunches {
       crunch == planned.at or crunch == game.last_planned().at
     }
