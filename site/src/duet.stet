@@ -3,7 +3,7 @@ import browser
 import widgets/toasts
 import ./roll_again { RollAgain }
 import ./rules/beat { Place, tune_beats }
-import ./rules/phrase { ticks_per_beat }
+import ./rules/phrase { slots_per_beat }
 import ./rules/tower { Pair, Side }
 import ./session
 import ./shield { Shield }
@@ -12,14 +12,14 @@ import ./snow_choice { SnowChoice }
 // Every pair of heads sings the same tune, give or take an octave.
 const heads = Pair { level: tower.levels - 1, turns: 16, is_past_gutters: true }
 
-const tick_width = 10
+const slot_width = 10
 
 pub view Duet() {
   var is_shielded = true
 
   <svg
     class="sampler"
-    viewBox="0 0 {tune_beats * ticks_per_beat * tick_width} 62"
+    viewBox="0 0 {tune_beats * slots_per_beat * slot_width} 62"
     role="img"
     aria-label="The tune, with your notes on the beats and the neighbor’s in the gaps"
   >
@@ -50,14 +50,14 @@ fn copy_link() {
 }
 
 view Stitches(place: Place) {
-  for note in phrase.notes(heads, place) key note.tick {
+  for note in phrase.notes(heads, place) key note.slot {
     <rect
       class="wool {note.side.name}"
       class.sounding={session.beat.place == place}
       class.resting={session.soloist is some(side) and side != note.side}
-      x={(place * ticks_per_beat + note.tick) * tick_width}
+      x={(place * slots_per_beat + note.slot) * slot_width}
       y={46 - 3 * note.pitch}
-      width={note.ticks * tick_width - 1}
+      width={note.slots * slot_width - 1}
       height="9"
       rx="4.5"
     />

@@ -1,13 +1,13 @@
 // Turns a beat into the sounds that go with it, and says how loud each is and where it comes from.
 import ../rules/beat { Beat }
 import ../rules/drill { Drill }
-import ../rules/phrase { Note, ticks_per_beat }
+import ../rules/phrase { Note, slots_per_beat }
 import ../rules/tower { Pair, Side }
 import ../rules/tune
 import ./synth { Sound }
 
-// The neighbor huffs on the last tick of a beat, which leads the ear into the next crunch.
-pub const huff_tick = 2
+// The neighbor huffs in the last slot of a beat, which leads the ear into the next crunch.
+pub const huff_slot = 2
 
 // A chime that's later than this would be heard as a beat of its own.
 const chime_leeway = 140
@@ -58,8 +58,8 @@ pub fn cues(current: Beat, soloist: Side? = none) -> List<Cue> {
   yard_work(current) + choir(current, soloist).flat_map(sung => voice(current, sung))
 }
 
-fn tick_time(current: Beat, tick: Int) -> Int {
-  current.at + current.length * tick / ticks_per_beat
+fn slot_time(current: Beat, slot: Int) -> Int {
+  current.at + current.length * slot / slots_per_beat
 }
 
 fn yours(at: Int, sound: Sound, gain: F64) -> Cue { Cue { at, sound, gain, pan: -0.25 } }
@@ -96,7 +96,7 @@ pub fn warm_up(round: Drill) -> List<Cue> {
 // The huffs have the neighbor's half of the tune in them, long before anyone knows it.
 fn huff(current: Beat) -> Cue {
   pitches = tune.at(current.place).pitches
-  neighbors(tick_time(current, huff_tick), :huff(pitches[pitches.size - 1] - 12), 0.2)
+  neighbors(slot_time(current, huff_slot), :huff(pitches[pitches.size - 1] - 12), 0.2)
 }
 
 // A note, with the pair of balls that it comes from and its time. The picture shows these too.
@@ -119,8 +119,8 @@ pub fn choir(current: Beat, soloist: Side?) -> List<Sung> {
     for note in phrase.notes(pair, current.place) {
       if pair.level >= current.balls_on(note.side) { continue }
       if soloist is some(side) and side != note.side { continue }
-      at = tick_time(current, note.tick)
-      all.push(Sung { pair, note, at, length: tick_time(current, note.tick + note.ticks) - at })
+      at = slot_time(current, note.slot)
+      all.push(Sung { pair, note, at, length: slot_time(current, note.slot + note.slots) - at })
     }
   }
 
@@ -153,14 +153,14 @@ fn loudness(current: Beat, pair: Pair, note: Note) -> F64 {
 }
 
 // A press on the beat plays your half of the tune. If the speaker can't sound it before `soonest`,
-// and that's well after the crunch, it waits for a tick so as to stay in rhythm.
+// and that's well after the crunch, it waits for a slot so as to stay in rhythm.
 pub fn reward(current: Beat, soonest: Int) -> Cue? {
   claim if result is some(cue) { fits_chord(current, cue) and cue.at >= soonest }
 
   at = if soonest <= current.at + chime_leeway {
     max(soonest, current.at)
   } else {
-    try [tick_time(current, 1), tick_time(current, 2)].first_where(time => time >= soonest)
+    try [slot_time(current, 1), slot_time(current, 2)].first_where(time => time >= soonest)
   }
 
   yours(at, :chime(tune.at(current.place).pitches[0] + 12), 0.16)

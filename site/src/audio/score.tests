@@ -37,13 +37,13 @@ test "the voices draw together as the snowmen climb" {
   expect shows.map(one => distance(one).to_fixed(2)) == ["0.75", "0.64", "0.54", "0.20", "0.20"]
 }
 
-test "a hit chimes with its crunch, or else on a later tick" {
-  (snow, tick, next) = each((Snow.powder, 255, 510), (:packed, 238, 476), (:wet, 272, 544))
+test "a hit chimes with its crunch, or else in a later slot" {
+  (snow, slot, next) = each((Snow.powder, 255, 510), (:packed, 238, 476), (:wet, 272, 544))
   turn = first_beat(snow, one => one.act == :roll)
   delays = [-90, 60, 150, 300, next + 24].map(
     late => reward(turn, turn.at + late).map(cue => cue.at - turn.at)
   )
-  expect delays == [some(0), some(60), some(tick), some(next), none]
+  expect delays == [some(0), some(60), some(slot), some(next), none]
   expect reward(turn, turn.at)?.sound == :chime(16)
 }
 
@@ -112,16 +112,16 @@ test "no beat sends the speaker a second, a seventh or a tritone" (knack: Knack)
   }
 }
 
-test "the lullaby sends each note of each ball once, in its own voice and on its tick" (
+test "the lullaby sends each note of each ball once, in its own voice and in its slot" (
   knack: Knack,
 ) {
   built = knack.built()
   var current = Beat.encore(built)
   for place in 0..32 {
     current = current.next(:carry_on, samples.form_after_misses(0))
-    times = List.filled_by(4, tick => current.at + tick * current.length / 3)
+    times = List.filled_by(4, slot => current.at + slot * current.length / 3)
     written = built.pairs().flat_map(pair => phrase.notes(pair, place)).map(note => {
-      (start, end) = (times[note.tick], times[note.tick + note.ticks])
+      (start, end) = (times[note.slot], times[note.slot + note.slots])
       (start, Sound.hum(note.side, note.pitch, end - start), note.side == :you)
     })
 

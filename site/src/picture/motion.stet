@@ -9,7 +9,7 @@ import ../rules/tower { Side, Tower }
 import ./layout { Ball, between, ease }
 
 // How far the neighbor's ball is behind yours, as a share of a turn. It comes round as he huffs.
-pub const neighbor_lag = F64(score.huff_tick) / F64(phrase.ticks_per_beat)
+pub const neighbor_lag = F64(score.huff_slot) / F64(phrase.slots_per_beat)
 
 // `phase` is how much of the beat has gone, from 0 to 1.
 pub data Instant { beat: Beat, phase: F64, yard: F64 }

@@ -6,7 +6,8 @@ import ./pace { Turns }
 import ./tower { Level, Pair, Side, Tower }
 import ./tune
 
-pub const ticks_per_beat = 3
+// A note starts in one of the equal slots that a beat is cut into.
+pub const slots_per_beat = 3
 
 // A head sings the tune an octave up unless it has made this many turns.
 const turns_for_low_tune = 11
@@ -15,7 +16,7 @@ const turns_for_low_tune = 11
 // higher than if it had stopped at nine.
 const turns_for_low_harmony = 10
 
-pub data Note { side: Side, pitch: Int, tick: Int, ticks: Int }
+pub data Note { side: Side, pitch: Int, slot: Int, slots: Int }
 
 // The notes of one beat, as rungs up the ladder of its chord.
 type Rung = Int where 0 <= it <= 2
@@ -76,7 +77,7 @@ fn singer(pair: Pair, place: Place, index: Size) -> Side {
   if is_yours { :you } else { :neighbor }
 }
 
-// When a note starts and how long it lasts, in ticks. Two notes in a beat go long, short.
+// When a note starts and how long it lasts, in slots. Two notes in a beat go long, short.
 table rhythm(count: Size, index: Size) -> (Int, Int) {
   1 | _ => (0, 3)
   2 | 0 => (0, 2)
@@ -88,14 +89,14 @@ fn note(pair: Pair, place: Place, index: Size) -> Note {
   require index < note_count(pair, place)
   claim tune.at(place).chord.has(result.pitch)
 
-  (tick, ticks) = rhythm(note_count(pair, place), index)
+  (slot, slots) = rhythm(note_count(pair, place), index)
   pitch = if follows_tune(pair) {
     tune_pitch(pair, place, index)
   } else {
     figure_pitch(pair, place, index)
   }
 
-  Note { side: singer(pair, place, index), pitch, tick, ticks }
+  Note { side: singer(pair, place, index), pitch, slot, slots }
 }
 
 // What both balls of a pair hum during one beat.
@@ -104,13 +105,13 @@ pub fn notes(pair: Pair, place: Place) -> List<Note> {
   claim every sung in result { tune.at(place).chord.has(sung.pitch) }
 
   // No note is held over into the next chord.
-  claim every sung in result { 0 <= sung.tick < sung.tick + sung.ticks <= ticks_per_beat }
+  claim every sung in result { 0 <= sung.slot < sung.slot + sung.slots <= slots_per_beat }
 
   // The first note is on the beat, and each of the others starts as the one before it ends.
-  claim result[0].tick == 0
-  claim every i in 1..result.size { result[i].tick == result[i - 1].tick + result[i - 1].ticks }
+  claim result[0].slot == 0
+  claim every i in 1..result.size { result[i].slot == result[i - 1].slot + result[i - 1].slots }
   claim if pair.is_past_gutters {
-    every sung in result { (sung.side == :you) == (sung.tick == 0) }
+    every sung in result { (sung.side == :you) == (sung.slot == 0) }
   }
 
   List.filled_by(note_count(pair, place), index => note(pair, place, index))
