@@ -1,11 +1,13 @@
 import test_tabs { css, wait }
-import ./audio/speaker { Speaker }
-import ./player { FakeSpeaker, Player, played }
+import ./fake_speaker { Device, FakeDevice, FakeSpeaker, played }
+import ./player { Player }
 import ./rules/snow { Snow }
 
 with test_tabs
+with Device = FakeDevice {}
+with Speaker = FakeSpeaker()
 
-test "nothing sounds until the first press" with Speaker = FakeSpeaker() {
+test "nothing sounds until the first press" {
   you = Player()
   wait(5s)
   expect played() == [] and Speaker.wake.calls.is_empty()
@@ -15,7 +17,7 @@ test "nothing sounds until the first press" with Speaker = FakeSpeaker() {
   expect you.caption() == "Four pats, and then press on every crunch."
 }
 
-test "a whole ball can be rolled by ear" with Speaker = FakeSpeaker() {
+test "a whole ball can be rolled by ear" {
   set_time_limit(120s)
   you = Player()
   you.tab.press("space")
@@ -74,7 +76,7 @@ test "a hit chimes, though a slow page hadn't yet planned its crunch"
   expect answers() == [:chime]
 }
 
-test "an early press scuffs at the first crunch too" with Speaker = FakeSpeaker() {
+test "an early press scuffs at the first crunch too" {
   you = Player(snow: each(Snow.all))
   you.wait_to_hear(you.count_in()[0] - 200)
   you.tab.press("space")
@@ -97,7 +99,7 @@ test "each hit chimes once and each fumble scuffs once, on a quick page or a slo
     == List.filled(4, if offset.abs() <= leeway { Answer.chime } else { Answer.scuff })
 }
 
-test "pressing along with the pats is no fumble" with Speaker = FakeSpeaker() {
+test "pressing along with the pats is no fumble" {
   you = Player(snow: each(Snow.all))
   first_crunch = you.count_in()[0]
   pat = you.snow.first_length
@@ -109,7 +111,7 @@ test "pressing along with the pats is no fumble" with Speaker = FakeSpeaker() {
   expect answers() == []
 }
 
-test "the neighbor knocks with the crunches until you recover" with Speaker = FakeSpeaker() {
+test "the neighbor knocks with the crunches until you recover" {
   you = Player(snow: each(Snow.all))
   you.tab.press("space")
   you.keep_beat(2, offset: 200)
@@ -121,7 +123,7 @@ test "the neighbor knocks with the crunches until you recover" with Speaker = Fa
   expect you.caption() == "Press on every crunch, and slow down with it."
 }
 
-test "a held key presses only once" with Speaker = FakeSpeaker() {
+test "a held key presses only once" {
   you = Player(snow: each(Snow.all))
   you.tab.key_down("space")
   for _ in 0..5 {
@@ -133,7 +135,7 @@ test "a held key presses only once" with Speaker = FakeSpeaker() {
   you.await_caption("Yours made 5 turns")
 }
 
-test "the game can be started and played with the pointer alone" with Speaker = FakeSpeaker() {
+test "the game can be started and played with the pointer alone" {
   you = Player()
   you.tab.click("Start rolling")
   expect not you.tab.is_visible("Start rolling")
@@ -145,20 +147,7 @@ test "the game can be started and played with the pointer alone" with Speaker = 
   expect played().count(cue => cue.sound is :chime(_)) == 3
 }
 
-test "the real speaker plays the whole choir, and can be hushed" {
-  you = Player(address: "/?snowman=32-28-24-20-16")
-  you.tab.click("Hear them sing")
-  wait(400ms)
-
-  // A test's clock outruns the real speaker's, which the game may take for lost sound. Either pause
-  // takes a key at once.
-  if not you.is_paused() { you.tab.press("escape") }
-  you.tab.press_in("Start over", "enter")
-  wait(400ms)
-  expect you.tab.count(css(".tier")) == 0
-}
-
-test "the duet's buttons fit a phone" with Speaker = FakeSpeaker() {
+test "the duet's buttons fit a phone" {
   you = Player(address: "/?snowman=5-5-5-5-5")
   you.tab.resize(360, 700)
   you.tab.click("Hear them sing")

@@ -1,9 +1,12 @@
 import test_tabs { BrowserTab, css, open_tab, wait }
 import ./audio/speaker { Speaker }
-import ./player { FakeSpeaker, Player, gaps_in, played }
+import ./fake_speaker { Device, FakeDevice, FakeSpeaker, gaps_in, played }
+import ./player { Player }
 import ./rules/snow { Snow }
 
 with test_tabs
+with Device = FakeDevice {}
+with Speaker = FakeSpeaker()
 
 // Whose hums are sent in the next five seconds.
 fn singers() -> List<Side> {
@@ -13,7 +16,7 @@ fn singers() -> List<Side> {
   Side.all.filter(side => sounds.any(sound => sound is :hum(singer, _, _) and singer == side))
 }
 
-test "five balls end in a duet, whose halves can be heard alone" with Speaker = FakeSpeaker() {
+test "five balls end in a duet, whose halves can be heard alone" {
   set_time_limit(120s)
   you = Player()
   for hits in [0, 3, 0, 0] { you.roll(hits) }
@@ -43,7 +46,7 @@ test "five balls end in a duet, whose halves can be heard alone" with Speaker = 
   expect singers() == [:you, :neighbor]
 }
 
-test "a link brings its snowmen, which sing the tune that's stitched" with Speaker = FakeSpeaker() {
+test "a link brings its snowmen, which sing the tune that's stitched" {
   you = Player(address: "/?snowman=32-28-9-20-16")
   expect you.tab.name_of(css(".snowman.you")) == "Your snowman, of 32, 28, 9, 20, 16 turns"
   you.tab.click("Hear them sing")
@@ -59,7 +62,7 @@ test "a link brings its snowmen, which sing the tune that's stitched" with Speak
   expect you.tab.copied()?.ends_with("/?snowman=32-28-9-20-16") == true
 }
 
-test "a broken link just starts a new game" with Speaker = FakeSpeaker() {
+test "a broken link just starts a new game" {
   you = Player(
     address: each(
       "/?snowman=32-28-9",
@@ -72,16 +75,14 @@ test "a broken link just starts a new game" with Speaker = FakeSpeaker() {
   expect you.tab.is_visible("Start rolling") and you.tab.count(css(".tier")) == 0
 }
 
-test "a finished snowman's address is corrected once it sings, whatever the link called it"
-    with Speaker = FakeSpeaker() {
+test "a finished snowman's address is corrected once it sings, whatever the link called it" {
   you = Player(address: "/?unfinished=32-28-24-20-16&snow=wet")
   expect you.tab.texts(css("button")) == ["Hear them sing"]
   you.tab.click("Hear them sing")
   expect you.tab.address() == "/?snowman=32-28-24-20-16&snow=wet"
 }
 
-test "an address that has both kinds of snowman goes by the finished one, even if that's broken"
-    with Speaker = FakeSpeaker() {
+test "an address that has both kinds of snowman goes by the finished one, even if that's broken" {
   (balls, button, snowman) = each(
     ("5-5-5-5-5", "Hear them sing", "Your snowman, of 5, 5, 5, 5, 5 turns"),
     ("32-28", "Start rolling", "Your yard, with no snowman yet"),
@@ -90,14 +91,13 @@ test "an address that has both kinds of snowman goes by the finished one, even i
   expect you.tab.is_visible(button) and snowman_in(you.tab) == snowman
 }
 
-test "Packed is dropped from the address once I carry on" with Speaker = FakeSpeaker() {
+test "Packed is dropped from the address once I carry on" {
   you = Player(address: "/?unfinished=9&snow=packed")
   you.tab.click("Carry on")
   expect you.tab.address() == "/?unfinished=9"
 }
 
-test "a link's snow is named, sets the pace, and stays in the address"
-    with Speaker = FakeSpeaker() {
+test "a link's snow is named, sets the pace, and stays in the address" {
   (ending, name, pat) = each(
     ("&snow=powder", "Powder snow", 760),
     ("", "Packed snow", 700),
@@ -111,7 +111,7 @@ test "a link's snow is named, sets the pace, and stays in the address"
   expect you.tab.address() == "/?snowman=32-28-24-20-5{ending}"
 }
 
-test "the lullaby has the same notes in every snow" with Speaker = FakeSpeaker() {
+test "the lullaby has the same notes in every snow" {
   set_time_limit(120s)
   var tunes = List<List<(Side, Int)>>()
   for ending in ["", each("&snow=powder", "&snow=wet")] {
@@ -133,7 +133,7 @@ test "the lullaby has the same notes in every snow" with Speaker = FakeSpeaker()
   expect tunes[0].size > 200 and tunes[0] == tunes[1]
 }
 
-test "a reload keeps a half-built snowman" with Speaker = FakeSpeaker() {
+test "a reload keeps a half-built snowman" {
   you = Player()
   you.roll(3)
   you.tab.press("escape")
@@ -141,7 +141,7 @@ test "a reload keeps a half-built snowman" with Speaker = FakeSpeaker() {
   expect you.tab.name_of(css(".snowman.you")) == "Your snowman, of 8 turns"
 }
 
-test "Back undoes Build another" with Speaker = FakeSpeaker() {
+test "Back undoes Build another" {
   you = Player(address: "/?snowman=32-28-9-20-16")
   you.hear_them_sing()
   you.tab.click("Build another")
@@ -154,8 +154,7 @@ test "Back undoes Build another" with Speaker = FakeSpeaker() {
 
 fn snowman_in(tab: BrowserTab) -> Text { tab.name_of(css(".snowman.you")) }
 
-test "no ball that has landed is lost by leaving or starting over, at any height"
-    with Speaker = FakeSpeaker() {
+test "no ball that has landed is lost by leaving or starting over, at any height" {
   set_time_limit(480s)
   (snow, ending) = each((Snow.powder, "&snow=powder"), (:packed, ""), (:wet, "&snow=wet"))
   you = Player(snow: snow)
@@ -188,7 +187,7 @@ test "no ball that has landed is lost by leaving or starting over, at any height
   expect you.tab.address() == "/?snowman=8-5-9-5-5{ending}"
 }
 
-test "a half-built snowman can be carried on to the end" with Speaker = FakeSpeaker() {
+test "a half-built snowman can be carried on to the end" {
   set_time_limit(120s)
   you = Player(address: "/?unfinished=32-28-24-20")
   expect you.tab.is_visible("One ball left to roll.") and not you.tab.is_visible("Start rolling")
@@ -198,8 +197,7 @@ test "a half-built snowman can be carried on to the end" with Speaker = FakeSpea
   expect you.tab.address() == "/?snowman=32-28-24-20-16"
 }
 
-test "nothing covers the snowmen that an address brings, at any height, on a desk or a phone"
-    with Speaker = FakeSpeaker() {
+test "nothing covers the snowmen that an address brings, at any height, on a desk or a phone" {
   set_time_limit(120s)
   balls = ["32", "28", "24", "20", "16"][..each(1..=5)]
   you = Player(address: "/?unfinished={balls.join("-")}&snow={each(Snow.all).name}")
@@ -218,8 +216,7 @@ test "nothing covers the snowmen that an address brings, at any height, on a des
   }
 }
 
-test "at any height, Space carries on unless it's on Start over, which Back undoes"
-    with Speaker = FakeSpeaker() {
+test "at any height, Space carries on unless it's on Start over, which Back undoes" {
   (balls, left) = each(
     ("9", "Four balls"),
     ("9-8", "Three balls"),

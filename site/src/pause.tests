@@ -1,13 +1,16 @@
 import test_tabs { css, role, wait }
 import ./audio/speaker { Speaker }
-import ./player { FakeSpeaker, Player, in_window, played }
+import ./fake_speaker { Device, FakeDevice, FakeSpeaker, played }
+import ./player { Player, in_window }
 import ./rules/snow { Snow }
 
 with test_tabs
+with Device = FakeDevice {}
+with Speaker = FakeSpeaker()
 
 type Interruption = escape | button | hidden_tab
 
-test "a pause is silent, costs nothing, and ends with a count" with Speaker = FakeSpeaker() {
+test "a pause is silent, costs nothing, and ends with a count" {
   set_time_limit(120s)
   you = Player(snow: each(Snow.all))
   you.tab.press("space")
@@ -30,7 +33,7 @@ test "a pause is silent, costs nothing, and ends with a count" with Speaker = Fa
   you.await_caption("Yours made 12 turns")
 }
 
-test "holding Escape leaves the game paused" with Speaker = FakeSpeaker() {
+test "holding Escape leaves the game paused" {
   you = Player()
   you.tab.press("space")
   you.tab.key_down("escape")
@@ -42,8 +45,7 @@ test "holding Escape leaves the game paused" with Speaker = FakeSpeaker() {
 // How many times the game has been paused or set going.
 fn switches() -> Int { Speaker.hush.calls.size + Speaker.set_gain.calls.size }
 
-test "whichever key pauses or carries on, it does so once however long it's held"
-    with Speaker = FakeSpeaker() {
+test "whichever key pauses or carries on, it does so once however long it's held" {
   // In the lullaby, Space works the pause button too.
   you = Player(address: "/?snowman=5-5-5-5-5")
   you.tab.click("Hear them sing")
@@ -59,7 +61,7 @@ test "whichever key pauses or carries on, it does so once however long it's held
   }
 }
 
-test "a held arrow goes on moving a slider" with Speaker = FakeSpeaker() {
+test "a held arrow goes on moving a slider" {
   you = Player()
   you.tab.press("space")
   you.tab.press("escape")
@@ -69,7 +71,7 @@ test "a held arrow goes on moving a slider" with Speaker = FakeSpeaker() {
   expect you.tab.value("Headphone delay") == "20"
 }
 
-test "the settings outlast a reload, and move the judging" with Speaker = FakeSpeaker() {
+test "the settings outlast a reload, and move the judging" {
   you = Player(delay: 230, snow: each(Snow.all))
   you.tab.press("space")
   you.tab.press("escape")
@@ -88,7 +90,7 @@ test "the settings outlast a reload, and move the judging" with Speaker = FakeSp
   expect you.tab.value("Volume") == "50" and you.tab.value("Headphone delay") == "200"
 }
 
-test "starting over forgets the ball and the fumbles" with Speaker = FakeSpeaker() {
+test "starting over forgets the ball and the fumbles" {
   you = Player()
   you.roll(0)
   you.tab.press("space")
@@ -111,7 +113,7 @@ fn pause_after_three_hits() -> Player {
   you
 }
 
-test "Space carries on after I've moved the headphone delay" with Speaker = FakeSpeaker() {
+test "Space carries on after I've moved the headphone delay" {
   set_time_limit(120s)
   you = pause_after_three_hits()
   if each(true, false) {
@@ -127,8 +129,7 @@ test "Space carries on after I've moved the headphone delay" with Speaker = Fake
   expect you.tab.value("Headphone delay") == "200"
 }
 
-test "wherever the focus is in a pause, Space carries on, but for Start over and Warm up"
-    with Speaker = FakeSpeaker() {
+test "wherever the focus is in a pause, Space carries on, but for Start over and Warm up" {
   set_time_limit(120s)
   you = pause_after_three_hits()
 
@@ -165,8 +166,7 @@ fn expect_space_to_carry_on(you: Player) {
   you.tab.press("escape")
 }
 
-test "the Space that carries on between balls doesn't ask for the next one too"
-    with Speaker = FakeSpeaker() {
+test "the Space that carries on between balls doesn't ask for the next one too" {
   you = Player()
   you.roll(0)
   you.tab.press("escape")

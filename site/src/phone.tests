@@ -1,9 +1,12 @@
 // The page at 390 by 800.
 import test_tabs { css, wait }
 import ./audio/speaker { Speaker }
-import ./player { FakeSpeaker, Player }
+import ./fake_speaker { Device, FakeDevice, FakeSpeaker }
+import ./player { Player }
 
 with test_tabs
+with Device = FakeDevice {}
+with Speaker = FakeSpeaker()
 
 fn on_a_phone(address: Str) -> Player {
   you = Player(address: address)
@@ -20,8 +23,7 @@ fn expect_in_view(you: Player, selector: Str, count: Int) {
   }
 }
 
-test "the rolling has most of a phone, and the neighbor and both snowmen stay in view"
-    with Speaker = FakeSpeaker() {
+test "the rolling has most of a phone, and the neighbor and both snowmen stay in view" {
   set_time_limit(120s)
   you = on_a_phone("/?unfinished=32-28-24-20")
   you.tab.press("space")
@@ -34,8 +36,7 @@ test "the rolling has most of a phone, and the neighbor and both snowmen stay in
   expect_in_view(you, ".puppet, .lane .snow-edge, .turns, .bubble, .tier", 15)
 }
 
-test "the sleeping baby and her z's are in view, above the duet's controls"
-    with Speaker = FakeSpeaker() {
+test "the sleeping baby and her z's are in view, above the duet's controls" {
   you = on_a_phone("/?snowman=32-28-24-20-16")
   you.tab.click("Hear them sing")
   wait(400ms)
@@ -46,8 +47,7 @@ test "the sleeping baby and her z's are in view, above the duet's controls"
   expect snore.x + snore.width < 380.0
 }
 
-test "Roll it again fits wherever it's offered, and doesn't shift the picture between balls"
-    with Speaker = FakeSpeaker() {
+test "Roll it again fits wherever it's offered, and doesn't shift the picture between balls" {
   set_time_limit(120s)
   you = on_a_phone("/?unfinished=32-28-24")
   expect_in_view(you, "button, .snow-choice label", 6)
@@ -71,7 +71,7 @@ test "Roll it again fits wherever it's offered, and doesn't shift the picture be
   you.await_caption("Four pats")
 }
 
-test "the choice of snow and the whole warm-up fit a phone" with Speaker = FakeSpeaker() {
+test "the choice of snow and the whole warm-up fit a phone" {
   set_time_limit(120s)
   you = on_a_phone("/")
   expect_in_view(you, ".title, button, .snow-choice label", 6)

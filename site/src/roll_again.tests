@@ -2,12 +2,15 @@
 import test_tabs { css, wait }
 import ./audio/score { Cue }
 import ./audio/speaker { Speaker }
-import ./player { FakeSpeaker, Player, Spot, gaps_in, in_window, knocked_turns, middle_of, played }
+import ./fake_speaker { Device, FakeDevice, FakeSpeaker, gaps_in, knocked_turns, played }
+import ./player { Player, Spot, in_window, middle_of }
 import ./rules/beat { Beat }
 import ./rules/samples { tower_of }
 import ./rules/tower { Side, Tower }
 
 with test_tabs
+with Device = FakeDevice {}
+with Speaker = FakeSpeaker()
 
 // Presses R, and returns how many sounds had been sent.
 fn press_r(you: Player) -> Size {
@@ -44,8 +47,7 @@ fn tiers(you: Player) -> (Int, Int) {
   (you.tab.count(css(".you > .tier")), you.tab.count(css(".neighbor > .tier")))
 }
 
-test "a lost ball is rolled again at a click, and he taps until you recover"
-    with Speaker = FakeSpeaker() {
+test "a lost ball is rolled again at a click, and he taps until you recover" {
   set_time_limit(120s)
   you = Player()
   you.tab.press("space")
@@ -92,8 +94,7 @@ fn looks(you: Player) -> List<Text> {
   seen
 }
 
-test "new heads sing from the top with both halves, just as their link does"
-    with Speaker = FakeSpeaker() {
+test "new heads sing from the top with both halves, just as their link does" {
   set_time_limit(120s)
   you = Player(address: "/?snowman=32-28-24-20-5")
   you.hear_them_sing()
@@ -120,7 +121,7 @@ test "new heads sing from the top with both halves, just as their link does"
   expect opening_from(afresh) == sung and looks(you) == seen
 }
 
-test "a double click takes off one ball, wherever the button is" with Speaker = FakeSpeaker() {
+test "a double click takes off one ball, wherever the button is" {
   set_time_limit(120s)
   (address, caption, left) = each(
     ("/?unfinished=32-28-9", "", "/?unfinished=32-28"),
@@ -141,8 +142,7 @@ test "a double click takes off one ball, wherever the button is" with Speaker = 
   expect you.tab.address() == left and not you.tab.is_visible("Roll it again")
 }
 
-test "the second half of a double click on Hear them sing takes no head off"
-    with Speaker = FakeSpeaker() {
+test "the second half of a double click on Hear them sing takes no head off" {
   you = Player(address: "/?snowman=9-8-7-6-5")
   you.tab.resize(800, 390)
   wait(200ms)
@@ -154,7 +154,7 @@ test "the second half of a double click on Hear them sing takes no head off"
   expect you.tab.address() == "/?snowman=9-8-7-6-5" and you.tab.is_visible("Roll it again")
 }
 
-test "Enter works the button, and Space does so only in the lullaby" with Speaker = FakeSpeaker() {
+test "Enter works the button, and Space does so only in the lullaby" {
   (address, key, left) = each(
     ("/?unfinished=9-8", "enter", "/?unfinished=9"),
     ("/?unfinished=9-8", "space", "/?unfinished=9-8"),
@@ -167,7 +167,7 @@ test "Enter works the button, and Space does so only in the lullaby" with Speake
   expect you.tab.address() == left and played().last()?.sound is some(:chime(_))
 }
 
-test "a tap beside the button starts the next ball" with Speaker = FakeSpeaker() {
+test "a tap beside the button starts the next ball" {
   you = Player(address: "/?unfinished=32")
   you.tab.press("space")
   you.await_caption("Press when")
@@ -177,8 +177,7 @@ test "a tap beside the button starts the next ball" with Speaker = FakeSpeaker()
   expect you.tab.address() == "/?unfinished=32-5"
 }
 
-test "R on a half-built snowman's screen rolls its ball again, and a smaller one stays"
-    with Speaker = FakeSpeaker() {
+test "R on a half-built snowman's screen rolls its ball again, and a smaller one stays" {
   set_time_limit(120s)
   you = Player(address: "/?unfinished=32-28-24&snow=wet", snow: :wet)
   you.tab.press("r")
@@ -201,8 +200,7 @@ test "R on a half-built snowman's screen rolls its ball again, and a smaller one
   expect you.tab.address() == "/?unfinished=32-28-24&snow=wet"
 }
 
-test "a first ball is rolled again with the delay and the snow that a warm-up has found"
-    with Speaker = FakeSpeaker() {
+test "a first ball is rolled again with the delay and the snow that a warm-up has found" {
   set_time_limit(120s)
   you = Player()
   you.tab.press("space")
@@ -235,8 +233,7 @@ test "a first ball is rolled again with the delay and the snow that a warm-up ha
   expect you.tab.address() == "/?unfinished=32&snow=powder"
 }
 
-test "a later ball is rolled again in its snowman's snow, whatever is chosen"
-    with Speaker = FakeSpeaker() {
+test "a later ball is rolled again in its snowman's snow, whatever is chosen" {
   (balls, left, pat) = each(("9", "/", 760), ("9-8", "/?unfinished=9&snow=wet", 800))
   you = Player(address: "/?unfinished={balls}&snow=wet", snow: :powder)
   await_four_pats(press_r(you))
@@ -245,7 +242,7 @@ test "a later ball is rolled again in its snowman's snow, whatever is chosen"
   expect you.choice() == :powder
 }
 
-test "R takes off one ball, though it's pressed twice or held" with Speaker = FakeSpeaker() {
+test "R takes off one ball, though it's pressed twice or held" {
   you = Player(address: "/?unfinished=32-28-9")
   you.tab.key_down("r")
   is_held = each(true, false)
@@ -263,8 +260,7 @@ test "R takes off one ball, though it's pressed twice or held" with Speaker = Fa
   expect tiers(you) == (2, 2) and you.tab.is_visible("Three balls left to roll.")
 }
 
-test "an R that's still held when the game next waits takes nothing off"
-    with Speaker = FakeSpeaker() {
+test "an R that's still held when the game next waits takes nothing off" {
   you = Player(address: "/?unfinished=32-28-9")
   you.tab.key_down("r")
   you.await_caption("Press when")
@@ -280,15 +276,13 @@ fn expect_r_to_do_nothing(you: Player, key: Str = "r") {
   expect (you.tab.address(), you.tab.screen(), played().size, Speaker.hush.calls.size) == before
 }
 
-test "R does nothing on the title card, or before a link's snowmen sing"
-    with Speaker = FakeSpeaker() {
+test "R does nothing on the title card, or before a link's snowmen sing" {
   you = Player(address: each("/", "/?snowman=5-5-5-5-5"))
   expect_r_to_do_nothing(you)
   expect Speaker.wake.calls.is_empty()
 }
 
-test "R does nothing from the press that asks for a ball until the game next waits"
-    with Speaker = FakeSpeaker() {
+test "R does nothing from the press that asks for a ball until the game next waits" {
   set_time_limit(120s)
   you = Player(address: "/?unfinished=32")
 
@@ -304,8 +298,7 @@ test "R does nothing from the press that asks for a ball until the game next wai
   expect you.tab.address() == "/?unfinished=32-5-5"
 }
 
-test "R does nothing in a pause or a warm-up, between balls or in the lullaby"
-    with Speaker = FakeSpeaker() {
+test "R does nothing in a pause or a warm-up, between balls or in the lullaby" {
   (address, caption) = each(("/?unfinished=32", "Press when"), ("/?snowman=5-5-5-5-5", "It was"))
   you = Player(address: address)
   you.tab.press("space")
@@ -316,8 +309,7 @@ test "R does nothing in a pause or a warm-up, between balls or in the lullaby"
   expect_r_to_do_nothing(you)
 }
 
-test "R takes nothing off with another key, and Space starts the next ball"
-    with Speaker = FakeSpeaker() {
+test "R takes nothing off with another key, and Space starts the next ball" {
   you = Player(address: "/?unfinished=32")
   you.tab.press("space")
   you.await_caption("Press when")
@@ -333,7 +325,7 @@ fn kept(you: Player) -> (Text, Text, Text) {
   (you.tab.address(), you.tab.name_of(css(".snowman.you")), you.snow_name())
 }
 
-test "Back undoes each R in turn, and Forward returns" with Speaker = FakeSpeaker() {
+test "Back undoes each R in turn, and Forward returns" {
   set_time_limit(120s)
   you = Player(address: "/?snowman=32-28-24-20-16")
   you.hear_them_sing()
@@ -352,7 +344,7 @@ test "Back undoes each R in turn, and Forward returns" with Speaker = FakeSpeake
   expect kept(you) == smaller
 }
 
-test "Back brings a first ball back in its own snow" with Speaker = FakeSpeaker() {
+test "Back brings a first ball back in its own snow" {
   you = Player(address: "/?unfinished=9&snow=wet")
   you.tab.press("r")
   expect you.snow_name() == "Packed snow"
@@ -361,8 +353,7 @@ test "Back brings a first ball back in its own snow" with Speaker = FakeSpeaker(
   expect you.choice() == :packed
 }
 
-test "at any height, the history has each snowman that lost a ball, whatever took it off"
-    with Speaker = FakeSpeaker() {
+test "at any height, the history has each snowman that lost a ball, whatever took it off" {
   set_time_limit(240s)
   (height, snow) = each((1, "wet"), (2, "powder"), (3, "wet"), (4, "powder"), (5, "wet"))
   balls = ["9", "8", "7", "6", "16"][..height].join("-")
@@ -403,7 +394,7 @@ test "at any height, the history has each snowman that lost a ball, whatever too
   expect you.tab.address() == history[3].0 and kept(you).1 == history[3].1
 }
 
-test "a tap where I tapped on every crunch asks for the next ball" with Speaker = FakeSpeaker() {
+test "a tap where I tapped on every crunch asks for the next ball" {
   set_time_limit(240s)
   you = in_window(390, 800, address: "/?unfinished=32-28-24")
   thumb = Spot { x: 315.0, y: 760.0 }
@@ -420,8 +411,7 @@ test "a tap where I tapped on every crunch asks for the next ball" with Speaker 
   expect you.tab.address() == "/?unfinished=32-28-24-20"
 }
 
-test "none of the lullaby's controls takes a tap that begins in its first two seconds"
-    with Speaker = FakeSpeaker() {
+test "none of the lullaby's controls takes a tap that begins in its first two seconds" {
   set_time_limit(240s)
   (address, is_by_mouse) = each(
     ("/?snowman=32-28-24-20-5", false),
@@ -466,8 +456,7 @@ fn expect_clear_controls_at_the_top(you: Player) {
   }
 }
 
-test "between balls, no control comes up anywhere but by the pause button"
-    with Speaker = FakeSpeaker() {
+test "between balls, no control comes up anywhere but by the pause button" {
   set_time_limit(240s)
   you = in_window(390, 800, address: each("/", "/?unfinished=32-28"))
   you.tab.press("space")

@@ -1,54 +1,12 @@
 // What happens when the device takes the sound away.
 import test_tabs { css, wait }
-import ./audio/score { Cue }
-import ./audio/speaker { Speaker }
-import ./player {
-  Player, Spot, clock_gap, gaps_in, in_window, knocked_turns, middle_of, played, turns_in,
-}
-import ./rules/ear { Reading }
+import ./fake_speaker { Device, FakeDevice, FakeSpeaker, gaps_in, knocked_turns, played, turns_in }
+import ./player { Player, Spot, in_window, middle_of }
 import ./rules/snow { Snow }
-
-// A test's way to stop the speaker's clock. `lost` is how long that has stood still in all.
-port Device {
-  stop()
-  start()
-  lost() -> Int
-}
-
-type FakeDevice { stopped: Moment? = none, earlier: Int = 0 }
-
-FakeDevice is Device {
-  fn stop(edit self) { @stopped = Clock.now() }
-
-  fn start(edit self) {
-    @earlier = @lost()
-    @stopped = none
-  }
-
-  fn lost(self) -> Int { @earlier + (Clock.now() - (@stopped else Clock.now())).ms() }
-}
-
-// It gives no sign of stopping, apart from its clock.
-data FitfulSpeaker { opened: Moment }
-
-FitfulSpeaker is Speaker {
-  fn wake(self) {}
-
-  fn read_clock(self) -> Reading {
-    page_time = (Clock.now() - @opened).ms()
-    Reading { page_time, made: page_time + clock_gap - Device.lost(), delay: 30 }
-  }
-
-  fn play(self, _cues: List<Cue>) {}
-
-  fn set_gain(self, _gain: F64) {}
-
-  fn hush(self) {}
-}
 
 with test_tabs
 with Device = FakeDevice {}
-with Speaker = FitfulSpeaker { opened: Clock.now() }
+with Speaker = FakeSpeaker()
 
 test "wherever in a ball the sound stops, it costs no fumble and the ball is counted in again" {
   set_time_limit(120s)

@@ -1,17 +1,20 @@
 import test_tabs { css }
 import ./audio/speaker { Speaker }
-import ./player { FakeSpeaker, Player, gaps_in, played }
+import ./fake_speaker { Device, FakeDevice, FakeSpeaker, gaps_in, played }
+import ./player { Player }
 
 with test_tabs
+with Device = FakeDevice {}
+with Speaker = FakeSpeaker()
 
-test "Packed is chosen at first, and the gentlest is marked" with Speaker = FakeSpeaker() {
+test "Packed is chosen at first, and the gentlest is marked" {
   you = Player()
   expect you.choice() == :packed
   expect you.tab.texts(css(".snow-choice label"))
     == ["Powder gentlest", "Packed middling", "Wet hardest"]
 }
 
-test "settings that were saved before there was a choice still open" with Speaker = FakeSpeaker() {
+test "settings that were saved before there was a choice still open" {
   you = Player()
   you.tab.store(:local, "snow-over-the-fence", `{"volume":50,"lag":200}`)
   you.tab.reload()
@@ -20,7 +23,7 @@ test "settings that were saved before there was a choice still open" with Speake
   expect you.choice() == :packed and you.tab.value("Headphone delay") == "200"
 }
 
-test "Powder can be rolled 170 ms late, and Wet 80 ms early" with Speaker = FakeSpeaker() {
+test "Powder can be rolled 170 ms late, and Wet 80 ms early" {
   set_time_limit(120s)
   (snow, offset, pat, second, last) =
     each((Snow.powder, 170, 760, 766, 946), (:wet, -80, 800, 816, 1296))
@@ -34,7 +37,7 @@ test "Powder can be rolled 170 ms late, and Wet 80 ms early" with Speaker = Fake
   expect you.tab.address() == "/?unfinished=32&snow={snow.name}"
 }
 
-test "Powder is lost 190 ms late, and Wet 100 ms early" with Speaker = FakeSpeaker() {
+test "Powder is lost 190 ms late, and Wet 100 ms early" {
   (snow, offset, advice) = each((Snow.powder, 190, "Keep up."), (:wet, -100, "Slow down."))
   you = Player(snow: snow)
   you.tab.press("space")
@@ -45,7 +48,7 @@ test "Powder is lost 190 ms late, and Wet 100 ms early" with Speaker = FakeSpeak
   expect played().filter(cue => cue.sound == :knock).map(cue => cue.at) == crunches[2..]
 }
 
-test "a first ball keeps its snow, whatever is chosen in a pause" with Speaker = FakeSpeaker() {
+test "a first ball keeps its snow, whatever is chosen in a pause" {
   you = Player(snow: :wet)
   you.tab.press("space")
   you.keep_beat(8)
@@ -58,8 +61,7 @@ test "a first ball keeps its snow, whatever is chosen in a pause" with Speaker =
   expect you.next_pace() == 760 and you.snow_name() == "Powder snow"
 }
 
-test "a link's snow doesn't change the choice, which the next snowman is rolled in"
-    with Speaker = FakeSpeaker() {
+test "a link's snow doesn't change the choice, which the next snowman is rolled in" {
   set_time_limit(120s)
   you = Player(address: "/?unfinished=32-28&snow=wet", snow: :powder)
   you.tab.reload()
@@ -78,7 +80,7 @@ test "a link's snow doesn't change the choice, which the next snowman is rolled 
   expect you.choice() == :powder
 }
 
-test "a link that names no snow is in Packed, whatever is chosen" with Speaker = FakeSpeaker() {
+test "a link that names no snow is in Packed, whatever is chosen" {
   set_time_limit(120s)
   you = Player(address: "/?unfinished=32-28", snow: :wet)
   you.tab.reload()
@@ -89,7 +91,7 @@ test "a link that names no snow is in Packed, whatever is chosen" with Speaker =
   expect you.tab.address() == "/?unfinished=32-28-24"
 }
 
-test "every way to start a new snowman has the choice beside it" with Speaker = FakeSpeaker() {
+test "every way to start a new snowman has the choice beside it" {
   (address, button) = each(
     ("/?snow=powder", "Start rolling"),
     ("/?unfinished=9&snow=slush", "Start rolling"),
@@ -104,7 +106,7 @@ test "every way to start a new snowman has the choice beside it" with Speaker = 
   expect you.next_pace() == 800 and you.snow_name() == "Wet snow"
 }
 
-test "the duet and the pause over it show the same choice" with Speaker = FakeSpeaker() {
+test "the duet and the pause over it show the same choice" {
   you = Player(address: "/?snowman=5-5-5-5-5")
   you.tab.click("Hear them sing")
   you.tab.press("escape")

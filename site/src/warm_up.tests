@@ -1,9 +1,10 @@
 import test_tabs { css, wait }
-import ./audio/speaker { Speaker }
-import ./player { FakeSpeaker, Player, gaps_in, played }
-import ./rules/snow { Snow }
+import ./fake_speaker { Device, FakeDevice, FakeSpeaker, gaps_in, played }
+import ./player { Player }
 
 with test_tabs
+with Device = FakeDevice {}
+with Speaker = FakeSpeaker()
 
 fn has_answer(you: Player) -> Bool { you.tab.is_visible(css("[role=alertdialog]")) }
 
@@ -24,8 +25,7 @@ fn press_along(you: Player, knocks: [Int], lates: [Int]) {
 
 fn offer_to(you: Player) -> List<Text> { you.tab.texts(css(".offer dd")) }
 
-test "he knocks sixteen times, nothing else sounds, and each press and knock shows"
-    with Speaker = FakeSpeaker() {
+test "he knocks sixteen times, nothing else sounds, and each press and knock shows" {
   set_time_limit(120s)
   you = Player()
   you.tab.set_frame_rate(20)
@@ -43,8 +43,7 @@ test "he knocks sixteen times, nothing else sounds, and each press and knock sho
     == List.filled_by(16, i => (800 * i, true))
 }
 
-test "his offer leaves out the present setting, and is saved only by Use these"
-    with Speaker = FakeSpeaker() {
+test "his offer leaves out the present setting, and is saved only by Use these" {
   set_time_limit(120s)
   you = Player()
   you.tab.press("space")
@@ -66,7 +65,7 @@ test "his offer leaves out the present setting, and is saved only by Use these"
   expect you.tab.value("Headphone delay") == "250" and you.snow_name() == "Wet snow"
 }
 
-test "his answer shows each press as early or late around the delay" with Speaker = FakeSpeaker() {
+test "his answer shows each press as early or late around the delay" {
   set_time_limit(120s)
   you = Player()
   press_along(you, you.warm_up(), [200, 170, 230, 200, 200, 340, 200, 130, 200, 200, 200])
@@ -104,7 +103,7 @@ test "he offers what he can, and says so when he couldn't tell"
   expect you.tab.is_visible("Start rolling") and you.saved() is none
 }
 
-test "he couldn't tell from drumming" with Speaker = FakeSpeaker() {
+test "he couldn't tell from drumming" {
   set_time_limit(120s)
   you = Player()
   knocks = you.warm_up()
@@ -117,8 +116,7 @@ test "he couldn't tell from drumming" with Speaker = FakeSpeaker() {
   expect you.tab.is_visible("“I couldn’t tell.”")
 }
 
-test "a leftover press can't accept his answer, even if it's held, but a fresh one does"
-    with Speaker = FakeSpeaker() {
+test "a leftover press can't accept his answer, even if it's held, but a fresh one does" {
   set_time_limit(120s)
   you = Player()
   knocks = you.warm_up()
@@ -138,8 +136,7 @@ test "a leftover press can't accept his answer, even if it's held, but a fresh o
   expect you.tab.is_visible("Start rolling") and you.choice() == :wet
 }
 
-test "a warm-up in mid-roll costs nothing, and its delay applies at once but its snow doesn't"
-    with Speaker = FakeSpeaker() {
+test "a warm-up in mid-roll costs nothing, and its delay applies at once but its snow doesn't" {
   set_time_limit(120s)
   you = Player(address: "/?unfinished=32")
   you.tab.press("space")
@@ -161,7 +158,7 @@ test "a warm-up in mid-roll costs nothing, and its delay applies at once but its
   expect gaps_in(played()[restart..])[..4] == [800, 800, 800, 800]
 }
 
-test "presses in a warm-up neither mend a fumble nor start a ball" with Speaker = FakeSpeaker() {
+test "presses in a warm-up neither mend a fumble nor start a ball" {
   set_time_limit(120s)
   you = Player(snow: each(Snow.all))
   you.roll(0)
@@ -180,8 +177,7 @@ test "presses in a warm-up neither mend a fumble nor start a ball" with Speaker 
 
 type Exit = escape | button | hidden_tab
 
-test "what would pause a roll calls it off, back to the title card or the pause"
-    with Speaker = FakeSpeaker() {
+test "what would pause a roll calls it off, back to the title card or the pause" {
   set_time_limit(120s)
   is_from_lullaby = each(false, true)
   you = Player(address: if is_from_lullaby { "/?snowman=5-5-5-5-5" } else { "/" })
@@ -220,7 +216,7 @@ test "what would pause a roll calls it off, back to the title card or the pause"
   expect not played()[sounds..].any(cue => cue.sound is :knock | :scuff)
 }
 
-test "Back calls it off too" with Speaker = FakeSpeaker() {
+test "Back calls it off too" {
   you = Player(address: "/?unfinished=9")
   you.tab.click("Start over")
   you.tab.press("escape")
@@ -230,7 +226,7 @@ test "Back calls it off too" with Speaker = FakeSpeaker() {
     and not you.tab.is_visible("Stop warming up")
 }
 
-test "Space warms up only if that has the focus" with Speaker = FakeSpeaker() {
+test "Space warms up only if that has the focus" {
   you = Player()
   you.tab.press_in("Warm up", "space")
   wait(200ms)

@@ -1,10 +1,13 @@
 import test_tabs { css, wait }
 import ./audio/speaker { Speaker }
-import ./player { FakeSpeaker, Player, knocked_turns, played }
+import ./fake_speaker { Device, FakeDevice, FakeSpeaker, knocked_turns, played }
+import ./player { Player }
 import ./rules/snow { Snow }
 import ./rules/verdict { Verdict }
 
 with test_tabs
+with Device = FakeDevice {}
+with Speaker = FakeSpeaker()
 
 fn remark_to(you: Player) -> Text { you.tab.texts(css(".bubble")).join("") }
 
@@ -26,8 +29,7 @@ fn expect_advice(you: Player, fumble: Verdict) {
   }
 }
 
-test "on the second ball, his advice fits the later of the two fumbles that bring him"
-    with Speaker = FakeSpeaker() {
+test "on the second ball, his advice fits the later of the two fumbles that bring him" {
   set_time_limit(120s)
   (first, second) = each((Verdict.late, Verdict.late), (:early, :early), (:early, :missed))
   you = Player(address: "/?unfinished=9&snow={each(Snow.all).name}")
@@ -40,8 +42,7 @@ test "on the second ball, his advice fits the later of the two fumbles that brin
   expect_advice(you, second)
 }
 
-test "on every ball, his advice changes with each fumble, and no hit changes it"
-    with Speaker = FakeSpeaker() {
+test "on every ball, his advice changes with each fumble, and no hit changes it" {
   set_time_limit(120s)
   (balls, snow) = (["5", "5", "5", "5"][..each(0..5)].join("-"), each(Snow.all))
   you = Player(address: "/?unfinished={balls}&snow={snow.name}", snow: snow)
@@ -56,8 +57,7 @@ test "on every ball, his advice changes with each fumble, and no hit changes it"
   }
 }
 
-test "help that carries over to the next ball comes with the same advice"
-    with Speaker = FakeSpeaker() {
+test "help that carries over to the next ball comes with the same advice" {
   set_time_limit(120s)
   fumble = each(Verdict.early, Verdict.late, Verdict.missed)
   you = Player(snow: each(Snow.all))
@@ -77,8 +77,7 @@ fn note_words(you: Player, edit seen: Set<Text>) {
   for words in you.tab.texts(css(".verdict, .bubble")) { seen.add(words) }
 }
 
-test "a press 300 ms after each crunch is only ever called late, and no press missed"
-    with Speaker = FakeSpeaker() {
+test "a press 300 ms after each crunch is only ever called late, and no press missed" {
   set_time_limit(120s)
   (is_pressing, word, remark) =
     each((true, "late", "No, no. Keep up."), (false, "missed", "No, no. Join in."))
@@ -103,8 +102,7 @@ test "a press 300 ms after each crunch is only ever called late, and no press mi
   expect knocked_turns(played()) == [3, 4, 5]
 }
 
-test "a pause before a crunch has been called missed doesn't change his advice"
-    with Speaker = FakeSpeaker() {
+test "a pause before a crunch has been called missed doesn't change his advice" {
   set_time_limit(120s)
   you = Player()
   you.tab.press("space")
@@ -116,7 +114,7 @@ test "a pause before a crunch has been called missed doesn't change his advice"
   expect_advice(you, :missed)
 }
 
-test "he has a grumble and a boast for each ball" with Speaker = FakeSpeaker() {
+test "he has a grumble and a boast for each ball" {
   set_time_limit(120s)
   you = Player()
   expect remark_to(you) == "Hush. The baby won’t sleep."
@@ -136,7 +134,7 @@ test "he has a grumble and a boast for each ball" with Speaker = FakeSpeaker() {
   }
 }
 
-test "he speaks twice in the lullaby, for six beats each time" with Speaker = FakeSpeaker() {
+test "he speaks twice in the lullaby, for six beats each time" {
   set_time_limit(120s)
   you = Player(address: "/?snowman=32-28-24-20-16")
   you.tab.click("Hear them sing")

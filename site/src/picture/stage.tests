@@ -1,11 +1,14 @@
 import test_tabs { css, wait }
 import ../audio/speaker { Speaker }
-import ../player { FakeSpeaker, Player, played }
+import ../fake_speaker { Device, FakeDevice, FakeSpeaker, played }
+import ../player { Player }
 import ../rules/snow { Snow }
 
 with test_tabs
+with Device = FakeDevice {}
+with Speaker = FakeSpeaker()
 
-test "the lanes count the turns, and a fumble says which kind it was" with Speaker = FakeSpeaker() {
+test "the lanes count the turns, and a fumble says which kind it was" {
   you = Player(snow: each(Snow.all))
   you.tab.set_frame_rate(20)
   you.tab.press("space")
@@ -43,8 +46,7 @@ fn heights(you: Player, side: Str) -> List<Text> {
   })
 }
 
-test "each ball is stacked at its size, and the neighbor's stands taller"
-    with Speaker = FakeSpeaker() {
+test "each ball is stacked at its size, and the neighbor's stands taller" {
   you = Player()
   expect you.tab.name_of(css(".snowman.you")) == "Your yard, with no snowman yet"
   you.roll(5)
@@ -61,7 +63,7 @@ fn is_at_the_fence(you: Player) -> Bool {
   you.tab.attribute(css(".puppet.neighbor"), "transform")?.starts_with("translate(64 ") == true
 }
 
-test "the neighbor comes to the fence to help, and then goes back" with Speaker = FakeSpeaker() {
+test "the neighbor comes to the fence to help, and then goes back" {
   you = Player(snow: each(Snow.all))
   you.tab.press("space")
   you.keep_beat(2, offset: 200)
@@ -91,7 +93,7 @@ fn see_knock(you: Player) {
   panic("no knock came")
 }
 
-test "he's seen to make every knock, from the first" with Speaker = FakeSpeaker() {
+test "he's seen to make every knock, from the first" {
   you = Player(snow: each(Snow.all))
   crunches = you.count_in()
   you.wait_to_hear(crunches[1])
@@ -116,8 +118,7 @@ test "he walks over in time for the first knock, whatever brought him and howeve
   see_knock(you)
 }
 
-test "he's there for the first pat of the next ball, however suddenly it's asked for"
-    with Speaker = FakeSpeaker() {
+test "he's there for the first pat of the next ball, however suddenly it's asked for" {
   set_time_limit(120s)
   you = Player(snow: each(Snow.all))
   you.tab.press("space")
@@ -144,7 +145,7 @@ test "he's there for the first pat of a ball that's rolled again, and doesn't ju
   see_knock(you)
 }
 
-test "he's there for a knock that comes straight after a pause" with Speaker = FakeSpeaker() {
+test "he's there for a knock that comes straight after a pause" {
   you = Player(snow: each(Snow.all))
   you.wait_to_hear(you.count_in()[1] + 200)
   you.tab.press("space")
@@ -182,7 +183,7 @@ test "the leaf is at the bottom of the ball as each crunch is heard"
   }
 }
 
-test "your ball lands and hums first, and then the neighbor's" with Speaker = FakeSpeaker() {
+test "your ball lands and hums first, and then the neighbor's" {
   you = Player()
   you.tab.press("space")
   you.await_caption("Yours made 5")
@@ -198,8 +199,7 @@ test "your ball lands and hums first, and then the neighbor's" with Speaker = Fa
   expect transform(you, ".neighbor > .tier", "scale")[1] > 0.61
 }
 
-test "each snow has its own look, which follows the choice only until a snowman is started"
-    with Speaker = FakeSpeaker() {
+test "each snow has its own look, which follows the choice only until a snowman is started" {
   snow = each(Snow.all)
   you = Player(snow: snow)
   expect you.tab.count(css("main.snow-{snow.name}")) == 1
