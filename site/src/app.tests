@@ -1,6 +1,6 @@
 import test_tabs { css, wait }
-import ./fake_speaker { Device, FakeDevice, FakeSpeaker, played }
-import ./player { Player }
+import ./fake_speaker { Device, FakeDevice, FakeSpeaker, knocked_turns, played }
+import ./player { Player, in_window }
 import ./rules/snow { Snow }
 
 with test_tabs
@@ -70,16 +70,14 @@ fn answers() -> List<Answer> {
 test "a hit chimes, though a slow page hadn't yet planned its crunch"
     with Speaker = FakeSpeaker(tick: 200) {
   you = Player(snow: each(Snow.all))
-  you.wait_to_hear(you.count_in()[1] - you.snow.leeway + 20)
-  you.tab.press("space")
+  you.press_at(you.count_in()[1] - you.snow.leeway + 20)
   wait(300ms)
   expect answers() == [:chime]
 }
 
 test "an early press scuffs at the first crunch too" {
   you = Player(snow: each(Snow.all))
-  you.wait_to_hear(you.count_in()[0] - 200)
-  you.tab.press("space")
+  you.press_at(you.count_in()[0] - 200)
   expect answers() == [:scuff]
 }
 
@@ -89,10 +87,7 @@ test "each hit chimes once and each fumble scuffs once, on a quick page or a slo
   you = Player(snow: each(Snow.all))
   leeway = you.snow.leeway
   offset = each(-350, -leeway - 1, -leeway, 0, leeway, leeway + 1, 260, 300)
-  for crunch in you.count_in() {
-    you.wait_to_hear(crunch + offset)
-    you.tab.press("space")
-  }
+  for crunch in you.count_in() { you.press_at(crunch + offset) }
 
   wait(400ms)
   expect answers()
@@ -103,10 +98,7 @@ test "pressing along with the pats is no fumble" {
   you = Player(snow: each(Snow.all))
   first_crunch = you.count_in()[0]
   pat = you.snow.first_length
-  for before in [3 * pat, 2 * pat, pat, 351] {
-    you.wait_to_hear(first_crunch - before)
-    you.tab.press("space")
-  }
+  for before in [3 * pat, 2 * pat, pat, 351] { you.press_at(first_crunch - before) }
 
   expect answers() == []
 }
@@ -118,8 +110,7 @@ test "the neighbor knocks with the crunches until you recover" {
   you.keep_beat(2)
   expect you.caption() == "He’s tapping your beat on the fence. Press with the knocks."
   you.keep_beat(3)
-  crunches = played().filter(cue => cue.sound is :crunch(_, _)).map(cue => cue.at)
-  expect played().filter(cue => cue.sound == :knock).map(cue => cue.at) == crunches[2..5]
+  expect knocked_turns(played()) == [3, 4, 5]
   expect you.caption() == "Press on every crunch, and slow down with it."
 }
 
@@ -148,10 +139,7 @@ test "the game can be started and played with the pointer alone" {
 }
 
 test "the duet's buttons fit a phone" {
-  you = Player(address: "/?snowman=5-5-5-5-5")
-  you.tab.resize(360, 700)
+  you = in_window(360, 700, address: "/?snowman=5-5-5-5-5")
   you.tab.click("Hear them sing")
-  for box in you.tab.bounding_boxes(css("button")) {
-    expect box.x >= 0.0 and box.x + box.width <= 360.0
-  }
+  you.expect_in_view("button")
 }

@@ -1,7 +1,7 @@
-import test_tabs { BrowserTab, css, open_tab, wait }
+import test_tabs { css, open_tab, wait }
 import ./audio/speaker { Speaker }
 import ./fake_speaker { Device, FakeDevice, FakeSpeaker, gaps_in, played }
-import ./player { Player }
+import ./player { Player, await_beats, snowman_in }
 import ./rules/snow { Snow }
 
 with test_tabs
@@ -26,7 +26,7 @@ test "five balls end in a duet, whose halves can be heard alone" {
   expect you.tab.count(css(".knotted")) == 0 and not you.tab.is_visible("Together")
   you.roll(0)
   expect you.caption() == "It was a duet all along."
-  expect you.tab.name_of(css(".snowman.you")) == "Your snowman, of 5, 8, 5, 5, 5 turns"
+  expect snowman_in(you.tab) == "Your snowman, of 5, 8, 5, 5, 5 turns"
   expect you.tab.name_of(css(".baby")) == "A baby, fast asleep"
   expect you.tab.count(css(".knotted")) == 1
   expect singers() == [:you, :neighbor]
@@ -40,15 +40,15 @@ test "five balls end in a duet, whose halves can be heard alone" {
   // The next game starts afresh, with both voices, and Space is the beat's key again.
   you.tab.click("Build another")
   expect Speaker.hush.calls.size == 1 and you.tab.address() == "/"
-  expect you.tab.name_of(css(".snowman.you")) == "Your yard, with no snowman yet"
+  expect snowman_in(you.tab) == "Your yard, with no snowman yet"
   you.roll(4)
-  expect you.tab.name_of(css(".snowman.you")) == "Your snowman, of 9 turns"
+  expect snowman_in(you.tab) == "Your snowman, of 9 turns"
   expect singers() == [:you, :neighbor]
 }
 
 test "a link brings its snowmen, which sing the tune that's stitched" {
   you = Player(address: "/?snowman=32-28-9-20-16")
-  expect you.tab.name_of(css(".snowman.you")) == "Your snowman, of 32, 28, 9, 20, 16 turns"
+  expect snowman_in(you.tab) == "Your snowman, of 32, 28, 9, 20, 16 turns"
   you.tab.click("Hear them sing")
   wait(2500ms)
   chimes = played().filter_map(cue => if cue.sound is :chime(pitch) { some(pitch) } else { none })
@@ -119,8 +119,7 @@ test "the lullaby has the same notes in every snow" {
     tab = open_tab("/?snowman=32-28-9-20-16{ending}")
     tab.set_frame_rate(1)
     tab.click("Hear them sing")
-    for _ in 0..180 { wait(200ms) }
-
+    await_beats(before + 32)
     tab.press("escape")
     cues = Speaker.play.calls[before..before + 32].flat_map(call => call.args.cues)
     tunes.push(cues.filter_map(cue => if cue.sound is :hum(side, pitch, _) {
@@ -138,7 +137,7 @@ test "a reload keeps a half-built snowman" {
   you.roll(3)
   you.tab.press("escape")
   you.tab.reload()
-  expect you.tab.name_of(css(".snowman.you")) == "Your snowman, of 8 turns"
+  expect snowman_in(you.tab) == "Your snowman, of 8 turns"
 }
 
 test "Back undoes Build another" {
@@ -146,13 +145,11 @@ test "Back undoes Build another" {
   you.hear_them_sing()
   you.tab.click("Build another")
   you.tab.back()
-  expect you.tab.name_of(css(".snowman.you")) == "Your snowman, of 32, 28, 9, 20, 16 turns"
+  expect snowman_in(you.tab) == "Your snowman, of 32, 28, 9, 20, 16 turns"
   expect singers() == [] and Speaker.hush.calls.size == 2
   you.tab.click("Hear them sing")
   expect singers() == [:you, :neighbor]
 }
-
-fn snowman_in(tab: BrowserTab) -> Text { tab.name_of(css(".snowman.you")) }
 
 test "no ball that has landed is lost by leaving or starting over, at any height" {
   set_time_limit(480s)
@@ -200,14 +197,14 @@ test "a half-built snowman can be carried on to the end" {
 test "nothing covers the snowmen that an address brings, at any height, on a desk or a phone" {
   set_time_limit(120s)
   balls = ["32", "28", "24", "20", "16"][..each(1..=5)]
-  you = Player(address: "/?unfinished={balls.join("-")}&snow={each(Snow.all).name}")
+  var you = Player(address: "/?unfinished={balls.join("-")}&snow={each(Snow.all).name}")
+  cards = ".title, .bubble, .snow-name, footer, button, label"
   for (width, height) in [(1280, 720), (390, 800), (800, 390)] {
-    you.tab.resize(width, height)
-    wait(200ms)
+    you.resize(width, height)
+    you.expect_in_view(".tier", count: 2 * balls.size)
+    you.expect_in_view(cards)
     tiers = you.tab.bounding_boxes(css(".tier"))
-    expect tiers.size == 2 * balls.size and tiers.all(tier => tier.y >= 0.0)
-    for card in you.tab.bounding_boxes(css(".title, .bubble, .snow-name, footer, button, label")) {
-      expect card.x >= 0.0 and card.x + card.width <= F64(width)
+    for card in you.tab.bounding_boxes(css(cards)) {
       for tier in tiers {
         is_beside = tier.x >= card.x + card.width or card.x >= tier.x + tier.width
         expect is_beside or tier.y >= card.y + card.height or card.y >= tier.y + tier.height

@@ -67,7 +67,10 @@ pub fn turns_in(cues: [Cue]) -> List<Int> {
   })
 }
 
+// The turn that each knock came with, or 0 for a pat.
 pub fn knocked_turns(cues: [Cue]) -> List<Int> {
-  knocks = cues.filter(cue => cue.sound == :knock).map(cue => cue.at)
-  turns_in(cues.filter(cue => knocks.has(cue.at)))
+  cues.filter(cue => cue.sound == :knock).map(knock => {
+    [turn] = turns_in(cues.filter(cue => cue.at == knock.at)) else panic("a knock was off the beat")
+    turn
+  })
 }

@@ -1,26 +1,19 @@
 import test_tabs { css, role, wait }
 import ./audio/speaker { Speaker }
 import ./fake_speaker { Device, FakeDevice, FakeSpeaker, played }
-import ./player { Player, in_window }
+import ./player { Interruption, Player, in_window, let_pass, time_for_two_pats }
 import ./rules/snow { Snow }
 
 with test_tabs
 with Device = FakeDevice {}
 with Speaker = FakeSpeaker()
 
-type Interruption = escape | button | hidden_tab
-
 test "a pause is silent, costs nothing, and ends with a count" {
   set_time_limit(120s)
   you = Player(snow: each(Snow.all))
   you.tab.press("space")
   you.keep_beat(4)
-  match each(Interruption.escape, Interruption.button, Interruption.hidden_tab) {
-    :escape => you.tab.press("escape")
-    :button => you.tab.click("Pause and settings")
-    :hidden_tab => you.tab.hide()
-  }
-
+  you.interrupt(each(Interruption.all), "Pause and settings")
   before = played().size
   wait(1m)
   you.tab.show()
@@ -175,7 +168,6 @@ test "the Space that carries on between balls doesn't ask for the next one too" 
   // Nothing has the focus after this.
   if each(true, false) { you.tab.press("shift+tab") }
   you.tab.press("space")
-  for _ in 0..10 { wait(200ms) }
-
+  let_pass(time_for_two_pats)
   expect not you.is_paused() and you.caption() == "Press when you’re ready for the next ball."
 }

@@ -3,7 +3,7 @@ import test_tabs { css, wait }
 import ./audio/score { Cue }
 import ./audio/speaker { Speaker }
 import ./fake_speaker { Device, FakeDevice, FakeSpeaker, gaps_in, knocked_turns, played }
-import ./player { Player, Spot, in_window, middle_of }
+import ./player { Player, Spot, await_beats, in_window, middle_of, outwait_shield, snowman_in }
 import ./rules/beat { Beat }
 import ./rules/samples { tower_of }
 import ./rules/tower { Side, Tower }
@@ -70,8 +70,7 @@ test "a lost ball is rolled again at a click, and he taps until you recover" {
 
 // Each hum and chime in the lullaby's first eight beats, with its loudness and its place.
 fn opening_from(first_beat: Size) -> List<(Side?, Int, F64, F64)> {
-  while Speaker.play.calls.size < first_beat + 8 { wait(200ms) }
-
+  await_beats(first_beat + 8)
   cues = Speaker.play.calls[first_beat..first_beat + 8].flat_map(call => call.args.cues)
   cues.map(cue => match cue.sound {
     :hum(side, pitch, _) => (some(side), pitch, cue.gain, cue.pan)
@@ -143,8 +142,7 @@ test "a double click takes off one ball, wherever the button is" {
 }
 
 test "the second half of a double click on Hear them sing takes no head off" {
-  you = Player(address: "/?snowman=9-8-7-6-5")
-  you.tab.resize(800, 390)
+  you = in_window(800, 390, address: "/?snowman=9-8-7-6-5")
   wait(200ms)
 
   // In a low window, the lullaby's buttons come up under this one's bottom edge.
@@ -207,13 +205,7 @@ test "a first ball is rolled again with the delay and the snow that a warm-up ha
   you.await_caption("Press when")
   expect you.tab.address() == "/?unfinished=5"
   you.tab.press("escape")
-  knocks = you.warm_up()
-  for i, knock in knocks[4..] {
-    you.wait_to_hear(knock + [200, 100, 300][i % 3])
-    you.tab.press("space")
-  }
-
-  you.wait_to_hear(knocks[15] + 2100)
+  you.press_along(you.warm_up(), List.filled_by(12, i => [200, 100, 300][i % 3]))
   expect you.tab.texts(css(".offer dd")) == ["200 ms", "Powder"]
   you.tab.click("Use these")
   you.tab.click("Carry on")
@@ -223,8 +215,7 @@ test "a first ball is rolled again with the delay and the snow that a warm-up ha
   await_four_pats(before)
   first_crunch = played()[before].at + 4 * 760
   for turn in 0..32 {
-    you.wait_to_hear(first_crunch + 760 * turn + 3 * turn * (turn + 1) + 300)
-    you.tab.press("space")
+    you.press_at(first_crunch + 760 * turn + 3 * turn * (turn + 1) + 300)
   }
 
   you.await_caption("Yours made 32 turns")
@@ -322,7 +313,7 @@ test "R takes nothing off with another key, and Space starts the next ball" {
 
 // The address, and what the page shows of the snowman and its snow.
 fn kept(you: Player) -> (Text, Text, Text) {
-  (you.tab.address(), you.tab.name_of(css(".snowman.you")), you.snow_name())
+  (you.tab.address(), snowman_in(you.tab), you.snow_name())
 }
 
 test "Back undoes each R in turn, and Forward returns" {
@@ -370,7 +361,7 @@ test "at any height, the history has each snowman that lost a ball, whatever too
     you.await_caption("Four pats")
     if history.size < 3 {
       you.await_caption(if height == 5 { "It was a duet" } else { "Press when" })
-      for _ in 0..11 { wait(200ms) }
+      outwait_shield()
     }
 
     history.push(kept(you))
@@ -396,7 +387,7 @@ test "at any height, the history has each snowman that lost a ball, whatever too
 
 test "a tap where I tapped on every crunch asks for the next ball" {
   set_time_limit(240s)
-  you = in_window(390, 800, address: "/?unfinished=32-28-24")
+  var you = in_window(390, 800, address: "/?unfinished=32-28-24")
   thumb = Spot { x: 315.0, y: 760.0 }
   you.tab.tap("Carry on")
   for _ in 0..20 {
@@ -405,7 +396,7 @@ test "a tap where I tapped on every crunch asks for the next ball" {
   }
 
   you.await_caption("Press when")
-  expect_clear_controls_at_the_top(you)
+  expect_clear_controls_at_the_top(edit you)
   you.tap(thumb)
   you.await_caption("Four pats")
   expect you.tab.address() == "/?unfinished=32-28-24-20"
@@ -440,27 +431,26 @@ test "none of the lullaby's controls takes a tap that begins in its first two se
 }
 
 // Every control is level with the pause button, out of the way of a resting thumb and the snowmen.
-fn expect_clear_controls_at_the_top(you: Player) {
+fn expect_clear_controls_at_the_top(edit you: Player) {
   for (width, height) in [(320, 568), (844, 390), (1280, 720), (390, 800)] {
-    you.tab.resize(width, height)
-    wait(200ms)
+    you.resize(width, height)
+    you.expect_in_view("button, input, a, .roll-again")
     pause = you.tab.bounding_box("Pause and settings")
     for control in you.tab.bounding_boxes(css("button, input, a")) {
-      expect control.y >= 0.0 and control.y + control.height <= pause.y + pause.height + 1.0
-      expect control.x >= 0.0 and control.x + control.width <= F64(width)
+      expect control.y + control.height <= pause.y + pause.height + 1.0
     }
 
     card = you.tab.bounding_box(css(".roll-again"))
     neighbors = you.tab.bounding_boxes(css(".snowman, .snow-name, .pause"))
-    expect card.x >= 0.0 and not neighbors.any(box => box.overlaps(card))
+    expect not neighbors.any(box => box.overlaps(card))
   }
 }
 
 test "between balls, no control comes up anywhere but by the pause button" {
   set_time_limit(240s)
-  you = in_window(390, 800, address: each("/", "/?unfinished=32-28"))
+  var you = in_window(390, 800, address: each("/", "/?unfinished=32-28"))
   you.tab.press("space")
   you.await_caption("Press when")
   expect you.tab.is_visible("Roll it again") and you.tab.is_visible("Takes the last ball off")
-  expect_clear_controls_at_the_top(you)
+  expect_clear_controls_at_the_top(edit you)
 }

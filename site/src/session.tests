@@ -1,7 +1,7 @@
 // What happens when the device takes the sound away.
 import test_tabs { css, wait }
 import ./fake_speaker { Device, FakeDevice, FakeSpeaker, gaps_in, knocked_turns, played, turns_in }
-import ./player { Player, Spot, in_window, middle_of }
+import ./player { Player, Spot, in_window, let_pass, middle_of }
 import ./rules/snow { Snow }
 
 with test_tabs
@@ -117,8 +117,7 @@ test "if you carry on with no sound, nothing rolls and no press is judged" {
 
   // What's left of the turn was hushed, so a press there is no fumble either.
   Device.start()
-  you.wait_to_hear(you.heard() + 150)
-  you.tab.press("space")
+  you.press_at(you.heard() + 150)
   you.await_caption("He’s tapping")
   expect turns_in(played()[before..]) == [0, 0, 0, 0, 9, 10, 11] and knocked_turns(played()) == [11]
   expect not played().any(cue => cue.sound == :scuff)
@@ -215,20 +214,22 @@ test "taps after a warm-up from the title card is lost leave that card as it was
 
 type Surprise = lost_roll | hidden_tab | lost_warm_up_from_pause | lost_warm_up_from_title
 
+// The page takes this long at most to find that the sound has started, or has stopped.
+const time_to_notice = 400ms
+
 // Brings up a card that the player didn't ask for.
 fn spring(you: Player, surprise: Surprise) {
   if surprise != :lost_warm_up_from_title { you.tab.press("space") }
   if surprise == :lost_warm_up_from_pause { you.tab.press("escape") }
   if surprise is :lost_warm_up_from_pause | :lost_warm_up_from_title { _ = you.warm_up() }
-  for _ in 0..2 { wait(200ms) }
-
+  let_pass(time_to_notice)
   if surprise == :hidden_tab {
     you.tab.hide()
     wait(3s)
     you.tab.show()
   } else {
     Device.stop()
-    for _ in 0..2 { wait(200ms) }
+    let_pass(time_to_notice)
   }
 }
 
@@ -335,8 +336,7 @@ test "a late press isn't called missed, though the sound was lost just before it
   set_time_limit(120s)
   you = Player(snow: :wet)
   crunches = you.count_in()
-  you.wait_to_hear(crunches[0] - 200)
-  you.tab.press("space")
+  you.press_at(crunches[0] - 200)
 
   // The pause comes after the crunch has cost its fumble, at 260 ms.
   you.wait_to_hear(crunches[1] + 170)

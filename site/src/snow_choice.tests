@@ -1,7 +1,7 @@
 import test_tabs { css }
 import ./audio/speaker { Speaker }
-import ./fake_speaker { Device, FakeDevice, FakeSpeaker, gaps_in, played }
-import ./player { Player }
+import ./fake_speaker { Device, FakeDevice, FakeSpeaker, gaps_in, knocked_turns, played }
+import ./player { Player, snowman_in }
 
 with test_tabs
 with Device = FakeDevice {}
@@ -44,8 +44,7 @@ test "Powder is lost 190 ms late, and Wet 100 ms early" {
   you.keep_beat(5, offset: offset)
   expect you.tab.texts(css(".bubble")) == ["No, no. {advice}"]
   you.await_caption("Yours made 5 turns")
-  crunches = played().filter(cue => cue.sound is :crunch(_, _)).map(cue => cue.at)
-  expect played().filter(cue => cue.sound == :knock).map(cue => cue.at) == crunches[2..]
+  expect knocked_turns(played()) == [3, 4, 5]
 }
 
 test "a first ball keeps its snow, whatever is chosen in a pause" {
@@ -74,7 +73,7 @@ test "a link's snow doesn't change the choice, which the next snowman is rolled 
   you.tab.click("Start over")
   expect you.next_pace() == 760
   you.tab.back()
-  expect you.tab.name_of(css(".snowman.you")) == "Your snowman, of 32, 28, 24 turns"
+  expect snowman_in(you.tab) == "Your snowman, of 32, 28, 24 turns"
   expect you.snow_name() == "Wet snow"
   you.tab.reload()
   expect you.choice() == :powder

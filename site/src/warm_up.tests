@@ -1,27 +1,12 @@
 import test_tabs { css, wait }
 import ./fake_speaker { Device, FakeDevice, FakeSpeaker, gaps_in, played }
-import ./player { Player }
+import ./player { Interruption, Player, answer_due, let_pass }
 
 with test_tabs
 with Device = FakeDevice {}
 with Speaker = FakeSpeaker()
 
-fn has_answer(you: Player) -> Bool { you.tab.is_visible(css("[role=alertdialog]")) }
-
-// The page's timer may take 40 ms to notice, and the fake's clock is up to 20 ms behind.
-const answer_due = 2060
-
 const uneven = [266, 228, 310, 245, 220, 275, 240, 290, 235, 270, 244, 281]
-
-// Presses this late for each knock from the fifth, and waits for the answer.
-fn press_along(you: Player, knocks: [Int], lates: [Int]) {
-  for i, late in lates {
-    you.wait_to_hear(knocks[4 + i] + late)
-    you.tab.press("space")
-  }
-
-  you.wait_to_hear(knocks[15] + answer_due)
-}
 
 fn offer_to(you: Player) -> List<Text> { you.tab.texts(css(".offer dd")) }
 
@@ -50,13 +35,13 @@ test "his offer leaves out the present setting, and is saved only by Use these" 
   you.tab.press("escape")
   you.tab.type("Headphone delay", "100")
   before = you.saved()
-  press_along(you, you.warm_up(), uneven.map(late => if late == 220 { 219 } else { late }))
+  you.press_along(you.warm_up(), uneven.map(late => if late == 220 { 219 } else { late }))
   expect offer_to(you) == ["250 ms", "Packed"]
-  press_along(you, you.warm_up(button: "Try again"), uneven)
+  you.press_along(you.warm_up(button: "Try again"), uneven)
   expect offer_to(you) == ["250 ms", "Wet"]
   you.tab.click("Not now")
   expect you.tab.value("Headphone delay") == "100" and you.saved() == before
-  press_along(you, you.warm_up(), uneven)
+  you.press_along(you.warm_up(), uneven)
   you.tab.click("Use these")
   expect you.tab.value("Headphone delay") == "250" and you.choice() == :wet
   you.tab.reload()
@@ -68,7 +53,7 @@ test "his offer leaves out the present setting, and is saved only by Use these" 
 test "his answer shows each press as early or late around the delay" {
   set_time_limit(120s)
   you = Player()
-  press_along(you, you.warm_up(), [200, 170, 230, 200, 200, 340, 200, 130, 200, 200, 200])
+  you.press_along(you.warm_up(), [200, 170, 230, 200, 200, 340, 200, 130, 200, 200, 200])
   expect you.tab.texts(css(".scatter text")) == ["early", "200 ms", "late"]
   expect you.tab.name_of(css(".scatter"))
     .starts_with("Around that delay, your presses were on time, 30 ms early, 30 ms late, on time")
@@ -94,7 +79,7 @@ test "he offers what he can, and says so when he couldn't tell"
     (0, 0, ""),
   )
   you = Player(delay: 120)
-  press_along(you, you.warm_up(), List.filled(count, late))
+  you.press_along(you.warm_up(), List.filled(count, late))
   expect offer_to(you).join(", ") == expected
   expect you.tab.is_visible("“I couldn’t tell.”") == (expected == "")
   expect you.tab.count(css(".scatter circle")) == if expected == "" { 0 } else { count }
@@ -107,10 +92,7 @@ test "he couldn't tell from drumming" {
   set_time_limit(120s)
   you = Player()
   knocks = you.warm_up()
-  for time in knocks[0]..knocks[15] + 1000 by 150 {
-    you.wait_to_hear(time)
-    you.tab.press("space")
-  }
+  for time in knocks[0]..knocks[15] + 1000 by 150 { you.press_at(time) }
 
   you.wait_to_hear(knocks[15] + answer_due)
   expect you.tab.is_visible("“I couldn’t tell.”")
@@ -120,18 +102,15 @@ test "a leftover press can't accept his answer, even if it's held, but a fresh o
   set_time_limit(120s)
   you = Player()
   knocks = you.warm_up()
-  for time in knocks + [knocks[15] + 800, knocks[15] + 1600] {
-    you.wait_to_hear(time + 200)
-    you.tab.press("space")
-  }
+  for time in knocks + [knocks[15] + 800, knocks[15] + 1600] { you.press_at(time + 200) }
 
   you.wait_to_hear(knocks[15] + 1999)
-  expect not has_answer(you)
+  expect not you.has_answer()
   you.tab.key_down("space")
   you.wait_to_hear(knocks[15] + answer_due)
   you.tab.key_repeat("space")
   you.tab.key_up("space")
-  expect has_answer(you) and you.saved() is none
+  expect you.has_answer() and you.saved() is none
   you.tab.press("space")
   expect you.tab.is_visible("Start rolling") and you.choice() == :wet
 }
@@ -142,7 +121,7 @@ test "a warm-up in mid-roll costs nothing, and its delay applies at once but its
   you.tab.press("space")
   you.keep_beat(8)
   you.tab.press("escape")
-  press_along(you, you.warm_up(), List.filled(12, 200))
+  you.press_along(you.warm_up(), List.filled(12, 200))
   you.tab.click("Use these")
   before = played().size
   you.tab.click("Carry on")
@@ -163,19 +142,18 @@ test "presses in a warm-up neither mend a fumble nor start a ball" {
   you = Player(snow: each(Snow.all))
   you.roll(0)
   you.tab.press("escape")
-  press_along(you, you.warm_up(), List.filled(12, 0))
+  you.press_along(you.warm_up(), List.filled(12, 0))
   you.tab.press("escape")
   you.tab.click("Carry on")
-  for _ in 0..15 { wait(200ms) }
 
+  // A ball that had been asked for would be rolling by now.
+  let_pass(3s)
   expect you.caption() == "Press when you’re ready for the next ball."
   before = played().size
   you.tab.press("space")
   you.await_caption("Four pats")
   expect played()[before..].any(cue => cue.sound == :knock)
 }
-
-type Exit = escape | button | hidden_tab
 
 test "what would pause a roll calls it off, back to the title card or the pause" {
   set_time_limit(120s)
@@ -187,27 +165,15 @@ test "what would pause a roll calls it off, back to the title card or the pause"
   }
 
   knocks = you.warm_up()
-  for knock in knocks[4..10] {
-    you.wait_to_hear(knock)
-    you.tab.press("space")
-  }
+  for knock in knocks[4..10] { you.press_at(knock) }
 
   expect not you.tab.is_visible("Build another") and not you.tab.is_visible("Start rolling")
   (hushes, sounds) = (Speaker.hush.calls.size, played().size)
-  match each(Exit.all) {
-    :escape => {
-      you.tab.key_down("escape")
-      you.tab.key_repeat("escape")
-      you.tab.key_up("escape")
-    }
-    :button => you.tab.click("Stop warming up")
-    :hidden_tab => you.tab.hide()
-  }
-
+  you.interrupt(each(Interruption.all), "Stop warming up")
   wait(10s)
   you.tab.show()
   expect Speaker.hush.calls.size == hushes + 1 and played().size == sounds
-  expect not has_answer(you) and you.saved() is none
+  expect not you.has_answer() and you.saved() is none
   expect you.is_paused() == is_from_lullaby
   if is_from_lullaby { return }
   expect you.tab.is_visible("Start rolling")

@@ -1,7 +1,7 @@
 import test_tabs { css, wait }
 import ../audio/speaker { Speaker }
 import ../fake_speaker { Device, FakeDevice, FakeSpeaker, played }
-import ../player { Player }
+import ../player { Player, snowman_in }
 import ../rules/snow { Snow }
 
 with test_tabs
@@ -48,10 +48,10 @@ fn heights(you: Player, side: Str) -> List<Text> {
 
 test "each ball is stacked at its size, and the neighbor's stands taller" {
   you = Player()
-  expect you.tab.name_of(css(".snowman.you")) == "Your yard, with no snowman yet"
+  expect snowman_in(you.tab) == "Your yard, with no snowman yet"
   you.roll(5)
   you.roll(0)
-  expect you.tab.name_of(css(".snowman.you")) == "Your snowman, of 10, 5 turns"
+  expect snowman_in(you.tab) == "Your snowman, of 10, 5 turns"
   expect you.tab.name_of(css(".snowman.neighbor")) == "The neighbor’s snowman, of 11, 6 turns"
 
   // The balls are 72 and 57 across, against 75 and 60, and each sinks by a tenth.
@@ -110,8 +110,7 @@ test "he walks over in time for the first knock, whatever brought him and howeve
   set_time_limit(120s)
   you = Player(delay: 200, snow: each(Snow.all))
   crunches = you.count_in()
-  you.wait_to_hear(crunches[1] + each(-200, 250))
-  you.tab.press("space")
+  you.press_at(crunches[1] + each(-200, 250))
   you.tab.set_frame_rate(50)
   wait(40ms)
   expect not is_at_the_fence(you)
@@ -147,8 +146,7 @@ test "he's there for the first pat of a ball that's rolled again, and doesn't ju
 
 test "he's there for a knock that comes straight after a pause" {
   you = Player(snow: each(Snow.all))
-  you.wait_to_hear(you.count_in()[1] + 200)
-  you.tab.press("space")
+  you.press_at(you.count_in()[1] + 200)
   you.tab.press("escape")
   wait(each(100ms, 3s))
   you.tab.set_frame_rate(50)

@@ -44,7 +44,7 @@ test "a page that was held up over the end waits three ticks for its presses" {
 type Slip = Int where -70 <= it <= 70
 type Habit = Int where -200 <= it <= 560
 
-test "his answer agrees with the ticket's words, worked the long way" (
+test "his answer agrees with the warm-up's rules, worked the long way" (
   habit: Habit,
   slips: [Slip; 16],
   strays: [u16; 3],
