@@ -1,7 +1,7 @@
 // A player for the page tests. Its eyes are shut, and it knows only what the fake speaker plays.
 import test_tabs { BoundingBox, BrowserTab, css, open_tab, role, wait }
 import ./audio/speaker { Speaker }
-import ./fake_speaker { clock_gap, gaps_in, played }
+import ./fake_speaker { Device, clock_gap, gaps_in, played }
 import ./rules/snow { Snow }
 
 // A fake's clock can stand still until a wait ends, so a long wait goes by in short ones.
@@ -227,4 +227,20 @@ pub fn Player.roll(self, hits: Int) {
   @keep_beat(hits)
   @await_caption("His made")
   wait(2400ms)
+}
+
+// Returns how many sounds had been sent.
+pub fn Player.lose_the_sound(self) -> Size {
+  expect not @is_paused()
+  Device.stop()
+  @wait_to_hear(@heard() + 1000)
+  expect @is_paused()
+  played().size
+}
+
+pub fn Player.lose_the_sound_after_eight_hits(self) -> Size {
+  @tab.press("space")
+  @keep_beat(8)
+  @wait_to_hear(@heard() + 180)
+  @lose_the_sound()
 }

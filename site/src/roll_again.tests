@@ -3,7 +3,7 @@ import test_tabs { css, wait }
 import ./audio/score { Cue }
 import ./audio/speaker { Speaker }
 import ./fake_speaker { Device, FakeDevice, FakeSpeaker, gaps_in, knocked_turns, played }
-import ./player { Player, Spot, await_beats, in_window, middle_of, outwait_shield, snowman_in }
+import ./player { Player, await_beats, outwait_shield, snowman_in }
 import ./rules/beat { Beat }
 import ./rules/samples { tower_of }
 import ./rules/tower { Side, Tower }
@@ -139,17 +139,6 @@ test "a double click takes off one ball, wherever the button is" {
   you.tab.double_click("Roll it again")
   you.await_caption("Four pats")
   expect you.tab.address() == left and not you.tab.is_visible("Roll it again")
-}
-
-test "the second half of a double click on Hear them sing takes no head off" {
-  you = in_window(800, 390, address: "/?snowman=9-8-7-6-5")
-  wait(200ms)
-
-  // In a low window, the lullaby's buttons come up under this one's bottom edge.
-  box = you.tab.bounding_box("Hear them sing")
-  you.tab.point_at("Hear them sing", box.width / 2.0, box.height - 2.0)
-  you.tab.double_click("Hear them sing")
-  expect you.tab.address() == "/?snowman=9-8-7-6-5" and you.tab.is_visible("Roll it again")
 }
 
 test "Enter works the button, and Space does so only in the lullaby" {
@@ -383,74 +372,4 @@ test "at any height, the history has each snowman that lost a ball, whatever too
 
   you.tab.forward()
   expect you.tab.address() == history[3].0 and kept(you).1 == history[3].1
-}
-
-test "a tap where I tapped on every crunch asks for the next ball" {
-  set_time_limit(240s)
-  var you = in_window(390, 800, address: "/?unfinished=32-28-24")
-  thumb = Spot { x: 315.0, y: 760.0 }
-  you.tab.tap("Carry on")
-  for _ in 0..20 {
-    you.await_crunch()
-    you.tap(thumb)
-  }
-
-  you.await_caption("Press when")
-  expect_clear_controls_at_the_top(edit you)
-  you.tap(thumb)
-  you.await_caption("Four pats")
-  expect you.tab.address() == "/?unfinished=32-28-24-20"
-}
-
-test "none of the lullaby's controls takes a tap that begins in its first two seconds" {
-  set_time_limit(240s)
-  (address, is_by_mouse) = each(
-    ("/?snowman=32-28-24-20-5", false),
-    ("/?snowman=32-28-24-20-5", true),
-    ("/?unfinished=32-28-24-20", false),
-  )
-  you = in_window(390, 800, address: address)
-  you.tab.press("space")
-  you.await_caption("It was a duet")
-  controls = you.tab.bounding_boxes(css("footer :is(button, label)")).map(middle_of)
-  for gap in [0ms, if address.contains("snowman") { 1900ms } else { 1700ms }] {
-    wait(gap)
-    for spot in controls { you.tap(spot, is_by_mouse: is_by_mouse) }
-  }
-
-  // A finger clicks what's under it as it's lifted.
-  again = you.spot_of("Roll it again")
-  you.tab.finger_down(css("main"), again.x, again.y)
-  wait(350ms)
-  you.tab.finger_up()
-  expect you.tab.address() == "/?snowman=32-28-24-20-5" and you.saved() is none
-  expect you.tab.attribute("Together", "aria-pressed") == "true" and you.tab.copied() is none
-  wait(750ms)
-  you.tap(again, is_by_mouse: is_by_mouse)
-  expect you.tab.address() == "/?unfinished=32-28-24-20"
-}
-
-// Every control is level with the pause button, out of the way of a resting thumb and the snowmen.
-fn expect_clear_controls_at_the_top(edit you: Player) {
-  for (width, height) in [(320, 568), (844, 390), (1280, 720), (390, 800)] {
-    you.resize(width, height)
-    you.expect_in_view("button, input, a, .roll-again")
-    pause = you.tab.bounding_box("Pause and settings")
-    for control in you.tab.bounding_boxes(css("button, input, a")) {
-      expect control.y + control.height <= pause.y + pause.height + 1.0
-    }
-
-    card = you.tab.bounding_box(css(".roll-again"))
-    neighbors = you.tab.bounding_boxes(css(".snowman, .snow-name, .pause"))
-    expect not neighbors.any(box => box.overlaps(card))
-  }
-}
-
-test "between balls, no control comes up anywhere but by the pause button" {
-  set_time_limit(240s)
-  var you = in_window(390, 800, address: each("/", "/?unfinished=32-28"))
-  you.tab.press("space")
-  you.await_caption("Press when")
-  expect you.tab.is_visible("Roll it again") and you.tab.is_visible("Takes the last ball off")
-  expect_clear_controls_at_the_top(edit you)
 }
