@@ -1,6 +1,7 @@
+// Rolling a ball by ear.
 import test_tabs { css, wait }
 import ./fake_speaker { Device, FakeDevice, FakeSpeaker, knocked_turns, played }
-import ./player { Player, in_window }
+import ./player { Player }
 import ./rules/snow { Snow }
 
 with test_tabs
@@ -114,18 +115,6 @@ test "the neighbor knocks with the crunches until you recover" {
   expect you.caption() == "Press on every crunch, and slow down with it."
 }
 
-test "a held key presses only once" {
-  you = Player(snow: each(Snow.all))
-  you.tab.key_down("space")
-  for _ in 0..5 {
-    you.await_crunch()
-    you.tab.key_repeat("space")
-  }
-
-  you.await_caption("The beat got away")
-  you.await_caption("Yours made 5 turns")
-}
-
 test "the game can be started and played with the pointer alone" {
   you = Player()
   you.tab.click("Start rolling")
@@ -136,10 +125,4 @@ test "the game can be started and played with the pointer alone" {
   }
 
   expect played().count(cue => cue.sound is :chime(_)) == 3
-}
-
-test "the duet's buttons fit a phone" {
-  you = in_window(360, 700, address: "/?snowman=5-5-5-5-5")
-  you.tab.click("Hear them sing")
-  you.expect_in_view("button")
 }

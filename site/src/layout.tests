@@ -1,8 +1,9 @@
-// The page at 390 by 800.
+// How the page fits its window, on a phone above all.
 import test_tabs { css, wait }
 import ./audio/speaker { Speaker }
 import ./fake_speaker { Device, FakeDevice, FakeSpeaker }
-import ./player { await_until, in_window }
+import ./player { Player, await_until, in_window }
+import ./rules/snow { Snow }
 
 with test_tabs
 with Device = FakeDevice {}
@@ -71,4 +72,29 @@ test "the choice of snow and the whole warm-up fit a phone" {
   you.expect_in_view("button, .press, .knocks-left", count: 18)
   await_until(() => you.has_answer())
   you.expect_in_view("dialog, dialog button, .scatter", count: 5)
+}
+
+test "nothing covers the snowmen that an address brings, at any height, on a desk or a phone" {
+  set_time_limit(120s)
+  balls = ["32", "28", "24", "20", "16"][..each(1..=5)]
+  var you = Player(address: "/?unfinished={balls.join("-")}&snow={each(Snow.all).name}")
+  cards = ".title, .bubble, .snow-name, footer, button, label"
+  for (width, height) in [(1280, 720), (390, 800), (800, 390)] {
+    you.resize(width, height)
+    you.expect_in_view(".tier", count: 2 * balls.size)
+    you.expect_in_view(cards)
+    tiers = you.tab.bounding_boxes(css(".tier"))
+    for card in you.tab.bounding_boxes(css(cards)) {
+      for tier in tiers {
+        is_beside = tier.x >= card.x + card.width or card.x >= tier.x + tier.width
+        expect is_beside or tier.y >= card.y + card.height or card.y >= tier.y + tier.height
+      }
+    }
+  }
+}
+
+test "the duet's buttons fit a phone" {
+  you = in_window(360, 700, address: "/?snowman=5-5-5-5-5")
+  you.tab.click("Hear them sing")
+  you.expect_in_view("button")
 }

@@ -3,6 +3,7 @@ import test_tabs { BoundingBox, BrowserTab, css, open_tab, role, wait }
 import ./audio/speaker { Speaker }
 import ./fake_speaker { Device, clock_gap, gaps_in, played }
 import ./rules/snow { Snow }
+import ./rules/tower { Side }
 
 // A fake's clock can stand still until a wait ends, so a long wait goes by in short ones.
 pub fn let_pass(time: Duration) {
@@ -243,4 +244,12 @@ pub fn Player.lose_the_sound_after_eight_hits(self) -> Size {
   @keep_beat(8)
   @wait_to_hear(@heard() + 180)
   @lose_the_sound()
+}
+
+// Whose hums are sent in the next five seconds.
+pub fn singers() -> List<Side> {
+  before = played().size
+  wait(5s)
+  sounds = played()[before..].map(cue => cue.sound)
+  Side.all.filter(side => sounds.any(sound => sound is :hum(singer, _, _) and singer == side))
 }

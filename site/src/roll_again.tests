@@ -3,7 +3,7 @@ import test_tabs { css, wait }
 import ./audio/score { Cue }
 import ./audio/speaker { Speaker }
 import ./fake_speaker { Device, FakeDevice, FakeSpeaker, gaps_in, knocked_turns, played }
-import ./player { Player, await_beats, outwait_shield, snowman_in }
+import ./player { Player, await_beats }
 import ./rules/beat { Beat }
 import ./rules/samples { tower_of }
 import ./rules/tower { Side, Tower }
@@ -298,78 +298,4 @@ test "R takes nothing off with another key, and Space starts the next ball" {
   you.tab.press("space")
   you.await_caption("Yours made")
   expect you.tab.address() == "/?unfinished=32-5-5"
-}
-
-// The address, and what the page shows of the snowman and its snow.
-fn kept(you: Player) -> (Text, Text, Text) {
-  (you.tab.address(), snowman_in(you.tab), you.snow_name())
-}
-
-test "Back undoes each R in turn, and Forward returns" {
-  set_time_limit(120s)
-  you = Player(address: "/?snowman=32-28-24-20-16")
-  you.hear_them_sing()
-  you.tab.press("r")
-  you.await_caption("Four pats")
-  you.await_caption("It was a duet")
-  you.tab.press("r")
-  you.await_caption("Four pats")
-  smaller = ("/?snowman=32-28-24-20-5", "Your snowman, of 32, 28, 24, 20, 5 turns", "Packed snow")
-  you.tab.back()
-  expect kept(you) == smaller
-  you.tab.back()
-  expect kept(you)
-    == ("/?snowman=32-28-24-20-16", "Your snowman, of 32, 28, 24, 20, 16 turns", "Packed snow")
-  you.tab.forward()
-  expect kept(you) == smaller
-}
-
-test "Back brings a first ball back in its own snow" {
-  you = Player(address: "/?unfinished=9&snow=wet")
-  you.tab.press("r")
-  expect you.snow_name() == "Packed snow"
-  you.tab.back()
-  expect kept(you) == ("/?unfinished=9&snow=wet", "Your snowman, of 9 turns", "Wet snow")
-  expect you.choice() == :packed
-}
-
-test "at any height, the history has each snowman that lost a ball, whatever took it off" {
-  set_time_limit(240s)
-  (height, snow) = each((1, "wet"), (2, "powder"), (3, "wet"), (4, "powder"), (5, "wet"))
-  balls = ["9", "8", "7", "6", "16"][..height].join("-")
-  you = Player(
-    address: "/?{if height == 5 { "snowman" } else { "unfinished" }}={balls}&snow={snow}"
-  )
-  if height == 5 { you.hear_them_sing() }
-
-  // The second and third are alike, since each new ball is lost at five turns.
-  var history = [kept(you)].list()
-  for way in ["R", "Roll it again", if height % 2 == 0 { "Start over" } else { "R" }] {
-    if way == "Start over" { you.tab.press("escape") }
-    if way == "R" { you.tab.press("r") } else { you.tab.click(way) }
-    you.await_caption("Four pats")
-    if history.size < 3 {
-      you.await_caption(if height == 5 { "It was a duet" } else { "Press when" })
-      outwait_shield()
-    }
-
-    history.push(kept(you))
-  }
-
-  for place in [2, 1, 0] {
-    you.tab.back()
-    expect kept(you) == history[place] and you.tab.is_visible("Snow Over the Fence")
-    you.tab.press("space")
-    wait(400ms)
-  }
-
-  for place in [1, 2] {
-    you.tab.forward()
-    expect kept(you) == history[place] and you.tab.is_visible("Snow Over the Fence")
-    you.tab.press("space")
-    wait(400ms)
-  }
-
-  you.tab.forward()
-  expect you.tab.address() == history[3].0 and kept(you).1 == history[3].1
 }

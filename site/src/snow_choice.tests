@@ -1,3 +1,4 @@
+// Choosing the snow, and rolling in it.
 import test_tabs { css }
 import ./audio/speaker { Speaker }
 import ./fake_speaker { Device, FakeDevice, FakeSpeaker, gaps_in, knocked_turns, played }

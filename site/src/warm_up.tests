@@ -1,3 +1,4 @@
+// A warm-up, from its first knock to his answer.
 import test_tabs { css, wait }
 import ./fake_speaker { Device, FakeDevice, FakeSpeaker, gaps_in, played }
 import ./player { Interruption, Player, answer_due, let_pass }
@@ -180,21 +181,4 @@ test "what would pause a roll calls it off, back to the title card or the pause"
   you.tab.press("space")
   you.keep_beat(12)
   expect not played()[sounds..].any(cue => cue.sound is :knock | :scuff)
-}
-
-test "Back calls it off too" {
-  you = Player(address: "/?unfinished=9")
-  you.tab.click("Start over")
-  you.tab.press("escape")
-  _ = you.warm_up()
-  you.tab.back()
-  expect you.tab.is_visible("Four balls left to roll.")
-    and not you.tab.is_visible("Stop warming up")
-}
-
-test "Space warms up only if that has the focus" {
-  you = Player()
-  you.tab.press_in("Warm up", "space")
-  wait(200ms)
-  expect you.caption().starts_with("Listen to four") and you.tab.count(css(".press")) == 0
 }

@@ -1,3 +1,4 @@
+// What the neighbor says, and the word by your ball.
 import test_tabs { css, wait }
 import ./audio/speaker { Speaker }
 import ./fake_speaker { Device, FakeDevice, FakeSpeaker, knocked_turns, played }
