@@ -1,3 +1,2 @@
 #!/bin/sh
-# Listens to the built page as a ball is rolled again.
-exec python3 test/built_page.py "roll again"
+exec python3 test/rig/built_page.py test/checks/roll_again.js

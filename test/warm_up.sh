@@ -1,3 +1,2 @@
 #!/bin/sh
-# Listens to the built page's warm-up.
-exec python3 test/built_page.py warm-up
+exec python3 test/rig/built_page.py test/checks/warm_up.js

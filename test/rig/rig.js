@@ -154,10 +154,7 @@ function tap(spot, stamp) {
 
 const checks = []
 
-// Each group is run by a script of its own, so that they can go side by side.
-function check(title, run, query = "", group = "main", size = null) {
-  checks.push({ title, run, query, group, size })
-}
+function check(title, run, query = "", size = null) { checks.push({ title, run, query, size }) }
 
 function expect(isTrue, otherwise) { if (!isTrue) throw new Error(otherwise) }
 

@@ -1,8 +1,7 @@
-#!/usr/bin/env python3
-"""Runs each of checks.js on the built site in Chromium, with rig.js as its clock and its speaker.
+"""Runs a file of checks on the built site in Chromium, with rig.js as its clock and its speaker.
 
 These cover what a page test can't reach: Web Audio's output, late events and the window's focus.
-An argument names the group of checks to run, in place of the main one.
+Each file in test/checks has a script in test/ that names it, and may use the helpers in player.js.
 """
 import functools
 import http.server
@@ -17,7 +16,6 @@ import threading
 from pathlib import Path
 
 TIME_LIMIT_SECONDS = 300
-GROUP = sys.argv[1] if len(sys.argv) > 1 else "main"
 
 
 class QuietHandler(http.server.SimpleHTTPRequestHandler):
@@ -86,13 +84,12 @@ class Chromium:
 
 
 def count_failures(browser, site):
-    prelude = "".join(Path(__file__).with_name(name).read_text() for name in ["rig.js", "checks.js"])
+    rig = Path(__file__).parent
+    prelude = "".join(path.read_text() for path in [rig / "rig.js", rig / "player.js", Path(sys.argv[1])])
     checks = browser.evaluate(site, prelude, "awaitPage().then(() => checks)")
-    assert any(check["group"] == GROUP for check in checks), "there are no checks"
+    assert checks, "there are no checks"
     failures = 0
     for number, check in enumerate(checks):
-        if check["group"] != GROUP:
-            continue
         try:
             browser.evaluate(site + check["query"], prelude, f"runCheck({number})", check.get("size"))
             print(f"ok: {check['title']}")
