@@ -8,7 +8,7 @@ import ./session
 import ./snow_choice { SnowChoice }
 
 pub view Pause() {
-  <button class="pause icon" aria-label="Pause and settings" on.click={session.stop()}>
+  <button class="corner icon" aria-label="Pause and settings" on.click={session.stop()}>
     <Icon name={icons.pause}/>
   </button>
   if session.showing is :pause(_) { <Settings/> }

@@ -231,7 +231,7 @@ fn expect_clear_controls_at_the_top(edit you: Player) {
     }
 
     card = you.tab.bounding_box(css(".roll-again"))
-    neighbors = you.tab.bounding_boxes(css(".snowman, .snow-name, .pause"))
+    neighbors = you.tab.bounding_boxes(css(".snowman, .snow-name, .corner"))
     expect not neighbors.any(box => box.overlaps(card))
   }
 }

@@ -42,7 +42,7 @@ fn press_x(round: Drill, press: Int) -> F64 {
 
 // These take the place of the pause button and its settings.
 pub view Controls() {
-  <button class="pause icon" aria-label="Stop warming up" on.click={session.stop()}>
+  <button class="corner icon" aria-label="Stop warming up" on.click={session.stop()}>
     <Icon name={icons.x}/>
   </button>
   if session.warm_up.is_answered { <Answer/> }

@@ -1,6 +1,5 @@
-/* It's at rest before its shield, which covers just the footer, is lifted. */
+/* It's at rest before its shield is lifted. */
 .duet { width: min(100%, 46rem); animation: unfold 1.6s ease-in-out }
-.duet .shield { position: absolute }
 
 .sampler { display: block; width: 100%; margin-block: 0.2rem 0.4rem; overflow: visible }
 .sampler rect { transform-box: fill-box; transform-origin: center; transition: scale 0.3s, opacity 0.3s }
@@ -22,8 +21,4 @@
 
 @media (max-height: 480px) {
   .sampler { display: none }
-}
-
-@keyframes appear {
-  from { opacity: 0 }
 }
