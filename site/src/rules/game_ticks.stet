@@ -12,8 +12,8 @@ fn Game.after_tick(self, heard: Int, made: Int) -> (Game, Beat?)? {
 // The page has stalled if the speaker has already gone past the time for the next beat.
 spec fn Game.is_stalled(self, made: Int) -> Bool { @last_planned().ends_at() < made }
 
-// A crunch has gone by if it's out of reach by this time. It then is now too, and was too old for a
-// hit three ticks ago.
+// A crunch has gone by if it's out of reach now, and was too old for a hit three ticks ago. Those
+// are just the ones that are out of reach at this time.
 spec fn Game.judged_until(self, heard: Int) -> Int {
   min(heard, @ticks.heard[0] + 260 - @judge.snow.leeway)
 }

@@ -1,5 +1,4 @@
-// What the player is told about each crunch, which for a fumble with no press can't be said at
-// once.
+// What the player is told about each crunch. If one gets no press, its word has to wait.
 import ./verdict { Fumble, Ruling }
 
 // Out of reach, a press is still called late until this long after its crunch. From then on it
